@@ -1,0 +1,78 @@
+// These tests run the real main on a simulated network and clock, so a wait takes no time and a
+// race can be repeated.
+import tasks
+import server/scenarios { checkpoint, close, send_sigterm, write_bytes }
+
+fn with_server(scenario: fn()) {
+  scenarios.run(main, settings: ["--listen", "127.0.0.1:8090"], scenario)
+}
+
+// Sends text on the named connection, which stays open, and returns what arrives within a second.
+fn send(connection: Str, text: Str) -> Text {
+  write_bytes(connection, text, 1s).bytes().utf8_lossy()
+}
+
+fn receive(connection: Str) -> Text { send(connection, "") }
+
+// Seats each player in the default market, on a connection of the same name, with nothing unread.
+fn seat(names: [Str]) {
+  for name in names {
+    expect send(name, "join {name}\n").contains("{name} opens a shop")
+  }
+
+  for name in names { _ = receive(name) }
+}
+
+test "players hear who comes to their own market, and who goes" with scenarios {
+  with_server(() => {
+    seat(["ann"])
+    _ = send("cy", "join cy soho\n")
+    _ = send("bob", "join bob\n")
+    expect receive("ann") == "bob opens a shop in main.\n"
+    expect send("bob", "leave\n") == "You have left main.\n"
+    expect receive("ann") == "bob has left.\n"
+    expect receive("cy") == ""
+  })
+}
+
+test "a name is free again once its connection drops" with scenarios {
+  with_server(() => {
+    seat(["ann", "bob"])
+    expect send("other", "join ann\n").ends_with("Sorry. That name is taken in this market.\n")
+    close("ann")
+    expect receive("bob") == "ann has left.\n"
+    expect send("other", "join ann\n").contains("ann opens a shop in main.\n")
+  })
+}
+
+test "a mistake gets advice, and only a long line or quit ends the connection" with scenarios {
+  with_server(() => {
+    seat(["ann"])
+    expect send("ann", "\r\ndance\r\n") == "Sorry. That isn't a command. Type help.\n"
+    expect send("ann", "join amy\n").starts_with("Sorry. You already have a shop.")
+    expect send("bob", "leave\n").contains("Sorry. You have no shop yet.")
+
+    too_long = write_bytes("bob", "x".repeat(300), 1s)
+    expect too_long.bytes() == "That line is too long.\n" and too_long.is_closed()
+    goodbye = write_bytes("ann", "quit\njoin ann\n", 1s)
+    expect goodbye.bytes() == "Goodbye.\n" and goodbye.is_closed()
+  })
+}
+
+test "of nine players who join at once, eight get a seat" with scenarios {
+  with_server(() => {
+    replies = simulate(only: [], () => tasks.map_index(9, i => send("p{i}", "join p{i}\n")))
+    expect replies.count(reply => reply.contains("That market is full")) == 1
+  })
+}
+
+test "a shutdown doesn't wait for an idle player" with scenarios {
+  with_server(() => {
+    seat(["ann"])
+    since = checkpoint()
+    send_sigterm()
+    expect since.exit_codes() == [0]
+    expect checkpoint().at - since.at < 1000
+    expect receive("ann") == "The server is shutting down.\n"
+  })
+}
