@@ -1,0 +1,69 @@
+// Works out a shop's next price from the board, which lists everyone's previous price.
+import ./money { Price }
+import ./name { Name }
+import ./rule { Rule, Watch }
+
+pub data Listing { name: Name, price: Price }
+
+// Whether the shop called `own` takes any notice of `other`.
+pub fn is_in_view(watch: Watch, own: Name, other: Name) -> Bool {
+  other != own and if watch is :shop(name) { other == name } else { true }
+}
+
+fn prices_in_view(watch: Watch, own: Name, board: [Listing]) -> List<Price> {
+  board.filter(listing => is_in_view(watch, own, listing.name)).map(listing => listing.price)
+}
+
+// Returns none if there's no such rival. A shop's only rival is also its second cheapest and its
+// second dearest.
+pub fn watched_price(watch: Watch, own: Name, board: [Listing]) -> Price? {
+  claim (result is none) == not board.any(each => is_in_view(watch, own, each.name))
+  claim if result is some(price) { board.any(each => each.name != own and each.price == price) }
+  claim if result is some(price) and watch is :shop(name) {
+    board.any(each => each.name == name and each.price == price)
+  }
+
+  claim if result is some(price) and watch is :cheapest {
+    board.all(each => each.name == own or price <= each.price)
+  }
+
+  claim if result is some(price) and watch is :dearest {
+    board.all(each => each.name == own or each.price <= price)
+  }
+
+  prices = prices_in_view(watch, own, board).sorted()
+  if prices.is_empty() { return none }
+  last = prices.size - 1
+  rank = match watch {
+    :cheapest | :shop(_) => 0
+    :second_cheapest => min(1, last)
+    :second_dearest => max(last - 1, 0)
+    :dearest => last
+  }
+
+  prices[rank]
+}
+
+pub fn next_price(rule: Rule, own: Name, board: [Listing]) -> Price? {
+  rule.price_after(try watched_price(rule.watch, own, board))
+}
+
+// However the shops are seated, each gets the same next price.
+pub proof fn seating_is_ignored(rule: Rule, own: Name, board: [Listing], reseated: [Listing]) {
+  require is_permutation(board, reseated)
+
+  claim next_price(rule, own, board) == next_price(rule, own, reseated)
+
+  permutation_filter(board, reseated, listing => is_in_view(rule.watch, own, listing.name))
+  permutation_map(
+    board.filter(listing => is_in_view(rule.watch, own, listing.name)),
+    reseated.filter(listing => is_in_view(rule.watch, own, listing.name)),
+    listing => listing.price,
+  )
+  spec a = prices_in_view(rule.watch, own, board)
+  spec b = prices_in_view(rule.watch, own, reseated)
+  prove is_permutation(a, b)
+  prove is_permutation(a.sorted(), b.sorted())
+  permutation_sorted(a.sorted(), b.sorted(), (x, y) => x < y)
+  prove a.sorted() == b.sorted()
+}
