@@ -1,0 +1,140 @@
+// The shops during one week of trade: their prices, their stock and their books.
+import ./money { Price, Usd }
+import ./name { Name }
+import ./pricing { Listing }
+import ./rule { Order, Rule }
+
+pub const opening_price: Price = 2
+
+// What a shop carries from one week to the next.
+pub data Shop { name: Name, rule: Rule = Rule {}, price: Price = opening_price, stock: Size = 0 }
+
+// What a shop has done so far this week.
+pub data Books {
+  stocked: Size,  // pencils on hand on Monday, once the order had come
+  wholesale_bill: Usd,
+  sold: Size = 0,       // pencils delivered to its customers, from anyone's stock
+  bought_in: Size = 0,  // those of them that came from a rival
+  shipped: Size = 0,    // pencils that left its own stock, for anyone's customer
+  takings: Usd = 0,     // from customers
+  paid_to_rivals: Usd = 0,
+  paid_by_rivals: Usd = 0,
+}
+
+pub fn Books.profit(self) -> Usd {
+  @takings + @paid_by_rivals - @paid_to_rivals - @wholesale_bill
+}
+
+pub data Stall { shop: Shop, books: Books }
+
+// `lots` has every shop's name, in the order that this customer breaks ties. So nothing about a
+// sale depends on where the shops sit.
+pub data Customer { favorite: Name?, budget: Price, lots: List<Name> }
+
+pub type Market { pub readonly stalls: List<Stall> }
+  // Every pencil delivered came out of some shop's stock, and no other pencil is missing.
+  claim @stalls.sum(stall => stall.books.sold) == @stalls.sum(stall => stall.books.shipped)
+  claim every stall in @stalls {
+    stall.shop.stock + stall.books.shipped == stall.books.stocked
+  }
+  // What shops pay their rivals is what their rivals get.
+  claim @stalls.sum(stall => stall.books.paid_to_rivals.units)
+    == @stalls.sum(stall => stall.books.paid_by_rivals.units)
+
+// The first pencil costs 4 cents, the second 8 and so on. So past some point, a rival's are
+// cheaper.
+pub fn wholesale_bill(order: Order) -> Usd { Usd.units(2 * order * (order + 1)) }
+
+// Starts a week, in which each shop first receives its order.
+pub fn Market.open(shops: [Shop]) -> Market {
+  claim result.stalls.size == shops.size
+  claim every i, shop in shops {
+    result.stalls[i].books.stocked == shop.stock + shop.rule.order
+  }
+
+  stalls = shops.map(shop => {
+    stock = shop.stock + shop.rule.order
+    books = Books { stocked: stock, wholesale_bill: wholesale_bill(shop.rule.order) }
+    Stall { shop: Shop { ..shop, stock }, books }
+  })
+
+  Market { stalls }
+}
+
+pub fn Market.board(self) -> List<Listing> {
+  claim result.size == @stalls.size
+  claim every i, stall in @stalls {
+    result[i].name == stall.shop.name and result[i].price == stall.shop.price
+  }
+
+  @stalls.map(stall => Listing { name: stall.shop.name, price: stall.shop.price })
+}
+
+pub fn Market.reprice(edit self) {
+  // Every shop reprices from the same previous prices.
+  claim @stalls.size == (old @stalls).size
+  claim every i, was in old @stalls {
+    pricing.next_price(was.shop.rule, was.shop.name, (old self).board()) == @stalls[i].shop.price
+  }
+
+  board = @board()
+  for edit stall in @stalls {
+    stall.shop.price = pricing.next_price(stall.shop.rule, stall.shop.name, board)
+      else panic("every shop has a rival to watch")
+  }
+}
+
+// Sells one pencil, unless no open shop is within the customer's budget or no shop has any stock.
+pub fn Market.serve(edit self, customer: Customer) {
+  seller = @seller_for(customer) else return
+  supplier = @supplier_for(seller, customer) else return
+
+  @stalls[supplier].shop.stock -= 1
+  @stalls[supplier].books.shipped += 1
+  @stalls[seller].books.sold += 1
+  @stalls[seller].books.takings += @stalls[seller].shop.price
+  if supplier != seller {
+    cost = @stalls[supplier].shop.price
+    @stalls[seller].books.bought_in += 1
+    @stalls[seller].books.paid_to_rivals += cost
+    @stalls[supplier].books.paid_by_rivals += cost
+  }
+}
+
+fn Shop.is_open(self) -> Bool { @stock > 0 or @rule.empty is :sell }
+
+// A customer goes to their favorite shop if they can, and otherwise to the cheapest.
+fn Market.seller_for(self, customer: Customer) -> Int? {
+  // Nobody pays more than their budget, and a shop that chose to close is never made to sell.
+  claim if result is some(i) {
+    0 <= i < @stalls.size
+      and @stalls[i].shop.price <= customer.budget
+      and (@stalls[i].shop.stock > 0 or @stalls[i].shop.rule.empty is :sell)
+  }
+
+  best = try @stalls.find_min_by(stall => {
+    shop = stall.shop
+    is_out_of_reach = not shop.is_open() or shop.price > customer.budget
+    (is_out_of_reach, customer.favorite != shop.name, shop.price, customer.lot_of(shop))
+  })
+
+  shop = @stalls[best].shop
+  if shop.is_open() and shop.price <= customer.budget { best } else { none }
+}
+
+// A seller with no stock must buy from the cheapest rival that has some, whatever that costs.
+fn Market.supplier_for(self, seller: Int, customer: Customer) -> Int? {
+  require 0 <= seller < @stalls.size
+  claim if result is some(i) { 0 <= i < @stalls.size and @stalls[i].shop.stock > 0 }
+
+  if @stalls[seller].shop.stock > 0 { return seller }
+  best = try @stalls.find_min_by(stall => {
+    (stall.shop.stock == 0, stall.shop.price, customer.lot_of(stall.shop))
+  })
+
+  if @stalls[best].shop.stock > 0 { best } else { none }
+}
+
+fn Customer.lot_of(self, shop: Shop) -> Int {
+  @lots.find(shop.name) else panic("a customer draws a lot for every shop")
+}
