@@ -1,0 +1,26 @@
+// Markets for the tests of other modules.
+import random
+import ./market { Shop }
+import ./money { Price }
+import ./name { Name }
+import ./rule { Rule }
+import ./week { Week }
+
+// A generated shop. If it follows a rival by name, `offset` says how many seats along that is.
+pub data Sketch { rule: Rule, price: Price, stock: u8, offset: u8 }
+pub data Sketches { first: Sketch, second: Sketch, others: List<Sketch> } where others.size <= 6
+
+pub fn Sketches.shops(self) -> List<Shop> {
+  all = [@first, @second].list() + @others
+  List.filled_by(all.size, i => {
+    Sketch { rule, price, stock, offset } = all[i]
+    rival: Name = "s{(i + 1 + Int(offset) % (all.size - 1)) % all.size}"
+    watch = if rule.watch is :shop(_) { :shop(rival) } else { rule.watch }
+    Shop { name: "s{i}", rule: Rule { ..rule, watch }, price, stock }
+  })
+}
+
+pub fn week_of(shops: [Shop], seed: Int = 1) -> Week {
+  var rng = random.new(seed)
+  week.run(shops, edit rng)
+}
