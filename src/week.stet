@@ -15,6 +15,7 @@ pub const highest_budget: Price = 6
 pub data Week {
   market: Market,               // as it stood on Sunday night
   boards: List<List<Listing>>,  // the opening prices, and then those after each update
+  lots: List<Name>,             // which rival a shop is said to follow, when several had that price
 }
 
 // The shops need different names, and each has to watch a rival that's among them.
@@ -36,7 +37,7 @@ pub fn run(shops: [Shop], edit rng: Rng) -> Week {
     for customer in draw_customers(names, update, edit rng) { market.serve(customer) }
   }
 
-  Week { market, boards }
+  Week { market, boards, lots: draw_lots(names, edit rng) }
 }
 
 // After each update, there's a regular and a bargain hunter for each shop. All the regulars have

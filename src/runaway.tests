@@ -1,0 +1,126 @@
+import random
+import ./market { Shop }
+import ./rule { Percent, Rule, Watch }
+import ./samples { Sketches, week_of }
+
+fn shop_with(name: Name, watch: Watch, percent: Percent) -> Shop {
+  Shop { name, rule: Rule { watch, adjust: :percent(percent), floor: 0.01 } }
+}
+
+// As in "up ann bob". The seed decides the lots.
+fn blamed(shops: [Shop], seed: Int = 1) -> List<Text> {
+  find(week_of(shops, seed)).flat_map(runaway => {
+    runaway.circles.map(circle => "{runaway.direction.name} {circle.join(" ")}")
+  })
+}
+
+test "two shops that outbid each other are blamed, and a shop that only follows isn't" {
+  shops = [
+    shop_with("ann", :dearest, 10),
+    shop_with("bob", :dearest, 10),
+    shop_with("cy", :cheapest, 0),
+  ]
+  expect blamed(shops, each(0..12)) == ["up ann bob"]
+}
+
+test "a runaway is told from its start until it first reaches the ceiling" {
+  [runaway] = find(week_of([shop_with("ann", :dearest, 100), shop_with("bob", :dearest, 100)]))
+    else panic("there's one runaway")
+  expect (runaway.start.update, runaway.start.price) == (0, 2)
+  expect (runaway.end.update, runaway.end.price) == (20, 1_000_000)
+}
+
+test "a circle is given in the order that its shops watch one another" {
+  shops = [
+    shop_with("cy", :shop("bob"), 30),
+    shop_with("bob", :shop("ann"), -5),
+    shop_with("ann", :shop("cy"), 0),
+  ]
+  expect blamed(shops) == ["up ann cy bob"]
+}
+
+test "separate circles are each named, whether they rise or fall" {
+  shops = [
+    shop_with("a", :shop("b"), 10),
+    shop_with("b", :shop("a"), 0),
+    shop_with("c", :shop("d"), -10),
+    shop_with("d", :shop("c"), 0),
+    shop_with("e", :shop("f"), 20),
+    shop_with("f", :shop("e"), 0),
+  ]
+  expect blamed(shops) == ["up e f", "up a b", "down c d"]
+}
+
+test "rules that cancel out, or only drift, are no runaway" {
+  (first, second) = each((0, 0), (100, -50), (25, -20), (1, 1))
+  expect blamed([shop_with("ann", :dearest, first), shop_with("bob", :dearest, second)]) == []
+}
+
+test "a jump that a floor or a cap forces is no runaway" {
+  rule = each(Rule { floor: 5 }, Rule { cap: 0.5 })
+  expect blamed([Shop { name: "ann", rule }, shop_with("bob", :cheapest, 0)]) == []
+}
+
+test "each shop in a blamed circle did take its price from the next" (sketches: Sketches) {
+  shops = sketches.shops()
+  week = week_of(shops)
+  for runaway in find(week) {
+    (low, high) = if runaway.direction is :up {
+      (runaway.start, runaway.end)
+    } else {
+      (runaway.end, runaway.start)
+    }
+
+    expect high.price >= low.price * 2
+
+    for circle in runaway.circles {
+      expect circle.size >= 2 and Set.of(circle).size == circle.size
+      for i, name in circle {
+        own = shops.find_where(shop => shop.name == name) else panic("that's a shop")
+        rival = circle[(i + 1) % circle.size]
+        var times = 0
+        for update in runaway.start.update..runaway.end.update {
+          board = week.boards[update]
+          if pricing.watched_price(shops[own].rule.watch, name, board) == price_on(board, rival) {
+            times += 1
+          }
+        }
+
+        expect times >= 2
+      }
+    }
+  }
+}
+
+// Generated caps are mostly low, and would stop most spirals, so these shops have none.
+test "prices never rise a hundredfold without a circle being named" (sketches: Sketches) {
+  shops = sketches.shops().map(shop => {
+    Shop { ..shop, rule: Rule { ..shop.rule, cap: 1_000_000 }, price: 5 }
+  })
+
+  week = week_of(shops)
+  if week.boards[28].all(listing => listing.price >= 500) {
+    expect find(week).any(runaway => runaway.direction is :up)
+  }
+}
+
+// Generated rules seldom spiral, so these are drawn to, often through ranks that keep changing.
+test "in unruly markets, every hundredfold move has a circle named for it" {
+  var rng = random.new(7), moves = 0
+  ranks: List<Watch> = [:cheapest, :second_cheapest, :second_dearest, :dearest]
+  for seed in 0..300 {
+    shops = List.filled_by(rng.between(2, 8), i => {
+      Shop { ..shop_with("s{i}", ranks[rng.below(4)], rng.between(-50, 100)), price: 1000 }
+    })
+
+    week = week_of(shops, seed)
+    directions = find(week).map(runaway => runaway.direction)
+    for listing in week.boards[28] {
+      if listing.price >= 100_000 { expect directions.has(:up) }
+      if listing.price <= 10 { expect directions.has(:down) }
+      if not (10 < listing.price < 100_000) { moves += 1 }
+    }
+  }
+
+  expect moves > 500
+}
