@@ -1,0 +1,90 @@
+// Prints a week: its price histories, its profits and its runaways.
+import unicode { Align }
+import ./market { Stall }
+import ./money { dollars }
+import ./runaway { Runaway }
+import ./week { Week, updates_per_day }
+import ./wording
+
+// What everyone is shown.
+pub fn summary(week: Week) -> Text {
+  [closing_prices(week), profits(week), runaways(week)].join("\n\n")
+}
+
+// Every price of the week.
+pub fn history(week: Week) -> Text {
+  price_table(week, "Prices", 1, update => {
+    "{day_of(update)} {(update - 1) % updates_per_day + 1}"
+  })
+}
+
+// What only the shop's owner is shown.
+pub fn own_books(stall: Stall) -> Text {
+  books = stall.books
+  "Your books: {dollars(books.takings)} from customers, and {dollars(books.wholesale_bill)} "
+    + "to the wholesaler. Pencils left: {stall.shop.stock}."
+}
+
+// The first column is aligned left, and the others right.
+pub fn format_table(rows: [List<Text>]) -> Text {
+  alignments = List.filled_by(rows[0].size, i => if i == 0 { Align.left } else { Align.right })
+  unicode.format_table(rows, alignments).trim_end()
+}
+
+fn closing_prices(week: Week) -> Text { price_table(week, "Prices", updates_per_day, day_of) }
+
+fn price_table(week: Week, title: Text, step: Int, label: fn(Int) -> Text) -> Text {
+  var rows: List<List<Text>> = [[title].list() + week.boards[0].map(listing => "{listing.name}")]
+  for update, board in week.boards {
+    if update % step != 0 { continue }
+    var row: List<Text> = [if update == 0 { "Opening" } else { label(update) }]
+    for listing in board { row.push(dollars(listing.price)) }
+    rows.push(row)
+  }
+
+  format_table(rows)
+}
+
+// The opening prices count as Monday's.
+fn day_of(update: Int) -> Text { week.days[max(update - 1, 0) / updates_per_day] }
+
+fn profits(week: Week) -> Text {
+  var rows: List<List<Text>> = [
+    ["Trade", "Sold", "Bought in", "Paid to rivals", "Paid by rivals", "Profit"],
+  ]
+  for stall in week.market.stalls {
+    books = stall.books
+    rows.push([
+      stall.shop.name,
+      "{books.sold}",
+      "{books.bought_in}",
+      dollars(books.paid_to_rivals),
+      dollars(books.paid_by_rivals),
+      dollars(books.profit()),
+    ])
+  }
+
+  format_table(rows)
+}
+
+fn runaways(week: Week) -> Text {
+  found = runaway.find(week)
+  if found.is_empty() { return "No runaway this week." }
+  found.map(each => story_of(each, week.market.stalls)).join("\n")
+}
+
+fn story_of(runaway: Runaway, stalls: [Stall]) -> Text {
+  Runaway { direction, start, end, circles } = runaway
+  var story = "RUNAWAY {direction.name.upper_ascii()}: {end.shop}'s price went from "
+    + "{dollars(start.price)} on {day_of(start.update)} to {dollars(end.price)} on {day_of(end.update)}."
+  for circle in circles {
+    story.add("\n  Driven by the circle {circle.join(" -> ")} -> {circle[0]}:")
+    for name in circle {
+      stall = stalls.first_where(each => each.shop.name == name) else panic("a circle is of shops")
+      rule = stall.shop.rule
+      story.add("\n    {name} charges {wording.price_phrase(rule.watch, rule.adjust)}")
+    }
+  }
+
+  story
+}

@@ -1,0 +1,48 @@
+import ./market { Shop }
+import ./rule { Rule }
+import ./samples { week_of }
+
+// Two shops spiral, and the third keeps selling cheaply after it has run out.
+fn squeeze() -> Week {
+  week_of([
+    Shop { name: "ann", rule: Rule { watch: :dearest, adjust: :percent(100) } },
+    Shop { name: "bob", rule: Rule { watch: :shop("ann"), adjust: :percent(50) } },
+    Shop { name: "cy", rule: Rule { adjust: :cents(-1), cap: 3, order: 60 } },
+  ])
+}
+
+test "the summary of a squeeze" {
+  expect summary(squeeze()) == """
+    Prices             ann            bob     cy
+    Opening          $2.00          $2.00  $2.00
+    Mon             $18.00         $18.00  $3.00
+    Tue            $162.00        $162.00  $3.00
+    Wed          $1,458.00      $1,458.00  $3.00
+    Thu         $13,122.00     $13,122.00  $3.00
+    Fri        $118,098.00    $118,098.00  $3.00
+    Sat      $1,000,000.00  $1,000,000.00  $3.00
+    Sun      $1,000,000.00  $1,000,000.00  $3.00
+
+    Trade  Sold  Bought in  Paid to rivals  Paid by rivals           Profit
+    ann       1          0           $0.00  $21,299,078.00   $21,299,063.40
+    bob       1          0           $0.00   $8,192,479.00    $8,192,463.40
+    cy      118         58  $29,491,557.00           $0.00  -$29,491,280.30
+
+    RUNAWAY UP: ann's price went from $2.00 on Mon to $1,000,000.00 on Sat.
+      Driven by the circle ann -> bob -> ann:
+        ann charges the dearest rival's price +100%
+        bob charges ann's price +50%
+    """
+}
+
+test "the history has the opening prices and all 28 updates" {
+  lines = history(squeeze()).lines().map(line => line.words().list().join(" "))
+  expect lines.size == 30
+  expect lines[1..3] == ["Opening $2.00 $2.00 $2.00", "Mon 1 $4.00 $3.00 $1.99"]
+  expect lines[29] == "Sun 4 $1,000,000.00 $1,000,000.00 $3.00"
+}
+
+test "an owner's books show the wholesale bill and the stock that's left" {
+  expect own_books(squeeze().market.stalls[2])
+    == "Your books: $349.90 from customers, and $73.20 to the wholesaler. Pencils left: 0."
+}
