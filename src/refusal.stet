@@ -1,10 +1,14 @@
 // The reasons that a command can be refused. A refused command changes nothing.
 
-pub table Refusal | advice: Str {
-  unknown_command | "That isn't a command. Type help."
-  bad_name        | "A name has 1 to 12 letters or digits."
-  name_taken      | "That name is taken in this market."
-  market_full     | "That market is full. Open another with: join NAME MARKET"
-  already_seated  | "You already have a shop. Type leave to give it up."
-  not_seated      | "You have no shop yet. Type: join NAME"
+pub table Refusal  | advice: Str {
+  unknown_command  | "That isn't a command. Type help."
+  bad_name         | "A name has 1 to 12 letters or digits."
+  name_taken       | "That name is taken in this market."
+  market_full      | "That market is full. Open another with: join NAME MARKET"
+  already_seated   | "You already have a shop. Type leave to give it up."
+  not_seated       | "You have no shop yet. Type: join NAME"
+  game_under_way   | "A game is under way there. Open another market with: join NAME MARKET"
+  floor_above_cap  | "Your floor can't be above your cap."
+  no_such_rival    | "You have no rival of that name."
+  rivals_unsettled | "You can watch a shop by name once the game has started."
 }

@@ -1,0 +1,148 @@
+// One game: a lobby in which players write their rules freely, and then a round before each week,
+// in which each may change one clause.
+import random { Rng }
+import ./market { Shop }
+import ./money { Usd }
+import ./name { Name }
+import ./refusal { Refusal }
+import ./rule { Clause, Rule, clauses_changed }
+import ./week { Week }
+
+pub const max_shops = 8
+
+pub type Weeks = Int where 1 <= it <= 52
+
+pub data Player {
+  shop: Shop,
+  change: Clause? = none,  // what the player has chosen in this round, so far
+  points: Int = 0,
+  profit: Usd = 0,  // over all weeks
+}
+
+// The rule that the shop will trade by in the coming week.
+pub fn Player.next_rule(self) -> Rule {
+  change = @change else return @shop.rule
+  @shop.rule.amended(change) else panic("a change is checked when it's chosen")
+}
+
+pub type Game {
+  pub readonly length: Weeks,
+  pub readonly players: List<Player> = [],
+  pub readonly has_started: Bool = false,
+  pub readonly weeks_run: Size = 0,
+}
+  // Once a game has started, a rule changes only as a week is run, and then by one clause at most.
+  claim every method {
+    if (old self).has_started {
+      @has_started
+        and @players.size == (old self).players.size
+        and every i, was in (old self).players {
+          clauses_changed(was.shop.rule, @players[i].shop.rule) <= @weeks_run - (old self).weeks_run
+        }
+    }
+  }
+
+pub fn Game.new(length: Weeks) -> Game { Game { length } }
+
+pub fn Game.is_over(self) -> Bool { @weeks_run >= @length }
+
+pub fn Game.has_shop(self, name: Name) -> Bool { @players.any(player => player.shop.name == name) }
+
+pub fn Game.player(self, name: Name) -> read Player { @players[@seat_of(name)] }
+
+fn Game.seat_of(self, name: Name) -> Int {
+  @players.find_where(player => player.shop.name == name) else panic("that shop is in the game")
+}
+
+pub fn Game.add_shop(edit self, name: Name, rule: Rule = Rule {}) fails Refusal {
+  if @has_started { fail Refusal.game_under_way }
+  if @has_shop(name) { fail Refusal.name_taken }
+  if @players.size >= max_shops { fail Refusal.market_full }
+  @players.push(Player { shop: Shop { name, rule } })
+}
+
+pub fn Game.remove_shop(edit self, name: Name) {
+  require not @has_started
+
+  @players.retain(player => player.shop.name != name)
+}
+
+pub fn Game.can_start(self) -> Bool { not @has_started and @players.size >= 2 }
+
+pub fn Game.start(edit self) {
+  require @can_start()
+
+  @has_started = true
+}
+
+// In the lobby, this rewrites the rule at once. In a round, it replaces any earlier choice.
+pub fn Game.choose(edit self, name: Name, clause: Clause) fails Refusal {
+  claim @players.size == (old @players).size
+  claim every i, was in old @players {
+    if was.shop.name != name { @players[i] == was }
+  }
+
+  if clause is :watch(:shop(rival)) {
+    // A shop can still leave the lobby, and then there would be nobody to watch.
+    if not @has_started { fail Refusal.rivals_unsettled }
+    if rival == name or not @has_shop(rival) { fail Refusal.no_such_rival }
+  }
+
+  seat = @seat_of(name)
+  amended = @players[seat].shop.rule.amended(clause) else fail Refusal.floor_above_cap
+  if @has_started { @players[seat].change = clause } else { @players[seat].shop.rule = amended }
+}
+
+pub fn Game.withdraw_change(edit self, name: Name) {
+  claim @players.size == (old @players).size
+  claim every i, was in old @players {
+    if was.shop.name != name { @players[i] == was }
+  }
+
+  seat = @seat_of(name)
+  @players[seat].change = none
+}
+
+// Applies everyone's change at once, and trades for a week. A shop scores a point for each rival
+// that it out-earned.
+pub fn Game.run_week(edit self, edit rng: Rng) -> Week {
+  require @has_started and not @is_over()
+  claim @weeks_run == old @weeks_run + 1
+  claim every i, was in old @players {
+    if was.change is none { @players[i].shop.rule == was.shop.rule }
+  }
+
+  // The pencils that a shop has left are the ones that it starts the next week with.
+  claim every i, was in old @players {
+    @players[i].shop.stock + result.market.stalls[i].books.shipped
+      == was.shop.stock + @players[i].shop.rule.order
+  }
+
+  shops = @players.map(player => Shop { ..player.shop, rule: player.next_rule() })
+  traded = week.run(shops, edit rng)
+  stalls = traded.market.stalls
+  for i, edit player in @players {
+    profit = stalls[i].books.profit()
+    player = Player {
+      shop: Shop { ..shops[i], price: stalls[i].shop.price, stock: stalls[i].shop.stock },
+      points: player.points + stalls.count(rival => rival.books.profit() < profit),
+      profit: player.profit + profit,
+    }
+  }
+
+  @weeks_run += 1
+  traded
+}
+
+// Best first: by points, and then by profit. Names only put the shops that tie in some order.
+pub fn Game.standings(self) -> List<Player> {
+  @players.sorted_by(player => (-player.points, -player.profit, player.shop.name))
+}
+
+pub fn Game.leaders(self) -> List<Name> {
+  standings = @standings()
+  best = standings[0]
+  standings
+    .filter(player => (player.points, player.profit) == (best.points, best.profit))
+    .map(player => player.shop.name)
+}
