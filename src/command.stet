@@ -1,25 +1,74 @@
 // Reads the lines that players type.
+import ./money { Price, Usd }
 import ./name { Name }
 import ./refusal { Refusal }
+import ./rule { Adjustment, Cents, Clause, Floor, Order, Percent, Watch, WhenEmpty }
 
 const default_market = "main"
 
-pub type Command = join(name: Name, market: Name) | leave | quit
+pub type Command =
+  | help
+  | about
+  | join(name: Name, market: Name)
+  | choose(Clause)
+  | rule
+  | leave
+  | quit
 
 pub fn parse(line: Str) -> Command fails Refusal {
   lowered = line.lower_ascii()
-  match lowered.words().list() {
+  words = lowered.words().list()
+  match words {
+    ["help"] => :help
+    ["about"] => :about
     ["join", name] => :join(parse_name(name), parse_name(default_market))
     ["join", name, market] => :join(parse_name(name), parse_name(market))
+    ["rule"] => :rule
     ["leave"] => :leave
     ["quit"] => :quit
-    else => fail Refusal.unknown_command
+    [keyword, ..] => :choose(parse_clause(keyword, words[1..].join(" ")))
+    [] => fail Refusal.unknown_command
   }
 }
 
 fn parse_name(word: Str) -> Name fails Refusal { Name.of(word) else fail Refusal.bad_name }
 
-expect parse("  JOIN Ann ") == :join("ann", "main")
-expect parse("join ann soho") == :join("ann", "soho")
-expect parse("join ann!") fails :bad_name
-expect parse(each("join", "leave now", "dance")) fails :unknown_command
+fn parse_clause(keyword: Str, value: Str) -> Clause fails Refusal {
+  match keyword {
+    "watch" => :watch(parse_watch(value) else fail Refusal.bad_watch)
+    "adjust" => :adjust(parse_adjustment(value) else fail Refusal.bad_adjustment)
+    "floor" => :floor(parse_floor(value) else fail Refusal.bad_floor)
+    "cap" => :cap(parse_price(value) else fail Refusal.bad_cap)
+    "order" => :order(parse_order(value) else fail Refusal.bad_order)
+    "empty" => :empty(WhenEmpty.from_name(value) else fail Refusal.bad_empty)
+    else => fail Refusal.unknown_command
+  }
+}
+
+fn parse_watch(text: Str) -> Watch? {
+  match text {
+    "cheapest" => :cheapest
+    "second cheapest" => :second_cheapest
+    "second dearest" => :second_dearest
+    "dearest" => :dearest
+    else => :shop(try Name.of(try text.strip_prefix("shop ")))
+  }
+}
+
+fn parse_adjustment(text: Str) -> Adjustment? {
+  if text.strip_suffix("%") is some(number) { return :percent(try Percent.of(try number.to_int())) }
+  :cents(try Cents.of(try (try text.strip_suffix("c")).to_int()))
+}
+
+// Takes dollars as they're printed, or without the sign, the commas or the cents. A comma has to
+// mark thousands, so that 2,50 isn't taken for $250.
+fn parse_price(text: Str) -> Price? {
+  number = text.trim_prefix("$")
+  whole = number.cut('.').0
+  if whole.has(',') and whole != (try whole.replace(",", "").to_int()).with_commas() { return none }
+  Price.of(try Usd.read(whole.replace(",", "") + number[whole.size..]))
+}
+
+fn parse_floor(text: Str) -> Floor? { Floor.of(try parse_price(text)) }
+
+fn parse_order(text: Str) -> Order? { Order.of(try text.to_int()) }

@@ -3,10 +3,12 @@
 import shared_state { SharedState, Table, Tx, Visitor }
 import tasks
 import ./command { Command }
+import ./game { Game }
+import ./help
 import ./name { Name }
 import ./refusal { Refusal }
+import ./wording
 
-const max_shops = 8
 const max_outbox_size = 64 << 10  // A client that falls further behind than this is disconnected.
 const output_added = tasks.Notify.new()
 
@@ -17,19 +19,19 @@ pub data Outbox { text: Text = "", is_last: Bool = false }
 
 data Seat { market: Name, name: Name }
 data Session { outbox: Outbox = Outbox {}, seat: Seat? = none }
-data Market { sessions: Map<Name, SessionId> = Map() }
+data Room { game: Game, sessions: Map<Name, SessionId> = Map() }
 
 pub shared port Shared = SharedState<Hall>
 
 pub type Hall {
   sessions: Table<SessionId, Session> = Table(),
-  markets: Table<Name, Market> = Table(),
+  rooms: Table<Name, Room> = Table(),  // by the name of the market
   sessions_opened: Int = 0,
 }
 
 fn Hall.visit_tables(edit self, edit visitor: Visitor) {
   @sessions.visit(edit visitor)
-  @markets.visit(edit visitor)
+  @rooms.visit(edit visitor)
 }
 
 pub fn new() -> SharedState<Hall> { shared_state.new(Hall {}, Hall.visit_tables) }
@@ -58,7 +60,15 @@ pub fn Hall.take_outbox(edit self, id: SessionId) -> Outbox {
 // Carries out a client's command. The reply goes to its outbox.
 pub fn Hall.obey(edit self, edit tx: Tx, id: SessionId, command: Command) fails Refusal {
   match command {
+    :help => @tell(edit tx, id, help.commands)
+    :about => @tell(edit tx, id, help.about)
     :join(name, market) => @join(edit tx, id, Seat { market, name })
+    :choose(clause) => {
+      seat = @seat_of(id)
+      @rooms.at_to_edit(seat.market).game.choose(seat.name, clause)
+      @show_rule(edit tx, id)
+    }
+    :rule => @show_rule(edit tx, id)
     :leave => {
       seat = @seat_of(id)
       @give_up_seat(edit tx, id)
@@ -78,24 +88,31 @@ fn Hall.seat_of(self, id: SessionId) -> Seat fails Refusal {
 
 fn Hall.join(edit self, edit tx: Tx, id: SessionId, seat: Seat) fails Refusal {
   if @sessions.at(id).seat is not none { fail Refusal.already_seated }
-  edit market = @markets.get_or_insert(seat.market, Market {})
-  if market.sessions.has(seat.name) { fail Refusal.name_taken }
-  if market.sessions.size >= max_shops { fail Refusal.market_full }
-  market.sessions[seat.name] = id
+  edit room = @rooms.get_or_insert(seat.market, Room { game: Game(8) })
+  room.game.add_shop(seat.name)
+  room.sessions[seat.name] = id
   @sessions.at_to_edit(id).seat = seat
   @announce(edit tx, seat.market, "{seat.name} opens a shop in {seat.market}.")
+  @show_rule(edit tx, id)
+}
+
+fn Hall.show_rule(edit self, edit tx: Tx, id: SessionId) fails Refusal {
+  seat = @seat_of(id)
+  rule = @rooms.at(seat.market).game.player(seat.name).shop.rule
+  @tell(edit tx, id, "Your rule: {wording.rule_line(rule)}")
 }
 
 fn Hall.give_up_seat(edit self, edit tx: Tx, id: SessionId) {
   seat = @sessions.at_to_edit(id).seat.take() else return
-  edit market = @markets.at_to_edit(seat.market)
-  market.sessions.retain((name, _) => name != seat.name)
-  if market.sessions.is_empty() { return @markets.remove(seat.market) }
+  edit room = @rooms.at_to_edit(seat.market)
+  room.game.remove_shop(seat.name)
+  room.sessions.retain((name, _) => name != seat.name)
+  if room.sessions.is_empty() { return @rooms.remove(seat.market) }
   @announce(edit tx, seat.market, "{seat.name} has left.")
 }
 
 fn Hall.announce(edit self, edit tx: Tx, market: Name, message: Str) {
-  for id in @markets.at(market).sessions.values() { @tell(edit tx, id, message) }
+  for id in @rooms.at(market).sessions.values() { @tell(edit tx, id, message) }
 }
 
 fn Hall.tell(edit self, edit tx: Tx, id: SessionId, message: Str) {

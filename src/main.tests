@@ -76,3 +76,24 @@ test "a shutdown doesn't wait for an idle player" with scenarios {
     expect receive("ann") == "The server is shutting down.\n"
   })
 }
+
+test "a newcomer is told the ceiling, and can read the help without a shop" with scenarios {
+  with_server(() => {
+    expect receive("ann").contains("The price ceiling is $1,000,000.00.")
+    expect send("ann", "help\n").starts_with("Commands\n")
+    expect send("ann", "about\n").starts_with("You run a pencil shop")
+    expect send("ann", "order 5\n").starts_with("Sorry. You have no shop yet.")
+  })
+}
+
+test "in the lobby, a player writes a whole rule that nobody else sees" with scenarios {
+  with_server(() => {
+    seat(["ann", "bob"])
+    _ = send("ann", "watch dearest\nadjust +10%\nfloor 1\ncap 50\norder 5\nempty close\n")
+    expect send("ann", "cap 0.99\n") == "Sorry. Your floor can't be above your cap.\n"
+    expect send("ann", "rule\n")
+      == "Your rule: watch dearest; adjust +10%; floor $1.00; cap $50.00; order 5; empty close\n"
+    expect send("bob", "rule\n")
+      == "Your rule: watch cheapest; adjust +0%; floor $0.50; cap $1,000,000.00; order 30; empty sell\n"
+  })
+}

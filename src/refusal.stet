@@ -11,4 +11,10 @@ pub table Refusal  | advice: Str {
   floor_above_cap  | "Your floor can't be above your cap."
   no_such_rival    | "You have no rival of that name."
   rivals_unsettled | "You can watch a shop by name once the game has started."
+  bad_watch        | "Watch cheapest, second cheapest, second dearest, dearest or shop NAME."
+  bad_adjustment   | "Adjust by a whole number from -50% to +100%, or from -100c to +100c."
+  bad_floor        | "A floor is from $0.01 to $5.00, in whole cents."
+  bad_cap          | "A cap is from $0.01 to $1,000,000.00, in whole cents."
+  bad_order        | "Order from 0 to 99 pencils."
+  bad_empty        | "Type empty sell, or empty close."
 }

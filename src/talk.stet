@@ -5,9 +5,9 @@ import tasks
 import server/listener
 import ./command
 import ./hall { SessionId, Shared }
+import ./help
 
 const max_line_size = 256
-const welcome = "Welcome to The Million Dollar Pencil. Type: join NAME\n"
 
 pub const options: listener.Options = listener.Options {
   idle_timeout: 2h,  // A player may only watch for a while.
@@ -27,7 +27,7 @@ fn disconnect(id: SessionId) {
 
 pub fn handle_connection(edit connection: listener.Connection) {
   visit = Visit { id: shared_state.change(Shared, (state, _) => state.connect()) }
-  connection.send(welcome)
+  connection.send("{help.welcome()}\n")
   loop {
     outbox = shared_state.change(Shared, (state, _) => state.take_outbox(visit.id))
     connection.send(outbox.text)

@@ -1,0 +1,37 @@
+import ./wording
+
+test "case and spaces don't matter, and the market can be left out" {
+  expect parse("  JOIN Ann ") == :join("ann", "main")
+  expect parse("join ann soho") == :join("ann", "soho")
+  expect parse("Watch second   cheapest") == :choose(:watch(:second_cheapest))
+  expect parse("join ann!") fails :bad_name
+  expect parse(each("", "join", "leave now", "dance")) fails :unknown_command
+}
+
+test "a clause can be typed back as it's printed" (clause: Clause) {
+  expect parse(wording.clause_line(clause)) == :choose(clause)
+}
+
+test "numbers can be typed more briefly" {
+  expect parse("adjust 10%") == :choose(:adjust(:percent(10)))
+  expect parse("floor 1.5") == :choose(:floor(1.5))
+  expect parse("cap 1000000") == :choose(:cap(1_000_000))
+}
+
+test "a value that's out of range, or a part of a cent, is refused" {
+  expect parse("watch {each("", "bob", "shop", "shop b b")}") fails :bad_watch
+  expect parse(
+    "adjust {each("10", "101%", "-51%", "101c", "-101c", "1.5%", "%")}"
+  ) fails :bad_adjustment
+  expect parse("floor {each("0", "5.01", "-1", "1.005", "")}") fails :bad_floor
+  expect parse(
+    "cap {each("0", "1000000.01", "2,50", "2.5,0", "99999999999999999999")}"
+  ) fails :bad_cap
+  expect parse("order {each("-1", "100", "2.5")}") fails :bad_order
+  expect parse("empty maybe") fails :bad_empty
+}
+
+test "no line makes the parser panic" (value: Text) {
+  keyword = each("", "join", "watch", "adjust", "floor", "cap", "order", "empty")
+  _ = parse("{keyword} {value}") catch _ { :help }
+}

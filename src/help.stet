@@ -1,0 +1,50 @@
+// The fixed texts that teach the game.
+import ./money { ceiling, dollars }
+
+pub fn welcome() -> Text {
+  """
+    Welcome to The Million Dollar Pencil. The price ceiling is {dollars(ceiling)}.
+    Type about to learn the game, help for the commands, or: join NAME
+    """
+}
+
+pub const commands = """
+  Commands
+    join NAME [MARKET]  open a shop; friends meet by naming the same market
+    rule                see your own rule
+    about               learn how the game works
+    leave, quit         give up your shop; quit also hangs up
+  Clauses of your rule
+    watch cheapest      whose price you start from; or dearest, second cheapest,
+                        second dearest, or (once the game is on) shop NAME
+    adjust +10%         what you add to it: -50% to +100%, or -100c to +100c
+    floor 1.50          the least that you charge, up to $5.00
+    cap 20              the most that you charge, up to the ceiling
+    order 30            pencils that you buy wholesale each Monday, 0 to 99
+    empty sell          when out of stock, sell anyway; or: empty close
+  """
+
+pub const about = """
+  You run a pencil shop, but you never set its price. Your secret rule does,
+  from a rival's price. Write any rule that you like in the lobby. After that,
+  you may change one clause in each round, and then a week is run.
+
+  Four times a day, all shops reprice from the same previous prices, to the
+  nearest cent, with half a cent going up. Prices start at $2.00, and prices
+  and stock carry over from week to week.
+
+  After each update, two customers come for each shop, with $1 to $6 to spend.
+  One is its regular, who only goes elsewhere if it's closed or too dear. The
+  other goes to the cheapest shop. Once a day, an office buyer takes the
+  cheapest pencil on offer, at any price.
+
+  Wholesale, each Monday's first pencil costs 4c, the second 8c, and so on: 30
+  cost $18.60, and 60 cost $73.20. A shop that sells with no stock must buy from
+  the cheapest rival that has some, at that rival's price, whatever it is.
+
+  Rules that watch each other can spiral. The circle behind a runaway is named,
+  and everyone sees its shops' watch and adjust clauses.
+
+  Each week you score a point for each rival that you out-earn. Most points
+  wins, and total profit breaks a tie.
+  """
