@@ -11,7 +11,11 @@ pub type Command =
   | about
   | join(name: Name, market: Name)
   | choose(Clause)
+  | undo
   | rule
+  | ready
+  | status
+  | history
   | leave
   | quit
 
@@ -23,7 +27,11 @@ pub fn parse(line: Str) -> Command fails Refusal {
     ["about"] => :about
     ["join", name] => :join(parse_name(name), parse_name(default_market))
     ["join", name, market] => :join(parse_name(name), parse_name(market))
+    ["undo"] => :undo
     ["rule"] => :rule
+    ["ready"] => :ready
+    ["status"] => :status
+    ["history"] => :history
     ["leave"] => :leave
     ["quit"] => :quit
     [keyword, ..] => :choose(parse_clause(keyword, words[1..].join(" ")))

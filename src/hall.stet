@@ -1,29 +1,38 @@
 // The state that all connections share: the markets, who sits where, and what each client has yet
 // to be sent. A change runs on a draft, so one that fails or panics leaves the state as it was.
+import random
 import shared_state { SharedState, Table, Tx, Visitor }
 import tasks
 import ./command { Command }
-import ./game { Game }
+import ./game { Game, Weeks }
 import ./help
 import ./name { Name }
 import ./refusal { Refusal }
-import ./wording
+import ./report
+import ./room { Member, Room, SessionId }
+import ./screens
+import ./week { Week }
 
 const max_outbox_size = 64 << 10  // A client that falls further behind than this is disconnected.
 const output_added = tasks.Notify.new()
 
-pub type SessionId = distinct Int
+pub data Settings { weeks: Weeks }
 
 // What a client has yet to be sent. If `is_last` is set, its connection ends after that.
 pub data Outbox { text: Text = "", is_last: Bool = false }
 
 data Seat { market: Name, name: Name }
-data Session { outbox: Outbox = Outbox {}, seat: Seat? = none }
-data Room { game: Game, sessions: Map<Name, SessionId> = Map() }
+
+data Session {
+  outbox: Outbox = Outbox {},
+  seat: Seat? = none,
+  last_week: Frozen<Week>? = none,  // so that `history` still works once the game is over
+}
 
 pub shared port Shared = SharedState<Hall>
 
 pub type Hall {
+  settings: Settings,
   sessions: Table<SessionId, Session> = Table(),
   rooms: Table<Name, Room> = Table(),  // by the name of the market
   sessions_opened: Int = 0,
@@ -34,7 +43,9 @@ fn Hall.visit_tables(edit self, edit visitor: Visitor) {
   @rooms.visit(edit visitor)
 }
 
-pub fn new() -> SharedState<Hall> { shared_state.new(Hall {}, Hall.visit_tables) }
+pub fn new(settings: Settings) -> SharedState<Hall> {
+  shared_state.new(Hall { settings }, Hall.visit_tables)
+}
 
 // This is woken whenever something is added to the session's outbox.
 pub fn output_signal(id: SessionId) -> tasks.Notify { output_added.derive(Int(id)) }
@@ -68,7 +79,20 @@ pub fn Hall.obey(edit self, edit tx: Tx, id: SessionId, command: Command) fails 
       @rooms.at_to_edit(seat.market).game.choose(seat.name, clause)
       @show_rule(edit tx, id)
     }
+    :undo => {
+      seat = @seat_of(id)
+      edit game = @rooms.at_to_edit(seat.market).game
+      if game.player(seat.name).change is none { fail Refusal.nothing_to_undo }
+      game.withdraw_change(seat.name)
+      @show_rule(edit tx, id)
+    }
     :rule => @show_rule(edit tx, id)
+    :ready => @mark_ready(edit tx, id)
+    :status => @tell(edit tx, id, screens.status(@rooms.at(@seat_of(id).market)))
+    :history => {
+      week = @sessions.at(id).last_week else fail Refusal.no_week_yet
+      @tell(edit tx, id, report.history(week.value))
+    }
     :leave => {
       seat = @seat_of(id)
       @give_up_seat(edit tx, id)
@@ -88,31 +112,88 @@ fn Hall.seat_of(self, id: SessionId) -> Seat fails Refusal {
 
 fn Hall.join(edit self, edit tx: Tx, id: SessionId, seat: Seat) fails Refusal {
   if @sessions.at(id).seat is not none { fail Refusal.already_seated }
-  edit room = @rooms.get_or_insert(seat.market, Room { game: Game(8) })
+  edit room = @rooms.get_or_insert(seat.market, Room { game: Game(@settings.weeks) })
   room.game.add_shop(seat.name)
-  room.sessions[seat.name] = id
+  room.members[seat.name] = Member { session: id }
   @sessions.at_to_edit(id).seat = seat
   @announce(edit tx, seat.market, "{seat.name} opens a shop in {seat.market}.")
+  @tell(edit tx, id, screens.status(@rooms.at(seat.market)))
   @show_rule(edit tx, id)
 }
 
 fn Hall.show_rule(edit self, edit tx: Tx, id: SessionId) fails Refusal {
   seat = @seat_of(id)
-  rule = @rooms.at(seat.market).game.player(seat.name).shop.rule
-  @tell(edit tx, id, "Your rule: {wording.rule_line(rule)}")
+  @tell(edit tx, id, screens.own_rule(@rooms.at(seat.market).game.player(seat.name)))
+}
+
+fn Hall.mark_ready(edit self, edit tx: Tx, id: SessionId) fails Refusal {
+  seat = @seat_of(id)
+  edit room = @rooms.at_to_edit(seat.market)
+  if room.game.players.size < 2 { fail Refusal.no_rivals }
+  edit member = room.members.get(seat.name) else panic("a seated session is a member")
+  if replace(edit member.is_ready, true) {
+    @tell(edit tx, id, "You are already ready.")
+  } else {
+    @announce(edit tx, seat.market, "{seat.name} is ready.")
+  }
+
+  @advance_if_ready(edit tx, seat.market)
 }
 
 fn Hall.give_up_seat(edit self, edit tx: Tx, id: SessionId) {
   seat = @sessions.at_to_edit(id).seat.take() else return
   edit room = @rooms.at_to_edit(seat.market)
-  room.game.remove_shop(seat.name)
-  room.sessions.retain((name, _) => name != seat.name)
-  if room.sessions.is_empty() { return @rooms.remove(seat.market) }
+  if not room.game.has_started { room.game.remove_shop(seat.name) }
+  room.members.retain((name, _) => name != seat.name)
+  if room.members.is_empty() { return @rooms.remove(seat.market) }
   @announce(edit tx, seat.market, "{seat.name} has left.")
+  @advance_if_ready(edit tx, seat.market)
+}
+
+fn Hall.advance_if_ready(edit self, edit tx: Tx, market: Name) {
+  edit room = @rooms.at_to_edit(market)
+  if not room.is_everyone_ready() { return }
+  if room.game.has_started { return @run_week(edit tx, market) }
+  if not room.game.can_start() { return }
+  room.game.start()
+  @open_round(edit tx, market)
+}
+
+fn Hall.open_round(edit self, edit tx: Tx, market: Name) {
+  @rooms.at_to_edit(market).open_round()
+  room = copy @rooms.at(market)
+  @announce(edit tx, market, "\n{screens.round(room)}")
+  for name, member in room.members {
+    @tell(edit tx, member.session, screens.own_rule(room.game.player(name)))
+  }
+}
+
+fn Hall.run_week(edit self, edit tx: Tx, market: Name) {
+  var rng = random.new(Random.bytes(8).load_le64(0))
+  edit played = @rooms.at_to_edit(market)
+  played.last_week = Frozen.of(played.game.run_week(edit rng))
+
+  room = copy @rooms.at(market)
+  for name, member in room.members { @show_last_week(edit tx, member.session, room, name) }
+  @announce(edit tx, market, "\n{screens.standings(room.game)}")
+  if not room.game.is_over() { return @open_round(edit tx, market) }
+
+  @announce(edit tx, market, "\n{screens.ending(room.game)}")
+  for id in room.sessions() { @sessions.at_to_edit(id).seat = none }
+  @rooms.remove(market)
+}
+
+fn Hall.show_last_week(edit self, edit tx: Tx, id: SessionId, room: Room, name: Name) {
+  week = room.last_week else return
+  stall =
+    week.market.stalls.first_where(each => each.shop.name == name) else panic("every shop traded")
+  @tell(edit tx, id, "\n=== Week {room.game.weeks_run} ===\n{report.summary(week.value)}")
+  @tell(edit tx, id, "\n{report.own_books(stall)}")
+  @sessions.at_to_edit(id).last_week = week
 }
 
 fn Hall.announce(edit self, edit tx: Tx, market: Name, message: Str) {
-  for id in @rooms.at(market).sessions.values() { @tell(edit tx, id, message) }
+  for id in @rooms.at(market).sessions() { @tell(edit tx, id, message) }
 }
 
 fn Hall.tell(edit self, edit tx: Tx, id: SessionId, message: Str) {

@@ -11,10 +11,14 @@ pub fn welcome() -> Text {
 pub const commands = """
   Commands
     join NAME [MARKET]  open a shop; friends meet by naming the same market
+    ready               start the game, or the week, once everyone has typed it
     rule                see your own rule
+    undo                take back this round's change
+    status              see the standings, and who isn't ready
+    history             see every price of the last week
     about               learn how the game works
     leave, quit         give up your shop; quit also hangs up
-  Clauses of your rule
+  Clauses of your rule (in a round, only the last one that you type counts)
     watch cheapest      whose price you start from; or dearest, second cheapest,
                         second dearest, or (once the game is on) shop NAME
     adjust +10%         what you add to it: -50% to +100%, or -100c to +100c

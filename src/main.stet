@@ -1,4 +1,4 @@
-// pencil --listen HOST:PORT
+// pencil --listen HOST:PORT [--weeks N]
 //
 // Serves The Million Dollar Pencil to clients that send and receive lines of text.
 
@@ -6,17 +6,19 @@ import cli
 import net
 import tasks
 import server/listener
+import ./game { Weeks }
 import ./hall { Shared }
 import ./talk
 
 data Options is cli.Cli {
   listen: net.Address,  // where players connect
+  weeks: Weeks = 8,     // how long a game is
 }
 
 // The exit code is 2 for a bad option, and 1 for any other failure.
 fn main() {
-  Options { listen: address } = cli.read<Options>("pencil")
-  with Shared = hall.new() {
+  Options { listen: address, weeks } = cli.read<Options>("pencil")
+  with Shared = hall.new(hall.Settings { weeks }) {
     has_listened = listener.serve(
       address.host,
       address.port,

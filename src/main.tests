@@ -4,7 +4,7 @@ import tasks
 import server/scenarios { checkpoint, close, send_sigterm, write_bytes }
 
 fn with_server(scenario: fn()) {
-  scenarios.run(main, settings: ["--listen", "127.0.0.1:8090"], scenario)
+  scenarios.run(main, settings: ["--listen", "127.0.0.1:8090", "--weeks", "3"], scenario)
 }
 
 // Sends text on the named connection, which stays open, and returns what arrives within a second.
@@ -21,6 +21,18 @@ fn seat(names: [Str]) {
   }
 
   for name in names { _ = receive(name) }
+}
+
+// Has each player type ready, and returns what the first is sent after the last has.
+fn all_ready(names: [Str]) -> Text {
+  replies = names.map(name => send(name, "ready\n"))
+  unread = names.map(name => receive(name))
+  replies[0] + unread[0]
+}
+
+fn start_game(names: [Str]) {
+  seat(names)
+  expect all_ready(names).contains("Round 1 of 3. The ceiling is $1,000,000.00.")
 }
 
 test "players hear who comes to their own market, and who goes" with scenarios {
@@ -95,5 +107,80 @@ test "in the lobby, a player writes a whole rule that nobody else sees" with sce
       == "Your rule: watch dearest; adjust +10%; floor $1.00; cap $50.00; order 5; empty close\n"
     expect send("bob", "rule\n")
       == "Your rule: watch cheapest; adjust +0%; floor $0.50; cap $1,000,000.00; order 30; empty sell\n"
+  })
+}
+
+test "a game runs from the lobby to a winner, and then frees its market" with scenarios {
+  with_server(() => {
+    start_game(["ann", "bob"])
+    expect send("cy", "join cy\n").contains("Sorry. A game is under way there.")
+    expect send("ann", "history\n") == "Sorry. No week has been run yet.\n"
+
+    _ = send("bob", "order 0\n")
+    first = all_ready(["ann", "bob"])
+    expect first.contains("=== Week 1 ===") and first.contains("No runaway this week.")
+    expect first.contains("Your books: ") and first.contains("Round 2 of 3.")
+
+    _ = send("ann", "adjust +100%\n")
+    second = all_ready(["ann", "bob"])
+    expect second.contains("Driven by the circle ann -> bob -> ann:")
+    expect not second.contains("order 0")
+
+    last = all_ready(["ann", "bob"])
+    expect last.contains(
+      "  bob: watch cheapest; adjust +0%; floor $0.50; cap $1,000,000.00; order 0;"
+    )
+    expect last.contains("Game over: ann wins!")
+    expect send("ann", "history\n").lines().size == 30
+    expect send("ann", "join ann\n").contains("Shops in the lobby: ann.")
+  })
+}
+
+test "a player gets one change in a round, and can take it back" with scenarios {
+  with_server(() => {
+    start_game(["ann", "bob"])
+    expect send("ann", "order 5\n").ends_with("order 30; empty sell\nYour secret change: order 5\n")
+    expect send("ann", "undo\n").ends_with("order 30; empty sell\n")
+    expect send("ann", "undo\n") == "Sorry. You haven't chosen a change in this round.\n"
+    _ = send("ann", "order 5\nempty close\n")
+    expect all_ready(["ann", "bob"]).ends_with("order 30; empty close\n")
+  })
+}
+
+test "a rival can't tell that a change was chosen" with scenarios {
+  with_server(() => {
+    start_game(["ann", "bob"])
+    before = send("bob", "status\nrule\n")
+    _ = send("ann", "watch shop bob\n")
+    expect send("bob", "status\nrule\n") == before
+  })
+}
+
+test "a game needs a rival, and doesn't wait for one who has left" with scenarios {
+  with_server(() => {
+    seat(["ann"])
+    expect send("ann", "ready\n").starts_with("Sorry. A game needs two shops or more.")
+    seat(["bob"])
+    _ = all_ready(["ann", "bob"])
+    expect send("ann", "ready\nready\n") == "ann is ready.\nYou are already ready.\n"
+    expect send("ann", "status\n").ends_with("Waiting for: bob\n")
+    _ = send("bob", "leave\n")
+    expect receive("ann").starts_with("bob has left.\n\n=== Week 1 ===\nPrices     ann    bob\n")
+  })
+}
+
+test "players who are ready at the same moment run one week, with all their changes"
+    with scenarios {
+  with_server(() => {
+    names: List<Str> = ["ann", "bob", "cy"]
+    start_game(names)
+    replies = simulate(only: [], () => {
+      tasks.map_index(3, i => send(names[i], "order {i}\nready\n"))
+    })
+
+    for i, name in names {
+      seen = replies[i] + receive(name)
+      expect seen.count("=== Week") == 1 and seen.ends_with("order {i}; empty sell\n")
+    }
   })
 }

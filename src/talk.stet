@@ -4,8 +4,9 @@ import shared_state
 import tasks
 import server/listener
 import ./command
-import ./hall { SessionId, Shared }
+import ./hall { Shared }
 import ./help
+import ./room { SessionId }
 
 const max_line_size = 256
 

@@ -1,0 +1,46 @@
+// Prints where a game stands.
+import ./game { Game, Player }
+import ./money { ceiling, dollars }
+import ./report
+import ./room { Room }
+import ./wording
+
+// Only the shop's owner may be shown this.
+pub fn own_rule(player: Player) -> Text {
+  rule = "Your rule: {wording.rule_line(player.shop.rule)}"
+  change = player.change else return rule
+  "{rule}\nYour secret change: {wording.clause_line(change)}"
+}
+
+pub fn status(room: Room) -> Text {
+  awaited = room.awaited()
+  waiting = if awaited.is_empty() { "" } else { "\nWaiting for: {awaited.join(", ")}" }
+  if room.game.has_started { return "{standings(room.game)}\n\n{round(room)}{waiting}" }
+
+  shops = room.game.players.map(player => player.shop.name).join(", ")
+  "Shops in the lobby: {shops}. Write your rule (see help), then type ready.{waiting}"
+}
+
+pub fn round(room: Room) -> Text {
+  "Round {room.game.weeks_run + 1} of {room.game.length}. The ceiling is {dollars(ceiling)}. "
+    + "Change one clause, or none, then type ready."
+}
+
+pub fn standings(game: Game) -> Text {
+  var rows: List<List<Text>> = [["Standings", "Points", "Total profit"]]
+  for player in game.standings() {
+    rows.push([player.shop.name, "{player.points}", dollars(player.profit)])
+  }
+
+  report.format_table(rows)
+}
+
+// This shows every rule, so it's only for a game that's over.
+pub fn ending(game: Game) -> Text {
+  proved require game.weeks_run >= game.length
+
+  rules = game.players.map(player => "  {player.shop.name}: {wording.rule_line(player.shop.rule)}")
+  leaders = game.leaders()
+  verdict = if leaders.size == 1 { "{leaders[0]} wins!" } else { "{leaders.join(" and ")} tie!" }
+  "The rules at the end:\n{rules.join("\n")}\n\nGame over: {verdict} To play again, type: join NAME"
+}
