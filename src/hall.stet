@@ -16,7 +16,8 @@ import ./week { Week }
 const max_outbox_size = 64 << 10  // A client that falls further behind than this is disconnected.
 const output_added = tasks.Notify.new()
 
-pub data Settings { weeks: Weeks }
+pub type RoundTime = Duration where 1s <= it <= 1h
+pub data Settings { weeks: Weeks, round_time: RoundTime }
 
 // What a client has yet to be sent. If `is_last` is set, its connection ends after that.
 pub data Outbox { text: Text = "", is_last: Bool = false }
@@ -88,7 +89,7 @@ pub fn Hall.obey(edit self, edit tx: Tx, id: SessionId, command: Command) fails 
     }
     :rule => @show_rule(edit tx, id)
     :ready => @mark_ready(edit tx, id)
-    :status => @tell(edit tx, id, screens.status(@rooms.at(@seat_of(id).market)))
+    :status => @tell(edit tx, id, screens.status(@rooms.at(@seat_of(id).market), Clock.monotonic()))
     :history => {
       week = @sessions.at(id).last_week else fail Refusal.no_week_yet
       @tell(edit tx, id, report.history(week.value))
@@ -117,7 +118,7 @@ fn Hall.join(edit self, edit tx: Tx, id: SessionId, seat: Seat) fails Refusal {
   room.members[seat.name] = Member { session: id }
   @sessions.at_to_edit(id).seat = seat
   @announce(edit tx, seat.market, "{seat.name} opens a shop in {seat.market}.")
-  @tell(edit tx, id, screens.status(@rooms.at(seat.market)))
+  @tell(edit tx, id, screens.status(@rooms.at(seat.market), Clock.monotonic()))
   @show_rule(edit tx, id)
 }
 
@@ -160,9 +161,10 @@ fn Hall.advance_if_ready(edit self, edit tx: Tx, market: Name) {
 }
 
 fn Hall.open_round(edit self, edit tx: Tx, market: Name) {
-  @rooms.at_to_edit(market).open_round()
+  now = Clock.monotonic()
+  @rooms.at_to_edit(market).open_round(now + @settings.round_time)
   room = copy @rooms.at(market)
-  @announce(edit tx, market, "\n{screens.round(room)}")
+  @announce(edit tx, market, "\n{screens.round(room, now)}")
   for name, member in room.members {
     @tell(edit tx, member.session, screens.own_rule(room.game.player(name)))
   }
@@ -179,7 +181,29 @@ fn Hall.run_week(edit self, edit tx: Tx, market: Name) {
   if not room.game.is_over() { return @open_round(edit tx, market) }
 
   @announce(edit tx, market, "\n{screens.ending(room.game)}")
-  for id in room.sessions() { @sessions.at_to_edit(id).seat = none }
+  @close_room(market)
+}
+
+pub fn Hall.late_markets(self, now: MonotonicTime) -> List<Name> {
+  @rooms.keys_where((_, room) => room.is_late(now))
+}
+
+// This tests the time again, since the players may have ended the round after it was found late.
+pub fn Hall.run_week_if_late(edit self, edit tx: Tx, market: Name) {
+  is_late = @rooms.get(market) is some(room) and room.is_late(Clock.monotonic())
+  if not is_late { return }
+  @announce(edit tx, market, "Time is up.")
+  @run_week(edit tx, market)
+}
+
+pub fn Hall.abandon(edit self, edit tx: Tx, market: Name) {
+  if not @rooms.has(market) { return }
+  @announce(edit tx, market, "The server failed to run this week, so the game is abandoned.")
+  @close_room(market)
+}
+
+fn Hall.close_room(edit self, market: Name) {
+  for id in @rooms.at(market).sessions() { @sessions.at_to_edit(id).seat = none }
   @rooms.remove(market)
 }
 

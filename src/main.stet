@@ -1,4 +1,4 @@
-// pencil --listen HOST:PORT [--weeks N]
+// pencil --listen HOST:PORT [--weeks N] [--round-time DURATION]
 //
 // Serves The Million Dollar Pencil to clients that send and receive lines of text.
 
@@ -7,18 +7,20 @@ import net
 import tasks
 import server/listener
 import ./game { Weeks }
-import ./hall { Shared }
+import ./hall { RoundTime, Shared }
 import ./talk
+import ./timer
 
 data Options is cli.Cli {
-  listen: net.Address,  // where players connect
-  weeks: Weeks = 8,     // how long a game is
+  listen: net.Address,         // where players connect
+  weeks: Weeks = 8,            // how long a game is
+  round_time: RoundTime = 3m,  // how long a round waits for the players
 }
 
 // The exit code is 2 for a bad option, and 1 for any other failure.
 fn main() {
-  Options { listen: address, weeks } = cli.read<Options>("pencil")
-  with Shared = hall.new(hall.Settings { weeks }) {
+  Options { listen: address, weeks, round_time } = cli.read<Options>("pencil")
+  with Shared = hall.new(hall.Settings { weeks, round_time }) {
     has_listened = listener.serve(
       address.host,
       address.port,
@@ -26,6 +28,7 @@ fn main() {
       port => Console.line("listening on {address.line_with_port(port)}"),
       connection => talk.handle_connection(edit connection),
       talk.send_goodbye,
+      background: timer.end_late_rounds,
     )
     if not has_listened { tasks.quit(1) }
   }

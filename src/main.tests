@@ -1,7 +1,7 @@
 // These tests run the real main on a simulated network and clock, so a wait takes no time and a
 // race can be repeated.
 import tasks
-import server/scenarios { checkpoint, close, send_sigterm, write_bytes }
+import server/scenarios { checkpoint, close, send_sigterm, wait, write_bytes }
 
 fn with_server(scenario: fn()) {
   scenarios.run(main, settings: ["--listen", "127.0.0.1:8090", "--weeks", "3"], scenario)
@@ -182,5 +182,32 @@ test "players who are ready at the same moment run one week, with all their chan
       seen = replies[i] + receive(name)
       expect seen.count("=== Week") == 1 and seen.ends_with("order {i}; empty sell\n")
     }
+  })
+}
+
+test "when time is up, the week runs with the changes chosen so far" with scenarios {
+  with_server(() => {
+    start_game(["ann", "bob"])
+    _ = send("ann", "order 5\n")
+    wait(170s)
+    expect receive("ann") == ""
+    wait(10s)
+    seen = receive("ann")
+    expect seen.starts_with("Time is up.\n\n=== Week 1 ===") and seen.count("=== Week") == 1
+    expect seen.contains("You have 180 seconds") and seen.ends_with("order 5; empty sell\n")
+  })
+}
+
+test "a round that ends early leaves the next its full time, and a lobby has no limit"
+    with scenarios {
+  with_server(() => {
+    seat(["ann", "bob"])
+    wait(4m)
+    expect receive("ann") == ""
+    _ = all_ready(["ann", "bob"])
+    wait(2m)
+    expect all_ready(["ann", "bob"]).contains("Round 2 of 3.")
+    wait(2m)
+    expect receive("ann") == ""
   })
 }

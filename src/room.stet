@@ -9,7 +9,12 @@ pub type SessionId = distinct Int
 pub data Member { session: SessionId, is_ready: Bool = false }
 
 // A shop whose owner has left a game has no member, and trades on by its rule.
-pub data Room { game: Game, members: Map<Name, Member> = Map(), last_week: Frozen<Week>? = none }
+pub data Room {
+  game: Game,
+  members: Map<Name, Member> = Map(),
+  deadline: MonotonicTime? = none,  // of the round, since a lobby has none
+  last_week: Frozen<Week>? = none,
+}
 
 pub fn Room.sessions(self) -> List<SessionId> { @members.map((_, member) => member.session) }
 
@@ -19,6 +24,9 @@ pub fn Room.awaited(self) -> List<Name> {
 
 pub fn Room.is_everyone_ready(self) -> Bool { @awaited().is_empty() }
 
-pub fn Room.open_round(edit self) {
+pub fn Room.is_late(self, now: MonotonicTime) -> Bool { @deadline is some(end) and now >= end }
+
+pub fn Room.open_round(edit self, deadline: MonotonicTime) {
+  @deadline = deadline
   for _, edit member in @members { member.is_ready = false }
 }

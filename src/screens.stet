@@ -12,18 +12,22 @@ pub fn own_rule(player: Player) -> Text {
   "{rule}\nYour secret change: {wording.clause_line(change)}"
 }
 
-pub fn status(room: Room) -> Text {
+pub fn status(room: Room, now: MonotonicTime) -> Text {
   awaited = room.awaited()
   waiting = if awaited.is_empty() { "" } else { "\nWaiting for: {awaited.join(", ")}" }
-  if room.game.has_started { return "{standings(room.game)}\n\n{round(room)}{waiting}" }
+  if room.game.has_started {
+    return "{standings(room.game)}\n\n{round(room, now)}{waiting}"
+  }
 
   shops = room.game.players.map(player => player.shop.name).join(", ")
   "Shops in the lobby: {shops}. Write your rule (see help), then type ready.{waiting}"
 }
 
-pub fn round(room: Room) -> Text {
-  "Round {room.game.weeks_run + 1} of {room.game.length}. The ceiling is {dollars(ceiling)}. "
-    + "Change one clause, or none, then type ready."
+pub fn round(room: Room, now: MonotonicTime) -> Text {
+  deadline = room.deadline else panic("a round has a deadline")
+  seconds_left = max((deadline - now).ms().ceil_div(1000), 0)
+  "Round {room.game.weeks_run + 1} of {room.game.length}. The ceiling is {dollars(ceiling)}.\n"
+    + "You have {seconds_left.with_noun("second")} to change one clause, or none, and type ready."
 }
 
 pub fn standings(game: Game) -> Text {

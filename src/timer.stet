@@ -1,0 +1,20 @@
+// Runs the week of any round whose time is up, so that one idle player can't stall a game.
+import shared_state
+import tasks
+import ./hall { Shared }
+
+pub fn end_late_rounds() {
+  while tasks.sleep(1s) is :woke {
+    for market in shared_state.read(Shared, state => state.late_markets(Clock.monotonic())) {
+      tasks.isolated(() => {
+        shared_state.change(Shared, (state, tx) => state.run_week_if_late(edit tx, market))
+      }) catch why {
+        if tasks.is_canceled() { return }
+
+        // Left alone, this game would fail again every second.
+        Log.line("the week in {market} couldn't be run: {why}")
+        shared_state.change(Shared, (state, tx) => state.abandon(edit tx, market))
+      }
+    }
+  }
+}
