@@ -10,6 +10,7 @@ pub type Command =
   | help
   | about
   | join(name: Name, market: Name)
+  | resume(market: Name, name: Name, key: Text)
   | choose(Clause)
   | undo
   | rule
@@ -27,6 +28,7 @@ pub fn parse(line: Str) -> Command fails Refusal {
     ["about"] => :about
     ["join", name] => :join(parse_name(name), parse_name(default_market))
     ["join", name, market] => :join(parse_name(name), parse_name(market))
+    ["resume", market, name, key] => :resume(parse_name(market), parse_name(name), key)
     ["undo"] => :undo
     ["rule"] => :rule
     ["ready"] => :ready

@@ -1,5 +1,6 @@
 // The state that all connections share: the markets, who sits where, and what each client has yet
 // to be sent. A change runs on a draft, so one that fails or panics leaves the state as it was.
+import codec
 import random
 import shared_state { SharedState, Table, Tx, Visitor }
 import tasks
@@ -14,6 +15,7 @@ import ./screens
 import ./week { Week }
 
 const max_outbox_size = 64 << 10  // A client that falls further behind than this is disconnected.
+const roomy_market_count = 1000   // Past this, a new market replaces a deserted one.
 const output_added = tasks.Notify.new()
 
 pub type RoundTime = Duration where 1s <= it <= 1h
@@ -58,8 +60,17 @@ pub fn Hall.connect(edit self) -> SessionId {
   id
 }
 
+// A seat in a game is kept for the player's return, and one in a lobby isn't.
 pub fn Hall.disconnect(edit self, edit tx: Tx, id: SessionId) {
-  @give_up_seat(edit tx, id)
+  seat = copy @sessions.at(id).seat
+  if seat is some(kept) and @rooms.at(kept.market).game.has_started {
+    @member_at(kept).session = none
+    @announce(edit tx, kept.market, "{kept.name} has lost the connection.")
+    @advance_if_ready(edit tx, kept.market)
+  } else {
+    @give_up_seat(edit tx, id)
+  }
+
   @sessions.remove(id)
 }
 
@@ -75,6 +86,7 @@ pub fn Hall.obey(edit self, edit tx: Tx, id: SessionId, command: Command) fails 
     :help => @tell(edit tx, id, help.commands)
     :about => @tell(edit tx, id, help.about)
     :join(name, market) => @join(edit tx, id, Seat { market, name })
+    :resume(market, name, key) => @resume(edit tx, id, Seat { market, name }, key)
     :choose(clause) => {
       seat = @seat_of(id)
       @rooms.at_to_edit(seat.market).game.choose(seat.name, clause)
@@ -101,8 +113,7 @@ pub fn Hall.obey(edit self, edit tx: Tx, id: SessionId, command: Command) fails 
     }
     :quit => {
       @give_up_seat(edit tx, id)
-      @tell(edit tx, id, "Goodbye.")
-      @sessions.at_to_edit(id).outbox.is_last = true
+      @hang_up(edit tx, id, "Goodbye.")
     }
   }
 }
@@ -111,14 +122,48 @@ fn Hall.seat_of(self, id: SessionId) -> Seat fails Refusal {
   @sessions.at(id).seat else fail Refusal.not_seated
 }
 
+fn Hall.member_at(edit self, seat: Seat) -> edit Member {
+  @rooms.at_to_edit(seat.market).members.get(seat.name) else panic("a seat has a member")
+}
+
 fn Hall.join(edit self, edit tx: Tx, id: SessionId, seat: Seat) fails Refusal {
   if @sessions.at(id).seat is not none { fail Refusal.already_seated }
+  if not @rooms.has(seat.market) { @make_space_for_a_market() }
   edit room = @rooms.get_or_insert(seat.market, Room { game: Game(@settings.weeks) })
   room.game.add_shop(seat.name)
-  room.members[seat.name] = Member { session: id }
+  room.members[seat.name] = Member { session: id, key: codec.hex(Random.bytes(16)) }
   @sessions.at_to_edit(id).seat = seat
   @announce(edit tx, seat.market, "{seat.name} opens a shop in {seat.market}.")
   @tell(edit tx, id, screens.status(@rooms.at(seat.market), Clock.monotonic()))
+  @show_rule(edit tx, id)
+}
+
+// The listener limits how many markets have someone connected, and this limits the rest.
+fn Hall.make_space_for_a_market(edit self) {
+  if @rooms.size() < roomy_market_count { return }
+  deserted = @rooms.keys_where((_, room) => room.is_deserted())
+  market = deserted.min_by(each => @rooms.at(each).game.weeks_run) else return
+  @rooms.remove(market)
+}
+
+fn Hall.resume(edit self, edit tx: Tx, id: SessionId, seat: Seat, key: Str) fails Refusal {
+  if @sessions.at(id).seat is not none { fail Refusal.already_seated }
+  is_owner = @rooms.get(seat.market) is some(room)
+    and room.members.get(seat.name) is some(member)
+    and member.has_key(key)
+  if not is_owner { fail Refusal.wrong_key }
+
+  // The server may not have noticed yet that the old connection is dead.
+  if replace(edit @member_at(seat).session, id) is some(previous) {
+    @sessions.at_to_edit(previous).seat = none
+    @hang_up(edit tx, previous, "Your shop has been resumed on another connection.")
+  }
+
+  @sessions.at_to_edit(id).seat = seat
+  @announce(edit tx, seat.market, "{seat.name} is back.")
+  resumed = copy @rooms.at(seat.market)
+  @show_last_week(edit tx, id, resumed, seat.name)
+  @tell(edit tx, id, "\n{screens.status(resumed, Clock.monotonic())}")
   @show_rule(edit tx, id)
 }
 
@@ -129,10 +174,8 @@ fn Hall.show_rule(edit self, edit tx: Tx, id: SessionId) fails Refusal {
 
 fn Hall.mark_ready(edit self, edit tx: Tx, id: SessionId) fails Refusal {
   seat = @seat_of(id)
-  edit room = @rooms.at_to_edit(seat.market)
-  if room.game.players.size < 2 { fail Refusal.no_rivals }
-  edit member = room.members.get(seat.name) else panic("a seated session is a member")
-  if replace(edit member.is_ready, true) {
+  if @rooms.at(seat.market).game.players.size < 2 { fail Refusal.no_rivals }
+  if replace(edit @member_at(seat).is_ready, true) {
     @tell(edit tx, id, "You are already ready.")
   } else {
     @announce(edit tx, seat.market, "{seat.name} is ready.")
@@ -157,6 +200,11 @@ fn Hall.advance_if_ready(edit self, edit tx: Tx, market: Name) {
   if room.game.has_started { return @run_week(edit tx, market) }
   if not room.game.can_start() { return }
   room.game.start()
+  for name, member in copy room.members {
+    id = member.session else continue
+    @tell(edit tx, id, "If you lose the connection, type: resume {market} {name} {member.key}")
+  }
+
   @open_round(edit tx, market)
 }
 
@@ -166,7 +214,8 @@ fn Hall.open_round(edit self, edit tx: Tx, market: Name) {
   room = copy @rooms.at(market)
   @announce(edit tx, market, "\n{screens.round(room, now)}")
   for name, member in room.members {
-    @tell(edit tx, member.session, screens.own_rule(room.game.player(name)))
+    id = member.session else continue
+    @tell(edit tx, id, screens.own_rule(room.game.player(name)))
   }
 }
 
@@ -176,7 +225,11 @@ fn Hall.run_week(edit self, edit tx: Tx, market: Name) {
   played.last_week = Frozen.of(played.game.run_week(edit rng))
 
   room = copy @rooms.at(market)
-  for name, member in room.members { @show_last_week(edit tx, member.session, room, name) }
+  for name, member in room.members {
+    id = member.session else continue
+    @show_last_week(edit tx, id, room, name)
+  }
+
   @announce(edit tx, market, "\n{screens.standings(room.game)}")
   if not room.game.is_over() { return @open_round(edit tx, market) }
 
@@ -218,6 +271,11 @@ fn Hall.show_last_week(edit self, edit tx: Tx, id: SessionId, room: Room, name: 
 
 fn Hall.announce(edit self, edit tx: Tx, market: Name, message: Str) {
   for id in @rooms.at(market).sessions() { @tell(edit tx, id, message) }
+}
+
+fn Hall.hang_up(edit self, edit tx: Tx, id: SessionId, message: Str) {
+  @tell(edit tx, id, message)
+  @sessions.at_to_edit(id).outbox.is_last = true
 }
 
 fn Hall.tell(edit self, edit tx: Tx, id: SessionId, message: Str) {

@@ -16,6 +16,8 @@ pub const commands = """
     undo                take back this round's change
     status              see the standings, and who isn't ready
     history             see every price of the last week
+    resume MARKET NAME KEY
+                        return to your shop after losing the connection
     about               learn how the game works
     leave, quit         give up your shop; quit also hangs up
   Clauses of your rule (in a round, only the last one that you type counts)

@@ -30,9 +30,14 @@ fn all_ready(names: [Str]) -> Text {
   replies[0] + unread[0]
 }
 
-fn start_game(names: [Str]) {
+// Returns the line with which the first player can resume.
+fn start_game(names: [Str]) -> ignorable Text {
   seat(names)
-  expect all_ready(names).contains("Round 1 of 3. The ceiling is $1,000,000.00.")
+  seen = all_ready(names)
+  expect seen.contains("Round 1 of 3. The ceiling is $1,000,000.00.")
+  expect seen.count("resume") == 1
+  rest = seen.cut_text("resume").1 else panic("a key is given out")
+  "resume{rest.lines()[0]}\n"
 }
 
 test "players hear who comes to their own market, and who goes" with scenarios {
@@ -209,5 +214,61 @@ test "a round that ends early leaves the next its full time, and a lobby has no 
     expect all_ready(["ann", "bob"]).contains("Round 2 of 3.")
     wait(2m)
     expect receive("ann") == ""
+  })
+}
+
+test "a game goes on without a player who is cut off, who can then catch up" with scenarios {
+  with_server(() => {
+    resume = start_game(["ann", "bob"])
+    _ = send("ann", "order 5\n")
+    _ = send("bob", "ready\n")
+    close("ann")
+    expect receive("bob").starts_with("ann has lost the connection.\n\n=== Week 1 ===")
+
+    seen = send("ann", resume)
+    expect seen.contains("=== Week 1 ===") and seen.ends_with("order 5; empty sell\n")
+    expect receive("bob") == "ann is back.\n"
+    expect send("bob", "ready\n") == "bob is ready.\n"
+  })
+}
+
+test "a key opens only its own shop, and a wrong one ends the connection" with scenarios {
+  with_server(() => {
+    resume = start_game(["ann", "bob"])
+    attempt = each("resume main ann 0\n", resume.replace("ann", "bob"), resume.replace("main", "x"))
+    reply = write_bytes("thief", attempt, 1s)
+    expect reply.bytes().ends_with("Sorry. No game here has that shop and key.\n")
+    expect reply.is_closed()
+    expect receive("ann") == "" and receive("bob") == ""
+  })
+}
+
+test "of connections that resume one shop at once, one keeps it" with scenarios {
+  with_server(() => {
+    resume = start_game(["ann", "bob"])
+    replies = simulate(only: [], () => tasks.map_index(3, i => send("c{i}", resume)))
+    expect receive("ann") == "Your shop has been resumed on another connection.\n"
+    expect replies.count(reply => reply.contains("resumed on another connection")) == 2
+    expect send("bob", "status\n").ends_with("Waiting for: ann, bob\n")
+  })
+}
+
+test "a deserted game goes at the clock's pace, and then frees its market" with scenarios {
+  with_server(() => {
+    resume = start_game(["ann", "bob"])
+    close("ann")
+    close("bob")
+    wait(4m)
+    expect send("ann", resume).contains("Round 2 of 3.")
+    close("ann")
+    wait(6m)
+    seat(["ann"])
+  })
+}
+
+test "a key is no use once its owner has left" with scenarios {
+  with_server(() => {
+    resume = start_game(["ann", "bob"])
+    expect send("ann", "leave\n{resume}").ends_with("No game here has that shop and key.\n")
   })
 }

@@ -20,4 +20,5 @@ pub table Refusal  | advice: Str {
   no_rivals        | "A game needs two shops or more."
   no_week_yet      | "No week has been run yet."
   nothing_to_undo  | "You haven't chosen a change in this round."
+  wrong_key        | "No game here has that shop and key."
 }

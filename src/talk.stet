@@ -43,6 +43,7 @@ pub fn handle_connection(edit connection: listener.Connection) {
 
     run_line(visit.id, line.utf8_lossy()) catch refusal {
       connection.send("Sorry. {refusal.advice}\n")
+      if refusal is :wrong_key { return }
     }
   }
 }
