@@ -11,6 +11,7 @@ pub type Command =
   | about
   | join(name: Name, market: Name)
   | resume(market: Name, name: Name, key: Text)
+  | add_bot
   | choose(Clause)
   | undo
   | rule
@@ -29,6 +30,7 @@ pub fn parse(line: Str) -> Command fails Refusal {
     ["join", name] => :join(parse_name(name), parse_name(default_market))
     ["join", name, market] => :join(parse_name(name), parse_name(market))
     ["resume", market, name, key] => :resume(parse_name(market), parse_name(name), key)
+    ["bot"] => :add_bot
     ["undo"] => :undo
     ["rule"] => :rule
     ["ready"] => :ready

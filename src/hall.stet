@@ -87,6 +87,12 @@ pub fn Hall.obey(edit self, edit tx: Tx, id: SessionId, command: Command) fails 
     :about => @tell(edit tx, id, help.about)
     :join(name, market) => @join(edit tx, id, Seat { market, name })
     :resume(market, name, key) => @resume(edit tx, id, Seat { market, name }, key)
+    :add_bot => {
+      market = @seat_of(id).market
+      var rng = fresh_rng()
+      name = @rooms.at_to_edit(market).add_bot(edit rng)
+      @announce(edit tx, market, "{name}, a computer rival, opens a shop in {market}.")
+    }
     :choose(clause) => {
       seat = @seat_of(id)
       @rooms.at_to_edit(seat.market).game.choose(seat.name, clause)
@@ -219,10 +225,11 @@ fn Hall.open_round(edit self, edit tx: Tx, market: Name) {
   }
 }
 
+fn fresh_rng() -> random.Rng { random.new(Random.bytes(8).load_le64(0)) }
+
 fn Hall.run_week(edit self, edit tx: Tx, market: Name) {
-  var rng = random.new(Random.bytes(8).load_le64(0))
-  edit played = @rooms.at_to_edit(market)
-  played.last_week = Frozen.of(played.game.run_week(edit rng))
+  var rng = fresh_rng()
+  @rooms.at_to_edit(market).run_week(edit rng)
 
   room = copy @rooms.at(market)
   for name, member in room.members {

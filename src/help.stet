@@ -11,6 +11,7 @@ pub fn welcome() -> Text {
 pub const commands = """
   Commands
     join NAME [MARKET]  open a shop; friends meet by naming the same market
+    bot                 add a computer rival, in the lobby
     ready               start the game, or the week, once everyone has typed it
     rule                see your own rule
     undo                take back this round's change

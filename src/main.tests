@@ -272,3 +272,21 @@ test "a key is no use once its owner has left" with scenarios {
     expect send("ann", "leave\n{resume}").ends_with("No game here has that shop and key.\n")
   })
 }
+
+test "one player can play a whole game against bots" with scenarios {
+  with_server(() => {
+    seat(["bot1"])
+    expect send("bot1", "bot\n") == "bot2, a computer rival, opens a shop in main.\n"
+    expect send("bot1", "bot\n".repeat(7)).count("That market is full") == 1
+    expect send("bot1", "ready\nbot\n").contains("Sorry. A game is under way there.")
+    seen = send("bot1", "ready\n".repeat(3))
+    expect seen.count("=== Week") == 3 and seen.contains("Game over: ")
+  })
+}
+
+test "bots don't keep a market open once its players have left" with scenarios {
+  with_server(() => {
+    _ = send("ann", "join ann\nbot\nready\nleave\n")
+    expect send("ann", "join ann\n").contains("Shops in the lobby: ann.")
+  })
+}

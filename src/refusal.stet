@@ -17,7 +17,7 @@ pub table Refusal  | advice: Str {
   bad_cap          | "A cap is from $0.01 to $1,000,000.00, in whole cents."
   bad_order        | "Order from 0 to 99 pencils."
   bad_empty        | "Type empty sell, or empty close."
-  no_rivals        | "A game needs two shops or more."
+  no_rivals        | "A game needs two shops or more. Wait for a friend, or type bot."
   no_week_yet      | "No week has been run yet."
   nothing_to_undo  | "You haven't chosen a change in this round."
   wrong_key        | "No game here has that shop and key."

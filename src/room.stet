@@ -1,7 +1,10 @@
 // A market as the server keeps it: its game, and the people who are playing it.
+import random { Rng }
 import sha256
+import ./bot
 import ./game { Game }
 import ./name { Name }
+import ./refusal { Refusal }
 import ./week { Week }
 
 // One connection.
@@ -19,6 +22,7 @@ pub fn Member.has_key(self, key: Str) -> Bool { sha256.constant_time_eq(@key, ke
 pub data Room {
   game: Game,
   members: Map<Name, Member> = Map(),
+  bots: List<Name> = [],
   deadline: MonotonicTime? = none,  // of the round, since a lobby has none
   last_week: Frozen<Week>? = none,
 }
@@ -44,4 +48,26 @@ pub fn Room.is_late(self, now: MonotonicTime) -> Bool { @deadline is some(end) a
 pub fn Room.open_round(edit self, deadline: MonotonicTime) {
   @deadline = deadline
   for _, edit member in @members { member.is_ready = false }
+}
+
+pub fn Room.add_bot(edit self, edit rng: Rng) -> Name fails Refusal {
+  var number = 1
+  while @game.has_shop("bot{number}") { number += 1 }
+  name: Name = "bot{number}"
+  @game.add_shop(name, bot.opening_rule(edit rng))
+  @bots.push(name)
+  name
+}
+
+// The bots choose their next changes as soon as they've seen the week.
+pub fn Room.run_week(edit self, edit rng: Rng) {
+  week = @game.run_week(edit rng)
+  for stall in week.market.stalls {
+    if not @bots.has(stall.shop.name) { continue }
+    @game.choose(stall.shop.name, bot.next_change(stall, edit rng)) catch _ {
+      panic("a bot's change is allowed")
+    }
+  }
+
+  @last_week = Frozen.of(week)
 }

@@ -20,7 +20,8 @@ pub fn status(room: Room, now: MonotonicTime) -> Text {
   }
 
   shops = room.game.players.map(player => player.shop.name).join(", ")
-  "Shops in the lobby: {shops}. Write your rule (see help), then type ready.{waiting}"
+  "Shops in the lobby: {shops}.\n"
+    + "Write your rule (see help), type bot for a computer rival, and then type ready.{waiting}"
 }
 
 pub fn round(room: Room, now: MonotonicTime) -> Text {

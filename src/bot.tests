@@ -1,0 +1,30 @@
+import ./game { Game }
+import ./runaway
+import ./samples { Sketches, week_of }
+
+test "a bot's change is always one that a player could make" (sketches: Sketches, seed: Int) {
+  var rng = random.new(seed)
+  for stall in week_of(sketches.shops()).market.stalls {
+    expect stall.shop.rule.amended(next_change(stall, edit rng)) is not none
+  }
+}
+
+test "games among four bots have a mix of calm weeks, runaways and squeezes" {
+  var rng = random.new(1), runaways = 0, squeezes = 0, millions = 0
+  for _ in 0..25 {
+    var game = Game(8)
+    for i in 0..4 { game.add_shop("bot{i}", opening_rule(edit rng)) }
+    game.start()
+    while not game.is_over() {
+      week = game.run_week(edit rng)
+      stalls = week.market.stalls
+      for stall in stalls { game.choose(stall.shop.name, next_change(stall, edit rng)) }
+      if not runaway.find(week).is_empty() { runaways += 1 }
+      if stalls.any(stall => stall.books.paid_to_rivals > stall.books.takings) { squeezes += 1 }
+      if stalls.any(stall => stall.shop.price == money.ceiling) { millions += 1 }
+    }
+  }
+
+  // These are out of 200 weeks.
+  expect 40 < runaways < 160 and 10 < squeezes < 100 and 2 < millions < 100
+}
