@@ -29,3 +29,78 @@ test "a client that stops reading is cut off, and its outbox stops growing" {
   expect outbox.is_last and outbox.text.ends_with("You fell too far behind.\n")
   expect outbox.text.size < max_outbox_size + 100
 }
+
+type Client = Int where 0 <= it <= 2
+
+type Move =
+  | join
+  | join_elsewhere
+  | bot
+  | order
+  | watch
+  | undo
+  | ready
+  | history
+  | leave
+  | resume
+  | drop
+  | timeout
+
+// Types the move's command, where it has one, for the client whose shop is called `name`.
+fn Hall.make_move(edit self, id: SessionId, name: Name, move: Move) fails Refusal {
+  var tx = Tx.for_test()
+  line = match move {
+    :join => "join {name}"
+    :join_elsewhere => "join {name} soho"
+    :order => "order 77"
+    :watch => "watch shop p0"
+    :resume => "resume main p0 {@rooms.get("main")?.members.get("p0")?.key else "0"}"
+    :bot | :undo | :ready | :history | :leave => move.name
+    :drop => return @disconnect(edit tx, id)
+    :timeout => {
+      if @rooms.get("main") is some(room) and room.game.has_started { @run_week(edit tx, "main") }
+      return
+    }
+  }
+
+  @obey(edit tx, id, command.parse(line))
+}
+
+test "whatever clients do, seats and members agree, and a rule stays its owner's" (
+  steps: List<(Client, Move)>,
+  starts_in_a_game: Bool,
+) {
+  var hall = empty_hall()
+  var ids = [hall.visit(["join p0"]), hall.visit(["join p1", "ready"]), hall.visit([])]
+  if starts_in_a_game { hall.make_move(ids[0], "p0", :ready) }
+  for (client, move) in steps {
+    for id in ids { _ = hall.take_outbox(id) }
+    var draft = copy hall
+    draft.make_move(ids[client], "p{client}", move) catch _ { continue }
+    if move is :drop { ids[client] = draft.connect() }
+
+    if move is :order | :watch | :undo {
+      expect ids.all(id => id == ids[client] or not draft.has_output(id))
+      seat = hall.seat_of(ids[client])
+      for was in hall.rooms.at(seat.market).game.players {
+        if was.shop.name == seat.name { continue }
+        expect draft.rooms.at(seat.market).game.player(was.shop.name) == was
+      }
+    }
+
+    hall = draft
+    for id in ids {
+      seat = hall.sessions.at(id).seat else continue
+      expect hall.rooms.at(seat.market).members.get(seat.name)?.session == id
+    }
+
+    hall.rooms.each((market, room) => {
+      expect not room.members.is_empty() and not room.game.is_over()
+      for name, member in room.members {
+        expect room.game.has_shop(name)
+        id = member.session else continue
+        expect hall.sessions.at(id).seat == Seat { market, name }
+      }
+    })
+  }
+}
