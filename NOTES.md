@@ -18,3 +18,25 @@
 5. Nobody changes more than one clause in a round, and nobody changes my rule but me.
 6. Nobody is shown my rule or my change, except as the report of a runaway or the game's end shows it.
 7. A circle is blamed for a runaway only if its shops really took their prices from one another.
+
+## Other rules
+- A runaway is a price that at least doubles, or halves, within one week, by going round a circle of
+  shops at least twice. A jump forced by a floor or a cap isn't one, and nor is sitting at the ceiling.
+- Ties between equally cheap sellers or suppliers go by lot, as does which of two equally priced
+  rivals a shop is said to have followed.
+- A shop's only rival is also its second cheapest and second dearest. A closed shop's price still
+  counts in its rivals' rules.
+- When no shop has a pencil left, nothing is sold. Profit can go below zero without limit, and stock
+  left at the end is worth nothing.
+- A floor above the cap is refused. A player can still alter their change after typing `ready`, until
+  the week runs. When a round's time is up, the changes chosen so far apply.
+- A lobby has no time limit, and nobody can join a game that has started.
+- A player who leaves a game can't return, and their shop trades on by its rule. A market closes when
+  its game ends or its last player leaves.
+- A player who is cut off from a game isn't waited for, and can return with the `resume` line that
+  they got at its start, which hangs up their old connection. In a lobby, they lose their seat.
+- A game with nobody connected goes on by the clock. Once there are 1,000 markets, a new one replaces
+  such a game.
+- A mistyped command gets advice. The server hangs up after a wrong key, a line of over 256 bytes,
+  two hours of silence, five minutes' pause within a line, or 64 KB of output that's waiting to be sent.
+- Names are 1 to 12 ASCII letters or digits, and all input is read as lower case.
