@@ -5,7 +5,7 @@ import ./market { Shop }
 import ./money { Usd }
 import ./name { Name }
 import ./refusal { Refusal }
-import ./rule { Clause, Rule, clauses_changed }
+import ./rule { Clause, Rule, clauses_changed, is_amendment, puts_floor_above_cap }
 import ./week { Week }
 
 pub const max_shops = 8
@@ -31,6 +31,10 @@ pub type Game {
   pub readonly has_started: Bool = false,
   pub readonly weeks_run: Size = 0,
 }
+  // A name stands for one shop.
+  claim every i, a in @players {
+    every j, b in @players { i == j or a.shop.name != b.shop.name }
+  }
   // Once a game has started, a rule changes only as a week is run, and then by one clause at most.
   claim every method {
     if (old self).has_started {
@@ -48,7 +52,11 @@ pub fn Game.is_over(self) -> Bool { @weeks_run >= @length }
 
 pub fn Game.has_shop(self, name: Name) -> Bool { @players.any(player => player.shop.name == name) }
 
-pub fn Game.player(self, name: Name) -> read Player { @players[@seat_of(name)] }
+pub fn Game.player(self, name: Name) -> read Player {
+  claim result.shop.name == name and @players.has(result)
+
+  @players[@seat_of(name)]
+}
 
 fn Game.seat_of(self, name: Name) -> Int {
   @players.find_where(player => player.shop.name == name) else panic("that shop is in the game")
@@ -79,7 +87,32 @@ pub fn Game.start(edit self) {
 pub fn Game.choose(edit self, name: Name, clause: Clause) fails Refusal {
   claim @players.size == (old @players).size
   claim every i, was in old @players {
-    if was.shop.name != name { @players[i] == was }
+    if was.shop.name != name or fails { @players[i] == was }
+  }
+
+  // The choice is kept, and nothing else about the shop changes.
+  claim every i, was in old @players {
+    now = @players[i]
+    if was.shop.name == name and succeeds {
+      if @has_started {
+        now == Player { ..was, change: clause }
+      } else {
+        is_amendment(was.shop.rule, clause, now.shop.rule)
+          and now == Player { ..was, shop: Shop { ..was.shop, rule: now.shop.rule } }
+      }
+    }
+  }
+
+  // A choice is refused only if it has no rival to watch, or puts the floor above the cap.
+  claim every was in old @players {
+    if was.shop.name == name {
+      fails
+        == if clause is :watch(:shop(rival)) {
+          not (@has_started and rival != name and @players.any(each => each.shop.name == rival))
+        } else {
+          puts_floor_above_cap(was.shop.rule, clause)
+        }
+    }
   }
 
   if clause is :watch(:shop(rival)) {
@@ -96,7 +129,7 @@ pub fn Game.choose(edit self, name: Name, clause: Clause) fails Refusal {
 pub fn Game.withdraw_change(edit self, name: Name) {
   claim @players.size == (old @players).size
   claim every i, was in old @players {
-    if was.shop.name != name { @players[i] == was }
+    @players[i] == if was.shop.name == name { Player { ..was, change: none } } else { was }
   }
 
   seat = @seat_of(name)
@@ -108,8 +141,15 @@ pub fn Game.withdraw_change(edit self, name: Name) {
 pub fn Game.run_week(edit self, edit rng: Rng) -> Week {
   require @has_started and not @is_over()
   claim @weeks_run == old @weeks_run + 1
+
+  // Each shop gets the change that was chosen for it and no other, and the next round starts
+  // afresh.
   claim every i, was in old @players {
-    if was.change is none { @players[i].shop.rule == was.shop.rule }
+    now = @players[i]
+    now.shop.name == was.shop.name and now.change is none and match was.change {
+      some(clause) => is_amendment(was.shop.rule, clause, now.shop.rule)
+      none => now.shop.rule == was.shop.rule
+    }
   }
 
   // The pencils that a shop has left are the ones that it starts the next week with.

@@ -85,3 +85,22 @@ test "points come before profit in the standings, and profit breaks a tie" {
   expect game.standings().map(player => player.shop.name) == ["cy", "bob", "ann"]
   expect game.leaders() == ["cy"]
 }
+
+test "a change of any clause applies in the week that follows" {
+  var game = lobby_of(["ann", "bob"])
+  game.choose("ann", :empty(:close))
+  game.start()
+  was = game.player("ann").shop.rule
+  changes: List<(Clause, Rule)> = [
+    (:watch(:shop("bob")), Rule { ..was, watch: :shop("bob") }),
+    (:adjust(:cents(0)), Rule { ..was, adjust: :cents(0) }),
+    (:floor(5), Rule { ..was, floor: 5 }),
+    (:cap(0.5), Rule { ..was, cap: 0.5 }),
+    (:order(0), Rule { ..was, order: 0 }),
+    (:empty(:sell), Rule { ..was, empty: :sell }),
+  ]
+  (clause, expected) = changes[each(0..6)]
+  game.choose("ann", clause)
+  expect game.play_week().market.stalls[0].shop.rule == expected
+  expect game.player("ann").shop.rule == expected
+}

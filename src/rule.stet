@@ -45,9 +45,31 @@ spec fn one_if(is_true: Bool) -> Int {
   if is_true { 1 } else { 0 }
 }
 
-// Returns none if the floor would be above the cap.
+spec fn has_clause(rule: Rule, clause: Clause) -> Bool {
+  match clause {
+    :watch(watch) => rule.watch == watch
+    :adjust(adjust) => rule.adjust == adjust
+    :floor(floor) => rule.floor == floor
+    :cap(cap) => rule.cap == cap
+    :order(order) => rule.order == order
+    :empty(empty) => rule.empty == empty
+  }
+}
+
+// Whether `after` has the clause, and is otherwise the same as `before`.
+pub spec fn is_amendment(before: Rule, clause: Clause, after: Rule) -> Bool {
+  has_clause(after, clause)
+    and clauses_changed(before, after) == one_if(not has_clause(before, clause))
+}
+
+pub spec fn puts_floor_above_cap(rule: Rule, clause: Clause) -> Bool {
+  (clause is :floor(floor) and floor > rule.cap) or (clause is :cap(cap) and rule.floor > cap)
+}
+
 pub fn Rule.amended(self, clause: Clause) -> Rule? {
+  claim (result is none) == puts_floor_above_cap(self, clause)
   claim if result is some(rule) { clauses_changed(self, rule) <= 1 }
+  claim if result is some(rule) { is_amendment(self, clause, rule) }
 
   match clause {
     :watch(watch) => Rule { ..self, watch }
