@@ -4,6 +4,7 @@ import random { Rng }
 import ./market { Shop }
 import ./money { Usd }
 import ./name { Name }
+import ./pricing { Listing }
 import ./refusal { Refusal }
 import ./rule { Clause, Rule, clauses_changed, is_amendment, puts_floor_above_cap }
 import ./week { Week }
@@ -149,6 +150,22 @@ pub fn Game.run_week(edit self, edit rng: Rng) -> Week {
     now.shop.name == was.shop.name and now.change is none and match was.change {
       some(clause) => is_amendment(was.shop.rule, clause, now.shop.rule)
       none => now.shop.rule == was.shop.rule
+    }
+  }
+
+  // The week opens at last week's closing prices, and each board follows from the one before, by
+  // the rules as they've just been changed.
+  claim every i, was in old @players {
+    shop = @players[i].shop
+    result.boards[0][i] == Listing { name: shop.name, price: was.shop.price }
+      and result.boards[28][i].price == shop.price
+      and result.market.stalls[i].shop == shop
+  }
+
+  claim every update in 1..=28 {
+    every i, player in @players {
+      pricing.next_price(player.shop.rule, player.shop.name, result.boards[update - 1])
+        == result.boards[update][i].price
     }
   }
 

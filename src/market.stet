@@ -77,6 +77,11 @@ pub fn Market.reprice(edit self) {
     pricing.next_price(was.shop.rule, was.shop.name, (old self).board()) == @stalls[i].shop.price
   }
 
+  // Only prices change.
+  claim every i, was in old @stalls {
+    @stalls[i] == Stall { ..was, shop: Shop { ..was.shop, price: @stalls[i].shop.price } }
+  }
+
   board = @board()
   for edit stall in @stalls {
     stall.shop.price = pricing.next_price(stall.shop.rule, stall.shop.name, board)
@@ -86,6 +91,12 @@ pub fn Market.reprice(edit self) {
 
 // Sells one pencil, unless no open shop is within the customer's budget or no shop has any stock.
 pub fn Market.serve(edit self, customer: Customer) {
+  // A sale changes nobody's price or rule.
+  claim @stalls.size == (old @stalls).size
+  claim every i, was in old @stalls {
+    @stalls[i].shop == Shop { ..was.shop, stock: @stalls[i].shop.stock }
+  }
+
   seller = @seller_for(customer) else return
   supplier = @supplier_for(seller, customer) else return
 

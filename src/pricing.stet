@@ -45,6 +45,8 @@ pub fn watched_price(watch: Watch, own: Name, board: [Listing]) -> Price? {
 }
 
 pub fn next_price(rule: Rule, own: Name, board: [Listing]) -> Price? {
+  claim result == watched_price(rule.watch, own, board).map(price => rule.price_after(price))
+
   rule.price_after(try watched_price(rule.watch, own, board))
 }
 

@@ -18,10 +18,37 @@ pub data Week {
   lots: List<Name>,             // which rival a shop is said to follow, when several had that price
 }
 
+// Whether the board lists these shops, in their order.
+spec fn is_board_of(shops: [Shop], board: [Listing]) -> Bool {
+  board.size == shops.size and every i, shop in shops { board[i].name == shop.name }
+}
+
+// Whether the market has these shops, with their own rules, at the prices on the board.
+spec fn stands_at(market: Market, shops: [Shop], board: [Listing]) -> Bool {
+  market.stalls.size == shops.size and board.size == shops.size and every i, shop in shops {
+    now = market.stalls[i].shop
+    now == Shop { ..shop, price: board[i].price, stock: now.stock }
+  }
+}
+
 // The shops need different names, and each has to watch a rival that's among them.
 pub fn run(shops: [Shop], edit rng: Rng) -> Week {
+  // The week opens at the prices that the shops came with, and has 28 updates.
+  claim result.boards.size == 29 and every board in result.boards { is_board_of(shops, board) }
+  claim every i, shop in shops { result.boards[0][i].price == shop.price }
+
+  // At each update, every shop reprices by its own rule from the board just before.
+  claim every update in 1..=28 {
+    every i, shop in shops {
+      pricing.next_price(shop.rule, shop.name, result.boards[update - 1])
+        == result.boards[update][i].price
+    }
+  }
+
+  // A shop ends the week with the rule that it began with, and its price on the last board.
+  claim stands_at(result.market, shops, result.boards[28])
+
   // A shop's pencils are those that it had left and those that it ordered.
-  claim result.market.stalls.size == shops.size
   claim every i, shop in shops {
     stall = result.market.stalls[i]
     stall.shop.stock + stall.books.shipped == shop.stock + shop.rule.order
@@ -31,10 +58,24 @@ pub fn run(shops: [Shop], edit rng: Rng) -> Week {
   names = shops.map(shop => shop.name).sorted()
   var market = Market.open(shops)
   var boards: List<List<Listing>> = [market.board()]
-  for update in 1..=updates_per_week {
+  for update in 1..updates_per_week + 1 {
+    invariant boards.size == update and every board in boards { is_board_of(shops, board) }
+    invariant every i, shop in shops { boards[0][i].price == shop.price }
+    invariant stands_at(market, shops, boards[update - 1])
+    invariant every done in 1..update {
+      every i, shop in shops {
+        pricing.next_price(shop.rule, shop.name, boards[done - 1]) == boards[done][i].price
+      }
+    }
+
+    prove market.board() == boards[update - 1]
     market.reprice()
     boards.push(market.board())
-    for customer in draw_customers(names, update, edit rng) { market.serve(customer) }
+    for customer in draw_customers(names, update, edit rng) {
+      invariant stands_at(market, shops, boards[update])
+
+      market.serve(customer)
+    }
   }
 
   Week { market, boards, lots: draw_lots(names, edit rng) }
