@@ -31,6 +31,18 @@ pub fn watched_price(watch: Watch, own: Name, board: [Listing]) -> Price? {
     board.all(each => each.name == own or each.price <= price)
   }
 
+  // At most one rival is beyond the second cheapest or dearest, and two are at least as far out.
+  spec rivals = board.filter(each => each.name != own).map(each => each.price)
+  claim if result is some(price) and watch is :second_cheapest {
+    rivals.count(each => each < price) <= 1
+      and rivals.count(each => each <= price) >= min(2, rivals.size)
+  }
+
+  claim if result is some(price) and watch is :second_dearest {
+    rivals.count(each => each > price) <= 1
+      and rivals.count(each => each >= price) >= min(2, rivals.size)
+  }
+
   prices = prices_in_view(watch, own, board).sorted()
   if prices.is_empty() { return none }
   last = prices.size - 1
@@ -41,7 +53,33 @@ pub fn watched_price(watch: Watch, own: Name, board: [Listing]) -> Price? {
     :dearest => last
   }
 
+  proof rank_is_counted(prices, rank)
+  prove if watch is not :shop(_) { is_permutation(prices, rivals) } by {
+    prove board.filter(each => is_in_view(watch, own, each.name))
+      == board.filter(each => each.name != own)
+    prove prices_in_view(watch, own, board) == rivals
+  }
+
   prices[rank]
+}
+
+proof fn rank_is_counted(prices: [Price], rank: Int) {
+  require prices.is_sorted(), 0 <= rank < prices.size
+
+  spec price = prices[rank]
+  claim prices.count(each => each < price) <= rank < prices.count(each => each <= price)
+  claim prices.count(each => each > price)
+    < prices.size - rank
+    <= prices.count(each => each >= price)
+
+  prove prices[rank..].count(each => each < price) == 0
+  prove prices[rank..].count(each => each >= price) == prices.size - rank
+  prove prices[..rank + 1].count(each => each > price) == 0
+  prove prices[..rank + 1].count(each => each <= price) == rank + 1
+  count_join(prices[..rank], prices[rank..], each => each < price)
+  count_join(prices[..rank], prices[rank..], each => each >= price)
+  count_join(prices[..rank + 1], prices[rank + 1..], each => each > price)
+  count_join(prices[..rank + 1], prices[rank + 1..], each => each <= price)
 }
 
 pub fn next_price(rule: Rule, own: Name, board: [Listing]) -> Price? {
