@@ -175,6 +175,14 @@ pub fn Game.run_week(edit self, edit rng: Rng) -> Week {
       == was.shop.stock + @players[i].shop.rule.order
   }
 
+  // A shop keeps its own week's profit, and scores a point for each rival that made less.
+  claim every i, was in old @players {
+    profit = result.market.stalls[i].books.profit()
+    @players[i].profit.units == was.profit.units + profit.units
+      and @players[i].points
+        == was.points + result.market.stalls.count(rival => rival.books.profit() < profit)
+  }
+
   shops = @players.map(player => Shop { ..player.shop, rule: player.next_rule() })
   traded = week.run(shops, edit rng)
   stalls = traded.market.stalls

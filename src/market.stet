@@ -22,6 +22,10 @@ pub data Books {
 }
 
 pub fn Books.profit(self) -> Usd {
+  // Profit is all that came in, less all that went out.
+  claim result.units + @paid_to_rivals.units + @wholesale_bill.units
+    == @takings.units + @paid_by_rivals.units
+
   @takings + @paid_by_rivals - @paid_to_rivals - @wholesale_bill
 }
 
@@ -50,6 +54,12 @@ pub fn Market.open(shops: [Shop]) -> Market {
   claim result.stalls.size == shops.size
   claim every i, shop in shops {
     result.stalls[i].books.stocked == shop.stock + shop.rule.order
+  }
+
+  // A shop's books begin with nothing but the bill for its own order.
+  claim every i, shop in shops {
+    books = result.stalls[i].books
+    books == Books { stocked: books.stocked, wholesale_bill: wholesale_bill(shop.rule.order) }
   }
 
   stalls = shops.map(shop => {
@@ -97,6 +107,18 @@ pub fn Market.serve(edit self, customer: Customer) {
     @stalls[i].shop == Shop { ..was.shop, stock: @stalls[i].shop.stock }
   }
 
+  // Either the sale is entered in the books of both shops, at their own prices, or nothing happens.
+  claim if (old self).seller_for(customer) is some(seller)
+      and (old self).supplier_for(seller, customer) is some(supplier) {
+    price = @stalls[seller].shop.price
+    cost = @stalls[supplier].shop.price
+    every i, was in old @stalls {
+      is_booked(was.books, @stalls[i].books, i == seller, i == supplier, price, cost)
+    }
+  } else {
+    @stalls == old @stalls
+  }
+
   seller = @seller_for(customer) else return
   supplier = @supplier_for(seller, customer) else return
 
@@ -112,6 +134,40 @@ pub fn Market.serve(edit self, customer: Customer) {
   }
 }
 
+// What one sale does to a shop's books. The customer pays `price`, and a rival's pencil costs
+// `cost`.
+spec fn is_booked(
+  was: Books,
+  now: Books,
+  sells: Bool,
+  supplies: Bool,
+  price: Usd,
+  cost: Usd,
+) -> Bool {
+  buys_in = Int(sells and not supplies)
+  now.sold == was.sold + Int(sells)
+    and now.shipped == was.shipped + Int(supplies)
+    and now.bought_in == was.bought_in + buys_in
+    and now.takings.units == was.takings.units + Int(sells) * price.units
+    and now.paid_to_rivals.units == was.paid_to_rivals.units + buys_in * cost.units
+    and now.paid_by_rivals.units
+      == was.paid_by_rivals.units + Int(supplies and not sells) * cost.units
+    and (now.stocked, now.wholesale_bill) == (was.stocked, was.wholesale_bill)
+}
+
+spec fn can_sell_to(customer: Customer, shop: Shop) -> Bool {
+  shop.price <= customer.budget and (shop.stock > 0 or shop.rule.empty is :sell)
+}
+
+// Whether `a` is cheaper than `b`, or as cheap and no later in the customer's lots.
+spec fn is_no_worse(customer: Customer, a: Shop, b: Shop) -> Bool {
+  a.price < b.price
+    or (a.price == b.price
+      and customer.lots.find(a.name) is some(lot_a)
+      and customer.lots.find(b.name) is some(lot_b)
+      and lot_a <= lot_b)
+}
+
 fn Shop.is_open(self) -> Bool { @stock > 0 or @rule.empty is :sell }
 
 // A customer goes to their favorite shop if they can, and otherwise to the cheapest.
@@ -121,6 +177,16 @@ fn Market.seller_for(self, customer: Customer) -> Int? {
     0 <= i < @stalls.size
       and @stalls[i].shop.price <= customer.budget
       and (@stalls[i].shop.stock > 0 or @stalls[i].shop.rule.empty is :sell)
+  }
+
+  // A customer only goes away if no shop can sell to them, and their choice owes nothing to seats.
+  claim every stall in @stalls {
+    if can_sell_to(customer, stall.shop) {
+      result is some(i)
+        and (customer.favorite == @stalls[i].shop.name
+          or (customer.favorite != stall.shop.name
+            and is_no_worse(customer, @stalls[i].shop, stall.shop)))
+    }
   }
 
   best = try @stalls.find_min_by(stall => {
@@ -137,6 +203,15 @@ fn Market.seller_for(self, customer: Customer) -> Int? {
 fn Market.supplier_for(self, seller: Int, customer: Customer) -> Int? {
   require 0 <= seller < @stalls.size
   claim if result is some(i) { 0 <= i < @stalls.size and @stalls[i].shop.stock > 0 }
+  claim if @stalls[seller].shop.stock > 0 {
+    result == seller
+  } else {
+    every stall in @stalls {
+      if stall.shop.stock > 0 {
+        result is some(i) and is_no_worse(customer, @stalls[i].shop, stall.shop)
+      }
+    }
+  }
 
   if @stalls[seller].shop.stock > 0 { return seller }
   best = try @stalls.find_min_by(stall => {
