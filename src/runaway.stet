@@ -93,16 +93,44 @@ fn trail_behind(end: Point, sources: [Map<Name, Point>]) -> List<Point> {
 }
 
 fn runaway_along(trail: [Point], direction: Direction) -> Runaway? {
+  claim if result is some(runaway) {
+    runaway.end == trail[0] and has_doubled(runaway.direction, runaway.start, runaway.end)
+  }
+
+  // A price that has doubled is only passed over if no circle through its own shop pushed it.
+  claim if result is none and start_of_doubling(trail, direction) is some(start) {
+    circles = circles_that_pushed(trail[..=trail[0].update - start.update], direction)
+    every circle in circles { not circle.has(start.shop) }
+  }
+
   end = trail[0]
-  start = try trail
-    .filter(point => point.shop == end.shop)
-    .max_by(point => { direction.gain(point, end) })
-  if direction.gain(start, end) < 2.0 { return none }
+  start = try start_of_doubling(trail, direction)
 
   // A shop outside the circles is only a follower, so the story is told of one inside them.
   circles = circles_that_pushed(trail[..=end.update - start.update], direction)
   if not circles.any(circle => circle.has(end.shop)) { return none }
   Runaway { direction, start, end, circles }
+}
+
+// Whether one shop's price has at least doubled, or if it's going down, halved.
+spec fn has_doubled(direction: Direction, start: Point, end: Point) -> Bool {
+  start.shop == end.shop and match direction {
+    :up => end.price.units >= 2 * start.price.units
+    :down => 2 * end.price.units <= start.price.units
+  }
+}
+
+// The furthest that the last shop's own price has come along the trail, if that's far enough.
+fn start_of_doubling(trail: [Point], direction: Direction) -> Point? {
+  claim (result is not none) == any point in trail { has_doubled(direction, point, trail[0]) }
+  claim if result is some(start) { trail.has(start) and has_doubled(direction, start, trail[0]) }
+
+  end = trail[0]
+  start = try trail
+    .filter(point => point.shop == end.shop)
+    .max_by(point => if direction is :up { -point.price.units } else { point.price.units })
+  (low, high) = if direction is :up { (start.price, end.price) } else { (end.price, start.price) }
+  if high.units >= 2 * low.units { start } else { none }
 }
 
 // All of one circle's laps on a trail.

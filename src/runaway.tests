@@ -1,5 +1,6 @@
 import random
 import ./market { Shop }
+import ./money { Usd }
 import ./rule { Percent, Rule, Watch }
 import ./samples { Sketches, week_of }
 
@@ -59,6 +60,88 @@ test "rules that cancel out, or only drift, are no runaway" {
 test "a jump that a floor or a cap forces is no runaway" {
   rule = each(Rule { floor: 5 }, Rule { cap: 0.5 })
   expect blamed([Shop { name: "ann", rule }, shop_with("bob", :cheapest, 0)]) == []
+}
+
+// Two shops that watch each other, and start at the same price.
+fn pair(price: Price, rule: Rule) -> List<Shop> {
+  [Shop { name: "ann", rule, price }, Shop { name: "bob", rule, price }]
+}
+
+test "exactly double, or half, is a runaway, and a cent short of it isn't" {
+  expect blamed(pair(2, Rule { adjust: :percent(10), cap: 4 })) == ["up ann bob"]
+  expect blamed(pair(2, Rule { adjust: :percent(10), cap: 3.99 })) == []
+  expect blamed(pair(2, Rule { adjust: :percent(-10), floor: 1 })) == ["down ann bob"]
+  expect blamed(pair(2, Rule { adjust: :percent(-10), floor: 1.01 })) == []
+}
+
+test "sitting at the ceiling is no runaway" {
+  expect blamed(pair(1_000_000, Rule { adjust: :percent(100) })) == []
+}
+
+test "a circle has to be gone round twice" {
+  shops = pair(2, Rule { adjust: :percent(100) })
+  week = week_of(shops)
+  expect find(Week { ..week, boards: copy week.boards[..=3] }) == []
+  expect find(Week { ..week, boards: copy week.boards[..=4] }).size == 1
+}
+
+// What NOTES.md calls a runaway, in a week of shops that watch by name, so that shop `i` always
+// takes its price from `rivals[i]`.
+fn ran_away(week: Week, rivals: [Int], shop: Int, direction: Direction) -> Bool {
+  for end in 1..=28 {
+    var at = shop, laps = 0
+    for update in reverse 0..end {
+      rule = week.market.stalls[at].shop.rule
+      at = rivals[at]
+      asked = rule.adjust.apply(week.boards[update][at].price)
+      if direction is :up and asked < rule.floor.units { break }
+      if direction is :down and asked > rule.cap.units { break }
+      if at != shop { continue }
+      laps += 1
+      (was, now) = (week.boards[update][shop].price, week.boards[end][shop].price)
+      if laps >= 2 and if direction is :up { now >= was * 2 } else { now * 2 <= was } {
+        return true
+      }
+    }
+  }
+
+  false
+}
+
+// The rules are mild, so that many prices only just double, or only just don't.
+test "shops that watch by name are blamed just when their circle's price ran away" {
+  var rng = random.new(3), runaways = 0
+  for seed in 0..300 {
+    count = rng.between(2, 8)
+    rivals = List.filled_by(count, i => (i + rng.between(1, count - 1)) % count)
+    shops = List.filled_by(count, i => {
+      rule = Rule {
+        watch: :shop("s{rivals[i]}"),
+        adjust: :percent(rng.between(-12, 12)),
+        floor: Usd.units(rng.between(1, 200)),
+        cap: Usd.units(rng.between(200, 1500)),
+      }
+
+      Shop { name: "s{i}", rule, price: Usd.units(rng.between(50, 600)) }
+    })
+
+    week = week_of(shops, seed)
+    found = find(week)
+    runaways += found.size
+    for direction in Direction.all {
+      var expected = Set<Name>()
+      for i in 0..count {
+        if not ran_away(week, rivals, i, direction) { continue }
+        var at = i
+        while expected.add(shops[at].name) { at = rivals[at] }
+      }
+
+      circles = found.filter(each => each.direction == direction).flat_map(each => each.circles)
+      expect circles.flat_map(circle => circle).sorted() == expected.keys().sorted()
+    }
+  }
+
+  expect runaways > 100
 }
 
 test "each shop in a blamed circle did take its price from the next" (sketches: Sketches) {
