@@ -92,6 +92,7 @@ pub fn next_price(rule: Rule, own: Name, board: [Listing]) -> Price? {
 pub proof fn seating_is_ignored(rule: Rule, own: Name, board: [Listing], reseated: [Listing]) {
   require is_permutation(board, reseated)
 
+  claim watched_price(rule.watch, own, board) == watched_price(rule.watch, own, reseated)
   claim next_price(rule, own, board) == next_price(rule, own, reseated)
 
   // Both boards show the same prices in view, and those have only one sorted order.

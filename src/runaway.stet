@@ -5,9 +5,12 @@
 // twice or more, the price ran away. Such a trail splits exactly into laps of circles, and the
 // circles that pushed the price that way, and that it went round more than once, are the ones to
 // blame.
+part proofs/runaway
+
 import ./money { Price }
 import ./name { Name }
-import ./pricing
+import ./pricing { Listing }
+import ./rule { Rule }
 import ./week { Week }
 
 pub type Direction = up | down
@@ -20,18 +23,20 @@ pub data Point { shop: Name, update: Int, price: Price }
 
 pub data Runaway { direction: Direction, start: Point, end: Point, circles: List<Circle> }
 
+// One of the week's prices, and the rival's price that it came from.
+data Link { point: Point, source: Point? }
+
 // Lists the steepest first, and leaves out any that only repeats circles already named.
 pub fn find(week: Week) -> List<Runaway> {
-  Direction.all.flat_map(direction => find_going(week, direction))
+  find_going(links_of(week, :up), :up) + find_going(links_of(week, :down), :down)
 }
 
-fn find_going(week: Week, direction: Direction) -> List<Runaway> {
-  sources = List.filled_by(week.boards.size, update => sources_at(week, update, direction))
+// This isn't given the week, so that it can't depend on where the shops sit.
+fn find_going(links: [List<Link>], direction: Direction) -> List<Runaway> {
   var found = List<Runaway>()
-  for update, board in week.boards {
-    for shop in week.lots {
-      end = Point { shop, update, price: price_on(board, shop) }
-      if runaway_along(trail_behind(end, sources), direction) is some(runaway) {
+  for row in links {
+    for link in row {
+      if runaway_along(trail_behind(link, links), direction) is some(runaway) {
         found.push(runaway)
       }
     }
@@ -50,43 +55,76 @@ fn find_going(week: Week, direction: Direction) -> List<Runaway> {
   distinct
 }
 
-fn price_on(board: [pricing.Listing], shop: Name) -> Price {
+fn is_listed(board: [Listing], shop: Name, price: Price) -> Bool {
+  board.any(each => each.name == shop and each.price == price)
+}
+
+fn price_on(board: [Listing], shop: Name) -> Price {
+  claim is_listed(board, shop, result)
+
   (board.first_where(each => each.name == shop) else panic("every shop is on the board")).price
 }
 
-// Where each shop's price came from at this update. A price that a floor lifted owes no rise to a
-// rival, and one that a cap cut owes no fall, so those have no source.
-fn sources_at(week: Week, update: Int, direction: Direction) -> Map<Name, Point> {
-  var sources = Map<Name, Point>()
-  if update == 0 { return sources }
-  before = week.boards[update - 1]
-  for stall in week.market.stalls {
-    name = stall.shop.name
-    rule = stall.shop.rule
-    price = pricing.watched_price(rule.watch, name, before) else panic("the shop was repriced")
-    is_forced = match direction {
-      :up => rule.adjust.apply(price) < rule.floor.units
-      :down => rule.adjust.apply(price) > rule.cap.units
-    }
+fn rule_of(week: Week, shop: Name) -> read Rule {
+  claim any stall in week.market.stalls { stall.shop.name == shop and stall.shop.rule == result }
 
-    if is_forced { continue }
-
-    rival = week.lots.first_where(other => {
-      pricing.is_in_view(rule.watch, name, other) and price_on(before, other) == price
-    }) else panic("the watched price is a rival's")
-
-    sources[name] = Point { shop: rival, update: update - 1, price }
-  }
-
-  sources
+  (week.market.stalls.first_where(each => each.shop.name == shop)
+    else panic("every shop traded")).shop.rule
 }
 
-// Starts with `end`, and goes back in time.
-fn trail_behind(end: Point, sources: [Map<Name, Point>]) -> List<Point> {
-  var trail: List<Point> = [end], at = copy end
-  while sources[at.update].get(at.shop) is some(source) {
-    trail.push(source)
-    at = source
+// Has a row for each board, in the order of the week's lots.
+fn links_of(week: Week, direction: Direction) -> List<List<Link>> {
+  claim result.size == week.boards.size
+  claim every update, row in result {
+    row.size == week.lots.size
+      and every lot, link in row { link == link_at(week, week.lots[lot], update, direction) }
+  }
+
+  List.filled_by(week.boards.size, update => {
+    week.lots.map(shop => link_at(week, shop, update, direction))
+  })
+}
+
+fn link_at(week: Week, shop: Name, update: Int, direction: Direction) -> Link {
+  // Of rivals with the same price, the one that's followed is the first in the week's lots.
+  claim if result.source is some(source) {
+    watch = rule_of(week, shop).watch
+    every other in week.lots.first_items(week.lots.find(source.shop) else week.lots.size) {
+      not (pricing.is_in_view(watch, shop, other)
+        and is_listed(week.boards[update - 1], other, source.price))
+    }
+  }
+
+  point = Point { shop, update, price: price_on(week.boards[update], shop) }
+  if update == 0 { return Link { point, source: none } }
+  before = week.boards[update - 1]
+  rule = rule_of(week, shop)
+  price = pricing.watched_price(rule.watch, shop, before) else panic("the shop was repriced")
+  if is_forced(rule, price, direction) { return Link { point, source: none } }
+
+  rival = week.lots.first_where(other => {
+    pricing.is_in_view(rule.watch, shop, other) and is_listed(before, other, price)
+  }) else panic("the watched price is a rival's")
+
+  Link { point, source: Point { shop: rival, update: update - 1, price } }
+}
+
+// A price that a floor lifted owes no rise to a rival, and one that a cap cut owes no fall.
+fn is_forced(rule: Rule, watched: Price, direction: Direction) -> Bool {
+  match direction {
+    :up => rule.adjust.apply(watched) < rule.floor.units
+    :down => rule.adjust.apply(watched) > rule.cap.units
+  }
+}
+
+// Starts with the last link's price, and goes back in time.
+fn trail_behind(last: Link, links: [List<Link>]) -> List<Point> {
+  var trail: List<Point> = [last.point], next = copy last.source
+  while next is some(source) {
+    link = links[source.update].first_where(each => each.point.shop == source.shop)
+      else panic("every shop has a link")
+    trail.push(link.point)
+    next = link.source
   }
 
   trail

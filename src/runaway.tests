@@ -1,7 +1,7 @@
 import random
 import ./market { Shop }
 import ./money { Usd }
-import ./rule { Percent, Rule, Watch }
+import ./rule { Percent, Watch }
 import ./samples { Sketches, week_of }
 
 fn shop_with(name: Name, watch: Watch, percent: Percent) -> Shop {
@@ -22,6 +22,18 @@ test "two shops that outbid each other are blamed, and a shop that only follows 
     shop_with("cy", :cheapest, 0),
   ]
   expect blamed(shops, each(0..12)) == ["up ann bob"]
+}
+
+test "of three shops that outbid one another alike, the one with the last lot is never blamed" {
+  names: List<Name> = ["ann", "bob", "cy"]
+  var spared = Set<Name>()
+  for seed in 0..20 {
+    week = week_of(names.map(name => shop_with(name, :dearest, 10)), seed)
+    expect find(week).flat_map(runaway => runaway.circles) == [week.lots[..2].sorted()]
+    spared.add(week.lots[2])
+  }
+
+  expect spared == Set.of(names)
 }
 
 test "a runaway is told from its start until it first reaches the ceiling" {

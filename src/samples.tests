@@ -3,7 +3,7 @@ import random
 import ./market { Shop }
 import ./money { Price }
 import ./name { Name }
-import ./rule { Rule }
+import ./rule { Rule, Watch }
 import ./week { Week }
 
 // A generated shop. If it follows a rival by name, `offset` says how many seats along that is.
@@ -17,6 +17,17 @@ pub fn Sketches.shops(self) -> List<Shop> {
     rival: Name = "s{(i + 1 + Int(offset) % (all.size - 1)) % all.size}"
     watch = if rule.watch is :shop(_) { :shop(rival) } else { rule.watch }
     Shop { name: "s{i}", rule: Rule { ..rule, watch }, price, stock }
+  })
+}
+
+// Generated shops seldom tie. These all open at $2, and have few rules to choose from.
+pub fn lookalikes(seed: Int) -> List<Shop> {
+  ranks: List<Watch> = [:cheapest, :second_cheapest, :second_dearest, :dearest]
+  var rng = random.new(seed)
+  List.filled_by(rng.between(3, 8), i => {
+    watch = ranks[rng.below(4)]
+    rule = Rule { watch, adjust: :percent(10 * rng.between(-1, 1)), order: 40 * rng.below(3) }
+    Shop { name: "s{i}", rule }
   })
 }
 

@@ -1,5 +1,6 @@
 import ./rule { Rule }
-import ./samples { Sketches, week_of }
+import ./runaway
+import ./samples { Sketches, lookalikes, week_of }
 
 test "reseating the shops changes nobody's week" (sketches: Sketches, seed: Int) {
   shops = sketches.shops()
@@ -7,6 +8,15 @@ test "reseating the shops changes nobody's week" (sketches: Sketches, seed: Int)
   rng.shuffle(edit reseated)
   expect week_of(reseated, seed).market.stalls.sorted_by(stall => stall.shop.name)
     == week_of(shops, seed).market.stalls
+}
+
+test "reseating shops that often tie changes nobody's week, or who is blamed" (seed: Int) {
+  shops = lookalikes(seed)
+  var reseated = copy shops, rng = random.new(seed)
+  rng.shuffle(edit reseated)
+  (week, other) = (week_of(shops, seed), week_of(reseated, seed))
+  expect other.market.stalls.sorted_by(stall => stall.shop.name) == week.market.stalls
+  expect runaway.find(other) == runaway.find(week)
 }
 
 test "the shops' profits are what customers paid, less the wholesale bills" (sketches: Sketches) {
