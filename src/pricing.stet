@@ -7,6 +7,8 @@ pub data Listing { name: Name, price: Price }
 
 // Whether the shop called `own` takes any notice of `other`.
 pub fn is_in_view(watch: Watch, own: Name, other: Name) -> Bool {
+  claim result != (other == own or (watch is :shop(name) and name != other))
+
   other != own and if watch is :shop(name) { other == name } else { true }
 }
 

@@ -5,7 +5,7 @@
 // twice or more, the price ran away. Such a trail splits exactly into laps of circles, and the
 // circles that pushed the price that way, and that it went round more than once, are the ones to
 // blame.
-part proofs/runaway
+part proofs/seating, proofs/blame
 
 import ./money { Price }
 import ./name { Name }
@@ -26,17 +26,90 @@ pub data Runaway { direction: Direction, start: Point, end: Point, circles: List
 // One of the week's prices, and the rival's price that it came from.
 data Link { point: Point, source: Point? }
 
+// Whether, at this update, the shop's rule started from the price that this rival had just before,
+// and wasn't then moved this way by its floor or its cap.
+spec fn took_price(week: Week, direction: Direction, shop: Name, rival: Name, update: Int) -> Bool {
+  1 <= update < week.boards.size and rival != shop and any stall in week.market.stalls {
+    rule = stall.shop.rule
+    before = week.boards[update - 1]
+    stall.shop.name == shop
+      and (if rule.watch is :shop(name) { name == rival })
+      and pricing.watched_price(rule.watch, shop, before) is some(price)
+      and is_listed(before, rival, price)
+      and match direction {
+        :up => rule.adjust.apply(price) >= rule.floor.units
+        :down => rule.adjust.apply(price) <= rule.cap.units
+      }
+  }
+}
+
+spec fn is_on_board(week: Week, point: Point) -> Bool {
+  0 <= point.update < week.boards.size
+    and is_listed(week.boards[point.update], point.shop, point.price)
+}
+
+// The shop after this place in the circle.
+spec fn next_in(circle: [Name], i: Int) -> Name {
+  if i == circle.size - 1 { circle[0] } else { circle[i + 1] }
+}
+
+// Whether one shop's price really did double, or halve, during the week, and each shop in a blamed
+// circle took its price from the next while that was going on.
+spec fn is_true_of(week: Week, runaway: Runaway) -> Bool {
+  is_on_board(week, runaway.start)
+    and is_on_board(week, runaway.end)
+    and runaway.start.update < runaway.end.update
+    and has_doubled(runaway.direction, runaway.start, runaway.end)
+    and every circle in runaway.circles {
+      every i, shop in circle {
+        any update in runaway.start.update + 1..=runaway.end.update {
+          took_price(week, runaway.direction, shop, next_in(circle, i), update)
+        }
+      }
+    }
+}
+
 // Lists the steepest first, and leaves out any that only repeats circles already named.
 pub fn find(week: Week) -> List<Runaway> {
-  find_going(links_of(week, :up), :up) + find_going(links_of(week, :down), :down)
+  claim every runaway in result { is_true_of(week, runaway) }
+
+  // These, and the like in `find_going`, only tell the proof about seating how the answer is made.
+  claim find_going(week, :up) returns _ and find_going(week, :down) returns _
+  claim result == find_going(week, :up) + find_going(week, :down)
+
+  find_going(week, :up) + find_going(week, :down)
+}
+
+fn find_going(week: Week, direction: Direction) -> List<Runaway> {
+  claim every runaway in result { is_true_of(week, runaway) }
+  claim links_of(week, direction) returns _
+    and search(links_of(week, direction), direction) returns _
+  claim result == search(links_of(week, direction), direction)
+
+  links = links_of(week, direction)
+  found = search(links, direction)
+  prove every runaway in found { is_true_of(week, runaway) } by {
+    links_tell_the_truth(week, links, runaway)
+  }
+
+  found
 }
 
 // This isn't given the week, so that it can't depend on where the shops sit.
-fn find_going(links: [List<Link>], direction: Direction) -> List<Runaway> {
+fn search(links: [List<Link>], direction: Direction) -> List<Runaway> {
+  proved require are_dated(links)
+  claim every runaway in result { is_along_links(links, direction, runaway) }
+
   var found = List<Runaway>()
   for row in links {
+    invariant every runaway in found { is_along_links(links, direction, runaway) }
+
     for link in row {
-      if runaway_along(trail_behind(link, links), direction) is some(runaway) {
+      invariant every runaway in found { is_along_links(links, direction, runaway) }
+
+      trail = trail_behind(link, links)
+      if runaway_along(trail, direction) is some(runaway) {
+        proof trails_follow_links(links, trail, runaway)
         found.push(runaway)
       }
     }
@@ -47,6 +120,8 @@ fn find_going(links: [List<Link>], direction: Direction) -> List<Runaway> {
   )
   var named = Set<Circle>(), distinct = List<Runaway>()
   for runaway in found {
+    invariant every each in distinct { is_along_links(links, direction, each) }
+
     circles = runaway.circles.filter(circle => not named.has(circle))
     named.extend(circles)
     if not circles.is_empty() { distinct.push(Runaway { ..runaway, circles }) }
@@ -56,6 +131,8 @@ fn find_going(links: [List<Link>], direction: Direction) -> List<Runaway> {
 }
 
 fn is_listed(board: [Listing], shop: Name, price: Price) -> Bool {
+  claim result == board.has(Listing { name: shop, price })
+
   board.any(each => each.name == shop and each.price == price)
 }
 
@@ -75,6 +152,8 @@ fn rule_of(week: Week, shop: Name) -> read Rule {
 // Has a row for each board, in the order of the week's lots.
 fn links_of(week: Week, direction: Direction) -> List<List<Link>> {
   claim result.size == week.boards.size
+    and are_dated(result)
+    and are_true_of(week, direction, result)
   claim every update, row in result {
     row.size == week.lots.size
       and every lot, link in row { link == link_at(week, week.lots[lot], update, direction) }
@@ -86,6 +165,8 @@ fn links_of(week: Week, direction: Direction) -> List<List<Link>> {
 }
 
 fn link_at(week: Week, shop: Name, update: Int, direction: Direction) -> Link {
+  claim is_dated(result, update) and is_true_link(week, direction, result)
+
   // Of rivals with the same price, the one that's followed is the first in the week's lots.
   claim if result.source is some(source) {
     watch = rule_of(week, shop).watch
@@ -119,8 +200,16 @@ fn is_forced(rule: Rule, watched: Price, direction: Direction) -> Bool {
 
 // Starts with the last link's price, and goes back in time.
 fn trail_behind(last: Link, links: [List<Link>]) -> List<Point> {
+  proved require are_dated(links)
+    and 0 <= last.point.update < links.size
+    and links[last.point.update].has(last)
+  claim is_trail(links, result)
+
   var trail: List<Point> = [last.point], next = copy last.source
   while next is some(source) {
+    invariant is_trail(links, trail)
+    invariant has_link(links, Link { point: trail[trail.size - 1], source: next })
+
     link = links[source.update].first_where(each => each.point.shop == source.shop)
       else panic("every shop has a link")
     trail.push(link.point)
@@ -132,7 +221,7 @@ fn trail_behind(last: Link, links: [List<Link>]) -> List<Point> {
 
 fn runaway_along(trail: [Point], direction: Direction) -> Runaway? {
   claim if result is some(runaway) {
-    runaway.end == trail[0] and has_doubled(runaway.direction, runaway.start, runaway.end)
+    runaway.direction == direction and is_along_trail(trail, runaway)
   }
 
   // A price that has doubled is only passed over if no circle through its own shop pushed it.
@@ -178,12 +267,23 @@ data Laps { count: Int = 0, gain: F64 = 1.0 }
 data Step { shop: Name, gain: F64 }
 
 fn circles_that_pushed(trail: [Point], direction: Direction) -> List<Circle> {
+  claim every circle in result { goes_round(trail, circle) }
+
   var laps = Map<Circle, Laps>(), path = List<Step>()
   for i in 1..trail.size {
+    invariant every circle, _ in laps { goes_round(trail, circle) }
+    invariant if i <= trail.size { leads_to(trail, path, trail[i - 1].shop) }
+
     path.push(Step { shop: trail[i - 1].shop, gain: direction.gain(trail[i], trail[i - 1]) })
+    prove has_step(trail, trail[i - 1].shop, trail[i].shop)
+    prove leads_to(trail, path, trail[i].shop)
     lap_start = path.find_where(step => step.shop == trail[i].shop) else continue
     lap = path.split_off(lap_start)
-    edit total = laps.get_or_insert(circle_of(lap), Laps {})
+    prove leads_to(trail, lap, lap[0].shop)
+    prove leads_to(trail, path, trail[i].shop)
+    circle = circle_of(lap)
+    prove goes_round(trail, circle)
+    edit total = laps.get_or_insert(circle, Laps {})
     total.count += 1
     for step in lap { total.gain *= step.gain }
   }
@@ -195,6 +295,13 @@ fn circles_that_pushed(trail: [Point], direction: Direction) -> List<Circle> {
 }
 
 fn circle_of(lap: [Step]) -> Circle {
+  claim every i, shop in result {
+    any k, step in lap {
+      step.shop == shop
+        and next_in(result, i) == if k == lap.size - 1 { lap[0].shop } else { lap[k + 1].shop }
+    }
+  }
+
   var shops = lap.map(step => step.shop)
   shops.rotate_left(lap.find_min_by(step => step.shop) else panic("a lap has steps"))
   shops

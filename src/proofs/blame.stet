@@ -1,0 +1,102 @@
+// Carries the truth of a runaway from its trail to the links, and from those to the week.
+part of runaway
+
+spec fn has_step(trail: [Point], shop: Name, rival: Name) -> Bool {
+  any t in 1..trail.size { trail[t - 1].shop == shop and trail[t].shop == rival }
+}
+
+// Whether the trail has a step from each of the path's shops to the next, and on to `last`.
+spec fn leads_to(trail: [Point], path: [Step], last: Name) -> Bool {
+  every k, step in path {
+    has_step(trail, step.shop, if k == path.size - 1 { last } else { path[k + 1].shop })
+  }
+}
+
+spec fn goes_round(trail: [Point], circle: [Name]) -> Bool {
+  every i, shop in circle { has_step(trail, shop, next_in(circle, i)) }
+}
+
+spec fn is_along_trail(trail: [Point], runaway: Runaway) -> Bool {
+  span = runaway.end.update - runaway.start.update
+  0 <= span < trail.size
+    and runaway.end == trail[0]
+    and trail.has(runaway.start)
+    and has_doubled(runaway.direction, runaway.start, runaway.end)
+    and every circle in runaway.circles { goes_round(trail[..span + 1], circle) }
+}
+
+spec fn is_dated(link: Link, update: Int) -> Bool {
+  link.point.update == update and if link.source is some(source) { source.update == update - 1 }
+}
+
+spec fn are_dated(links: [List<Link>]) -> Bool {
+  every update, row in links {
+    every link in row { is_dated(link, update) }
+  }
+}
+
+spec fn has_link(links: [List<Link>], link: Link) -> Bool {
+  0 <= link.point.update < links.size and links[link.point.update].has(link)
+}
+
+spec fn has_point(links: [List<Link>], point: Point) -> Bool {
+  0 <= point.update < links.size and any link in links[point.update] { link.point == point }
+}
+
+spec fn is_linked(links: [List<Link>], shop: Name, rival: Name, update: Int) -> Bool {
+  0 <= update < links.size and any link in links[update] {
+    link.point.shop == shop and link.source is some(source) and source.shop == rival
+  }
+}
+
+spec fn is_trail(links: [List<Link>], trail: [Point]) -> Bool {
+  trail.size > 0
+    and (every t, point in trail {
+      has_point(links, point) and point.update == trail[0].update - t
+    })
+    and every t in 1..trail.size {
+      is_linked(links, trail[t - 1].shop, trail[t].shop, trail[t - 1].update)
+    }
+}
+
+spec fn is_along_links(links: [List<Link>], direction: Direction, runaway: Runaway) -> Bool {
+  runaway.direction == direction
+    and has_point(links, runaway.start)
+    and has_point(links, runaway.end)
+    and runaway.start.update < runaway.end.update
+    and has_doubled(runaway.direction, runaway.start, runaway.end)
+    and every circle in runaway.circles {
+      every i, shop in circle {
+        any update in runaway.start.update + 1..=runaway.end.update {
+          is_linked(links, shop, next_in(circle, i), update)
+        }
+      }
+    }
+}
+
+proof fn trails_follow_links(links: [List<Link>], trail: [Point], runaway: Runaway) {
+  require is_trail(links, trail), is_along_trail(trail, runaway)
+
+  claim is_along_links(links, runaway.direction, runaway)
+}
+
+spec fn is_true_link(week: Week, direction: Direction, link: Link) -> Bool {
+  is_on_board(week, link.point)
+    and if link.source is some(source) {
+      took_price(week, direction, link.point.shop, source.shop, link.point.update)
+    }
+}
+
+spec fn are_true_of(week: Week, direction: Direction, links: [List<Link>]) -> Bool {
+  every row in links {
+    every link in row { is_true_link(week, direction, link) }
+  }
+}
+
+proof fn links_tell_the_truth(week: Week, links: [List<Link>], runaway: Runaway) {
+  require are_dated(links),
+    are_true_of(week, runaway.direction, links),
+    is_along_links(links, runaway.direction, runaway)
+
+  claim is_true_of(week, runaway)
+}
