@@ -199,15 +199,28 @@ pub fn Game.run_week(edit self, edit rng: Rng) -> Week {
   traded
 }
 
+// What everyone may know of a player.
+pub data Score { name: Name, points: Int, profit: Usd }
+
+pub fn Game.scores(self) -> List<Score> {
+  @players.map(player => Score {
+    name: player.shop.name,
+    points: player.points,
+    profit: player.profit,
+  })
+}
+
 // Best first: by points, and then by profit. Names only put the shops that tie in some order.
-pub fn Game.standings(self) -> List<Player> {
-  @players.sorted_by(player => (-player.points, -player.profit, player.shop.name))
+pub fn Game.standings(self) -> List<Score> { ranked(@scores()) }
+
+fn ranked(scores: [Score]) -> List<Score> {
+  scores.sorted_by(score => (-score.points, -score.profit, score.name))
 }
 
 pub fn Game.leaders(self) -> List<Name> {
   standings = @standings()
   best = standings[0]
   standings
-    .filter(player => (player.points, player.profit) == (best.points, best.profit))
-    .map(player => player.shop.name)
+    .filter(score => (score.points, score.profit) == (best.points, best.profit))
+    .map(score => score.name)
 }

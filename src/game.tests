@@ -82,7 +82,7 @@ test "points come before profit in the standings, and profit breaks a tie" {
     Player { shop: Shop { name: "cy" }, points: 2, profit: 3 },
   ]
   game = Game { length: 1, players }
-  expect game.standings().map(player => player.shop.name) == ["cy", "bob", "ann"]
+  expect game.standings().map(score => score.name) == ["cy", "bob", "ann"]
   expect game.leaders() == ["cy"]
 }
 

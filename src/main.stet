@@ -8,6 +8,7 @@ import tasks
 import server/listener
 import ./game { Weeks }
 import ./hall { RoundTime, Shared }
+import ./secrecy
 import ./talk
 import ./timer
 

@@ -1,5 +1,5 @@
 // Prints where a game stands.
-import ./game { Game, Player }
+import ./game { Game, Player, Score }
 import ./money { ceiling, dollars }
 import ./report
 import ./room { Room }
@@ -31,10 +31,12 @@ pub fn round(room: Room, now: MonotonicTime) -> Text {
     + "You have {seconds_left.with_noun("second")} to change one clause, or none, and type ready."
 }
 
-pub fn standings(game: Game) -> Text {
+pub fn standings(game: Game) -> Text { score_table(game.standings()) }
+
+fn score_table(scores: [Score]) -> Text {
   var rows: List<List<Text>> = [["Standings", "Points", "Total profit"]]
-  for player in game.standings() {
-    rows.push([player.shop.name, "{player.points}", dollars(player.profit)])
+  for score in scores {
+    rows.push([score.name, "{score.points}", dollars(score.profit)])
   }
 
   report.format_table(rows)
