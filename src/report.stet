@@ -1,7 +1,11 @@
 // Prints a week: its price histories, its profits and its runaways.
+part proofs/report
+
 import unicode { Align }
-import ./market { Stall }
+import ./market { Shop, Stall }
 import ./money { dollars }
+import ./name { Name }
+import ./rule { Adjustment, Watch }
 import ./runaway { Runaway }
 import ./week { Week, updates_per_day }
 import ./wording
@@ -49,39 +53,50 @@ fn price_table(week: Week, title: Text, step: Int, label: fn(Int) -> Text) -> Te
 fn day_of(update: Int) -> Text { week.days[max(update - 1, 0) / updates_per_day] }
 
 fn profits(week: Week) -> Text {
-  var rows: List<List<Text>> = [
-    ["Trade", "Sold", "Bought in", "Paid to rivals", "Paid by rivals", "Profit"],
-  ]
-  for stall in week.market.stalls {
-    books = stall.books
-    rows.push([
-      stall.shop.name,
-      "{books.sold}",
-      "{books.bought_in}",
-      dollars(books.paid_to_rivals),
-      dollars(books.paid_by_rivals),
-      dollars(books.profit()),
-    ])
-  }
+  heading: List<Text> = ["Trade", "Sold", "Bought in", "Paid to rivals", "Paid by rivals", "Profit"]
+  format_table([heading].list() + week.market.stalls.map(trade_row))
+}
 
-  format_table(rows)
+fn trade_row(stall: Stall) -> List<Text> {
+  books = stall.books
+  [
+    stall.shop.name,
+    "{books.sold}",
+    "{books.bought_in}",
+    dollars(books.paid_to_rivals),
+    dollars(books.paid_by_rivals),
+    dollars(books.profit()),
+  ]
+}
+
+// The part of a shop's rule that a runaway gives away.
+data Disclosure { name: Name, watch: Watch, adjust: Adjustment }
+
+// Returns none for a shop that's in no blamed circle.
+fn disclosure_of(shop: Shop, found: [Runaway]) -> Disclosure? {
+  if not found.any(runaway => runaway.circles.any(circle => circle.has(shop.name))) { return none }
+  Disclosure { name: shop.name, watch: shop.rule.watch, adjust: shop.rule.adjust }
 }
 
 fn runaways(week: Week) -> Text {
   found = runaway.find(week)
-  if found.is_empty() { return "No runaway this week." }
-  found.map(each => story_of(each, week.market.stalls)).join("\n")
+  stories(found, week.market.stalls.map(stall => disclosure_of(stall.shop, found)))
 }
 
-fn story_of(runaway: Runaway, stalls: [Stall]) -> Text {
+fn stories(found: [Runaway], disclosures: [Disclosure?]) -> Text {
+  if found.is_empty() { return "No runaway this week." }
+  disclosed = disclosures.filter_map(each => each)
+  found.map(each => story_of(each, disclosed)).join("\n")
+}
+
+fn story_of(runaway: Runaway, disclosed: [Disclosure]) -> Text {
   Runaway { direction, start, end, circles } = runaway
   var story = "RUNAWAY {direction.name.upper_ascii()}: {end.shop}'s price went from "
     + "{dollars(start.price)} on {day_of(start.update)} to {dollars(end.price)} on {day_of(end.update)}."
   for circle in circles {
     story.add("\n  Driven by the circle {circle.join(" -> ")} -> {circle[0]}:")
     for name in circle {
-      stall = stalls.first_where(each => each.shop.name == name) else panic("a circle is of shops")
-      rule = stall.shop.rule
+      rule = disclosed.first_where(each => each.name == name) else panic("a circle is of shops")
       story.add("\n    {name} charges {wording.price_phrase(rule.watch, rule.adjust)}")
     }
   }
