@@ -11,6 +11,7 @@ import ./name { Name }
 import ./refusal { Refusal }
 import ./report
 import ./room { Member, Room, SessionId }
+import ./rule { Clause }
 import ./screens
 import ./week { Week }
 
@@ -82,6 +83,10 @@ pub fn Hall.take_outbox(edit self, id: SessionId) -> Outbox {
 
 // Carries out a client's command. The reply goes to its outbox.
 pub fn Hall.obey(edit self, edit tx: Tx, id: SessionId, command: Command) fails Refusal {
+  // A client can only choose, or undo, for itself, and what it chooses is what it asked for.
+  claim before Hall.choose(_, chooser, clause) { chooser == id and command == :choose(clause) }
+  claim before Hall.undo(_, chooser) { chooser == id and command is :undo }
+
   match command {
     :help => @tell(edit tx, id, help.commands)
     :about => @tell(edit tx, id, help.about)
@@ -94,15 +99,11 @@ pub fn Hall.obey(edit self, edit tx: Tx, id: SessionId, command: Command) fails 
       @announce(edit tx, market, "{name}, a computer rival, opens a shop in {market}.")
     }
     :choose(clause) => {
-      seat = @seat_of(id)
-      @rooms.at_to_edit(seat.market).game.choose(seat.name, clause)
+      @choose(id, clause)
       @show_rule(edit tx, id)
     }
     :undo => {
-      seat = @seat_of(id)
-      edit game = @rooms.at_to_edit(seat.market).game
-      if game.player(seat.name).change is none { fail Refusal.nothing_to_undo }
-      game.withdraw_change(seat.name)
+      @undo(id)
       @show_rule(edit tx, id)
     }
     :rule => @show_rule(edit tx, id)
@@ -126,6 +127,34 @@ pub fn Hall.obey(edit self, edit tx: Tx, id: SessionId, command: Command) fails 
 
 fn Hall.seat_of(self, id: SessionId) -> Seat fails Refusal {
   @sessions.at(id).seat else fail Refusal.not_seated
+}
+
+// Whether this is the game, and the shop in it, at which the session sits.
+spec fn Hall.is_seated_at(self, id: SessionId, game: Game, name: Name) -> Bool {
+  @sessions.get(id)?.seat is some(seat)
+    and seat.name == name
+    and @rooms.get(seat.market) is some(room)
+    and room.game == game
+}
+
+fn Hall.choose(edit self, id: SessionId, clause: Clause) fails Refusal {
+  claim before Game.choose(game, name, chosen) {
+    (old self).is_seated_at(id, game, name) and chosen == clause
+  }
+
+  claim if succeeds { Game.choose returned _ }
+
+  seat = @seat_of(id)
+  @rooms.at_to_edit(seat.market).game.choose(seat.name, clause)
+}
+
+fn Hall.undo(edit self, id: SessionId) fails Refusal {
+  claim before Game.withdraw_change(game, name) { (old self).is_seated_at(id, game, name) }
+
+  seat = @seat_of(id)
+  edit game = @rooms.at_to_edit(seat.market).game
+  if game.player(seat.name).change is none { fail Refusal.nothing_to_undo }
+  game.withdraw_change(seat.name)
 }
 
 fn Hall.member_at(edit self, seat: Seat) -> edit Member {

@@ -1,3 +1,5 @@
+import ./rule { Rule }
+
 fn empty_hall() -> Hall { Hall { settings: Settings { weeks: 2, round_time: 1m } } }
 
 // Connects, and types each line.
@@ -103,4 +105,51 @@ test "whatever clients do, seats and members agree, and a rule stays its owner's
       }
     })
   }
+}
+
+test "each player gets their own last change, whatever rivals, bots and other markets do" (
+  changes: List<(Client, Clause?)>,
+) {
+  var hall = empty_hall(), tx = Tx.for_test()
+  ids = ["join ann\nbot", "join bob", "join ann soho\nbot"].map(lines => {
+    hall.visit(lines.split('\n').list())
+  })
+
+  for id in ids { hall.obey(edit tx, id, :ready) }
+  var expected = [Rule {}; 3]
+  for (client, change) in changes {
+    for id in ids { _ = hall.take_outbox(id) }
+    hall.obey(
+      edit tx,
+      ids[client],
+      change.map(clause => Command.choose(clause)) else :undo,
+    ) catch _ {
+      continue
+    }
+
+    expected[client] = if change is some(clause) {
+      Rule {}.amended(clause) else panic("it was accepted")
+    } else {
+      Rule {}
+    }
+  }
+
+  for id in ids { hall.obey(edit tx, id, :ready) }
+  for client, id in ids {
+    seat = hall.seat_of(id)
+    game = hall.rooms.at(seat.market).game
+    expect game.weeks_run == 1
+    expect game.player(seat.name).shop.rule == expected[client]
+    expect game.player(seat.name).change is none
+  }
+}
+
+test "the timer leaves a round alone if the players ended the late one first" {
+  var hall = empty_hall(), tx = Tx.for_test()
+  ann = hall.visit(["join ann", "bot", "ready"])
+  _ = tasks.sleep(1m)
+  expect hall.late_markets(Clock.monotonic()) == ["main"]
+  hall.obey(edit tx, ann, :ready)
+  hall.run_week_if_late(edit tx, "main")
+  expect hall.rooms.at("main").game.weeks_run == 1
 }

@@ -8,9 +8,16 @@ import tasks
 import server/listener
 import ./game { Weeks }
 import ./hall { RoundTime, Shared }
+import ./room
 import ./secrecy
 import ./talk
 import ./timer
+
+// A change is only chosen, or withdrawn, by the functions that check whose shop it is.
+claim never uses game.Game.choose except [hall.Hall.choose, room.Room.run_week]
+claim never uses game.Game.withdraw_change except [hall.Hall.undo]
+claim never uses hall.Hall.choose except [hall.Hall.obey]
+claim never uses hall.Hall.undo except [hall.Hall.obey]
 
 data Options is cli.Cli {
   listen: net.Address,         // where players connect

@@ -61,6 +61,9 @@ pub fn Room.add_bot(edit self, edit rng: Rng) -> Name fails Refusal {
 
 // The bots choose their next changes as soon as they've seen the week.
 pub fn Room.run_week(edit self, edit rng: Rng) {
+  // A bot chooses for no shop but a bot's.
+  claim before Game.choose(_, name, _) { (old @bots).has(name) }
+
   week = @game.run_week(edit rng)
   for stall in week.market.stalls {
     if not @bots.has(stall.shop.name) { continue }
