@@ -197,12 +197,22 @@ fn Hall.resume(edit self, edit tx: Tx, id: SessionId, seat: Seat, key: Str) fail
   @sessions.at_to_edit(id).seat = seat
   @announce(edit tx, seat.market, "{seat.name} is back.")
   resumed = copy @rooms.at(seat.market)
-  @show_last_week(edit tx, id, resumed, seat.name)
+  @show_last_week(edit tx, id, resumed)
   @tell(edit tx, id, "\n{screens.status(resumed, Clock.monotonic())}")
   @show_rule(edit tx, id)
 }
 
 fn Hall.show_rule(edit self, edit tx: Tx, id: SessionId) fails Refusal {
+  // A client is shown the rule of the shop at its own seat, and nobody else is told.
+  claim before screens.own_rule(player) {
+    (old @sessions).get(id)?.seat is some(seat)
+      and player.shop.name == seat.name
+      and (old @rooms).get(seat.market) is some(room)
+      and room.game.players.has(player)
+  }
+
+  claim before Hall.tell(_, _, reader, _) { reader == id }
+
   seat = @seat_of(id)
   @tell(edit tx, id, screens.own_rule(@rooms.at(seat.market).game.player(seat.name)))
 }
@@ -248,9 +258,8 @@ fn Hall.open_round(edit self, edit tx: Tx, market: Name) {
   @rooms.at_to_edit(market).open_round(now + @settings.round_time)
   room = copy @rooms.at(market)
   @announce(edit tx, market, "\n{screens.round(room, now)}")
-  for name, member in room.members {
-    id = member.session else continue
-    @tell(edit tx, id, screens.own_rule(room.game.player(name)))
+  for id in room.sessions() {
+    @show_rule(edit tx, id) catch _ { panic("a member has a seat") }
   }
 }
 
@@ -261,11 +270,7 @@ fn Hall.run_week(edit self, edit tx: Tx, market: Name) {
   @rooms.at_to_edit(market).run_week(edit rng)
 
   room = copy @rooms.at(market)
-  for name, member in room.members {
-    id = member.session else continue
-    @show_last_week(edit tx, id, room, name)
-  }
-
+  for id in room.sessions() { @show_last_week(edit tx, id, room) }
   @announce(edit tx, market, "\n{screens.standings(room.game)}")
   if not room.game.is_over() { return @open_round(edit tx, market) }
 
@@ -296,8 +301,13 @@ fn Hall.close_room(edit self, market: Name) {
   @rooms.remove(market)
 }
 
-fn Hall.show_last_week(edit self, edit tx: Tx, id: SessionId, room: Room, name: Name) {
+fn Hall.show_last_week(edit self, edit tx: Tx, id: SessionId, room: Room) {
+  // A shop's books give away its order, so they go only to the client at its seat.
+  claim before report.own_books(stall) { (old @sessions).get(id)?.seat?.name == stall.shop.name }
+  claim before Hall.tell(_, _, reader, _) { reader == id }
+
   week = room.last_week else return
+  name = (@sessions.at(id).seat else panic("a member has a seat")).name
   stall =
     week.market.stalls.first_where(each => each.shop.name == name) else panic("every shop traded")
   @tell(edit tx, id, "\n=== Week {room.game.weeks_run} ===\n{report.summary(week.value)}")

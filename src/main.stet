@@ -8,16 +8,25 @@ import tasks
 import server/listener
 import ./game { Weeks }
 import ./hall { RoundTime, Shared }
+import ./report
 import ./room
+import ./screens
 import ./secrecy
 import ./talk
 import ./timer
+import ./wording
 
 // A change is only chosen, or withdrawn, by the functions that check whose shop it is.
 claim never uses game.Game.choose except [hall.Hall.choose, room.Room.run_week]
 claim never uses game.Game.withdraw_change except [hall.Hall.undo]
 claim never uses hall.Hall.choose except [hall.Hall.obey]
 claim never uses hall.Hall.undo except [hall.Hall.obey]
+
+// A rule is only put into words for its owner, in the report of a runaway, or at the game's end.
+claim never uses wording.clause_line except [screens.own_rule, screens.ending]
+claim never uses wording.price_phrase except [report.summary]
+claim never uses screens.own_rule except [hall.Hall.show_rule]
+claim never uses report.own_books except [hall.Hall.show_last_week]
 
 data Options is cli.Cli {
   listen: net.Address,         // where players connect
