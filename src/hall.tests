@@ -1,4 +1,7 @@
-import ./rule { Rule }
+import clock { FakeRandom }
+import ./money { Usd }
+import ./rule { Rule, WhenEmpty }
+import ./wording
 
 fn empty_hall() -> Hall { Hall { settings: Settings { weeks: 2, round_time: 1m } } }
 
@@ -152,4 +155,137 @@ test "the timer leaves a round alone if the players ended the late one first" {
   hall.obey(edit tx, ann, :ready)
   hall.run_week_if_late(edit tx, "main")
   expect hall.rooms.at("main").game.weeks_run == 1
+}
+
+// Types a line as the server would, on a draft, and returns what each of the readers is sent. The
+// same lines always draw the same lots.
+fn Hall.overhear(edit self, id: SessionId, line: Str, readers: [SessionId]) -> Text {
+  var draft = copy self, tx = Tx.for_test()
+  with Random = FakeRandom {} {
+    draft.obey(edit tx, id, command.parse(line)) catch refusal {
+      return if readers.has(id) { "{refusal.advice}\n" } else { "" }
+    }
+  }
+
+  self = draft
+  var seen = ""
+  for reader in readers {
+    if @has_output(reader) { seen.add("To {Int(reader)}: {@take_outbox(reader).text}") }
+  }
+
+  seen
+}
+
+// Every command but `ready`, which could run a week.
+const probes: List<Text> = [
+  "status",
+  "rule",
+  "history",
+  "help",
+  "about",
+  "bot",
+  "undo",
+  "watch shop ann",
+  "floor 5",
+  "cap 0.01",
+  "join ann",
+  "join eve",
+  "resume main ann 0",
+  "leave",
+  "quit",
+]
+
+type Stage = lobby | first_round | second_round
+
+test "until a week runs, nothing that others type shows what ann has chosen" (
+  clauses: List<Clause>,
+  stage: Stage,
+  undoes: Bool,
+) {
+  var hall = empty_hall()
+  ann = hall.visit(["join ann"])
+  others = [hall.visit(["join bob"]), hall.visit(["join cy"]), hall.visit([])]
+  for _ in 0..Int(stage) {
+    for id in [ann, others[0], others[1]] { _ = hall.overhear(id, "ready", others) }
+  }
+
+  for id in others { _ = hall.take_outbox(id) }
+  var secretive = copy hall
+  lines = clauses.last_items(8).map(wording.clause_line) + if undoes { ["undo"] } else { [] }
+  for line in lines {
+    _ = secretive.overhear(ann, line, [])
+    expect others.all(id => not secretive.has_output(id))
+  }
+
+  acts = others.flat_map(id => probes.map(line => (id, copy line)))
+    + [(others[0], "ready"), (ann, "ready"), (ann, "rule"), (ann, "status"), (ann, "leave")]
+  for (id, line) in acts {
+    var plain = copy hall, other = copy secretive
+    expect other.overhear(id, line, others) == plain.overhear(id, line, others)
+  }
+}
+
+// Prices in `spiral_as_others_see_it` go from $2 to $24, and nobody runs out. So these choices
+// can't affect its trade, and nobody else could infer them.
+type IdleChoice =
+  | floor(LowCents)
+  | cap(HighDollars)
+  | empty(WhenEmpty)
+  | watch(u8)
+  | adjust_by_no_cents
+
+type LowCents = Int where 1 <= it <= 200
+type HighDollars = Int where 25 <= it <= 1_000_000
+
+// The line that ann types, and the one that cy does. Only cy's watch and adjust clauses are secret.
+fn IdleChoice.lines(self) -> (Text, Text) {
+  watches = ["cheapest", "second cheapest", "second dearest", "dearest", "shop ann", "shop bob"]
+  match self {
+    :floor(cents) => ("floor {Usd.units(cents)}", "floor {Usd.units(cents)}")
+    :cap(dollars) => ("cap {dollars}", "cap {dollars}")
+    :empty(empty) => ("empty {empty.name}", "empty {empty.name}")
+    :watch(i) => ("rule", "watch {watches[i % 6]}")
+    :adjust_by_no_cents => ("rule", "adjust +0c")
+  }
+}
+
+// Ann and bob outbid each other, and cy follows them. There's a choice for the lobby and for each
+// round. Returns all that bob and a bystander are sent, until the game's end shows the rules.
+fn spiral_as_others_see_it(choices: [IdleChoice?]) -> Text {
+  var hall = Hall { settings: Settings { weeks: 3, round_time: 1m } }, seen = ""
+  (ann, bob, cy, bystander) = (hall.connect(), hall.connect(), hall.connect(), hall.connect())
+  var script: List<(SessionId, Text)> = [(ann, "join ann"), (bob, "join bob"), (cy, "join cy")]
+  for id in [ann, bob, cy] { script.push((id, "order 99")) }
+  for id in [ann, bob] { script += [(id, "watch dearest"), (id, "adjust +3%")] }
+  for choice in choices {
+    if choice?.lines() is some((anns, cys)) { script += [(ann, anns), (cy, cys)] }
+    script += [(bob, "status"), (bob, "history"), (bystander, "join ann")]
+    for id in [ann, cy, bob] { script.push((id, "ready")) }
+  }
+
+  for (id, line) in script { seen.add(hall.overhear(id, line, [bob, bystander])) }
+  (before_the_end, rules) = seen.cut_text("The rules at the end:")
+  expect rules is not none and before_the_end.count("circle ann -> bob -> ann") == 3
+  before_the_end
+}
+
+test "a game with runaways reads the same to others, whatever clauses didn't affect trade" (
+  choices: [IdleChoice?; 4],
+) {
+  expect spiral_as_others_see_it(choices) == spiral_as_others_see_it([none, none, none, none])
+}
+
+test "a player is sent their own key, and nobody else's" {
+  var hall = empty_hall(), tx = Tx.for_test()
+  ids = [hall.visit(["join ann"]), hall.visit(["join bob"])]
+  for line in ["ready", "status", "ready", "history", "status"] {
+    for id in ids { hall.obey(edit tx, id, command.parse(line)) }
+  }
+
+  for id in ids {
+    seen = hall.take_outbox(id).text
+    for _, member in hall.rooms.at("main").members {
+      expect seen.contains(member.key) == (member.session == id)
+    }
+  }
 }
