@@ -1,6 +1,8 @@
 import clock { FakeRandom }
+import sim
 import ./money { Usd }
 import ./rule { Rule, WhenEmpty }
+import ./timer
 import ./wording
 
 fn empty_hall() -> Hall { Hall { settings: Settings { weeks: 2, round_time: 1m } } }
@@ -155,6 +157,28 @@ test "the timer leaves a round alone if the players ended the late one first" {
   hall.obey(edit tx, ann, :ready)
   hall.run_week_if_late(edit tx, "main")
   expect hall.rooms.at("main").game.weeks_run == 1
+}
+
+test "a game whose week panics is abandoned, and other games go on" {
+  sim.allow_panics(1)
+  var hall = empty_hall(), tx = Tx.for_test()
+  ann = hall.visit(["join ann"])
+  bob = hall.visit(["join bob soho", "bot", "ready"])
+
+  // No command can make this rule, which has nobody to watch.
+  hall.rooms.at_to_edit("main").game.add_shop("broken", Rule { watch: :shop("nobody") })
+  hall.obey(edit tx, ann, :ready)
+  for id in [ann, bob] { _ = hall.take_outbox(id) }
+
+  with Shared = shared_state.new(hall, Hall.visit_tables) {
+    _ = tasks.within(90s, timer.end_late_rounds)
+    var after = shared_state.read(Shared, state => copy state)
+    expect after.take_outbox(ann).text
+      == "The server failed to run this week, so the game is abandoned.\n"
+    expect after.seat_of(ann) fails :not_seated
+    expect after.rooms.keys() == ["soho"]
+    expect after.take_outbox(bob).text.count("=== Week") == 1
+  }
 }
 
 // Types a line as the server would, on a draft, and returns what each of the readers is sent. The

@@ -290,3 +290,36 @@ test "bots don't keep a market open once its players have left" with scenarios {
     expect send("ann", "join ann\n").contains("Shops in the lobby: ann.")
   })
 }
+
+test "a change can still be altered after ready, and applies even if its owner leaves"
+    with scenarios {
+  with_server(() => {
+    start_game(["ann", "bob"])
+    _ = send("ann", "order 5\nready\nempty close\nleave\n")
+    expect send("bob", "ready\n".repeat(3)).contains(
+      "  ann: watch cheapest; adjust +0%; floor $0.50; cap $1,000,000.00; order 30; empty close\n"
+    )
+  })
+}
+
+test "a line may have 256 bytes, and no more" with scenarios {
+  with_server(() => {
+    seat(["ann"])
+    expect send("ann", "{"rule".pad_end(256)}\n").starts_with("Your rule: ")
+    expect send("ann", "{"rule".pad_end(257)}\n") == "That line is too long.\n"
+  })
+}
+
+test "the server hangs up after two hours of silence, or five minutes within a line"
+    with scenarios {
+  with_server(() => {
+    seat(["ann"])
+    (start, limit) = each(("", 2h), ("rea", 5m))
+    _ = send("ann", start)
+    wait(limit - 10s)
+    expect receive("ann") == ""
+    wait(20s)
+    goodbye = write_bytes("ann", "", 1s)
+    expect goodbye.bytes() == "You were silent for too long.\n" and goodbye.is_closed()
+  })
+}
