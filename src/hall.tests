@@ -192,6 +192,10 @@ fn Hall.overhear(edit self, id: SessionId, line: Str, readers: [SessionId]) -> T
   }
 
   self = draft
+  @take_outboxes(readers)
+}
+
+fn Hall.take_outboxes(edit self, readers: [SessionId]) -> Text {
   var seen = ""
   for reader in readers {
     if @has_output(reader) { seen.add("To {Int(reader)}: {@take_outbox(reader).text}") }
@@ -275,19 +279,39 @@ fn IdleChoice.lines(self) -> (Text, Text) {
 
 // Ann and bob outbid each other, and cy follows them. There's a choice for the lobby and for each
 // round. Returns all that bob and a bystander are sent, until the game's end shows the rules.
-fn spiral_as_others_see_it(choices: [IdleChoice?]) -> Text {
-  var hall = Hall { settings: Settings { weeks: 3, round_time: 1m } }, seen = ""
-  (ann, bob, cy, bystander) = (hall.connect(), hall.connect(), hall.connect(), hall.connect())
-  var script: List<(SessionId, Text)> = [(ann, "join ann"), (bob, "join bob"), (cy, "join cy")]
-  for id in [ann, bob, cy] { script.push((id, "order 99")) }
-  for id in [ann, bob] { script += [(id, "watch dearest"), (id, "adjust +3%")] }
-  for choice in choices {
-    if choice?.lines() is some((anns, cys)) { script += [(ann, anns), (cy, cys)] }
-    script += [(bob, "status"), (bob, "history"), (bystander, "join ann")]
-    for id in [ann, cy, bob] { script.push((id, "ready")) }
+fn spiral_as_others_see_it(choices: [IdleChoice?], is_timed: Bool) -> Text {
+  var hall = Hall { settings: Settings { weeks: 3, round_time: 1m } }, tx = Tx.for_test(), seen = ""
+  var ann = hall.visit(["join ann", "order 99", "watch dearest", "adjust +3%"])
+  bob = hall.connect()
+  others = [bob, hall.connect()]
+  for line in ["join bob", "order 99", "watch dearest", "adjust +3%"] {
+    seen.add(hall.overhear(bob, line, others))
   }
 
-  for (id, line) in script { seen.add(hall.overhear(id, line, [bob, bystander])) }
+  cy = hall.visit(["join cy", "order 99"])
+  seen.add(hall.take_outboxes(others))
+  for round, choice in choices {
+    var script = List<(SessionId, Text)>()
+    if choice?.lines() is some((anns, cys)) { script += [(ann, anns), (cy, cys)] }
+    script += [(bob, "status"), (bob, "history"), (others[1], "join ann")]
+    for (id, line) in script { seen.add(hall.overhear(id, line, others)) }
+
+    if round > 0 {
+      resume = "resume main ann {hall.member_at(hall.seat_of(ann)).key}"
+      hall.disconnect(edit tx, ann)
+      ann = hall.connect()
+      seen.add(hall.overhear(ann, resume, others))
+    }
+
+    if round > 0 and is_timed {
+      _ = tasks.sleep(1m)
+      with Random = FakeRandom {} { hall.run_week_if_late(edit tx, "main") }
+      seen.add(hall.take_outboxes(others))
+    } else {
+      for id in [ann, cy, bob] { seen.add(hall.overhear(id, "ready", others)) }
+    }
+  }
+
   (before_the_end, rules) = seen.cut_text("The rules at the end:")
   expect rules is not none and before_the_end.count("circle ann -> bob -> ann") == 3
   before_the_end
@@ -295,8 +319,10 @@ fn spiral_as_others_see_it(choices: [IdleChoice?]) -> Text {
 
 test "a game with runaways reads the same to others, whatever clauses didn't affect trade" (
   choices: [IdleChoice?; 4],
+  is_timed: Bool,
 ) {
-  expect spiral_as_others_see_it(choices) == spiral_as_others_see_it([none, none, none, none])
+  expect spiral_as_others_see_it(choices, is_timed)
+    == spiral_as_others_see_it([none, none, none, none], is_timed)
 }
 
 test "a player is sent their own key, and nobody else's" {
