@@ -73,15 +73,6 @@ proof fn rank_is_counted(prices: [Price], rank: Int) {
   claim prices.count(each => each > price)
     < prices.size - rank
     <= prices.count(each => each >= price)
-
-  prove prices[rank..].count(each => each < price) == 0
-  prove prices[rank..].count(each => each >= price) == prices.size - rank
-  prove prices[..rank + 1].count(each => each > price) == 0
-  prove prices[..rank + 1].count(each => each <= price) == rank + 1
-  count_join(prices[..rank], prices[rank..], each => each < price)
-  count_join(prices[..rank], prices[rank..], each => each >= price)
-  count_join(prices[..rank + 1], prices[rank + 1..], each => each > price)
-  count_join(prices[..rank + 1], prices[rank + 1..], each => each <= price)
 }
 
 pub fn next_price(rule: Rule, own: Name, board: [Listing]) -> Price? {

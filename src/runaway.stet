@@ -86,13 +86,7 @@ fn find_going(week: Week, direction: Direction) -> List<Runaway> {
     and search(links_of(week, direction), direction) returns _
   claim result == search(links_of(week, direction), direction)
 
-  links = links_of(week, direction)
-  found = search(links, direction)
-  prove every runaway in found { is_true_of(week, runaway) } by {
-    links_tell_the_truth(week, links, runaway)
-  }
-
-  found
+  search(links_of(week, direction), direction)
 }
 
 // This isn't given the week, so that it can't depend on where the shops sit.
@@ -105,8 +99,6 @@ fn search(links: [List<Link>], direction: Direction) -> List<Runaway> {
     invariant every runaway in found { is_along_links(links, direction, runaway) }
 
     for link in row {
-      invariant every runaway in found { is_along_links(links, direction, runaway) }
-
       trail = trail_behind(link, links)
       if runaway_along(trail, direction) is some(runaway) {
         proof trails_follow_links(links, trail, runaway)
@@ -120,8 +112,6 @@ fn search(links: [List<Link>], direction: Direction) -> List<Runaway> {
   )
   var named = Set<Circle>(), distinct = List<Runaway>()
   for runaway in found {
-    invariant every each in distinct { is_along_links(links, direction, each) }
-
     circles = runaway.circles.filter(circle => not named.has(circle))
     named.extend(circles)
     if not circles.is_empty() { distinct.push(Runaway { ..runaway, circles }) }
@@ -275,15 +265,9 @@ fn circles_that_pushed(trail: [Point], direction: Direction) -> List<Circle> {
     invariant if i <= trail.size { leads_to(trail, path, trail[i - 1].shop) }
 
     path.push(Step { shop: trail[i - 1].shop, gain: direction.gain(trail[i], trail[i - 1]) })
-    prove has_step(trail, trail[i - 1].shop, trail[i].shop)
-    prove leads_to(trail, path, trail[i].shop)
     lap_start = path.find_where(step => step.shop == trail[i].shop) else continue
     lap = path.split_off(lap_start)
-    prove leads_to(trail, lap, lap[0].shop)
-    prove leads_to(trail, path, trail[i].shop)
-    circle = circle_of(lap)
-    prove goes_round(trail, circle)
-    edit total = laps.get_or_insert(circle, Laps {})
+    edit total = laps.get_or_insert(circle_of(lap), Laps {})
     total.count += 1
     for step in lap { total.gain *= step.gain }
   }

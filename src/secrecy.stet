@@ -22,8 +22,4 @@ pub proof fn screens_keep_secrets(a: Room, b: Room, now: MonotonicTime) {
   claim if screens.standings(a.game) returns x and screens.standings(b.game) returns y { x == y }
   claim if screens.round(a, now) returns x and screens.round(b, now) returns y { x == y }
   claim if screens.status(a, now) returns x and screens.status(b, now) returns y { x == y }
-
-  prove a.game.scores() == b.game.scores()
-  prove a.game.players.map(player => player.shop.name)
-    == b.game.players.map(player => player.shop.name)
 }

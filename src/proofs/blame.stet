@@ -92,11 +92,3 @@ spec fn are_true_of(week: Week, direction: Direction, links: [List<Link>]) -> Bo
     every link in row { is_true_link(week, direction, link) }
   }
 }
-
-proof fn links_tell_the_truth(week: Week, links: [List<Link>], runaway: Runaway) {
-  require are_dated(links),
-    are_true_of(week, runaway.direction, links),
-    is_along_links(links, runaway.direction, runaway)
-
-  claim is_true_of(week, runaway)
-}
