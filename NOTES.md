@@ -8,6 +8,8 @@
   the rule.
 - **How secret is a rule that drove a runaway?** The report shows whom each shop in the circle
   watches, and its adjustment. Its other clauses stay secret until the game ends.
+- **May a rule be worked out from the report?** Taken as yes, since that's the game. Prices and
+  profits are public, and they often give away a floor, a cap or an order.
 
 ## Rules that must always hold
 1. Where I sit makes no difference: every shop reprices from the same previous prices.
@@ -22,6 +24,7 @@
 ## Other rules
 - A runaway is a price that at least doubles, or halves, within one week, by going round a circle of
   shops at least twice. A jump forced by a floor or a cap isn't one, and nor is sitting at the ceiling.
+  But once a circle has doubled or halved a price, the laps that it spends at a limit still count.
 - Ties between equally cheap sellers or suppliers go by lot, as does which of two equally priced
   rivals a shop is said to have followed.
 - A shop's only rival is also its second cheapest and second dearest. A closed shop's price still

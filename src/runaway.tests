@@ -90,6 +90,10 @@ test "sitting at the ceiling is no runaway" {
   expect blamed(pair(1_000_000, Rule { adjust: :percent(100) })) == []
 }
 
+test "a spiral that doubles a price is a runaway, even if a cap stops it at once" {
+  expect blamed(pair(2, Rule { adjust: :percent(100), cap: 4 })) == ["up ann bob"]
+}
+
 test "a circle has to be gone round twice" {
   shops = pair(2, Rule { adjust: :percent(100) })
   week = week_of(shops)
