@@ -86,6 +86,7 @@ pub fn Hall.obey(edit self, edit tx: Tx, id: SessionId, command: Command) fails 
   // A client can only choose, or undo, for itself, and what it chooses is what it asked for.
   claim before Hall.choose(_, chooser, clause) { chooser == id and command == :choose(clause) }
   claim before Hall.undo(_, chooser) { chooser == id and command is :undo }
+  claim if succeeds and command is :choose(_) { Hall.choose returned _ }
 
   match command {
     :help => @tell(edit tx, id, help.commands)
