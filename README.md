@@ -54,27 +54,67 @@ breaks a tie. Here is part of a week in which cy kept selling at $3 after runnin
         ann charges the dearest rival's price +100%
         bob charges ann's price +50%
 
-## What's proved
+## What's proved, and what isn't
 
-- At each update, every shop reprices from the same previous prices, and its new price is the same
-  however the shops are seated. That seating doesn't affect its sales either is only tested.
-- A rule starts from a rival's price, which for `cheapest`, `dearest` and `shop NAME` is the right
-  one. Picking the second cheapest or second dearest is only tested.
-- A new price is whole cents, rounded to the nearest with half a cent going up, and held between the
-  shop's floor and its cap. It's never below a cent or above $1,000,000.
-- As many pencils are delivered as leave the shops' stock, and a shop's stock changes only by what it
-  orders and what it ships. In total, what shops pay their rivals is what their rivals get.
-- The shop picked for a customer is open and within their budget. That it's the best such shop, that
-  its supplier is the cheapest, and the amounts in its books, are only tested.
-- Once a game has started, a rule changes only when a week is run, and by one clause at most. Choosing
-  a change for one shop alters no other. Matching a connection to its shop is only tested.
+The numbers are those of the rules in NOTES.md. A proof covers the calls that return. The server
+isn't proved free of panics, but a command or a week that panics changes nothing.
 
-Also only tested: finding the circles behind runaways, keeping rules secret, scoring, reading
-commands, the printed reports, the bots, the round's timer, and resuming after a lost connection.
+**Prices (1, 2).** A week opens at last week's closing prices. At each of its 28 updates, every shop
+reprices by its own rule from the board just before, and gets the same price however the shops are
+seated. A rule starts from the right rival's price, for every kind of `watch`. The new price is
+whole cents, rounded to the nearest with half a cent going up, held between the shop's floor and its
+cap, and never below a cent or above $1,000,000.
+
+**Sales (1, 3, 4).** A customer goes to their favorite shop if it's open and within their budget,
+and otherwise to the cheapest that is. An empty seller buys from the cheapest rival with stock. Both
+ties go by the customer's lots. Each sale is entered in both shops' books at their own prices, so
+what one pays is what the other gets. As many pencils are delivered as leave the shops' stock, and a
+shop's stock changes only by what it orders and what it ships. A shop keeps its week's profit, and
+scores a point for each rival that made less.
+
+*Only tested:* which customers come and when, that their budgets and lots owe nothing to seating,
+the wholesaler's prices, and naming the winner.
+
+**Changes (5).** A choice is kept, unless it names a shop that can't be watched, or puts the floor
+above the cap. The next week trades by each shop's last choice, and by no other change. Once a game
+has started, a rule changes only when a week is run, and by one clause at most. A client chooses or
+undoes only for the shop at its own seat, a bot only for a bot's shop, and nothing else does either.
+
+*Only tested:* reading commands, giving each connection the right seat (by `join` and `resume`),
+keeping the list of bots, and running just one week for each round.
+
+**Secrets (6).** The standings, the status, a round's heading and the price history are the same
+whatever the rules, changes and stock behind them. So is a week's report, given its prices, sales,
+profits and runaways, apart from the watch and adjust clauses of the shops that it blames. The
+screen of a shop's rule, and its books, are made only for the client at its seat, and the list of
+all rules only for a game that's over. Which runaways are found does depend on the rules, and
+nothing is proved about timing.
+
+*Only tested:* that announcements, refusals and the server's choice of what to send give nothing
+away, by playing with and without a secret and comparing all that others are sent; and that keys
+stay private.
+
+**Runaways (1, 7).** A reported runaway is a shop's price that did at least double, or halve, that
+week. While it did, each shop in a blamed circle took its price from the next, without its floor or
+cap forcing it that way. Of rivals with the same price, the one followed is the first by lot. Given
+the same prices and lots, seating makes no difference to who is blamed. The bar is exactly double,
+or half.
+
+*Only tested:* that no runaway is missed, and that a blamed circle was gone round twice and pushed
+the price. For shops that watch by name, a test compares that with a plain model. For those that
+watch by rank, the tests only ask that every hundredfold move has a circle named for it.
+
+Also only tested: the wording and figures that are printed, the bots' play, the round's timer, and
+the limits on connections.
+
+*Checked as it runs:* that each shop has a rival to watch, that a chosen change still fits its rule,
+and that a seat has its member. If one of those fails as the timer runs a week, that game is
+abandoned. If it fails in a command, that client's connection ends.
 
 ## Where things are
 
 In src/, `rule`, `pricing`, `market` and `week` are the economy, and `runaway` finds the circles.
 `game` has the rounds and scores, and `bot` the computer rivals. `command` reads lines, and `help`,
 `wording`, `report` and `screens` write them. `main`, `talk`, `timer`, `hall` and `room` are the
-server. NOTES.md has the rules that must always hold, and the choices that the spec left open.
+server. `secrecy` and proofs/ hold only proofs. NOTES.md has the rules that must always hold, and the
+choices that the spec left open.
