@@ -64,6 +64,18 @@ test "separate circles are each named, whether they rise or fall" {
   expect blamed(shops) == ["up e f", "up a b", "down c d"]
 }
 
+// Bob and cy take each other from $2 to $7. Ann only comes into it for the last few cents.
+test "a runaway isn't put down to a circle that had only a small part in it" {
+  shops = [
+    Shop { name: "ann", rule: Rule { watch: :second_cheapest, adjust: :percent(50), cap: 7 } },
+    shop_with("bob", :cheapest, 10),
+    Shop { name: "cy", rule: Rule { watch: :second_dearest, adjust: :cents(4) } },
+  ]
+  found = find(week_of(shops, each(0..12)))
+  expect not found.is_empty()
+  for runaway in found { expect runaway.circles.has(["bob", "cy"]) }
+}
+
 test "rules that cancel out, or only drift, are no runaway" {
   (first, second) = each((0, 0), (100, -50), (25, -20), (1, 1))
   expect blamed([shop_with("ann", :dearest, first), shop_with("bob", :dearest, second)]) == []
