@@ -2,7 +2,7 @@ import random
 import ./market { Shop }
 import ./money { Usd }
 import ./rule { Percent, Watch }
-import ./samples { Sketches, week_of }
+import ./samples { Sketches, climbers_and_fallers, week_of }
 
 fn shop_with(name: Name, watch: Watch, percent: Percent) -> Shop {
   Shop { name, rule: Rule { watch, adjust: :percent(percent), floor: 0.01 } }
@@ -234,4 +234,42 @@ test "in unruly markets, every hundredfold move has a circle named for it" {
   }
 
   expect moves > 500
+}
+
+// The rival's price that this one was worked out from, by the rules in NOTES.md.
+fn source_of(week: Week, point: Point) -> Point {
+  board = week.boards[point.update - 1]
+  watch = rule_of(week, point.shop).watch
+  price = pricing.watched_price(watch, point.shop, board) else panic("it has a rival")
+  tied = week.lots.filter(name => name != point.shop and price_on(board, name) == price)
+  Point { shop: if watch is :shop(name) { name } else { tied[0] }, update: point.update - 1, price }
+}
+
+fn has_arrow(circle: Circle, shop: Name, rival: Name) -> Bool {
+  circle.find(shop) is some(i) and circle[(i + 1) % circle.size] == rival
+}
+
+test "the circles named for a runaway did enough, between them, to double or halve its price" {
+  var runaways = 0
+  for seed in 0..400 {
+    week = week_of(climbers_and_fallers(seed), seed)
+    for runaway in find(week) {
+      runaways += 1
+      var point = copy runaway.end, pushed = 1.0
+      while point.update > runaway.start.update {
+        source = source_of(week, point)
+        rise = F64(point.price.units) / F64(source.price.units)
+        if runaway.circles.any(circle => has_arrow(circle, point.shop, source.shop)) {
+          pushed *= max(1.0, if runaway.direction is :up { rise } else { 1.0 / rise })
+        }
+
+        point = source
+      }
+
+      expect point == runaway.start
+      expect pushed > 1.999_999
+    }
+  }
+
+  expect runaways > 300
 }

@@ -1,7 +1,7 @@
 // Markets for the tests of other modules.
 import random
 import ./market { Shop }
-import ./money { Price }
+import ./money { Price, Usd }
 import ./name { Name }
 import ./rule { Rule, Watch }
 import ./week { Week }
@@ -28,6 +28,25 @@ pub fn lookalikes(seed: Int) -> List<Shop> {
     watch = ranks[rng.below(4)]
     rule = Rule { watch, adjust: :percent(10 * rng.between(-1, 1)), order: 40 * rng.below(3) }
     Shop { name: "s{i}", rule }
+  })
+}
+
+// Generated shops seldom spiral. These do, through ranks that keep changing, and often into a
+// limit.
+pub fn climbers_and_fallers(seed: Int) -> List<Shop> {
+  ranks: List<Watch> = [:cheapest, :second_cheapest, :second_dearest, :dearest]
+  var rng = random.new(seed)
+  count = rng.between(3, 8)
+  List.filled_by(count, i => {
+    rival: Name = "s{(i + rng.between(1, count - 1)) % count}"
+    rule = Rule {
+      watch: if rng.chance(0.2) { :shop(rival) } else { ranks[rng.below(4)] },
+      adjust: :percent(5 * rng.between(-10, 20)),
+      floor: Usd.units(50 * rng.between(1, 4)),
+      cap: if rng.chance(0.5) { Usd.units(100 * rng.between(3, 20)) } else { money.ceiling },
+    }
+
+    Shop { name: "s{i}", rule, price: Usd.units(50 * rng.between(2, 8)) }
   })
 }
 
