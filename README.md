@@ -100,8 +100,8 @@ cap forcing it that way. Of rivals with the same price, the one followed is the 
 the same prices and lots, seating makes no difference to who is blamed. The bar is exactly double,
 or half.
 
-*Only tested:* that no runaway is missed, and that a blamed circle was gone round twice and pushed
-the price. For shops that watch by name, a test compares that with a plain model. For those that
+*Only tested:* that no runaway is missed, and that the circles named for one did enough to double or
+halve its price. For shops that watch by name, a test compares that with a plain model. For those that
 watch by rank, the tests only ask that every hundredfold move has a circle named for it.
 
 Also only tested: the wording and figures that are printed, the bots' play, the round's timer, and

@@ -90,7 +90,7 @@ fn stories(found: [Runaway], disclosures: [Disclosure?]) -> Text {
 }
 
 fn story_of(runaway: Runaway, disclosed: [Disclosure]) -> Text {
-  Runaway { direction, start, end, circles } = runaway
+  Runaway { direction, start, end, circles, .. } = runaway
   var story = "RUNAWAY {direction.name.upper_ascii()}: {end.shop}'s price went from "
     + "{dollars(start.price)} on {day_of(start.update)} to {dollars(end.price)} on {day_of(end.update)}."
   for circle in circles {

@@ -4,7 +4,7 @@
 // through the week. If the trail comes back to the same shop, at half the price or less, or at
 // twice or more, the price ran away. Such a trail splits exactly into laps of circles, and the
 // circles that pushed the price that way, and that it went round more than once, are the ones to
-// blame.
+// blame. If they didn't push it far enough, so are the strongest of those that it went round once.
 part proofs/seating, proofs/blame
 
 import ./money { Price }
@@ -21,7 +21,13 @@ pub type Circle = List<Name>
 // A shop's price after one of the week's updates, or its opening price if `update` is 0.
 pub data Point { shop: Name, update: Int, price: Price }
 
-pub data Runaway { direction: Direction, start: Point, end: Point, circles: List<Circle> }
+pub data Runaway {
+  direction: Direction,
+  start: Point,
+  end: Point,
+  circles: List<Circle>,
+  is_steady: Bool,  // whether the price went round each of those circles more than once
+}
 
 // One of the week's prices, and the rival's price that it came from.
 data Link { point: Point, source: Point? }
@@ -69,7 +75,7 @@ spec fn is_true_of(week: Week, runaway: Runaway) -> Bool {
     }
 }
 
-// Lists the steepest first, and leaves out any that only repeats circles already named.
+// Lists the steady ones first, and then by steepness. It leaves out any that isn't news.
 pub fn find(week: Week) -> List<Runaway> {
   claim every runaway in result { is_true_of(week, runaway) }
 
@@ -107,17 +113,25 @@ fn search(links: [List<Link>], direction: Direction) -> List<Runaway> {
     }
   }
 
-  found.sort_by(
-    each => (-direction.gain(each.start, each.end), each.end.update - each.start.update)
-  )
-  var named = Set<Circle>(), distinct = List<Runaway>()
+  found.sort_by(each => {
+    (not each.is_steady, -direction.gain(each.start, each.end), each.end.update - each.start.update)
+  })
+
+  var named = List<Circle>(), distinct = List<Runaway>()
   for runaway in found {
-    circles = runaway.circles.filter(circle => not named.has(circle))
-    named.extend(circles)
-    if not circles.is_empty() { distinct.push(Runaway { ..runaway, circles }) }
+    if not runaway.is_news_after(named) { continue }
+    named.extend(runaway.circles)
+    distinct.push(runaway)
   }
 
   distinct
+}
+
+// While ranks keep changing, the shops of one spiral form many passing circles. Naming them all
+// would bury the report, and give away more rules than it has to.
+fn Runaway.is_news_after(self, named: [Circle]) -> Bool {
+  if @is_steady { return @circles.any(circle => not named.has(circle)) }
+  not named.any(other => other.any(shop => @circles.any(circle => circle.has(shop))))
 }
 
 fn is_listed(board: [Listing], shop: Name, price: Price) -> Bool {
@@ -216,17 +230,18 @@ fn runaway_along(trail: [Point], direction: Direction) -> Runaway? {
 
   // A price that has doubled is only passed over if no circle through its own shop pushed it.
   claim if result is none and start_of_doubling(trail, direction) is some(start) {
-    circles = circles_that_pushed(trail[..=trail[0].update - start.update], direction)
-    every circle in circles { not circle.has(start.shop) }
+    drivers = drivers_of(trail[..=trail[0].update - start.update], direction)
+    every laps in drivers { laps.count < 2 or not laps.circle.has(start.shop) }
   }
 
   end = trail[0]
   start = try start_of_doubling(trail, direction)
 
   // A shop outside the circles is only a follower, so the story is told of one inside them.
-  circles = circles_that_pushed(trail[..=end.update - start.update], direction)
-  if not circles.any(circle => circle.has(end.shop)) { return none }
-  Runaway { direction, start, end, circles }
+  drivers = drivers_of(trail[..=end.update - start.update], direction)
+  if not drivers.any(laps => laps.count >= 2 and laps.circle.has(end.shop)) { return none }
+  circles = drivers.map(laps => laps.circle)
+  Runaway { direction, start, end, circles, is_steady: drivers.all(laps => laps.count >= 2) }
 }
 
 // Whether one shop's price has at least doubled, or if it's going down, halved.
@@ -251,31 +266,48 @@ fn start_of_doubling(trail: [Point], direction: Direction) -> Point? {
 }
 
 // All of one circle's laps on a trail.
-data Laps { count: Int = 0, gain: F64 = 1.0 }
+data Laps { circle: Circle, count: Int = 0, gain: F64 = 1.0 }
 
 // One step back along a trail, from this shop to its source.
 data Step { shop: Name, gain: F64 }
 
-fn circles_that_pushed(trail: [Point], direction: Direction) -> List<Circle> {
-  claim every circle in result { goes_round(trail, circle) }
+// This allows for floating-point error, in circles whose rules cancel out or exactly double a
+// price.
+const margin = 0.000_000_001
+
+// The gains of a trail's laps multiply to its own. So if it doubled, these doubled it between them.
+fn drivers_of(trail: [Point], direction: Direction) -> List<Laps> {
+  claim every laps in result { goes_round(trail, laps.circle) }
+
+  var drivers = List<Laps>(), gain = 1.0
+  for laps in laps_along(trail, direction).sorted_by(laps => (laps.count < 2, -laps.gain)) {
+    if laps.gain > 1.0 + margin and (laps.count >= 2 or gain < 2.0 - margin) {
+      gain *= laps.gain
+      drivers.push(laps)
+    }
+  }
+
+  drivers
+}
+
+fn laps_along(trail: [Point], direction: Direction) -> List<Laps> {
+  claim every laps in result { goes_round(trail, laps.circle) }
 
   var laps = Map<Circle, Laps>(), path = List<Step>()
   for i in 1..trail.size {
-    invariant every circle, _ in laps { goes_round(trail, circle) }
+    invariant every _, total in laps { goes_round(trail, total.circle) }
     invariant if i <= trail.size { leads_to(trail, path, trail[i - 1].shop) }
 
     path.push(Step { shop: trail[i - 1].shop, gain: direction.gain(trail[i], trail[i - 1]) })
     lap_start = path.find_where(step => step.shop == trail[i].shop) else continue
     lap = path.split_off(lap_start)
-    edit total = laps.get_or_insert(circle_of(lap), Laps {})
+    circle = circle_of(lap)
+    edit total = laps.get_or_insert(circle, Laps { circle })
     total.count += 1
     for step in lap { total.gain *= step.gain }
   }
 
-  // The margin is for floating-point error, in a circle whose rules cancel out.
-  laps.filter_map((circle, total) => {
-    if total.count >= 2 and total.gain > 1.000_000_001 { circle } else { none }
-  })
+  laps.values()
 }
 
 fn circle_of(lap: [Step]) -> Circle {

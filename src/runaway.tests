@@ -197,7 +197,7 @@ test "each shop in a blamed circle did take its price from the next" (sketches: 
           }
         }
 
-        expect times >= 2
+        expect times >= if runaway.is_steady { 2 } else { 1 }
       }
     }
   }
