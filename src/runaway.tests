@@ -76,6 +76,18 @@ test "a runaway isn't put down to a circle that had only a small part in it" {
   for runaway in found { expect runaway.circles.has(["bob", "cy"]) }
 }
 
+test "a spiral is a runaway even if its ranks change too fast for any circle to repeat" {
+  shops = [
+    Shop { ..shop_with("ann", :second_cheapest, 100), price: 137_134.10 },
+    Shop { ..shop_with("bob", :second_dearest, 10), price: 150_847.53 },
+    Shop { ..shop_with("cy", :cheapest, 100), price: 150_855.72 },
+    Shop { ..shop_with("dan", :second_cheapest, 90), price: 157_644.27 },
+  ]
+  week = week_of(shops, each(0..24))
+  expect week.boards[5].all(listing => listing.price == 1_000_000)
+  expect find(week).any(runaway => runaway.direction is :up)
+}
+
 test "rules that cancel out, or only drift, are no runaway" {
   (first, second) = each((0, 0), (100, -50), (25, -20), (1, 1))
   expect blamed([shop_with("ann", :dearest, first), shop_with("bob", :dearest, second)]) == []
