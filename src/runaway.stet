@@ -100,6 +100,16 @@ fn search(links: [List<Link>], direction: Direction) -> List<Runaway> {
   proved require are_dated(links)
   claim every runaway in result { is_along_links(links, direction, runaway) }
 
+  // If any price has doubled along its trail, a runaway is reported.
+  claim every row in links {
+    every link in row {
+      if trail_behind(link, links) returns trail
+          and any point in trail { has_doubled(direction, point, trail[0]) } {
+        not result.is_empty()
+      }
+    }
+  }
+
   var found = List<Runaway>()
   for row in links {
     invariant every runaway in found { is_along_links(links, direction, runaway) }
@@ -171,6 +181,16 @@ fn links_of(week: Week, direction: Direction) -> List<List<Link>> {
 fn link_at(week: Week, shop: Name, update: Int, direction: Direction) -> Link {
   claim is_dated(result, update) and is_true_link(week, direction, result)
 
+  // A trail only ends at the opening price, or at one that a limit forced this way.
+  claim if result.source is none and update > 0 {
+    rule = rule_of(week, shop)
+    pricing.watched_price(rule.watch, shop, week.boards[update - 1]) is some(price)
+      and match direction {
+        :up => rule.adjust.apply(price) < rule.floor.units
+        :down => rule.adjust.apply(price) > rule.cap.units
+      }
+  }
+
   // Of rivals with the same price, the one that's followed is the first in the week's lots.
   claim if result.source is some(source) {
     watch = rule_of(week, shop).watch
@@ -209,6 +229,10 @@ fn trail_behind(last: Link, links: [List<Link>]) -> List<Point> {
     and links[last.point.update].has(last)
   claim is_trail(links, result)
 
+  // It's followed all the way back.
+  claim result[0] == last.point
+    and has_link(links, Link { point: result[result.size - 1], source: none })
+
   var trail: List<Point> = [last.point], next = copy last.source
   while next is some(source) {
     invariant is_trail(links, trail)
@@ -228,11 +252,8 @@ fn runaway_along(trail: [Point], direction: Direction) -> Runaway? {
     runaway.direction == direction and is_along_trail(trail, runaway)
   }
 
-  // A price that has doubled is only passed over if no circle through its own shop pushed it.
-  claim if result is none and start_of_doubling(trail, direction) is some(start) {
-    drivers = drivers_of(trail[..=trail[0].update - start.update], direction)
-    every laps in drivers { laps.count < 2 or not laps.circle.has(start.shop) }
-  }
+  // A price that has doubled is never passed over.
+  claim (result is not none) == any point in trail { has_doubled(direction, point, trail[0]) }
 
   end = trail[0]
   start = try start_of_doubling(trail, direction)

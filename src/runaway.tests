@@ -285,3 +285,39 @@ test "the circles named for a runaway did enough, between them, to double or hal
 
   expect runaways > 300
 }
+
+// Whether this price goes back to one of the same shop's that was half of it or less, or going
+// down, double or more.
+fn has_come_round(week: Week, end: Point, direction: Direction) -> Bool {
+  var point = copy end
+  while point.update > 0 {
+    rule = copy rule_of(week, point.shop)
+    point = source_of(week, point)
+    asked = rule.adjust.apply(point.price)
+    if direction is :up and asked < rule.floor.units { return false }
+    if direction is :down and asked > rule.cap.units { return false }
+    (low, high) = if direction is :up { (point, end) } else { (end, point) }
+    if point.shop == end.shop and high.price >= low.price * 2 { return true }
+  }
+
+  false
+}
+
+test "whatever shops watch, a runaway is reported just when a price came round doubled or halved" {
+  var quiet = 0
+  for seed in 0..200 {
+    week = week_of(climbers_and_fallers(seed), seed)
+    directions = find(week).map(runaway => runaway.direction)
+    points = List.filled_by(29, update => {
+      week.boards[update].map(each => Point { shop: each.name, update, price: each.price })
+    })
+
+    for direction in Direction.all {
+      has_run_away = points.any(row => row.any(end => has_come_round(week, end, direction)))
+      expect directions.has(direction) == has_run_away
+      if not has_run_away { quiet += 1 }
+    }
+  }
+
+  expect 100 < quiet < 300
+}
