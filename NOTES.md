@@ -22,13 +22,14 @@
 7. A circle is blamed for a runaway only if its shops really took their prices from one another.
 
 ## Other rules
-- A runaway is a price that at least doubles, or halves, within one week, by going round a circle of
-  shops at least twice. A jump forced by a floor or a cap isn't one, and nor is sitting at the ceiling.
-  But once a circle has doubled or halved a price, the laps that it spends at a limit still count.
+- A runaway is a price that passes from shop to shop and comes back to its own at least doubled, or
+  halved, within one week. A jump forced by a floor or a cap isn't one, and nor is sitting at the
+  ceiling.
 - The circles named for a runaway doubled or halved its price between them. They're those that pushed
   it and that it went round more than once, and if they fall short, the strongest that it went round
-  once. A runaway that needs those isn't reported if one of its circles' shops is already blamed for a
-  move the same way. Nor is any runaway whose circles have all been named.
+  once. A runaway that needs those, or whose own shop is in none of its circles, isn't reported if one
+  of its circles' shops is already blamed for a move the same way. Nor is any runaway whose circles
+  have all been named.
 - Ties between equally cheap sellers or suppliers go by lot, as does which of two equally priced
   rivals a shop is said to have followed.
 - A shop's only rival is also its second cheapest and second dearest. A closed shop's price still

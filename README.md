@@ -98,11 +98,11 @@ stay private.
 week. While it did, each shop in a blamed circle took its price from the next, without its floor or
 cap forcing it that way. Of rivals with the same price, the one followed is the first by lot. Given
 the same prices and lots, seating makes no difference to who is blamed. The bar is exactly double,
-or half.
+or half. Each price is traced back to the week's opening, or to a floor or a cap that forced it, and
+if any has doubled on the way, a runaway up is reported. The same goes for halving.
 
-*Only tested:* that no runaway is missed, and that the circles named for one did enough to double or
-halve its price. For shops that watch by name, a test compares that with a plain model. For those that
-watch by rank, the tests only ask that every hundredfold move has a circle named for it.
+*Only tested:* that a runaway has circles named for it, and that they did enough to double or halve
+its price. That each of several separate runaways is reported is tested for shops that watch by name.
 
 Also only tested: the wording and figures that are printed, the bots' play, the round's timer, and
 the limits on connections.

@@ -26,7 +26,7 @@ pub data Runaway {
   start: Point,
   end: Point,
   circles: List<Circle>,
-  is_steady: Bool,  // whether the price went round each of those circles more than once
+  is_steady: Bool,  // whether the shop is in one of those, and each was gone round more than once
 }
 
 // One of the week's prices, and the rival's price that it came from.
@@ -101,20 +101,23 @@ fn search(links: [List<Link>], direction: Direction) -> List<Runaway> {
   claim every runaway in result { is_along_links(links, direction, runaway) }
 
   // If any price has doubled along its trail, a runaway is reported.
-  claim every row in links {
-    every link in row {
-      if trail_behind(link, links) returns trail
-          and any point in trail { has_doubled(direction, point, trail[0]) } {
-        not result.is_empty()
-      }
-    }
+  claim if result.is_empty() {
+    every row in links { is_calm(row, links, direction) }
   }
 
   var found = List<Runaway>()
-  for row in links {
+  for update, row in links {
     invariant every runaway in found { is_along_links(links, direction, runaway) }
+    invariant if found.is_empty() {
+      every done in links[..update] { is_calm(done, links, direction) }
+    }
 
-    for link in row {
+    for lot, link in row {
+      invariant if found.is_empty() {
+        is_calm(row[..lot], links, direction)
+          and every done in links[..update] { is_calm(done, links, direction) }
+      }
+
       trail = trail_behind(link, links)
       if runaway_along(trail, direction) is some(runaway) {
         proof trails_follow_links(links, trail, runaway)
@@ -127,11 +130,16 @@ fn search(links: [List<Link>], direction: Direction) -> List<Runaway> {
     (not each.is_steady, -direction.gain(each.start, each.end), each.end.update - each.start.update)
   })
 
-  var named = List<Circle>(), distinct = List<Runaway>()
+  without_repeats(found)
+}
+
+fn without_repeats(found: [Runaway]) -> List<Runaway> {
+  claim result.is_empty() == found.is_empty() and every runaway in result { found.has(runaway) }
+
+  var distinct = List<Runaway>()
   for runaway in found {
-    if not runaway.is_news_after(named) { continue }
-    named.extend(runaway.circles)
-    distinct.push(runaway)
+    named = distinct.flat_map(each => each.circles)
+    if distinct.is_empty() or runaway.is_news_after(named) { distinct.push(runaway) }
   }
 
   distinct
@@ -248,6 +256,7 @@ fn trail_behind(last: Link, links: [List<Link>]) -> List<Point> {
 }
 
 fn runaway_along(trail: [Point], direction: Direction) -> Runaway? {
+  proved require every back, point in trail { point.update == trail[0].update - back }
   claim if result is some(runaway) {
     runaway.direction == direction and is_along_trail(trail, runaway)
   }
@@ -258,11 +267,10 @@ fn runaway_along(trail: [Point], direction: Direction) -> Runaway? {
   end = trail[0]
   start = try start_of_doubling(trail, direction)
 
-  // A shop outside the circles is only a follower, so the story is told of one inside them.
   drivers = drivers_of(trail[..=end.update - start.update], direction)
-  if not drivers.any(laps => laps.count >= 2 and laps.circle.has(end.shop)) { return none }
   circles = drivers.map(laps => laps.circle)
-  Runaway { direction, start, end, circles, is_steady: drivers.all(laps => laps.count >= 2) }
+  is_steady = circles.any(circle => circle.has(end.shop)) and drivers.all(laps => laps.count >= 2)
+  Runaway { direction, start, end, circles, is_steady }
 }
 
 // Whether one shop's price has at least doubled, or if it's going down, halved.

@@ -118,18 +118,18 @@ test "a spiral that doubles a price is a runaway, even if a cap stops it at once
   expect blamed(pair(2, Rule { adjust: :percent(100), cap: 4 })) == ["up ann bob"]
 }
 
-test "a circle has to be gone round twice" {
+test "a price has to come back round to its shop, and once is enough" {
   shops = pair(2, Rule { adjust: :percent(100) })
   week = week_of(shops)
-  expect find(Week { ..week, boards: copy week.boards[..=3] }) == []
-  expect find(Week { ..week, boards: copy week.boards[..=4] }).size == 1
+  expect find(Week { ..week, boards: copy week.boards[..=1] }) == []
+  expect find(Week { ..week, boards: copy week.boards[..=2] }).size == 1
 }
 
 // What NOTES.md calls a runaway, in a week of shops that watch by name, so that shop `i` always
 // takes its price from `rivals[i]`.
 fn ran_away(week: Week, rivals: [Int], shop: Int, direction: Direction) -> Bool {
   for end in 1..=28 {
-    var at = shop, laps = 0
+    var at = shop
     for update in reverse 0..end {
       rule = week.market.stalls[at].shop.rule
       at = rivals[at]
@@ -137,11 +137,9 @@ fn ran_away(week: Week, rivals: [Int], shop: Int, direction: Direction) -> Bool 
       if direction is :up and asked < rule.floor.units { break }
       if direction is :down and asked > rule.cap.units { break }
       if at != shop { continue }
-      laps += 1
       (was, now) = (week.boards[update][shop].price, week.boards[end][shop].price)
-      if laps >= 2 and if direction is :up { now >= was * 2 } else { now * 2 <= was } {
-        return true
-      }
+      has_moved = if direction is :up { now >= was * 2 } else { now * 2 <= was }
+      if has_moved { return true }
     }
   }
 

@@ -74,6 +74,15 @@ spec fn is_along_links(links: [List<Link>], direction: Direction, runaway: Runaw
     }
 }
 
+// Whether none of these prices has doubled, or halved, along its trail.
+spec fn is_calm(row: [Link], links: [List<Link>], direction: Direction) -> Bool {
+  every link in row {
+    if trail_behind(link, links) returns trail {
+      every point in trail { not has_doubled(direction, point, trail[0]) }
+    }
+  }
+}
+
 proof fn trails_follow_links(links: [List<Link>], trail: [Point], runaway: Runaway) {
   require is_trail(links, trail), is_along_trail(trail, runaway)
 
