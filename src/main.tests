@@ -323,3 +323,11 @@ test "the server hangs up after two hours of silence, or five minutes within a l
     expect goodbye.bytes() == "You were silent for too long.\n" and goodbye.is_closed()
   })
 }
+
+test "a new game's history isn't the last game's" with scenarios {
+  with_server(() => {
+    expect send("ann", "join ann\nbot\n{"ready\n".repeat(4)}").contains("Game over: ")
+    expect send("ann", "join ann\nbot\nready\n").contains("Round 1 of 3.")
+    expect send("ann", "history\n") == "Sorry. No week has been run yet.\n"
+  })
+}
