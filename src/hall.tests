@@ -112,6 +112,38 @@ test "whatever clients do, seats and members agree, and a rule stays its owner's
   }
 }
 
+// Some faults take several particular moves in a row, which generated lists seldom have.
+fn after_each_random_move(check: fn(Hall, [SessionId])) {
+  var rng = random.new(1)
+  for _ in 0..60 {
+    var hall = empty_hall()
+    var ids = [hall.visit(["join p0"]), hall.visit(["join p1", "ready"]), hall.visit([])]
+    for _ in 0..60 {
+      client = rng.below(3)
+      move = if rng.chance(0.3) { Move.ready } else { Move.all[rng.below(Move.all.size)] }
+      var draft = copy hall
+      draft.make_move(ids[client], "p{client}", move) catch _ { continue }
+      if move is :drop { ids[client] = draft.connect() }
+      for id in ids { _ = draft.take_outbox(id) }
+      hall = draft
+      check(hall, ids)
+    }
+  }
+}
+
+test "however a client came by its seat, its history is that market's last week" {
+  after_each_random_move((hall, ids) => {
+    for id in ids {
+      seat = hall.seat_of(id) catch _ { continue }
+      var asked = copy hall
+      expect asked.overhear(id, "history", [id]) == match hall.rooms.at(seat.market).last_week {
+        some(week) => "To {Int(id)}: {report.history(week.value)}\n"
+        none => "No week has been run yet.\n"
+      }
+    }
+  })
+}
+
 test "each player gets their own last change, whatever rivals, bots and other markets do" (
   changes: List<(Client, Clause?)>,
 ) {
