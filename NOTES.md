@@ -43,6 +43,7 @@
   its game ends or its last player leaves.
 - A player who is cut off from a game isn't waited for, and can return with the `resume` line that
   they got at its start, which hangs up their old connection. In a lobby, they lose their seat.
+- After a game, `history` still shows the last week that the player saw, until they take another seat.
 - A game with nobody connected goes on by the clock. Once there are 1,000 markets, a new one replaces
   such a game.
 - A mistyped command gets advice. The server hangs up after a wrong key, a line of over 256 bytes,

@@ -168,10 +168,16 @@ fn Hall.join(edit self, edit tx: Tx, id: SessionId, seat: Seat) fails Refusal {
   edit room = @rooms.get_or_insert(seat.market, Room { game: Game(@settings.weeks) })
   room.game.add_shop(seat.name)
   room.members[seat.name] = Member { session: id, key: codec.hex(Random.bytes(16)) }
-  @sessions.at_to_edit(id).seat = seat
+  @take_seat(id, seat)
   @announce(edit tx, seat.market, "{seat.name} opens a shop in {seat.market}.")
   @tell(edit tx, id, screens.status(@rooms.at(seat.market), Clock.monotonic()))
   @show_rule(edit tx, id)
+}
+
+fn Hall.take_seat(edit self, id: SessionId, seat: Seat) {
+  edit session = @sessions.at_to_edit(id)
+  session.seat = seat
+  session.last_week = @rooms.at(seat.market).last_week
 }
 
 // The listener limits how many markets have someone connected, and this limits the rest.
@@ -195,7 +201,7 @@ fn Hall.resume(edit self, edit tx: Tx, id: SessionId, seat: Seat, key: Str) fail
     @hang_up(edit tx, previous, "Your shop has been resumed on another connection.")
   }
 
-  @sessions.at_to_edit(id).seat = seat
+  @take_seat(id, seat)
   @announce(edit tx, seat.market, "{seat.name} is back.")
   resumed = copy @rooms.at(seat.market)
   @show_last_week(edit tx, id, resumed)
