@@ -331,3 +331,26 @@ test "a new game's history isn't the last game's" with scenarios {
     expect send("ann", "history\n") == "Sorry. No week has been run yet.\n"
   })
 }
+
+test "the week runs when the only player to come back was ready" with scenarios {
+  with_server(() => {
+    resume = start_game(["ann", "bob"])
+    _ = send("ann", "ready\n")
+    close("ann")
+    expect receive("bob").ends_with("ann has lost the connection.\n")
+    close("bob")
+    wait(1s)
+    seen = send("ann", resume)
+    expect seen.count("=== Week 1 ===") == 1 and seen.contains("Round 2 of 3.")
+  })
+}
+
+test "a ready player who is left alone in a lobby is waited for again" with scenarios {
+  with_server(() => {
+    seat(["ann", "bob"])
+    _ = send("ann", "ready\n")
+    _ = send("bob", "leave\n")
+    expect send("ann", "bot\nstatus\n").ends_with("Waiting for: ann\n")
+    expect send("ann", "ready\n").starts_with("ann is ready.\n")
+  })
+}
