@@ -144,6 +144,14 @@ test "however a client came by its seat, its history is that market's last week"
   })
 }
 
+test "whatever clients do, a market with someone connected is waiting for one of them" {
+  after_each_random_move((hall, _) => {
+    hall.rooms.each((_, room) => {
+      expect room.sessions().is_empty() or not room.awaited().is_empty()
+    })
+  })
+}
+
 test "each player gets their own last change, whatever rivals, bots and other markets do" (
   changes: List<(Client, Clause?)>,
 ) {
