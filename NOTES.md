@@ -38,7 +38,8 @@
   left at the end is worth nothing.
 - A floor above the cap is refused. A player can still alter their change after typing `ready`, until
   the week runs. When a round's time is up, the changes chosen so far apply.
-- A lobby has no time limit, and nobody can join a game that has started.
+- A lobby has no time limit, and nobody can join a game that has started. A player who is ready in a
+  lobby, and loses their last rival, has to type `ready` again.
 - A player who leaves a game can't return, and their shop trades on by its rule. A market closes when
   its game ends or its last player leaves.
 - A player who is cut off from a game isn't waited for, and can return with the `resume` line that

@@ -207,6 +207,7 @@ fn Hall.resume(edit self, edit tx: Tx, id: SessionId, seat: Seat, key: Str) fail
   @show_last_week(edit tx, id, resumed)
   @tell(edit tx, id, "\n{screens.status(resumed, Clock.monotonic())}")
   @show_rule(edit tx, id)
+  @advance_if_ready(edit tx, seat.market)
 }
 
 fn Hall.show_rule(edit self, edit tx: Tx, id: SessionId) fails Refusal {
@@ -250,7 +251,11 @@ fn Hall.advance_if_ready(edit self, edit tx: Tx, market: Name) {
   edit room = @rooms.at_to_edit(market)
   if not room.is_everyone_ready() { return }
   if room.game.has_started { return @run_week(edit tx, market) }
-  if not room.game.can_start() { return }
+  if not room.game.can_start() {
+    room.clear_ready()
+    return @announce(edit tx, market, "You have no rival now. Type ready again once you have one.")
+  }
+
   room.game.start()
   for name, member in copy room.members {
     id = member.session else continue

@@ -47,6 +47,10 @@ pub fn Room.is_late(self, now: MonotonicTime) -> Bool { @deadline is some(end) a
 
 pub fn Room.open_round(edit self, deadline: MonotonicTime) {
   @deadline = deadline
+  @clear_ready()
+}
+
+pub fn Room.clear_ready(edit self) {
   for _, edit member in @members { member.is_ready = false }
 }
 
