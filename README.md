@@ -75,13 +75,15 @@ scores a point for each rival that made less.
 *Only tested:* which customers come and when, that their budgets and lots owe nothing to seating,
 the wholesaler's prices, and naming the winner.
 
-**Changes (5).** A choice is kept, unless it names a shop that can't be watched, or puts the floor
+**Changes (1, 5).** Whichever seat it gets, a shop opens at $2 with no stock, points or profit. Adding
+a shop, removing one and starting the game touch no other shop. A choice is kept, unless it names a shop that can't be watched, or puts the floor
 above the cap. The next week trades by each shop's last choice, and by no other change. Once a game
 has started, a rule changes only when a week is run, and by one clause at most. A client chooses or
 undoes only for the shop at its own seat, a bot only for a bot's shop, and nothing else does either.
 
 *Only tested:* reading commands, giving each connection the right seat (by `join` and `resume`),
-keeping the list of bots, and running just one week for each round.
+keeping the list of bots, running just one week for each round, and that the server touches a game
+in no other way.
 
 **Secrets (6).** The standings, the status, a round's heading and the price history are the same
 whatever the rules, changes and stock behind them. So is a week's report, given its prices, sales,

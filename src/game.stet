@@ -64,6 +64,13 @@ fn Game.seat_of(self, name: Name) -> Int {
 }
 
 pub fn Game.add_shop(edit self, name: Name, rule: Rule = Rule {}) fails Refusal {
+  claim fails == (old @has_started or (old self).has_shop(name) or (old @players).size >= 8)
+
+  // Whichever seat it gets, a shop starts with nothing, at $2. No other shop is touched.
+  spec shop = Shop { name, rule, price: 2, stock: 0 }
+  spec newcomer = Player { shop, change: none, points: 0, profit: 0 }
+  claim @players == if succeeds { old @players + [newcomer] } else { old @players }
+
   if @has_started { fail Refusal.game_under_way }
   if @has_shop(name) { fail Refusal.name_taken }
   if @players.size >= max_shops { fail Refusal.market_full }
@@ -72,6 +79,8 @@ pub fn Game.add_shop(edit self, name: Name, rule: Rule = Rule {}) fails Refusal 
 
 pub fn Game.remove_shop(edit self, name: Name) {
   require not @has_started
+  claim every was in old @players { @players.has(was) == (was.shop.name != name) }
+  claim every now in @players { (old @players).has(now) }
 
   @players.retain(player => player.shop.name != name)
 }
@@ -80,6 +89,7 @@ pub fn Game.can_start(self) -> Bool { not @has_started and @players.size >= 2 }
 
 pub fn Game.start(edit self) {
   require @can_start()
+  claim self == Game { ..old self, has_started: true }
 
   @has_started = true
 }

@@ -112,8 +112,9 @@ test "whatever clients do, seats and members agree, and a rule stays its owner's
   }
 }
 
-// Some faults take several particular moves in a row, which generated lists seldom have.
-fn after_each_random_move(check: fn(Hall, [SessionId])) {
+// Some faults take several particular moves in a row, which generated lists seldom have. `check` is
+// given the hall before a move, the client that made it, and the hall after it.
+fn after_each_random_move(check: fn(Hall, SessionId, Hall)) {
   var rng = random.new(1)
   for _ in 0..60 {
     var hall = empty_hall()
@@ -123,17 +124,18 @@ fn after_each_random_move(check: fn(Hall, [SessionId])) {
       move = if rng.chance(0.3) { Move.ready } else { Move.all[rng.below(Move.all.size)] }
       var draft = copy hall
       draft.make_move(ids[client], "p{client}", move) catch _ { continue }
+      mover = ids[client]
       if move is :drop { ids[client] = draft.connect() }
       for id in ids { _ = draft.take_outbox(id) }
+      check(hall, mover, draft)
       hall = draft
-      check(hall, ids)
     }
   }
 }
 
 test "however a client came by its seat, its history is that market's last week" {
-  after_each_random_move((hall, ids) => {
-    for id in ids {
+  after_each_random_move((_, _, hall) => {
+    for id in hall.sessions.keys() {
       seat = hall.seat_of(id) catch _ { continue }
       var asked = copy hall
       expect asked.overhear(id, "history", [id]) == match hall.rooms.at(seat.market).last_week {
@@ -145,9 +147,22 @@ test "however a client came by its seat, its history is that market's last week"
 }
 
 test "whatever clients do, a market with someone connected is waiting for one of them" {
-  after_each_random_move((hall, _) => {
+  after_each_random_move((_, _, hall) => {
     hall.rooms.each((_, room) => {
       expect room.sessions().is_empty() or not room.awaited().is_empty()
+    })
+  })
+}
+
+test "until a week runs, nothing that one client does touches another's shop" {
+  after_each_random_move((before, mover, after) => {
+    before.rooms.each((market, was) => {
+      now = after.rooms.get(market) else return
+      if now.game.weeks_run > was.game.weeks_run { return }
+      for player in was.game.players {
+        if before.sessions.at(mover).seat == Seat { market, name: player.shop.name } { continue }
+        expect now.game.players.has(player)
+      }
     })
   })
 }
