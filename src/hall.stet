@@ -203,9 +203,8 @@ fn Hall.resume(edit self, edit tx: Tx, id: SessionId, seat: Seat, key: Str) fail
 
   @take_seat(id, seat)
   @announce(edit tx, seat.market, "{seat.name} is back.")
-  resumed = copy @rooms.at(seat.market)
-  @show_last_week(edit tx, id, resumed)
-  @tell(edit tx, id, "\n{screens.status(resumed, Clock.monotonic())}")
+  @show_last_week(edit tx, id)
+  @tell(edit tx, id, "\n{screens.status(@rooms.at(seat.market), Clock.monotonic())}")
   @show_rule(edit tx, id)
   @advance_if_ready(edit tx, seat.market)
 }
@@ -282,7 +281,7 @@ fn Hall.run_week(edit self, edit tx: Tx, market: Name) {
   @rooms.at_to_edit(market).run_week(edit rng)
 
   room = copy @rooms.at(market)
-  for id in room.sessions() { @show_last_week(edit tx, id, room) }
+  for id in room.sessions() { @show_last_week(edit tx, id) }
   @announce(edit tx, market, "\n{screens.standings(room.game)}")
   if not room.game.is_over() { return @open_round(edit tx, market) }
 
@@ -313,15 +312,22 @@ fn Hall.close_room(edit self, market: Name) {
   @rooms.remove(market)
 }
 
-fn Hall.show_last_week(edit self, edit tx: Tx, id: SessionId, room: Room) {
+fn Hall.show_last_week(edit self, edit tx: Tx, id: SessionId) {
   // A shop's books give away its order, so they go only to the client at its seat.
-  claim before report.own_books(stall) { (old @sessions).get(id)?.seat?.name == stall.shop.name }
+  claim before report.own_books(stall) {
+    (old @sessions).get(id)?.seat is some(seat)
+      and stall.shop.name == seat.name
+      and (old @rooms).get(seat.market)?.last_week is some(week)
+      and week.market.stalls.has(stall)
+  }
+
   claim before Hall.tell(_, _, reader, _) { reader == id }
 
+  seat = @sessions.at(id).seat else panic("a member has a seat")
+  room = @rooms.at(seat.market)
   week = room.last_week else return
-  name = (@sessions.at(id).seat else panic("a member has a seat")).name
-  stall =
-    week.market.stalls.first_where(each => each.shop.name == name) else panic("every shop traded")
+  stall = week.market.stalls.first_where(each => each.shop.name == seat.name)
+    else panic("every shop traded")
   @tell(edit tx, id, "\n=== Week {room.game.weeks_run} ===\n{report.summary(week.value)}")
   @tell(edit tx, id, "\n{report.own_books(stall)}")
   @sessions.at_to_edit(id).last_week = week
