@@ -10,6 +10,16 @@
   watches, and its adjustment. Its other clauses stay secret until the game ends.
 - **May a rule be worked out from the report?** Taken as yes, since that's the game. Prices and
   profits are public, and they often give away a floor, a cap or an order.
+- **Is a slow spiral a runaway?** Taken as no: each week is judged alone. So two shops that each add
+  2% to the other go from $2 to $168 in 8 weeks, and to the ceiling in 24, and are never named. The
+  other way is to trace prices back through earlier weeks, whose rules may since have changed.
+- **Should a game wait for a player who is cut off?** Taken as no. So a rival can run all the weeks
+  that are left in a moment, and `resume` then finds no game and no result. The other way is to wait
+  out the round's time.
+- **Must the server stand up to hostile strangers?** Taken as no, so there's no limit on a client's
+  pace and no way to remove a player. One client can hold up a lobby by never being ready, or join and
+  leave it until a slow reader is cut off. By opening 1,000 markets, it can also end a game whose
+  players are all cut off. The other way is a password for a market, and limits for each address.
 
 ## Rules that must always hold
 1. Where I sit makes no difference: every shop reprices from the same previous prices.
