@@ -108,9 +108,6 @@ fn search(links: [List<Link>], direction: Direction) -> List<Runaway> {
   var found = List<Runaway>()
   for update, row in links {
     invariant every runaway in found { is_along_links(links, direction, runaway) }
-    invariant if found.is_empty() {
-      every done in links[..update] { is_calm(done, links, direction) }
-    }
 
     for lot, link in row {
       invariant if found.is_empty() {

@@ -25,6 +25,7 @@ pub proof fn seating_is_ignored(a: Week, b: Week) {
 
   claim if find(a) returns x and find(b) returns y { x == y }
 
+  // Each direction's runaways are found from its links alone.
   links_ignore_seating(a, b, :up)
   links_ignore_seating(a, b, :down)
 }
