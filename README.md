@@ -75,11 +75,12 @@ scores a point for each rival that made less.
 *Only tested:* which customers come and when, that their budgets and lots owe nothing to seating,
 the wholesaler's prices, and naming the winner.
 
-**Changes (1, 5).** Whichever seat it gets, a shop opens at $2 with no stock, points or profit. Adding
-a shop, removing one and starting the game touch no other shop. A choice is kept, unless it names a shop that can't be watched, or puts the floor
-above the cap. The next week trades by each shop's last choice, and by no other change. Once a game
-has started, a rule changes only when a week is run, and by one clause at most. A client chooses or
-undoes only for the shop at its own seat, a bot only for a bot's shop, and nothing else does either.
+**Changes (1, 5).** Whichever seat it gets, a shop opens at $2 with no stock, points or profit.
+Adding a shop, removing one and starting the game touch no other shop. A choice is kept, unless it
+names a shop that can't be watched, or puts the floor above the cap. The next week trades by each
+shop's last choice, and by no other change. Once a game has started, a rule changes only when a week
+is run, and by one clause at most. A client chooses or undoes only for the shop at its own seat, a
+bot only for a bot's shop, and nothing else does either.
 
 *Only tested:* reading commands, giving each connection the right seat (by `join` and `resume`),
 keeping the list of bots, running just one week for each round, and that the server touches a game
@@ -101,10 +102,12 @@ week. While it did, each shop in a blamed circle took its price from the next, w
 cap forcing it that way. Of rivals with the same price, the one followed is the first by lot. Given
 the same prices and lots, seating makes no difference to who is blamed. The bar is exactly double,
 or half. Each price is traced back to the week's opening, or to a floor or a cap that forced it, and
-if any has doubled on the way, a runaway up is reported. The same goes for halving.
+if it's at least double one of the same shop's on the way, a runaway up is found. The same goes for
+halving.
 
 *Only tested:* that a runaway has circles named for it, and that they did enough to double or halve
-its price. That each of several separate runaways is reported is tested for shops that watch by name.
+its price. That each of several separate runaways is reported is tested for shops that watch by
+name.
 
 Also only tested: the wording and figures that are printed, the bots' play, the round's timer, and
 the limits on connections.

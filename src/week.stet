@@ -54,6 +54,9 @@ pub fn run(shops: [Shop], edit rng: Rng) -> Week {
     stall.shop.stock + stall.books.shipped == shop.stock + shop.rule.order
   }
 
+  // Every shop has a lot, since only those that do are searched for runaways.
+  claim is_permutation(result.lots, shops.map(shop => shop.name))
+
   // The names are sorted so that the draws don't depend on the seating.
   names = shops.map(shop => shop.name).sorted()
   var market = Market.open(shops)
