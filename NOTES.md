@@ -1,25 +1,12 @@
 # Notes
 
 ## Open questions about the spec
-- **Who wins?** The spec doesn't say. One million-dollar sale would settle a game that went by total
-  profit, so each week a shop scores a point for each rival that it out-earned. Total profit breaks
-  a tie.
-- **Must an empty shop sell?** "May sell anyway" is taken as the owner's choice, so it's a clause of
-  the rule.
-- **How secret is a rule that drove a runaway?** The report shows whom each shop in the circle
-  watches, and its adjustment. Its other clauses stay secret until the game ends.
-- **May a rule be worked out from the report?** Taken as yes, since that's the game. Prices and
-  profits are public, and they often give away a floor, a cap or an order.
 - **Is a slow spiral a runaway?** Taken as no: each week is judged alone. So two shops that each add
   2% to the other go from $2 to $168 in 8 weeks, and to the ceiling in 24, and are never named. The
   other way is to trace prices back through earlier weeks, whose rules may since have changed.
 - **Should a game wait for a player who is cut off?** Taken as no. So a rival can run all the weeks
   that are left in a moment, and `resume` then finds no game and no result. The other way is to wait
   out the round's time.
-- **Must the server stand up to hostile strangers?** Taken as no, so there's no limit on a client's
-  pace and no way to remove a player. One client can hold up a lobby by never being ready, or join and
-  leave it until a slow reader is cut off. By opening 1,000 markets, it can also end a game whose
-  players are all cut off. The other way is a password for a market, and limits for each address.
 
 ## Rules that must always hold
 1. Where I sit makes no difference: every shop reprices from the same previous prices.
@@ -32,14 +19,23 @@
 7. A circle is blamed for a runaway only if its shops really took their prices from one another.
 
 ## Other rules
+- Each week a shop scores a point for each rival that it out-earned. Most points wins, and total
+  profit breaks a tie.
+- Whether an empty shop sells anyway is its owner's choice, so it's a clause of the rule.
+- The report of a runaway shows whom each shop in a blamed circle watches, and its adjustment. Its
+  other clauses stay secret until the game ends.
+- A rule may be worked out from the report, since that's the game. Prices and profits are public, and
+  they often give away a floor, a cap or an order.
+- The server needn't stand up to hostile strangers, so there's no limit on a client's pace and no way
+  to remove a player.
 - A runaway is a price that passes from shop to shop and comes back to its own at least doubled, or
   halved, within one week. A jump forced by a floor or a cap isn't one, and nor is sitting at the
   ceiling.
 - The circles named for a runaway doubled or halved its price between them. They're those that pushed
   it and that it went round more than once, and if they fall short, the strongest that it went round
-  once. A runaway that needs those, or whose own shop is in none of its circles, isn't reported if one
-  of its circles' shops is already blamed for a move the same way. Nor is any runaway whose circles
-  have all been named.
+  once. Laps spent at a limit count. A runaway that needs those last circles, or whose own shop is in
+  none of its circles, isn't reported if one of its circles' shops is already blamed for a move the
+  same way. Nor is any runaway whose circles have all been named.
 - Ties between equally cheap sellers or suppliers go by lot, as does which of two equally priced
   rivals a shop is said to have followed.
 - A shop's only rival is also its second cheapest and second dearest. A closed shop's price still

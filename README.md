@@ -16,6 +16,10 @@ rival's price, and a spiral can take that price to $1,000,000.
 `--weeks` sets a game's length (8 by default, up to 52), and `--round-time` how long a round waits
 (`3m` by default, from `1s` to `1h`). Games are kept in memory, so they end when the server does.
 
+The server isn't built to stand up to hostile strangers, so run it among people you trust. One client
+can hold up a lobby by never being ready, or join and leave it until a slow reader is cut off. By
+opening 1,000 markets, it can also end a game whose players are all cut off.
+
 Connect with a client such as `nc 127.0.0.1 9000`. This starts a game against two computer rivals,
 and runs its first week:
 
