@@ -113,6 +113,8 @@ halving.
 its price. That each of several separate runaways is reported is tested for shops that watch by
 name.
 
+**Markets.** Making space for a new market leaves every market with someone connected as it was.
+
 Also only tested: the wording and figures that are printed, the bots' play, the round's timer, and
 the limits on connections.
 

@@ -182,8 +182,19 @@ fn Hall.take_seat(edit self, id: SessionId, seat: Seat) {
 
 // The listener limits how many markets have someone connected, and this limits the rest.
 fn Hall.make_space_for_a_market(edit self) {
+  // A market with anyone connected is left as it was.
+  claim every market: Name {
+    if (old @rooms).get(market) is some(was) and was.has_someone_connected() {
+      @rooms.get(market) is some(now) and identical(now, was)
+    }
+  }
+
   if @rooms.size() < roomy_market_count { return }
   deserted = @rooms.keys_where((_, room) => room.is_deserted())
+  prove every each in deserted {
+    @rooms.get(each) is some(room) and not room.has_someone_connected()
+  }
+
   market = deserted.min_by(each => @rooms.at(each).game.weeks_run) else return
   @rooms.remove(market)
 }

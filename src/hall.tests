@@ -29,6 +29,23 @@ test "when there are many markets, a new one replaces only a deserted game" {
   expect not hall.rooms.has("main") and hall.rooms.size() == roomy_market_count + 1
 }
 
+test "a game with someone connected outlasts any number of new markets" {
+  var hall = empty_hall(), tx = Tx.for_test()
+  ann = hall.visit(["join ann", "bot"])
+  if each(false, true) {
+    bob = hall.visit(["join bob", "ready"])
+    hall.obey(edit tx, ann, :ready)
+    hall.disconnect(edit tx, bob)
+  } else {
+    hall.obey(edit tx, ann, :ready)
+  }
+
+  for i in 0..1000 { hall.visit(["join cy m{i}"]) }
+  _ = hall.take_outbox(ann)
+  expect hall.overhear(ann, "status", [ann]).contains("Round 1 of 2.")
+  expect hall.rooms.size() == 1001
+}
+
 test "a client that stops reading is cut off, and its outbox stops growing" {
   var hall = empty_hall()
   id = hall.visit(List.filled(100, "about"))

@@ -29,7 +29,15 @@ pub data Room {
 
 pub fn Room.sessions(self) -> List<SessionId> { @members.filter_map((_, member) => member.session) }
 
-pub fn Room.is_deserted(self) -> Bool { @sessions().is_empty() }
+pub spec fn Room.has_someone_connected(self) -> Bool {
+  any _, member in @members { member.session is not none }
+}
+
+pub fn Room.is_deserted(self) -> Bool {
+  claim result != @has_someone_connected()
+
+  @sessions().is_empty()
+}
 
 // Nobody waits for a player whose connection is lost.
 pub fn Room.awaited(self) -> List<Name> {
