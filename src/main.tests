@@ -1,10 +1,18 @@
 // These tests run the real main on a simulated network and clock, so a wait takes no time and a
 // race can be repeated.
 import tasks
-import server/scenarios { checkpoint, close, send_sigterm, wait, write_bytes }
+import server/scenarios { checkpoint, close, send_sigterm, wait, write_bytes, write_bytes_until }
 
 fn with_server(scenario: fn()) {
   scenarios.run(main, settings: ["--listen", "127.0.0.1:8090", "--weeks", "3"], scenario)
+}
+
+fn with_six_second_rounds(scenario: fn()) {
+  scenarios.run(
+    main,
+    settings: ["--listen", "127.0.0.1:8090", "--weeks", "3", "--round-time", "6s"],
+    scenario,
+  )
 }
 
 // Sends text on the named connection, which stays open, and returns what arrives within a second.
@@ -35,6 +43,10 @@ fn start_game(names: [Str]) -> ignorable Text {
   seat(names)
   seen = all_ready(names)
   expect seen.contains("Round 1 of 3. The ceiling is $1,000,000.00.")
+  resume_line(seen)
+}
+
+fn resume_line(seen: Str) -> Text {
   expect seen.count("resume") == 1
   rest = seen.cut_text("resume").1 else panic("a key is given out")
   "resume{rest.lines()[0]}\n"
@@ -352,5 +364,51 @@ test "a ready player who is left alone in a lobby is waited for again" with scen
     _ = send("bob", "leave\n")
     expect send("ann", "bot\nstatus\n").ends_with("Waiting for: ann\n")
     expect send("ann", "ready\n").starts_with("ann is ready.\n")
+  })
+}
+
+// Starts a game, and drops ann's connection two seconds into round 1. Returns her `resume` line.
+fn cut_ann_off() -> ignorable Text {
+  seat(["ann", "bob"])
+  _ = send("bob", "ready\n")
+  started_at = checkpoint().at
+  resume = resume_line(send("ann", "ready\n"))
+  _ = receive("bob")
+  wait(2s - Duration.from_ms(checkpoint().at - started_at))
+  close("ann")
+  resume
+}
+
+// Returns what the connection is sent, up to the given text.
+fn receive_until(connection: Str, wanted: Str) -> Text {
+  write_bytes_until(connection, "", 10s, reply => reply.bytes().contains(wanted))
+    .bytes()
+    .utf8_lossy()
+}
+
+test "a player who is cut off is waited for" with scenarios {
+  with_six_second_rounds(() => {
+    resume = cut_ann_off()
+    expect receive("bob") == "ann has lost the connection.\n"
+    expect send("bob", "ready\n") == "bob is ready.\n"
+    expect send("bob", "status\n").ends_with("Waiting for: ann\n")
+    wait(1s)
+    expect send("ann", resume).contains("Round 1 of 3.")
+    expect send("ann", "ready\n").starts_with("ann is ready.\n\n=== Week 1 ===")
+  })
+}
+
+test "a player who stays away is waited for into the next round, for one round's time"
+    with scenarios {
+  with_six_second_rounds(() => {
+    cut_ann_off()
+    dropped_at = checkpoint().at
+    _ = send("bob", "ready\n")
+    expect receive_until("bob", "Round 2 of 3.").starts_with("Time is up.\n\n=== Week 1 ===")
+    expect send("bob", "ready\n") == "bob is ready.\n"
+    expect receive_until("bob", "Round 3 of 3.").starts_with("\n=== Week 2 ===")
+    expect 6000 <= checkpoint().at - dropped_at <= 8000
+    expect send("bob", "status\n").ends_with("Waiting for: bob\n")
+    expect send("bob", "ready\n").starts_with("bob is ready.\n\n=== Week 3 ===")
   })
 }
