@@ -411,3 +411,92 @@ test "a player is sent their own key, and nobody else's" {
     }
   }
 }
+
+// What a player knows of their own part in a game.
+data Diary {
+  name: Name,
+  key: Text,
+  id: SessionId?,
+  cut_off_at: MonotonicTime? = none,
+  is_ready: Bool = false,
+  has_left: Bool = false,
+}
+
+fn Diary.is_awaited(self) -> Bool {
+  is_long_gone = @cut_off_at is some(then) and Clock.monotonic() - then >= 1m
+  not (@is_ready or @has_left or is_long_gone)
+}
+
+// The player may be ready, lose the connection, come back or leave.
+fn Diary.act(edit self, edit hall: Hall, edit rng: random.Rng) {
+  var tx = Tx.for_test()
+  if @has_left or (@id is none and rng.chance(0.6)) { return }
+  id = @id else {
+    @id = hall.visit(["resume main {@name} {@key}"])
+    @cut_off_at = none
+    return
+  }
+
+  if rng.chance(0.3) {
+    hall.disconnect(edit tx, id)
+    @id = none
+    @cut_off_at = Clock.monotonic()
+  } else if rng.chance(0.03) {
+    hall.obey(edit tx, id, :leave)
+    @id = none
+    @has_left = true
+  } else {
+    hall.obey(edit tx, id, :ready)
+    @is_ready = true
+  }
+}
+
+fn Hall.run_timer(edit self) {
+  var tx = Tx.for_test()
+  for market in @late_markets(Clock.monotonic()) { @run_week_if_late(edit tx, market) }
+}
+
+test "a week runs just when its time is up, or nobody is waited for, however players come and go" {
+  var rng = random.new(2), weeks_without_someone = 0
+  names: List<Name> = ["ann", "bob", "cy"]
+  for _ in 0..40 {
+    var hall = Hall { settings: Settings { weeks: 52, round_time: 1m } }, tx = Tx.for_test()
+    ids = names.map(name => hall.visit(["join {name}"]))
+    for id in ids { hall.obey(edit tx, id, :ready) }
+    var diaries = List.filled_by(3, i => {
+      Diary { name: names[i], key: hall.member_at(hall.seat_of(ids[i])).key, id: ids[i] }
+    })
+
+    var weeks = 0, opened_at = Clock.monotonic()
+    for _ in 0..80 {
+      if rng.chance(0.3) {
+        _ = tasks.sleep(10s * rng.between(1, 3))
+        hall.run_timer()
+      } else {
+        diaries[rng.below(3)].act(edit hall, edit rng)
+      }
+
+      if diaries.all(diary => diary.has_left) { break }
+      connected = diaries.filter_map(diary => diary.id)
+      is_agreed = not connected.is_empty() and not diaries.any(diary => diary.is_awaited())
+      if is_agreed and diaries.any(diary => not diary.is_ready and not diary.has_left) {
+        weeks_without_someone += 1
+      }
+
+      if is_agreed or Clock.monotonic() - opened_at >= 1m {
+        weeks += 1
+        opened_at = Clock.monotonic()
+        for edit diary in diaries { diary.is_ready = false }
+      }
+
+      expect hall.rooms.at("main").game.weeks_run == weeks
+      awaited = diaries.filter(diary => diary.is_awaited()).map(diary => diary.name)
+      for id in connected {
+        _ = hall.take_outbox(id)
+        expect hall.overhear(id, "status", [id]).ends_with("Waiting for: {awaited.join(", ")}\n")
+      }
+    }
+  }
+
+  expect weeks_without_someone > 30
+}
