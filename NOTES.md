@@ -4,9 +4,6 @@
 - **Is a slow spiral a runaway?** Taken as no: each week is judged alone. So two shops that each add
   2% to the other go from $2 to $168 in 8 weeks, and to the ceiling in 24, and are never named. The
   other way is to trace prices back through earlier weeks, whose rules may since have changed.
-- **Should a game wait for a player who is cut off?** Taken as no. So a rival can run all the weeks
-  that are left in a moment, and `resume` then finds no game and no result. The other way is to wait
-  out the round's time.
 
 ## Rules that must always hold
 1. Where I sit makes no difference: every shop reprices from the same previous prices.
@@ -17,6 +14,8 @@
 5. Nobody changes more than one clause in a round, and nobody changes my rule but me.
 6. Nobody is shown my rule or my change, except as the report of a runaway or the game's end shows it.
 7. A circle is blamed for a runaway only if its shops really took their prices from one another.
+8. If I resume within one round's time of being cut off, no week has been run without my `ready`,
+   except by a round's time limit.
 
 ## Other rules
 - Each week a shop scores a point for each rival that it out-earned. Most points wins, and total
@@ -48,8 +47,12 @@
   lobby, and loses their last rival, has to type `ready` again.
 - A player who leaves a game can't return, and their shop trades on by its rule. A market closes when
   its game ends or its last player leaves.
-- A player who is cut off from a game isn't waited for, and can return with the `resume` line that
-  they got at its start, which hangs up their old connection. In a lobby, they lose their seat.
+- A player who is cut off from a game can return with the `resume` line that they got at its start,
+  which hangs up their old connection. In a lobby, they lose their seat.
+- For one round's time after each loss of the connection, a player is waited for like anyone else,
+  even into the next round, and `status` lists them unless they're ready. A round's time limit still
+  applies. After that they aren't waited for until they resume, and if everyone else is ready, the
+  week runs within two seconds.
 - After a game, `history` still shows the last week that the player saw, until they take another seat.
 - A game with nobody connected goes on by the clock. Once there are 1,000 markets, a new one replaces
   such a game.

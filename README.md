@@ -36,6 +36,9 @@ In the lobby you can write your whole rule. The game starts, and later each week
 player has typed `ready`. Friends meet by naming the same market, as in `join bob soho`. Type `help`
 for all the commands, and `about` for how the customers and the wholesaler behave.
 
+When a game starts, you're given a `resume` line to type if you lose the connection. The game waits
+for you for one round's time, though a round still ends when its time is up.
+
 | Clause | Choices | At first |
 |-|-|-|
 | `watch` | `cheapest`, `second cheapest`, `second dearest` or `dearest` rival, or `shop NAME` once the game is on | `cheapest` |
@@ -112,6 +115,12 @@ halving.
 *Only tested:* that a runaway has circles named for it, and that they did enough to double or halve
 its price. That each of several separate runaways is reported is tested for shops that watch by
 name.
+
+**Waiting (8).** Until a round's time is up, its week runs only if each player is ready, or is cut off
+and the wait for them is over.
+
+*Only tested:* that the wait is one round's time, that only `ready` makes a player ready, and that the
+week does run once nobody is waited for.
 
 **Markets.** Making space for a new market leaves every market with someone connected as it was.
 

@@ -61,13 +61,14 @@ pub fn Hall.connect(edit self) -> SessionId {
   id
 }
 
-// A seat in a game is kept for the player's return, and one in a lobby isn't.
+// A seat in a game is kept for the player's return, and they're waited for during one round's time.
+// A seat in a lobby isn't kept.
 pub fn Hall.disconnect(edit self, edit tx: Tx, id: SessionId) {
   seat = copy @sessions.at(id).seat
   if seat is some(kept) and @rooms.at(kept.market).game.has_started {
     @member_at(kept).session = none
+    @member_at(kept).awaited_until = Clock.monotonic() + @settings.round_time
     @announce(edit tx, kept.market, "{kept.name} has lost the connection.")
-    @advance_if_ready(edit tx, kept.market)
   } else {
     @give_up_seat(edit tx, id)
   }
@@ -258,9 +259,11 @@ fn Hall.give_up_seat(edit self, edit tx: Tx, id: SessionId) {
 }
 
 fn Hall.advance_if_ready(edit self, edit tx: Tx, market: Name) {
+  now = Clock.monotonic()
+  if not @rooms.at(market).is_everyone_ready(now) { return }
+  if @rooms.at(market).game.has_started { return @run_week(edit tx, market, proof_only(now)) }
+
   edit room = @rooms.at_to_edit(market)
-  if not room.is_everyone_ready() { return }
-  if room.game.has_started { return @run_week(edit tx, market) }
   if not room.game.can_start() {
     room.clear_ready()
     return @announce(edit tx, market, "You have no rival now. Type ready again once you have one.")
@@ -287,7 +290,10 @@ fn Hall.open_round(edit self, edit tx: Tx, market: Name) {
 
 fn fresh_rng() -> random.Rng { random.new(Random.bytes(8).load_le64(0)) }
 
-fn Hall.run_week(edit self, edit tx: Tx, market: Name) {
+fn Hall.run_week(edit self, edit tx: Tx, market: Name, now: ProofOnly<MonotonicTime>) {
+  // Only the round's time limit runs a week without a player who is still waited for.
+  proved require @rooms.get(market) is some(due) and (due.is_late(now) or due.overrules_nobody(now))
+
   var rng = fresh_rng()
   @rooms.at_to_edit(market).run_week(edit rng)
 
@@ -300,16 +306,18 @@ fn Hall.run_week(edit self, edit tx: Tx, market: Name) {
   @close_room(market)
 }
 
-pub fn Hall.late_markets(self, now: MonotonicTime) -> List<Name> {
-  @rooms.keys_where((_, room) => room.is_late(now))
+// Those whose round's time is up, or whose wait for a player who is cut off is over.
+pub fn Hall.due_markets(self, now: MonotonicTime) -> List<Name> {
+  @rooms.keys_where((_, room) => room.is_late(now) or room.is_everyone_ready(now))
 }
 
-// This tests the time again, since the players may have ended the round after it was found late.
-pub fn Hall.run_week_if_late(edit self, edit tx: Tx, market: Name) {
-  is_late = @rooms.get(market) is some(room) and room.is_late(Clock.monotonic())
-  if not is_late { return }
+// This tests the round again, since the players may have ended it after it was found due.
+pub fn Hall.run_week_if_due(edit self, edit tx: Tx, market: Name) {
+  now = Clock.monotonic()
+  room = @rooms.get(market) else return
+  if not room.is_late(now) { return @advance_if_ready(edit tx, market) }
   @announce(edit tx, market, "Time is up.")
-  @run_week(edit tx, market)
+  @run_week(edit tx, market, proof_only(now))
 }
 
 pub fn Hall.abandon(edit self, edit tx: Tx, market: Name) {

@@ -82,8 +82,8 @@ fn Hall.make_move(edit self, id: SessionId, name: Name, move: Move) fails Refusa
     :bot | :undo | :ready | :history | :leave => move.name
     :drop => return @disconnect(edit tx, id)
     :timeout => {
-      if @rooms.get("main") is some(room) and room.game.has_started { @run_week(edit tx, "main") }
-      return
+      _ = tasks.sleep(1m)
+      return @run_timer()
     }
   }
 
@@ -163,10 +163,10 @@ test "however a client came by its seat, its history is that market's last week"
   })
 }
 
-test "whatever clients do, a market with someone connected is waiting for one of them" {
+test "whatever clients do, a market with someone connected is waiting for someone" {
   after_each_random_move((_, _, hall) => {
     hall.rooms.each((_, room) => {
-      expect room.sessions().is_empty() or not room.awaited().is_empty()
+      expect room.sessions().is_empty() or not room.awaited(Clock.monotonic()).is_empty()
     })
   })
 }
@@ -225,9 +225,9 @@ test "the timer leaves a round alone if the players ended the late one first" {
   var hall = empty_hall(), tx = Tx.for_test()
   ann = hall.visit(["join ann", "bot", "ready"])
   _ = tasks.sleep(1m)
-  expect hall.late_markets(Clock.monotonic()) == ["main"]
+  expect hall.due_markets(Clock.monotonic()) == ["main"]
   hall.obey(edit tx, ann, :ready)
-  hall.run_week_if_late(edit tx, "main")
+  hall.run_week_if_due(edit tx, "main")
   expect hall.rooms.at("main").game.weeks_run == 1
 }
 
@@ -377,7 +377,7 @@ fn spiral_as_others_see_it(choices: [IdleChoice?], is_timed: Bool) -> Text {
 
     if round > 0 and is_timed {
       _ = tasks.sleep(1m)
-      with Random = FakeRandom {} { hall.run_week_if_late(edit tx, "main") }
+      with Random = FakeRandom {} { hall.run_week_if_due(edit tx, "main") }
       seen.add(hall.take_outboxes(others))
     } else {
       for id in [ann, cy, bob] { seen.add(hall.overhear(id, "ready", others)) }
@@ -453,7 +453,7 @@ fn Diary.act(edit self, edit hall: Hall, edit rng: random.Rng) {
 
 fn Hall.run_timer(edit self) {
   var tx = Tx.for_test()
-  for market in @late_markets(Clock.monotonic()) { @run_week_if_late(edit tx, market) }
+  for market in @due_markets(Clock.monotonic()) { @run_week_if_due(edit tx, market) }
 }
 
 test "a week runs just when its time is up, or nobody is waited for, however players come and go" {

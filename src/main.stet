@@ -22,6 +22,9 @@ claim never uses game.Game.withdraw_change except [hall.Hall.undo]
 claim never uses hall.Hall.choose except [hall.Hall.obey]
 claim never uses hall.Hall.undo except [hall.Hall.obey]
 
+// A week is only run by the function that requires its players to have been waited for.
+claim never uses game.Game.run_week except [hall.Hall.run_week]
+
 // A rule is only put into words for its owner, in the report of a runaway, or at the game's end.
 claim never uses wording.clause_line except [screens.own_rule, screens.ending]
 claim never uses wording.price_phrase except [report.summary]

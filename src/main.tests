@@ -235,7 +235,9 @@ test "a game goes on without a player who is cut off, who can then catch up" wit
     _ = send("ann", "order 5\n")
     _ = send("bob", "ready\n")
     close("ann")
-    expect receive("bob").starts_with("ann has lost the connection.\n\n=== Week 1 ===")
+    expect receive("bob") == "ann has lost the connection.\n"
+    wait(3m)
+    expect receive("bob").starts_with("Time is up.\n\n=== Week 1 ===")
 
     seen = send("ann", resume)
     expect seen.contains("=== Week 1 ===") and seen.ends_with("order 5; empty sell\n")
@@ -347,13 +349,17 @@ test "a new game's history isn't the last game's" with scenarios {
 test "the week runs when the only player to come back was ready" with scenarios {
   with_server(() => {
     resume = start_game(["ann", "bob"])
-    _ = send("ann", "ready\n")
-    close("ann")
-    expect receive("bob").ends_with("ann has lost the connection.\n")
+    wait(1m)
     close("bob")
-    wait(1s)
+    wait(130s)
+    expect send("ann", "ready\n").ends_with("ann is ready.\n")
+    close("ann")
+
+    // The wait for bob ends in round 2, while nobody is connected.
+    wait(1m)
     seen = send("ann", resume)
-    expect seen.count("=== Week 1 ===") == 1 and seen.contains("Round 2 of 3.")
+    expect seen.contains("Round 2 of 3.") and seen.count("=== Week 2 ===") == 1
+    expect seen.contains("Round 3 of 3.")
   })
 }
 

@@ -14,6 +14,11 @@ pub data Member {
   session: SessionId?,  // none while the player's connection is lost
   key: Text,            // the secret that lets them back in
   is_ready: Bool = false,
+  awaited_until: MonotonicTime? = none,  // set when the connection is lost
+}
+
+fn Member.is_awaited(self, now: MonotonicTime) -> Bool {
+  not @is_ready and (@session is not none or (@awaited_until is some(end) and now < end))
 }
 
 pub fn Member.has_key(self, key: Str) -> Bool { sha256.constant_time_eq(@key, key) }
@@ -39,17 +44,24 @@ pub fn Room.is_deserted(self) -> Bool {
   @sessions().is_empty()
 }
 
-// Nobody waits for a player whose connection is lost.
-pub fn Room.awaited(self) -> List<Name> {
-  @members.filter_map((name, member) => if member.is_ready or member.session is none {
-    none
-  } else {
-    name
-  })
+pub fn Room.awaited(self, now: MonotonicTime) -> List<Name> {
+  @members.filter_map((name, member) => if member.is_awaited(now) { name } else { none })
+}
+
+// Whether each player is ready, or is cut off and has been waited for long enough.
+pub spec fn Room.overrules_nobody(self, now: MonotonicTime) -> Bool {
+  every _, member in @members {
+    member.is_ready
+      or (member.session is none and if member.awaited_until is some(end) { now >= end })
+  }
 }
 
 // A deserted game goes at the clock's pace, so that its players have time to come back.
-pub fn Room.is_everyone_ready(self) -> Bool { not @is_deserted() and @awaited().is_empty() }
+pub fn Room.is_everyone_ready(self, now: MonotonicTime) -> Bool {
+  claim result == (@has_someone_connected() and @overrules_nobody(now))
+
+  not @is_deserted() and @awaited(now).is_empty()
+}
 
 pub fn Room.is_late(self, now: MonotonicTime) -> Bool { @deadline is some(end) and now >= end }
 

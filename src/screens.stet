@@ -13,7 +13,7 @@ pub fn own_rule(player: Player) -> Text {
 }
 
 pub fn status(room: Room, now: MonotonicTime) -> Text {
-  awaited = room.awaited()
+  awaited = room.awaited(now)
   waiting = if awaited.is_empty() { "" } else { "\nWaiting for: {awaited.join(", ")}" }
   if room.game.has_started {
     return "{standings(room.game)}\n\n{round(room, now)}{waiting}"

@@ -1,13 +1,14 @@
-// Runs the week of any round whose time is up, so that one idle player can't stall a game.
+// Runs the week of any round whose time is up, or that is no longer waiting for a player who is cut
+// off, so that one idle or absent player can't stall a game.
 import shared_state
 import tasks
 import ./hall { Shared }
 
 pub fn end_late_rounds() {
   while tasks.sleep(1s) is :woke {
-    for market in shared_state.read(Shared, state => state.late_markets(Clock.monotonic())) {
+    for market in shared_state.read(Shared, state => state.due_markets(Clock.monotonic())) {
       tasks.isolated(() => {
-        shared_state.change(Shared, (state, tx) => state.run_week_if_late(edit tx, market))
+        shared_state.change(Shared, (state, tx) => state.run_week_if_due(edit tx, market))
       }) catch why {
         if tasks.is_canceled() { return }
 
