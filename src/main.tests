@@ -418,3 +418,24 @@ test "a player who stays away is waited for into the next round, for one round's
     expect send("bob", "ready\n").starts_with("bob is ready.\n\n=== Week 3 ===")
   })
 }
+
+test "a player who was cut off as the game ended is shown its result, and gets no seat"
+    with scenarios {
+  with_six_second_rounds(() => {
+    resume = cut_ann_off()
+    wait(7s)
+    seen = send("bob", "ready\nready\n")
+    result = seen.split_text("\nStandings").last() else panic("there are standings")
+    expect result.contains("The rules at the end:") and result.contains("Game over: ")
+    expect send("bob", "join bob\n").contains("Shops in the lobby: bob.")
+
+    _ = receive("ann")
+    expect send("ann", resume) == "Standings{result}"
+    expect send("ann", "status\n").starts_with("Sorry. You have no shop yet.")
+    expect receive("bob") == ""
+
+    digit = if resume.ends_with("0\n") { "1" } else { "0" }
+    reply = write_bytes("ann", "{resume[..resume.size - 2]}{digit}\n", 1s)
+    expect reply.bytes() == "Sorry. No game here has that shop and key.\n" and reply.is_closed()
+  })
+}
