@@ -500,3 +500,71 @@ test "a week runs just when its time is up, or nobody is waited for, however pla
 
   expect weeks_without_someone > 30
 }
+
+// What a new client is sent for a `resume` line that gives it no seat.
+fn Hall.answer_to(edit self, resume: Str) -> Text {
+  id = @connect()
+  answer = @overhear(id, resume, [id]).trim_prefix("To {Int(id)}: ")
+  expect @seat_of(id) fails :not_seated
+  answer
+}
+
+test "a key shows its own game's result, just if its owner was cut off at the end" {
+  var hall = empty_hall(), tx = Tx.for_test(), rng = random.new(4)
+  var answers = List<(Text, Text)>()
+  names: List<Name> = ["ann", "bob", "cy"]
+  refusal = "{Refusal.wrong_key.advice}\n"
+
+  // Every game has the same market and shops, and its orders tell it from the others.
+  for order in 0..40 {
+    ids = names.map(name => hall.visit(["join {name}", "order {order}"]))
+    for id in ids { hall.obey(edit tx, id, :ready) }
+    var diaries = List.filled_by(3, i => {
+      Diary { name: names[i], key: hall.member_at(hall.seat_of(ids[i])).key, id: ids[i] }
+    })
+
+    while hall.rooms.has("main") {
+      if rng.chance(0.1) {
+        _ = tasks.sleep(1m)
+        hall.run_timer()
+      } else {
+        diaries[rng.below(3)].act(edit hall, edit rng)
+      }
+    }
+
+    for i, diary in diaries {
+      resume = "resume main {diary.name} {diary.key}"
+      answer = hall.answer_to(resume)
+      if diary.cut_off_at is none {
+        expect answer == refusal
+      } else {
+        expect answer.starts_with("Standings") and answer.contains("Game over: ")
+        expect answer.count("order {order};") == 3
+      }
+
+      answers.push((resume, answer))
+      answers.push(("resume soho {diary.name} {diary.key}", refusal))
+      answers.push(("resume main {names[(i + 1) % 3]} {diary.key}", refusal))
+    }
+  }
+
+  for (resume, answer) in answers { expect hall.answer_to(resume) == answer }
+  expect 30 < answers.count(each => each.1 != refusal) < 90
+}
+
+test "the latest 1,000 results are kept, of games that ended while someone was cut off" {
+  var hall = Hall { settings: Settings { weeks: 1, round_time: 1m } }, tx = Tx.for_test()
+  var resumes = List<Text>()
+  for _ in 0..1001 {
+    ann = hall.visit(["join ann", "bot", "ready"])
+    resumes.push("resume main ann {hall.member_at(hall.seat_of(ann)).key}")
+    hall.disconnect(edit tx, ann)
+    _ = tasks.sleep(1m)
+    hall.run_timer()
+  }
+
+  // Nobody is cut off from this game, so it pushes no result out.
+  hall.visit(["join ann", "bot", "ready", "ready"])
+  expect hall.answer_to(resumes[0]) == "{Refusal.wrong_key.advice}\n"
+  for i in [1, 1000] { expect hall.answer_to(resumes[i]).contains("Game over: ") }
+}
