@@ -4,6 +4,9 @@
 - **Is a slow spiral a runaway?** Taken as no: each week is judged alone. So two shops that each add
   2% to the other go from $2 to $168 in 8 weeks, and to the ceiling in 24, and are never named. The
   other way is to trace prices back through earlier weeks, whose rules may since have changed.
+- **Should a result be kept for a player whose connection died unnoticed?** Taken as no: a player is
+  cut off once the server sees their connection end. If the game ends before that, their `resume` line
+  is refused, as it is for anyone who was there at the end. The other way is to keep every result.
 
 ## Rules that must always hold
 1. Where I sit makes no difference: every shop reprices from the same previous prices.
@@ -53,6 +56,9 @@
   even into the next round, and `status` lists them unless they're ready. A round's time limit still
   applies. After that they aren't waited for until they resume, and if everyone else is ready, the
   week runs within two seconds.
+- If a game ends while a player is cut off, their `resume` line shows its final standings and ending,
+  as often as they type it, and gives no seat. It works even if the market's name is in use again. The
+  results of the latest 1,000 such games are kept. A game that's replaced or abandoned has none.
 - After a game, `history` still shows the last week that the player saw, until they take another seat.
 - A game with nobody connected goes on by the clock. Once there are 1,000 markets, a new one replaces
   such a game.

@@ -37,7 +37,8 @@ player has typed `ready`. Friends meet by naming the same market, as in `join bo
 for all the commands, and `about` for how the customers and the wholesaler behave.
 
 When a game starts, you're given a `resume` line to type if you lose the connection. The game waits
-for you for one round's time, though a round still ends when its time is up.
+for you for one round's time, though a round still ends when its time is up. If the game is over
+by the time you're back, that line shows you how it ended.
 
 | Clause | Choices | At first |
 |-|-|-|
@@ -119,8 +120,8 @@ name.
 **Waiting (8).** Until a round's time is up, its week runs only if each player is ready, or is cut off
 and the wait for them is over.
 
-*Only tested:* that the wait is one round's time, that only `ready` makes a player ready, and that the
-week does run once nobody is waited for.
+*Only tested:* that the wait is one round's time, that only `ready` makes a player ready, that the
+week does run once nobody is waited for, and who is shown a finished game's result.
 
 **Markets.** Making space for a new market leaves every market with someone connected as it was.
 

@@ -2,7 +2,7 @@
 // to be sent. A change runs on a draft, so one that fails or panics leaves the state as it was.
 import codec
 import random
-import shared_state { SharedState, Table, Tx, Visitor }
+import shared_state { Queue, SharedState, Table, Tx, Visitor }
 import tasks
 import ./command { Command }
 import ./game { Game, Weeks }
@@ -17,6 +17,7 @@ import ./week { Week }
 
 const max_outbox_size = 64 << 10  // A client that falls further behind than this is disconnected.
 const roomy_market_count = 1000   // Past this, a new market replaces a deserted one.
+const max_result_count = 1000
 const output_added = tasks.Notify.new()
 
 pub type RoundTime = Duration where 1s <= it <= 1h
@@ -33,18 +34,23 @@ data Session {
   last_week: Frozen<Week>? = none,  // so that `history` still works once the game is over
 }
 
+// How a game ended, for the players who were cut off from it at the time.
+data GameResult { market: Name, absent: Map<Name, Member>, text: Text }
+
 pub shared port Shared = SharedState<Hall>
 
 pub type Hall {
   settings: Settings,
   sessions: Table<SessionId, Session> = Table(),
-  rooms: Table<Name, Room> = Table(),  // by the name of the market
+  rooms: Table<Name, Room> = Table(),    // by the name of the market
+  results: Queue<GameResult> = Queue(),  // oldest first
   sessions_opened: Int = 0,
 }
 
 fn Hall.visit_tables(edit self, edit visitor: Visitor) {
   @sessions.visit(edit visitor)
   @rooms.visit(edit visitor)
+  @results.visit(edit visitor)
 }
 
 pub fn new(settings: Settings) -> SharedState<Hall> {
@@ -205,7 +211,7 @@ fn Hall.resume(edit self, edit tx: Tx, id: SessionId, seat: Seat, key: Str) fail
   is_owner = @rooms.get(seat.market) is some(room)
     and room.members.get(seat.name) is some(member)
     and member.has_key(key)
-  if not is_owner { fail Refusal.wrong_key }
+  if not is_owner { return @tell(edit tx, id, @result_for(seat, key)) }
 
   // The server may not have noticed yet that the old connection is dead.
   if replace(edit @member_at(seat).session, id) is some(previous) {
@@ -219,6 +225,18 @@ fn Hall.resume(edit self, edit tx: Tx, id: SessionId, seat: Seat, key: Str) fail
   @tell(edit tx, id, "\n{screens.status(@rooms.at(seat.market), Clock.monotonic())}")
   @show_rule(edit tx, id)
   @advance_if_ready(edit tx, seat.market)
+}
+
+fn Hall.result_for(self, seat: Seat, key: Str) -> Text fails Refusal {
+  for i in 0..@results.size() {
+    kept = @results.get(i) else panic("that's within the queue")
+    is_owner = kept.market == seat.market
+      and kept.absent.get(seat.name) is some(member)
+      and member.has_key(key)
+    if is_owner { return kept.text }
+  }
+
+  fail Refusal.wrong_key
 }
 
 fn Hall.show_rule(edit self, edit tx: Tx, id: SessionId) fails Refusal {
@@ -299,11 +317,22 @@ fn Hall.run_week(edit self, edit tx: Tx, market: Name, now: ProofOnly<MonotonicT
 
   room = copy @rooms.at(market)
   for id in room.sessions() { @show_last_week(edit tx, id) }
-  @announce(edit tx, market, "\n{screens.standings(room.game)}")
+  standings = screens.standings(room.game)
+  @announce(edit tx, market, "\n{standings}")
   if not room.game.is_over() { return @open_round(edit tx, market) }
 
-  @announce(edit tx, market, "\n{screens.ending(room.game)}")
+  ending = screens.ending(room.game)
+  @announce(edit tx, market, "\n{ending}")
+  @keep_result(market, "{standings}\n\n{ending}")
   @close_room(market)
+}
+
+fn Hall.keep_result(edit self, market: Name, text: Str) {
+  var absent = copy @rooms.at(market).members
+  absent.retain((_, member) => member.session is none)
+  if absent.is_empty() { return }
+  @results.push_back(GameResult { market, absent, text })
+  if @results.size() > max_result_count { @results.pop_front() }
 }
 
 // Those whose round's time is up, or whose wait for a player who is cut off is over.
