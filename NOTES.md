@@ -38,8 +38,8 @@
   once. Laps spent at a limit count. A runaway that needs those last circles, or whose own shop is in
   none of its circles, isn't reported if one of its circles' shops is already blamed for a move the
   same way. Nor is any runaway whose circles have all been named.
-- Ties between equally cheap sellers or suppliers go by lot, as does which of two equally priced
-  rivals a shop is said to have followed.
+- Ties between equally cheap sellers or suppliers go by lot. Which of two equally priced rivals a shop
+  is said to have followed goes by one draw for the whole game.
 - A shop's only rival is also its second cheapest and second dearest. A closed shop's price still
   counts in its rivals' rules.
 - When no shop has a pencil left, nothing is sold. Profit can go below zero without limit, and stock

@@ -1,5 +1,5 @@
 import ./game { Game }
-import ./runaway
+import ./room { Room }
 import ./samples { Sketches, week_of }
 
 test "a bot's change is always one that a player could make" (sketches: Sketches, seed: Int) {
@@ -12,14 +12,13 @@ test "a bot's change is always one that a player could make" (sketches: Sketches
 test "games among four bots have a mix of calm weeks, runaways and squeezes" {
   var rng = random.new(1), runaways = 0, squeezes = 0, millions = 0
   for _ in 0..25 {
-    var game = Game(8)
-    for i in 0..4 { game.add_shop("bot{i}", opening_rule(edit rng)) }
-    game.start()
-    while not game.is_over() {
-      week = game.run_week(edit rng)
-      stalls = week.market.stalls
-      for stall in stalls { game.choose(stall.shop.name, next_change(stall, edit rng)) }
-      if not runaway.find(week).is_empty() { runaways += 1 }
+    var room = Room { game: Game(8) }
+    for _ in 0..4 { _ = room.add_bot(edit rng) }
+    room.game.start()
+    while not room.game.is_over() {
+      room.run_week(edit rng)
+      stalls = (room.last_week else panic("a week was run")).market.stalls
+      if not room.runaways.is_empty() { runaways += 1 }
       if stalls.any(stall => stall.books.paid_to_rivals > stall.books.takings) { squeezes += 1 }
       if stalls.any(stall => stall.shop.price == money.ceiling) { millions += 1 }
     }

@@ -369,6 +369,15 @@ fn Hall.show_last_week(edit self, edit tx: Tx, id: SessionId) {
       and week.market.stalls.has(stall)
   }
 
+  // A week is reported with its own runaways.
+  claim before report.summary(shown, found) {
+    (old @sessions).get(id)?.seat is some(seat)
+      and (old @rooms).get(seat.market) is some(room)
+      and room.last_week is some(week)
+      and shown == week.value
+      and found == room.runaways
+  }
+
   claim before Hall.tell(_, _, reader, _) { reader == id }
 
   seat = @sessions.at(id).seat else panic("a member has a seat")
@@ -376,7 +385,8 @@ fn Hall.show_last_week(edit self, edit tx: Tx, id: SessionId) {
   week = room.last_week else return
   stall = week.market.stalls.first_where(each => each.shop.name == seat.name)
     else panic("every shop traded")
-  @tell(edit tx, id, "\n=== Week {room.game.weeks_run} ===\n{report.summary(week.value)}")
+  summary = report.summary(week.value, room.runaways)
+  @tell(edit tx, id, "\n=== Week {room.game.weeks_run} ===\n{summary}")
   @tell(edit tx, id, "\n{report.own_books(stall)}")
   @sessions.at_to_edit(id).last_week = week
 }

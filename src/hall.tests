@@ -568,3 +568,15 @@ test "the latest 1,000 results are kept, of games that ended while someone was c
   expect hall.answer_to(resumes[0]) == "{Refusal.wrong_key.advice}\n"
   for i in [1, 1000] { expect hall.answer_to(resumes[i]).contains("Game over: ") }
 }
+
+test "of shops that outbid one another alike, the same two are blamed in every week" {
+  var hall = Hall { settings: Settings { weeks: 6, round_time: 1m } }, tx = Tx.for_test()
+  ids = List.filled_by(8, i => hall.visit(["join s{i}", "watch dearest", "adjust +5%"]))
+  for _ in 0..=6 {
+    for id in ids { hall.obey(edit tx, id, :ready) }
+  }
+
+  seen = hall.take_outbox(ids[0]).text
+  circles = seen.lines().filter(line => line.contains("Driven by the circle"))
+  expect circles.size == 6 and Set.of(circles).size == 1
+}

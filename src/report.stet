@@ -7,12 +7,12 @@ import ./money { dollars }
 import ./name { Name }
 import ./rule { Adjustment, Watch }
 import ./runaway { Runaway }
-import ./week { Week, updates_per_day }
+import ./week { Week, updates_per_day, updates_per_week }
 import ./wording
 
 // What everyone is shown.
-pub fn summary(week: Week) -> Text {
-  [closing_prices(week), profits(week), runaways(week)].join("\n\n")
+pub fn summary(week: Week, found: [Runaway]) -> Text {
+  [closing_prices(week), profits(week), runaways(week, found)].join("\n\n")
 }
 
 // Every price of the week.
@@ -50,7 +50,7 @@ fn price_table(week: Week, title: Text, step: Int, label: fn(Int) -> Text) -> Te
 }
 
 // The opening prices count as Monday's.
-fn day_of(update: Int) -> Text { week.days[max(update - 1, 0) / updates_per_day] }
+fn day_of(update: Int) -> Text { week.days[max(update - 1, 0) / updates_per_day % 7] }
 
 fn profits(week: Week) -> Text {
   heading: List<Text> = ["Trade", "Sold", "Bought in", "Paid to rivals", "Paid by rivals", "Profit"]
@@ -78,8 +78,7 @@ fn disclosure_of(shop: Shop, found: [Runaway]) -> Disclosure? {
   Disclosure { name: shop.name, watch: shop.rule.watch, adjust: shop.rule.adjust }
 }
 
-fn runaways(week: Week) -> Text {
-  found = runaway.find(week)
+fn runaways(week: Week, found: [Runaway]) -> Text {
   stories(found, week.market.stalls.map(stall => disclosure_of(stall.shop, found)))
 }
 
@@ -91,8 +90,9 @@ fn stories(found: [Runaway], disclosures: [Disclosure?]) -> Text {
 
 fn story_of(runaway: Runaway, disclosed: [Disclosure]) -> Text {
   Runaway { direction, start, end, circles, .. } = runaway
+  began = day_of(start.update % updates_per_week)
   var story = "RUNAWAY {direction.name.upper_ascii()}: {end.shop}'s price went from "
-    + "{dollars(start.price)} on {day_of(start.update)} to {dollars(end.price)} on {day_of(end.update)}."
+    + "{dollars(start.price)} on {began} to {dollars(end.price)} on {day_of(end.update)}."
   for circle in circles {
     story.add("\n  Driven by the circle {circle.join(" -> ")} -> {circle[0]}:")
     for name in circle {

@@ -1,18 +1,20 @@
 import ./market { Shop }
 import ./rule { Rule }
-import ./samples { week_of }
+import ./samples { timeline_of, week_of }
 
 // Two shops spiral, and the third keeps selling cheaply after it has run out.
-fn squeeze() -> Week {
-  week_of([
+fn squeezers() -> List<Shop> {
+  [
     Shop { name: "ann", rule: Rule { watch: :dearest, adjust: :percent(100) } },
     Shop { name: "bob", rule: Rule { watch: :shop("ann"), adjust: :percent(50) } },
     Shop { name: "cy", rule: Rule { adjust: :cents(-1), cap: 3, order: 60 } },
-  ])
+  ]
 }
 
+fn squeeze() -> Week { week_of(squeezers()) }
+
 test "the summary of a squeeze" {
-  expect summary(squeeze()) == """
+  expect summary(squeeze(), runaway.find(timeline_of(squeezers()))) == """
     Prices             ann            bob     cy
     Opening          $2.00          $2.00  $2.00
     Mon             $18.00         $18.00  $3.00

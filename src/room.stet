@@ -5,6 +5,8 @@ import ./bot
 import ./game { Game }
 import ./name { Name }
 import ./refusal { Refusal }
+import ./runaway { Runaway }
+import ./timeline { Timeline }
 import ./week { Week }
 
 // One connection.
@@ -30,6 +32,8 @@ pub data Room {
   bots: List<Name> = [],
   deadline: MonotonicTime? = none,  // of the round, since a lobby has none
   last_week: Frozen<Week>? = none,
+  timeline: Frozen<Timeline>? = none,
+  runaways: List<Runaway> = [],  // those of the last week
 }
 
 pub fn Room.sessions(self) -> List<SessionId> { @members.filter_map((_, member) => member.session) }
@@ -88,6 +92,16 @@ pub fn Room.run_week(edit self, edit rng: Rng) {
   // A bot chooses for no shop but a bot's.
   claim before Game.choose(_, name, _) { (old @bots).has(name) }
 
+  // The week's runaways are those of a timeline that ends with it, and keeps the game's first lots.
+  claim @last_week is some(last) and @timeline is some(now) and match old @timeline {
+    some(was) => now.boards == was.boards + last.boards[1..]
+      and now.weeks == was.weeks + [last.shops()]
+      and now.lots == was.lots
+    none => now.boards == last.boards and now.weeks == [last.shops()]
+  }
+
+  claim @timeline is some(now) and @runaways == runaway.find(now.value)
+
   week = @game.run_week(edit rng)
   for stall in week.market.stalls {
     if not @bots.has(stall.shop.name) { continue }
@@ -96,5 +110,12 @@ pub fn Room.run_week(edit self, edit rng: Rng) {
     }
   }
 
+  timeline = match @timeline {
+    some(past) => past.followed_by(week)
+    none => Timeline(week, edit rng)
+  }
+
+  @runaways = runaway.find(timeline)
+  @timeline = Frozen.of(timeline)
   @last_week = Frozen.of(week)
 }

@@ -7,18 +7,19 @@
 // blame. If they didn't push it far enough, so are the strongest of those that it went round once.
 part proofs/seating, proofs/blame
 
+import ./market { Shop }
 import ./money { Price }
 import ./name { Name }
 import ./pricing { Listing }
 import ./rule { Rule }
-import ./week { Week }
+import ./timeline { Timeline, weeks_before }
 
 pub type Direction = up | down
 
 // Each shop took its price from the next, and the last from the first. The least name comes first.
 pub type Circle = List<Name>
 
-// A shop's price after one of the week's updates, or its opening price if `update` is 0.
+// A shop's price after one of the game's updates, or its opening price if `update` is 0.
 pub data Point { shop: Name, update: Int, price: Price }
 
 pub data Runaway {
@@ -29,29 +30,38 @@ pub data Runaway {
   is_steady: Bool,  // whether the shop is in one of those, and each was gone round more than once
 }
 
-// One of the week's prices, and the rival's price that it came from.
+// One of the game's prices, and the rival's price that it came from.
 data Link { point: Point, source: Point? }
 
 // Whether, at this update, the shop's rule started from the price that this rival had just before,
 // and wasn't then moved this way by its floor or its cap.
-spec fn took_price(week: Week, direction: Direction, shop: Name, rival: Name, update: Int) -> Bool {
-  1 <= update < week.boards.size and rival != shop and any stall in week.market.stalls {
-    rule = stall.shop.rule
-    before = week.boards[update - 1]
-    stall.shop.name == shop
-      and (if rule.watch is :shop(name) { name == rival })
-      and pricing.watched_price(rule.watch, shop, before) is some(price)
-      and is_listed(before, rival, price)
-      and match direction {
-        :up => rule.adjust.apply(price) >= rule.floor.units
-        :down => rule.adjust.apply(price) <= rule.cap.units
-      }
-  }
+spec fn took_price(
+  game: Timeline,
+  direction: Direction,
+  shop: Name,
+  rival: Name,
+  update: Int,
+) -> Bool {
+  1 <= update < game.boards.size
+    and (update - 1) / 28 < game.weeks.size
+    and rival != shop
+    and any then in game.weeks[(update - 1) / 28] {
+      rule = then.rule
+      before = game.boards[update - 1]
+      then.name == shop
+        and (if rule.watch is :shop(name) { name == rival })
+        and pricing.watched_price(rule.watch, shop, before) is some(price)
+        and is_listed(before, rival, price)
+        and match direction {
+          :up => rule.adjust.apply(price) >= rule.floor.units
+          :down => rule.adjust.apply(price) <= rule.cap.units
+        }
+    }
 }
 
-spec fn is_on_board(week: Week, point: Point) -> Bool {
-  0 <= point.update < week.boards.size
-    and is_listed(week.boards[point.update], point.shop, point.price)
+spec fn is_on_board(game: Timeline, point: Point) -> Bool {
+  0 <= point.update < game.boards.size
+    and is_listed(game.boards[point.update], point.shop, point.price)
 }
 
 // The shop after this place in the circle.
@@ -61,63 +71,65 @@ spec fn next_in(circle: [Name], i: Int) -> Name {
 
 // Whether one shop's price really did double, or halve, during the week, and each shop in a blamed
 // circle took its price from the next while that was going on.
-spec fn is_true_of(week: Week, runaway: Runaway) -> Bool {
-  is_on_board(week, runaway.start)
-    and is_on_board(week, runaway.end)
-    and runaway.start.update < runaway.end.update
+spec fn is_true_of(game: Timeline, runaway: Runaway) -> Bool {
+  is_on_board(game, runaway.start)
+    and is_on_board(game, runaway.end)
+    and game.opening() <= runaway.start.update < runaway.end.update
     and has_doubled(runaway.direction, runaway.start, runaway.end)
     and every circle in runaway.circles {
       every i, shop in circle {
         any update in runaway.start.update + 1..=runaway.end.update {
-          took_price(week, runaway.direction, shop, next_in(circle, i), update)
+          took_price(game, runaway.direction, shop, next_in(circle, i), update)
         }
       }
     }
 }
 
 // Lists the steady ones first, and then by steepness. It leaves out any that isn't news.
-pub fn find(week: Week) -> List<Runaway> {
-  claim every runaway in result { is_true_of(week, runaway) }
+pub fn find(game: Timeline) -> List<Runaway> {
+  claim every runaway in result { is_true_of(game, runaway) }
 
   // These, and the like in `find_going`, only tell the proof about seating how the answer is made.
-  claim find_going(week, :up) returns _ and find_going(week, :down) returns _
-  claim result == find_going(week, :up) + find_going(week, :down)
+  claim find_going(game, :up) returns _ and find_going(game, :down) returns _
+  claim result == find_going(game, :up) + find_going(game, :down)
 
-  find_going(week, :up) + find_going(week, :down)
+  find_going(game, :up) + find_going(game, :down)
 }
 
-fn find_going(week: Week, direction: Direction) -> List<Runaway> {
-  claim every runaway in result { is_true_of(week, runaway) }
-  claim links_of(week, direction) returns _
-    and search(links_of(week, direction), direction) returns _
-  claim result == search(links_of(week, direction), direction)
+fn find_going(game: Timeline, direction: Direction) -> List<Runaway> {
+  claim every runaway in result { is_true_of(game, runaway) }
+  claim links_of(game, direction) returns _
+    and search(links_of(game, direction), game.opening(), direction) returns _
+  claim result == search(links_of(game, direction), game.opening(), direction)
 
-  search(links_of(week, direction), direction)
+  search(links_of(game, direction), game.opening(), direction)
 }
 
-// This isn't given the week, so that it can't depend on where the shops sit.
-fn search(links: [List<Link>], direction: Direction) -> List<Runaway> {
+// Searches the prices from the update `opening` on. This isn't given the boards, so that it can't
+// depend on where the shops sit.
+fn search(links: [List<Link>], opening: Int, direction: Direction) -> List<Runaway> {
   proved require are_dated(links)
-  claim every runaway in result { is_along_links(links, direction, runaway) }
+  claim every runaway in result { is_along_links(links, opening, direction, runaway) }
 
   // If any price has doubled along its trail, a runaway is reported.
   claim if result.is_empty() {
-    every row in links { is_calm(row, links, direction) }
+    every row in links[opening..] { is_calm(row, links, opening, direction) }
   }
 
   var found = List<Runaway>()
-  for update, row in links {
-    invariant every runaway in found { is_along_links(links, direction, runaway) }
+  for updates, row in links[opening..] {
+    invariant every runaway in found { is_along_links(links, opening, direction, runaway) }
 
     for lot, link in row {
       invariant if found.is_empty() {
-        is_calm(row[..lot], links, direction)
-          and every done in links[..update] { is_calm(done, links, direction) }
+        is_calm(row[..lot], links, opening, direction)
+          and every done in links[opening..][..updates] { is_calm(done, links, opening, direction) }
       }
 
       trail = trail_behind(link, links)
-      if runaway_along(trail, direction) is some(runaway) {
-        proof trails_follow_links(links, trail, runaway)
+      this_week = trail.first_items(updates + 1)
+      if runaway_along(this_week, direction) is some(runaway) {
+        proof trails_follow_links(links, opening, this_week, runaway)
         found.push(runaway)
       }
     }
@@ -161,58 +173,57 @@ fn price_on(board: [Listing], shop: Name) -> Price {
   (board.first_where(each => each.name == shop) else panic("every shop is on the board")).price
 }
 
-fn rule_of(week: Week, shop: Name) -> read Rule {
-  claim any stall in week.market.stalls { stall.shop.name == shop and stall.shop.rule == result }
+fn rule_of(shops: [Shop], name: Name) -> read Rule {
+  claim any shop in shops { shop.name == name and shop.rule == result }
 
-  (week.market.stalls.first_where(each => each.shop.name == shop)
-    else panic("every shop traded")).shop.rule
+  (shops.first_where(shop => shop.name == name) else panic("every shop traded")).rule
 }
 
-// Has a row for each board, in the order of the week's lots.
-fn links_of(week: Week, direction: Direction) -> List<List<Link>> {
-  claim result.size == week.boards.size
+// Has a row for each board, in the order of the lots.
+fn links_of(game: Timeline, direction: Direction) -> List<List<Link>> {
+  claim result.size == game.boards.size
     and are_dated(result)
-    and are_true_of(week, direction, result)
+    and are_true_of(game, direction, result)
   claim every update, row in result {
-    row.size == week.lots.size
-      and every lot, link in row { link == link_at(week, week.lots[lot], update, direction) }
+    row.size == game.lots.size
+      and every lot, link in row { link == link_at(game, game.lots[lot], update, direction) }
   }
 
-  List.filled_by(week.boards.size, update => {
-    week.lots.map(shop => link_at(week, shop, update, direction))
+  List.filled_by(game.boards.size, update => {
+    game.lots.map(shop => link_at(game, shop, update, direction))
   })
 }
 
-fn link_at(week: Week, shop: Name, update: Int, direction: Direction) -> Link {
-  claim is_dated(result, update) and is_true_link(week, direction, result)
+fn link_at(game: Timeline, shop: Name, update: Int, direction: Direction) -> Link {
+  claim is_dated(result, update) and is_true_link(game, direction, result)
 
   // A trail only ends at the opening price, or at one that a limit forced this way.
   claim if result.source is none and update > 0 {
-    rule = rule_of(week, shop)
-    pricing.watched_price(rule.watch, shop, week.boards[update - 1]) is some(price)
+    rule = rule_of(game.weeks[weeks_before(update)], shop)
+    pricing.watched_price(rule.watch, shop, game.boards[update - 1]) is some(price)
       and match direction {
         :up => rule.adjust.apply(price) < rule.floor.units
         :down => rule.adjust.apply(price) > rule.cap.units
       }
   }
 
-  // Of rivals with the same price, the one that's followed is the first in the week's lots.
+  // Of rivals with the same price, the one that's followed is the first in the lots.
   claim if result.source is some(source) {
-    watch = rule_of(week, shop).watch
-    every other in week.lots.first_items(week.lots.find(source.shop) else week.lots.size) {
+    watch = rule_of(game.weeks[weeks_before(update)], shop).watch
+    every other in game.lots.first_items(game.lots.find(source.shop) else game.lots.size) {
       not (pricing.is_in_view(watch, shop, other)
-        and is_listed(week.boards[update - 1], other, source.price))
+        and is_listed(game.boards[update - 1], other, source.price))
     }
   }
 
-  point = Point { shop, update, price: price_on(week.boards[update], shop) }
+  point = Point { shop, update, price: price_on(game.boards[update], shop) }
   if update == 0 { return Link { point, source: none } }
-  before = week.boards[update - 1]
-  rule = rule_of(week, shop)
+  before = game.boards[update - 1]
+  rule = rule_of(game.weeks[weeks_before(update)], shop)
   price = pricing.watched_price(rule.watch, shop, before) else panic("the shop was repriced")
   if is_forced(rule, price, direction) { return Link { point, source: none } }
 
-  rival = week.lots.first_where(other => {
+  rival = game.lots.first_where(other => {
     pricing.is_in_view(rule.watch, shop, other) and is_listed(before, other, price)
   }) else panic("the watched price is a rival's")
 

@@ -1,8 +1,8 @@
 import random
-import ./market { Shop }
 import ./money { Usd }
 import ./rule { Percent, Watch }
-import ./samples { Sketches, climbers_and_fallers, week_of }
+import ./samples { Sketches, climbers_and_fallers, timeline_of, week_of }
+import ./week { Week }
 
 fn shop_with(name: Name, watch: Watch, percent: Percent) -> Shop {
   Shop { name, rule: Rule { watch, adjust: :percent(percent), floor: 0.01 } }
@@ -10,7 +10,7 @@ fn shop_with(name: Name, watch: Watch, percent: Percent) -> Shop {
 
 // As in "up ann bob". The seed decides the lots.
 fn blamed(shops: [Shop], seed: Int = 1) -> List<Text> {
-  find(week_of(shops, seed)).flat_map(runaway => {
+  find(timeline_of(shops, seed)).flat_map(runaway => {
     runaway.circles.map(circle => "{runaway.direction.name} {circle.join(" ")}")
   })
 }
@@ -28,7 +28,7 @@ test "of three shops that outbid one another alike, the one with the last lot is
   names: List<Name> = ["ann", "bob", "cy"]
   var spared = Set<Name>()
   for seed in 0..20 {
-    week = week_of(names.map(name => shop_with(name, :dearest, 10)), seed)
+    week = timeline_of(names.map(name => shop_with(name, :dearest, 10)), seed)
     expect find(week).flat_map(runaway => runaway.circles) == [week.lots[..2].sorted()]
     spared.add(week.lots[2])
   }
@@ -37,7 +37,7 @@ test "of three shops that outbid one another alike, the one with the last lot is
 }
 
 test "a runaway is told from its start until it first reaches the ceiling" {
-  [runaway] = find(week_of([shop_with("ann", :dearest, 100), shop_with("bob", :dearest, 100)]))
+  [runaway] = find(timeline_of([shop_with("ann", :dearest, 100), shop_with("bob", :dearest, 100)]))
     else panic("there's one runaway")
   expect (runaway.start.update, runaway.start.price) == (0, 2)
   expect (runaway.end.update, runaway.end.price) == (20, 1_000_000)
@@ -71,7 +71,7 @@ test "a runaway isn't put down to a circle that had only a small part in it" {
     shop_with("bob", :cheapest, 10),
     Shop { name: "cy", rule: Rule { watch: :second_dearest, adjust: :cents(4) } },
   ]
-  found = find(week_of(shops, each(0..12)))
+  found = find(timeline_of(shops, each(0..12)))
   expect not found.is_empty()
   for runaway in found { expect runaway.circles.has(["bob", "cy"]) }
 }
@@ -83,7 +83,7 @@ test "a spiral is a runaway even if its ranks change too fast for any circle to 
     Shop { ..shop_with("cy", :cheapest, 100), price: 150_855.72 },
     Shop { ..shop_with("dan", :second_cheapest, 90), price: 157_644.27 },
   ]
-  week = week_of(shops, each(0..24))
+  week = timeline_of(shops, each(0..24))
   expect week.boards[5].all(listing => listing.price == 1_000_000)
   expect find(week).any(runaway => runaway.direction is :up)
 }
@@ -121,17 +121,18 @@ test "a spiral that doubles a price is a runaway, even if a cap stops it at once
 test "a price has to come back round to its shop, and once is enough" {
   shops = pair(2, Rule { adjust: :percent(100) })
   week = week_of(shops)
-  expect find(Week { ..week, boards: copy week.boards[..=1] }) == []
-  expect find(Week { ..week, boards: copy week.boards[..=2] }).size == 1
+  var rng = random.new(1)
+  expect find(Timeline(Week { ..week, boards: copy week.boards[..=1] }, edit rng)) == []
+  expect find(Timeline(Week { ..week, boards: copy week.boards[..=2] }, edit rng)).size == 1
 }
 
 // What NOTES.md calls a runaway, in a week of shops that watch by name, so that shop `i` always
 // takes its price from `rivals[i]`.
-fn ran_away(week: Week, rivals: [Int], shop: Int, direction: Direction) -> Bool {
+fn ran_away(week: Timeline, rivals: [Int], shop: Int, direction: Direction) -> Bool {
   for end in 1..=28 {
     var at = shop
     for update in reverse 0..end {
-      rule = week.market.stalls[at].shop.rule
+      rule = week.weeks[0][at].rule
       at = rivals[at]
       asked = rule.adjust.apply(week.boards[update][at].price)
       if direction is :up and asked < rule.floor.units { break }
@@ -163,7 +164,7 @@ test "shops that watch by name are blamed just when their circle's price ran awa
       Shop { name: "s{i}", rule, price: Usd.units(rng.between(50, 600)) }
     })
 
-    week = week_of(shops, seed)
+    week = timeline_of(shops, seed)
     found = find(week)
     runaways += found.size
     for direction in Direction.all {
@@ -184,7 +185,7 @@ test "shops that watch by name are blamed just when their circle's price ran awa
 
 test "each shop in a blamed circle did take its price from the next" (sketches: Sketches) {
   shops = sketches.shops()
-  week = week_of(shops)
+  week = timeline_of(shops)
   for runaway in find(week) {
     (low, high) = if runaway.direction is :up {
       (runaway.start, runaway.end)
@@ -219,7 +220,7 @@ test "prices never rise a hundredfold without a circle being named" (sketches: S
     Shop { ..shop, rule: Rule { ..shop.rule, cap: 1_000_000 }, price: 5 }
   })
 
-  week = week_of(shops)
+  week = timeline_of(shops)
   if week.boards[28].all(listing => listing.price >= 500) {
     expect find(week).any(runaway => runaway.direction is :up)
   }
@@ -234,7 +235,7 @@ test "in unruly markets, every hundredfold move has a circle named for it" {
       Shop { ..shop_with("s{i}", ranks[rng.below(4)], rng.between(-50, 100)), price: 1000 }
     })
 
-    week = week_of(shops, seed)
+    week = timeline_of(shops, seed)
     directions = find(week).map(runaway => runaway.direction)
     for listing in week.boards[28] {
       if listing.price >= 100_000 { expect directions.has(:up) }
@@ -247,9 +248,9 @@ test "in unruly markets, every hundredfold move has a circle named for it" {
 }
 
 // The rival's price that this one was worked out from, by the rules in NOTES.md.
-fn source_of(week: Week, point: Point) -> Point {
+fn source_of(week: Timeline, point: Point) -> Point {
   board = week.boards[point.update - 1]
-  watch = rule_of(week, point.shop).watch
+  watch = rule_of(week.weeks[0], point.shop).watch
   price = pricing.watched_price(watch, point.shop, board) else panic("it has a rival")
   tied = week.lots.filter(name => name != point.shop and price_on(board, name) == price)
   Point { shop: if watch is :shop(name) { name } else { tied[0] }, update: point.update - 1, price }
@@ -262,7 +263,7 @@ fn has_arrow(circle: Circle, shop: Name, rival: Name) -> Bool {
 test "the circles named for a runaway did enough, between them, to double or halve its price" {
   var runaways = 0
   for seed in 0..400 {
-    week = week_of(climbers_and_fallers(seed), seed)
+    week = timeline_of(climbers_and_fallers(seed), seed)
     for runaway in find(week) {
       runaways += 1
       var point = copy runaway.end, pushed = 1.0
@@ -286,10 +287,10 @@ test "the circles named for a runaway did enough, between them, to double or hal
 
 // Whether this price goes back to one of the same shop's that was half of it or less, or going
 // down, double or more.
-fn has_come_round(week: Week, end: Point, direction: Direction) -> Bool {
+fn has_come_round(week: Timeline, end: Point, direction: Direction) -> Bool {
   var point = copy end
   while point.update > 0 {
-    rule = copy rule_of(week, point.shop)
+    rule = copy rule_of(week.weeks[0], point.shop)
     point = source_of(week, point)
     asked = rule.adjust.apply(point.price)
     if direction is :up and asked < rule.floor.units { return false }
@@ -304,7 +305,7 @@ fn has_come_round(week: Week, end: Point, direction: Direction) -> Bool {
 test "whatever shops watch, a runaway is reported just when a price came round doubled or halved" {
   var quiet = 0
   for seed in 0..200 {
-    week = week_of(climbers_and_fallers(seed), seed)
+    week = timeline_of(climbers_and_fallers(seed), seed)
     directions = find(week).map(runaway => runaway.direction)
     points = List.filled_by(29, update => {
       week.boards[update].map(each => Point { shop: each.name, update, price: each.price })

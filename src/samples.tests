@@ -4,6 +4,7 @@ import ./market { Shop }
 import ./money { Price, Usd }
 import ./name { Name }
 import ./rule { Rule, Watch }
+import ./timeline { Timeline }
 import ./week { Week }
 
 // A generated shop. If it follows a rival by name, `offset` says how many seats along that is.
@@ -53,4 +54,11 @@ pub fn climbers_and_fallers(seed: Int) -> List<Shop> {
 pub fn week_of(shops: [Shop], seed: Int = 1) -> Week {
   var rng = random.new(seed)
   week.run(shops, edit rng)
+}
+
+// A game of just one week.
+pub fn timeline_of(shops: [Shop], seed: Int = 1) -> Timeline {
+  var rng = random.new(seed)
+  first = week.run(shops, edit rng)
+  Timeline(first, edit rng)
 }

@@ -15,8 +15,9 @@ pub const highest_budget: Price = 6
 pub data Week {
   market: Market,               // as it stood on Sunday night
   boards: List<List<Listing>>,  // the opening prices, and then those after each update
-  lots: List<Name>,             // which rival a shop is said to follow, when several had that price
 }
+
+pub fn Week.shops(self) -> List<Shop> { @market.stalls.map(stall => stall.shop) }
 
 // Whether the board lists these shops, in their order.
 spec fn is_board_of(shops: [Shop], board: [Listing]) -> Bool {
@@ -54,9 +55,6 @@ pub fn run(shops: [Shop], edit rng: Rng) -> Week {
     stall.shop.stock + stall.books.shipped == shop.stock + shop.rule.order
   }
 
-  // Every shop has a lot, since only those that do are searched for runaways.
-  claim is_permutation(result.lots, shops.map(shop => shop.name))
-
   // The names are sorted so that the draws don't depend on the seating.
   names = shops.map(shop => shop.name).sorted()
   var market = Market.open(shops)
@@ -81,7 +79,7 @@ pub fn run(shops: [Shop], edit rng: Rng) -> Week {
     }
   }
 
-  Week { market, boards, lots: draw_lots(names, edit rng) }
+  Week { market, boards }
 }
 
 // After each update, there's a regular and a bargain hunter for each shop. All the regulars have
@@ -112,7 +110,7 @@ fn draw_customer(names: [Name], favorite: Name?, budget: Price, edit rng: Rng) -
   Customer { favorite, budget, lots: draw_lots(names, edit rng) }
 }
 
-fn draw_lots(names: [Name], edit rng: Rng) -> List<Name> {
+pub fn draw_lots(names: [Name], edit rng: Rng) -> List<Name> {
   var lots = copy names
   rng.shuffle(edit lots)
   lots

@@ -1,6 +1,6 @@
 import ./rule { Rule }
 import ./runaway
-import ./samples { Sketches, lookalikes, week_of }
+import ./samples { Sketches, lookalikes, timeline_of, week_of }
 
 test "reseating the shops changes nobody's week" (sketches: Sketches, seed: Int) {
   shops = sketches.shops()
@@ -16,7 +16,7 @@ test "reseating shops that often tie changes nobody's week, or who is blamed" (s
   rng.shuffle(edit reseated)
   (week, other) = (week_of(shops, seed), week_of(reseated, seed))
   expect other.market.stalls.sorted_by(stall => stall.shop.name) == week.market.stalls
-  expect runaway.find(other) == runaway.find(week)
+  expect runaway.find(timeline_of(reseated, seed)) == runaway.find(timeline_of(shops, seed))
 }
 
 test "the shops' profits are what customers paid, less the wholesale bills" (sketches: Sketches) {

@@ -1,4 +1,4 @@
-// Carries the truth of a runaway from its trail to the links, and from those to the week.
+// Carries the truth of a runaway from its trail to the links, and from those to the timeline.
 part of runaway
 
 spec fn has_step(trail: [Point], shop: Name, rival: Name) -> Bool {
@@ -59,11 +59,16 @@ spec fn is_trail(links: [List<Link>], trail: [Point]) -> Bool {
     }
 }
 
-spec fn is_along_links(links: [List<Link>], direction: Direction, runaway: Runaway) -> Bool {
+spec fn is_along_links(
+  links: [List<Link>],
+  opening: Int,
+  direction: Direction,
+  runaway: Runaway,
+) -> Bool {
   runaway.direction == direction
     and has_point(links, runaway.start)
     and has_point(links, runaway.end)
-    and runaway.start.update < runaway.end.update
+    and opening <= runaway.start.update < runaway.end.update
     and has_doubled(runaway.direction, runaway.start, runaway.end)
     and every circle in runaway.circles {
       every i, shop in circle {
@@ -75,29 +80,31 @@ spec fn is_along_links(links: [List<Link>], direction: Direction, runaway: Runaw
 }
 
 // Whether none of these prices has doubled, or halved, along its trail.
-spec fn is_calm(row: [Link], links: [List<Link>], direction: Direction) -> Bool {
+spec fn is_calm(row: [Link], links: [List<Link>], opening: Int, direction: Direction) -> Bool {
   every link in row {
     if trail_behind(link, links) returns trail {
-      every point in trail { not has_doubled(direction, point, trail[0]) }
+      every point in trail {
+        point.update < opening or not has_doubled(direction, point, trail[0])
+      }
     }
   }
 }
 
-proof fn trails_follow_links(links: [List<Link>], trail: [Point], runaway: Runaway) {
-  require is_trail(links, trail), is_along_trail(trail, runaway)
+proof fn trails_follow_links(links: [List<Link>], opening: Int, trail: [Point], runaway: Runaway) {
+  require is_trail(links, trail), is_along_trail(trail, runaway), opening <= runaway.start.update
 
-  claim is_along_links(links, runaway.direction, runaway)
+  claim is_along_links(links, opening, runaway.direction, runaway)
 }
 
-spec fn is_true_link(week: Week, direction: Direction, link: Link) -> Bool {
-  is_on_board(week, link.point)
+spec fn is_true_link(game: Timeline, direction: Direction, link: Link) -> Bool {
+  is_on_board(game, link.point)
     and if link.source is some(source) {
-      took_price(week, direction, link.point.shop, source.shop, link.point.update)
+      took_price(game, direction, link.point.shop, source.shop, link.point.update)
     }
 }
 
-spec fn are_true_of(week: Week, direction: Direction, links: [List<Link>]) -> Bool {
+spec fn are_true_of(game: Timeline, direction: Direction, links: [List<Link>]) -> Bool {
   every row in links {
-    every link in row { is_true_link(week, direction, link) }
+    every link in row { is_true_link(game, direction, link) }
   }
 }

@@ -38,22 +38,13 @@ pub proof fn history_keeps_secrets(a: Week, b: Week) {
 
 // Beyond the week's figures and its runaways, the summary shows only the blamed shops' watch and
 // adjust clauses.
-pub proof fn summary_keeps_secrets(a: Week, b: Week) {
-  require weeks_look_alike(a, b)
+pub proof fn summary_keeps_secrets(a: Week, b: Week, found: [Runaway]) {
+  require weeks_look_alike(a, b), blamed_look_alike(a, b, found)
 
-  claim if runaway.find(a) returns found
-      and runaway.find(b) returns found_in_b
-      and found == found_in_b
-      and blamed_look_alike(a, b, found)
-      and summary(a) returns x
-      and summary(b) returns y {
-    x == y
-  }
+  claim if summary(a, found) returns x and summary(b, found) returns y { x == y }
 
-  if runaway.find(a) returns found and blamed_look_alike(a, b, found) {
-    prove every i, stall in a.market.stalls {
-      disclosure_of(stall.shop, found) == disclosure_of(b.market.stalls[i].shop, found)
-    }
+  prove every i, stall in a.market.stalls {
+    disclosure_of(stall.shop, found) == disclosure_of(b.market.stalls[i].shop, found)
   }
 
   prove every i, stall in a.market.stalls {

@@ -8,19 +8,24 @@ spec fn is_reordered(a: [Listing], b: [Listing]) -> Bool {
   }
 }
 
-// Whether two weeks have the same shops, prices and lots, and differ at most in their seating.
-spec fn is_reseated(a: Week, b: Week) -> Bool {
+// Whether two lists have the same shops, in any order, and each name once.
+spec fn are_same_shops(a: [Shop], b: [Shop]) -> Bool {
+  is_permutation(a, b) and every x in a {
+    every y in a { x.name != y.name or x == y }
+  }
+}
+
+// Whether two games have the same shops, prices and lots, and differ at most in their seating.
+spec fn is_reseated(a: Timeline, b: Timeline) -> Bool {
   a.lots == b.lots
     and a.boards.size == b.boards.size
     and (every update, board in a.boards { is_reordered(board, b.boards[update]) })
-    and is_permutation(a.market.stalls, b.market.stalls)
-    and every x in a.market.stalls {
-      every y in a.market.stalls { x.shop.name != y.shop.name or x == y }
-    }
+    and a.weeks.size == b.weeks.size
+    and every i, shops in a.weeks { are_same_shops(shops, b.weeks[i]) }
 }
 
 // However the shops are seated, the same runaways are found, and the same circles blamed.
-pub proof fn seating_is_ignored(a: Week, b: Week) {
+pub proof fn seating_is_ignored(a: Timeline, b: Timeline) {
   require is_reseated(a, b)
 
   claim if find(a) returns x and find(b) returns y { x == y }
@@ -30,7 +35,7 @@ pub proof fn seating_is_ignored(a: Week, b: Week) {
   links_ignore_seating(a, b, :down)
 }
 
-proof fn links_ignore_seating(a: Week, b: Week, direction: Direction) {
+proof fn links_ignore_seating(a: Timeline, b: Timeline, direction: Direction) {
   require is_reseated(a, b)
 
   claim if links_of(a, direction) returns x and links_of(b, direction) returns y { x == y }
@@ -47,7 +52,13 @@ proof fn links_ignore_seating(a: Week, b: Week, direction: Direction) {
   }
 }
 
-proof fn link_ignores_seating(a: Week, b: Week, shop: Name, update: Int, direction: Direction) {
+proof fn link_ignores_seating(
+  a: Timeline,
+  b: Timeline,
+  shop: Name,
+  update: Int,
+  direction: Direction,
+) {
   require is_reseated(a, b), 0 <= update < a.boards.size
 
   claim if link_at(a, shop, update, direction) returns x
@@ -57,7 +68,11 @@ proof fn link_ignores_seating(a: Week, b: Week, shop: Name, update: Int, directi
 
   spec board = a.boards[update]
   prove if price_on(board, shop) returns x and price_on(b.boards[update], shop) returns y { x == y }
-  if update > 0 and rule_of(a, shop) returns rule and rule_of(b, shop) returns same_rule {
+  spec week = weeks_before(update)
+  if update > 0
+      and week < a.weeks.size
+      and rule_of(a.weeks[week], shop) returns rule
+      and rule_of(b.weeks[week], shop) returns same_rule {
     prove rule == same_rule
     spec (before, reseated) = (a.boards[update - 1], b.boards[update - 1])
     pricing.seating_is_ignored(rule, shop, before, reseated)
