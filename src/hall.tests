@@ -580,3 +580,83 @@ test "of shops that outbid one another alike, the same two are blamed in every w
   circles = seen.lines().filter(line => line.contains("Driven by the circle"))
   expect circles.size == 6 and Set.of(circles).size == 1
 }
+
+// Plays a game, and returns what each week's report says of runaways. Each player types their lines
+// in the lobby, and the last player also types `in_round_2`.
+fn runaways_by_week(weeks: Weeks, players: [Text], in_round_2: Str = "rule") -> List<Text> {
+  var hall = Hall { settings: Settings { weeks, round_time: 1m } }, tx = Tx.for_test()
+  ids = players.map(lines => hall.visit(lines.split_text("; ").list()))
+  for id in ids { hall.obey(edit tx, id, :ready) }
+  var told = List<Text>()
+  for round in 1..=weeks {
+    if round == 2 {
+      hall.obey(edit tx, ids[ids.size - 1], command.parse(in_round_2))
+    }
+
+    for id in ids { _ = hall.take_outbox(id) }
+    for id in ids { hall.obey(edit tx, id, :ready) }
+    told.push(
+      hall.take_outbox(ids[0]).text.split_text("\n\n").get(3) else panic("it has four parts")
+    )
+  }
+
+  told
+}
+
+// A report may name either of two shops that have the same prices, so this makes it ann.
+fn ann_and_bob(weeks: Weeks, clauses: Str, bob_in_round_2: Str = "rule") -> List<Text> {
+  runaways_by_week(weeks, ["join ann; {clauses}", "join bob; {clauses}"], bob_in_round_2)
+    .map(told => told.replace("bob's price went", "ann's price went"))
+}
+
+const calm = "No runaway this week."
+
+fn both_charge(phrase: Str) -> Text {
+  "\n  Driven by the circle ann -> bob -> ann:\n    ann charges {phrase}\n    bob charges {phrase}"
+}
+
+test "a slow spiral is reported until it rests at a cap, whatever other clauses change" {
+  start = "RUNAWAY UP: ann's price went from $2.00 on Mon of week 1"
+  circle = both_charge("the dearest rival's price +2%")
+  expect ann_and_bob(4, "watch dearest; adjust +2%; cap 8", "order 10")
+    == [calm, "{start} to $6.05 on Sun.{circle}", "{start} to $8.00 on Thu.{circle}", calm]
+}
+
+test "a slow spiral is traced no further than a price set by an adjustment that has gone" {
+  expect ann_and_bob(3, "watch dearest; adjust +2%", "adjust +1%") == [
+    calm,
+    calm,
+    """
+      RUNAWAY UP: ann's price went from $3.40 on Sun of week 1 to $8.02 on Sun.
+        Driven by the circle ann -> bob -> ann:
+          ann charges the dearest rival's price +2%
+          bob charges the dearest rival's price +1%
+      """,
+  ]
+}
+
+test "a slow fall is reported until it rests at a floor" {
+  falls = ["$0.88 on Sun", "$0.60 on Sun", "$0.50 on Wed"].list().map(end => {
+    "RUNAWAY DOWN: ann's price went from $2.00 on Mon of week 1 to {end}."
+      + both_charge("the cheapest rival's price -1c")
+  })
+
+  expect ann_and_bob(8, "adjust -1c")
+    == [calm, calm, calm, falls[0], falls[1], falls[2], calm, calm]
+}
+
+test "a runaway within a week isn't told again as a slow one" {
+  expect ann_and_bob(2, "watch dearest; adjust +10%")[1]
+    == "RUNAWAY UP: ann's price went from $28.84 on Mon to $415.89 on Sun."
+      + both_charge("the dearest rival's price +10%")
+}
+
+test "eight shops that creep up by a cent for a year have one circle named, and always the same" {
+  told = runaways_by_week(52, List.filled_by(8, i => "join s{i}; watch dearest; adjust +1c"))
+  expect told[..7].all(each => each == calm)
+  expect told[7].contains("from $2.00 on Mon of week 1 to $4.24 on Sun.")
+  expect told[51].contains("from $2.00 on Mon of week 1 to $16.56 on Sun.")
+  for each in told[7..] {
+    expect each.lines().size == 4 and each.lines()[1..] == told[7].lines()[1..]
+  }
+}
