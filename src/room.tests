@@ -1,0 +1,187 @@
+// Compares the runaways of whole games with a plain model of the rules in NOTES.md. The model works
+// from the weeks as they were run, and takes nothing from the timeline but its lots.
+import random
+import ./money { Usd }
+import ./pricing
+import ./rule { Adjustment, Clause, Rule, Watch }
+import ./runaway { Direction, Point }
+
+// For each of the game's updates and each seat: its price, and the seat that the trail goes on to.
+type Sources = List<List<(Point, Int?)>>
+
+fn sources_in(weeks: [Week], lots: [Name], direction: Direction) -> Sources {
+  today = weeks[weeks.size - 1].shops()
+  var rows: Sources = [
+    weeks[0].boards[0].map(each => (Point { shop: each.name, update: 0, price: each.price }, none)),
+  ]
+
+  for week in weeks {
+    shops = week.shops()
+    for update in 1..=28 {
+      before = week.boards[update - 1]
+      row = List.filled_by(shops.size, seat => {
+        (name, rule) = (shops[seat].name, shops[seat].rule)
+        point = Point { shop: name, update: rows.size, price: week.boards[update][seat].price }
+        price = pricing.watched_price(rule.watch, name, before) else panic("it has a rival")
+        tied = lots.filter(other => {
+          other != name and before.any(each => each.name == other and each.price == price)
+        })
+
+        rival = if rule.watch is :shop(named) { named } else { tied[0] }
+        asked = rule.adjust.apply(price)
+        is_forced = if direction is :up { asked < rule.floor.units } else { asked > rule.cap.units }
+        is_gone = rule.watch != today[seat].rule.watch or rule.adjust != today[seat].rule.adjust
+        (
+          point,
+          if is_forced or is_gone { none } else { shops.find_where(each => each.name == rival) },
+        )
+      })
+
+      rows.push(row)
+    }
+  }
+
+  rows
+}
+
+// The latest price comes first.
+fn trail_from(sources: Sources, update: Int, seat: Int) -> List<Point> {
+  var trail = List<Point>(), next: Int? = seat
+  while next is some(at) {
+    (point, source) = sources[update - trail.size][at]
+    next = source
+    trail.push(point)
+  }
+
+  trail
+}
+
+fn is_beyond(direction: Direction, was: Point, now: Point) -> Bool {
+  if direction is :up { now.price > was.price } else { now.price < was.price }
+}
+
+// Whether this week's report has to tell of the move from `start` to the head of the trail.
+fn is_runaway(trail: [Point], start: Point, opening: Int, direction: Direction) -> Bool {
+  end = trail[0]
+  (low, high) = if direction is :up { (start, end) } else { (end, start) }
+  start.shop == end.shop
+    and high.price >= low.price * 2
+    and (start.update >= opening or trail.all(was => {
+      was.shop != end.shop or was.update > opening or is_beyond(direction, was, end)
+    }))
+}
+
+// There are few to choose from, so that shops often tie, and often go back to an old clause.
+fn mild_clause(kind: Int, rival: Name, edit rng: Rng) -> Clause {
+  watches: List<Watch> = [
+    :cheapest,
+    :second_cheapest,
+    :second_dearest,
+    :dearest,
+    :shop(rival),
+    :shop(rival),
+  ]
+  adjustments: List<Adjustment> = [
+    :percent(-3),
+    :percent(-2),
+    :cents(-1),
+    :cents(3),
+    :percent(2),
+    :percent(4),
+  ]
+  match kind {
+    0 => :watch(watches[rng.below(6)])
+    1 => :adjust(adjustments[rng.below(6)])
+    2 => :floor(Usd.units(25 * rng.between(1, 10)))
+    3 => :cap(Usd.units(300 * rng.between(1, 20)))
+    else => :order(rng.below(100))
+  }
+}
+
+// `check` is given the room after each week, and all of its weeks so far.
+fn after_each_week_of_mild_games(check: fn(Room, [Week])) {
+  var rng = random.new(5)
+  for _ in 0..60 {
+    var room = Room { game: Game(6) }, weeks = List<Week>()
+    names: List<Name> = List.filled_by(rng.between(2, 8), i => "s{i}")
+
+    // Neighbors are paired, so that there are often separate circles.
+    rivals = List.filled_by(names.size, i => names[if (i ^ 1) < names.size { i ^ 1 } else { 0 }])
+    for i, name in names {
+      var rule = Rule {}
+      for kind in 0..2 {
+        rule = rule.amended(mild_clause(kind, rivals[i], edit rng)) else panic("it sets no limit")
+      }
+
+      room.game.add_shop(name, rule)
+    }
+
+    room.game.start()
+    while not room.game.is_over() {
+      for i, name in names {
+        if rng.chance(0.3) {
+          room.game.choose(name, mild_clause(rng.below(5), rivals[i], edit rng))
+        }
+      }
+
+      room.run_week(edit rng)
+      weeks.push((room.last_week else panic("a week was run")).value)
+      check(room, weeks)
+    }
+  }
+}
+
+fn Room.lots(self) -> List<Name> { (@timeline else panic("a week was run")).lots }
+
+test "every price that runs away, in however many weeks, has a shop on its trail blamed" {
+  var slow = 0
+  after_each_week_of_mild_games((room, weeks) => {
+    opening = 28 * (weeks.size - 1)
+    for direction in Direction.all {
+      sources = sources_in(weeks, room.lots(), direction)
+      blamed = room.runaways
+        .filter(each => each.direction == direction)
+        .flat_map(each => each.circles.flat_map(circle => circle))
+      for update in opening + 1..sources.size {
+        for seat in 0..room.game.players.size {
+          trail = trail_from(sources, update, seat)
+          back = trail.find_last_where(start => is_runaway(trail, start, opening, direction))
+            else continue
+          expect trail[..back].any(point => blamed.has(point.shop))
+          if trail[back].update < opening { slow += 1 }
+        }
+      }
+    }
+  })
+
+  expect slow > 1000
+}
+
+test "a runaway that's reported did happen, by the clauses that its circles' shops have now" {
+  var slow = 0
+  after_each_week_of_mild_games((room, weeks) => {
+    opening = 28 * (weeks.size - 1)
+    expect room.runaways.map(each => (Int(each.direction), each.start.update < opening)).is_sorted()
+    for i, Runaway { direction, start, end, circles, .. } in room.runaways {
+      seat =
+        room.game.players.find_where(each => each.shop.name == end.shop) else panic("it's a shop")
+      trail = trail_from(sources_in(weeks, room.lots(), direction), end.update, seat)
+      expect end.update > opening and trail[0] == end and trail.has(start)
+      expect is_runaway(trail, start, opening, direction) and not circles.is_empty()
+
+      steps = List.filled_by(end.update - start.update, t => (trail[t].shop, trail[t + 1].shop))
+      for circle in circles {
+        for k, shop in circle { expect steps.has((shop, circle[(k + 1) % circle.size])) }
+      }
+
+      if start.update >= opening { continue }
+      slow += 1
+      for earlier in room.runaways[..i].filter(each => each.direction == direction) {
+        shops = earlier.circles.flat_map(circle => circle)
+        expect not circles.any(circle => circle.any(shop => shops.has(shop)))
+      }
+    }
+  })
+
+  expect slow > 40
+}
