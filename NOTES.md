@@ -1,9 +1,11 @@
 # Notes
 
 ## Open questions about the spec
-- **Is a slow spiral a runaway?** Taken as no: each week is judged alone. So two shops that each add
-  2% to the other go from $2 to $168 in 8 weeks, and to the ceiling in 24, and are never named. The
-  other way is to trace prices back through earlier weeks, whose rules may since have changed.
+- **May a price that has only just reached a limit be reported once more?** Taken as yes, since the
+  rule compares it with its shop's prices *on its trail*. Two shops with `watch dearest`, `adjust +2%`
+  and `cap 6.05` reach the cap in week 2's last update. In week 3 each one's $6.05 comes, by way of the
+  other, from its own $5.93, so that week reports it too, and later weeks don't. The other way is to
+  compare it with the shop's opening price as well.
 - **Should a result be kept for a player whose connection died unnoticed?** Taken as no: a player is
   cut off once the server sees their connection end. If the game ends before that, their `resume` line
   is refused, as it is for anyone who was there at the end. The other way is to keep every result.
@@ -16,9 +18,11 @@
 4. What one shop pays for a rival's pencil is what that rival gets. No money appears or vanishes.
 5. Nobody changes more than one clause in a round, and nobody changes my rule but me.
 6. Nobody is shown my rule or my change, except as the report of a runaway or the game's end shows it.
-7. A circle is blamed for a runaway only if its shops really took their prices from one another.
+7. A circle is blamed for a runaway only if its shops really took their prices from one another, by
+   the watch and adjust clauses that the report shows.
 8. If I resume within one round's time of being cut off, no week has been run without my `ready`,
    except by a round's time limit.
+9. A report never shows a clause of a shop that it doesn't blame, or one that a shop no longer has.
 
 ## Other rules
 - Each week a shop scores a point for each rival that it out-earned. Most points wins, and total
@@ -31,8 +35,15 @@
 - The server needn't stand up to hostile strangers, so there's no limit on a client's pace and no way
   to remove a player.
 - A runaway is a price that passes from shop to shop and comes back to its own at least doubled, or
-  halved, within one week. A jump forced by a floor or a cap isn't one, and nor is sitting at the
-  ceiling.
+  halved. A jump forced by a floor or a cap isn't one, and nor is sitting at the ceiling.
+- A price is traced back through the game's earlier weeks. Its trail stops at the game's opening, at a
+  floor or cap that forced it, or at a price that a shop set by a watch or adjust clause that it no
+  longer has. Other changes don't stop it, and a clause that a shop has gone back to is one that it has.
+- A runaway that started in an earlier week is a slow one. It's reported in each week that takes it
+  further that way than that shop's prices on the trail in all earlier weeks, so a price that rests at
+  a limit isn't reported again. Its start has the week, and a week's closing price is its Sunday's.
+- Slow runaways follow the others that go the same way. One is left out if a shop in its circles is
+  already blamed that week for a move that way.
 - The circles named for a runaway doubled or halved its price between them. They're those that pushed
   it and that it went round more than once, and if they fall short, the strongest that it went round
   once. Laps spent at a limit count. A runaway that needs those last circles, or whose own shop is in

@@ -62,6 +62,15 @@ breaks a tie. Here is part of a week in which cy kept selling at $3 after runnin
         ann charges the dearest rival's price +100%
         bob charges ann's price +50%
 
+A slow spiral is named too, once it has doubled or halved a price, and again in each week that takes
+it further:
+
+    RUNAWAY UP: ann's price went from $2.00 on Mon of week 1 to $6.05 on Sun.
+
+There's a limit to that. A price is traced back no further than the game's opening, a floor or a cap
+that forced it, or a price that a shop set by a `watch` or `adjust` clause that it no longer has. So
+shops that keep changing those two clauses can creep up, or down, and never be named.
+
 ## What's proved, and what isn't
 
 The numbers are those of the rules in NOTES.md. A proof covers the calls that return. The server
@@ -94,7 +103,7 @@ bot only for a bot's shop, and nothing else does either.
 keeping the list of bots, running just one week for each round, and that the server touches a game
 in no other way.
 
-**Secrets (6).** The standings, the status, a round's heading and the price history are the same
+**Secrets (6, 9).** The standings, the status, a round's heading and the price history are the same
 whatever the rules, changes and stock behind them. So is a week's report, given its prices, sales,
 profits and runaways, apart from the watch and adjust clauses of the shops that it blames. The
 screen of a shop's rule, and its books, are made only for the client at its seat, and the list of
@@ -105,17 +114,20 @@ nothing is proved about timing.
 away, by playing with and without a secret and comparing all that others are sent; and that keys
 stay private.
 
-**Runaways (1, 7).** A reported runaway is a shop's price that did at least double, or halve, that
-week. While it did, each shop in a blamed circle took its price from the next, without its floor or
-cap forcing it that way. Of rivals with the same price, the one followed is the first by lot. Given
-the same prices and lots, seating makes no difference to who is blamed. The bar is exactly double,
-or half. Each price is traced back to the week's opening, or to a floor or a cap that forced it, and
-if it's at least double one of the same shop's on the way, a runaway up is found. The same goes for
-halving.
+**Runaways (1, 7, 9).** Each week is added to the game's timeline, and reported with the runaways that
+are then found in it. A reported runaway is a shop's price that did at least double, or halve, ending
+in that week. While it did, each shop in a blamed circle took its price from the next, by the watch
+and adjust clauses that it has now, and without its floor or cap forcing it that way. Of rivals with
+the same price, the one followed is the first by lot, and a game's lots never change. Given the same
+prices and lots, seating makes no difference to who is blamed. The bar is exactly double, or half.
+Each of the week's prices is traced back to the limit given above. If it's at least double one of the
+same shop's on the way, a runaway up is found, provided that one is from this week, or the price is
+above all of that shop's on the trail in earlier weeks. No slow runaway is found without that last
+condition. The same goes for halving.
 
-*Only tested:* that a runaway has circles named for it, and that they did enough to double or halve
-its price. That each of several separate runaways is reported is tested for shops that watch by
-name.
+*Only tested:* that a runaway has circles named for it, that they did enough to double or halve its
+price, and the order of the report. That each of several separate runaways is reported is tested for
+shops that watch by name.
 
 **Waiting (8).** Until a round's time is up, its week runs only if each player is ready, or is cut off
 and the wait for them is over.
@@ -134,8 +146,8 @@ abandoned. If it fails in a command, that client's connection ends.
 
 ## Where things are
 
-In src/, `rule`, `pricing`, `market` and `week` are the economy, and `runaway` finds the circles.
-`game` has the rounds and scores, and `bot` the computer rivals. `command` reads lines, and `help`,
+In src/, `rule`, `pricing`, `market` and `week` are the economy, and `runaway` finds the circles
+in a game's `timeline`. `game` has the rounds and scores, and `bot` the computer rivals. `command` reads lines, and `help`,
 `wording`, `report` and `screens` write them. `main`, `talk`, `timer`, `hall` and `room` are the
 server. `secrecy` and proofs/ hold only proofs. NOTES.md has the rules that must always hold, and the
 choices that the spec left open.

@@ -627,12 +627,19 @@ test "a slow spiral is traced no further than a price set by an adjustment that 
     calm,
     calm,
     """
-      RUNAWAY UP: ann's price went from $3.40 on Sun of week 1 to $8.02 on Sun.
+      RUNAWAY UP: ann's price went from $3.47 on Sun of week 1 to $8.02 on Sun.
         Driven by the circle ann -> bob -> ann:
           ann charges the dearest rival's price +2%
           bob charges the dearest rival's price +1%
       """,
   ]
+}
+
+// Ann's $6.05 in week 3 comes by way of bob from her $5.93, so it's further along that trail.
+test "a spiral that reaches its cap in a week's last update is reported once more" {
+  told = ann_and_bob(4, "watch dearest; adjust +2%; cap 6.05")
+  expect told[1].contains("to $6.05 on Sun.") and told[2].contains("to $6.05 on Mon.")
+  expect told[3] == calm
 }
 
 test "a slow fall is reported until it rests at a floor" {

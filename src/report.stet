@@ -7,6 +7,7 @@ import ./money { dollars }
 import ./name { Name }
 import ./rule { Adjustment, Watch }
 import ./runaway { Runaway }
+import ./timeline
 import ./week { Week, updates_per_day, updates_per_week }
 import ./wording
 
@@ -49,7 +50,7 @@ fn price_table(week: Week, title: Text, step: Int, label: fn(Int) -> Text) -> Te
   format_table(rows)
 }
 
-// The opening prices count as Monday's.
+// The update may be numbered from the week's opening or the game's. The opening counts as Monday's.
 fn day_of(update: Int) -> Text { week.days[max(update - 1, 0) / updates_per_day % 7] }
 
 fn profits(week: Week) -> Text {
@@ -90,7 +91,12 @@ fn stories(found: [Runaway], disclosures: [Disclosure?]) -> Text {
 
 fn story_of(runaway: Runaway, disclosed: [Disclosure]) -> Text {
   Runaway { direction, start, end, circles, .. } = runaway
-  began = day_of(start.update % updates_per_week)
+  began = if runaway.is_slow {
+    "{day_of(start.update)} of week {timeline.weeks_before(start.update) + 1}"
+  } else {
+    day_of(start.update % updates_per_week)
+  }
+
   var story = "RUNAWAY {direction.name.upper_ascii()}: {end.shop}'s price went from "
     + "{dollars(start.price)} on {began} to {dollars(end.price)} on {day_of(end.update)}."
   for circle in circles {

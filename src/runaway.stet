@@ -1,7 +1,7 @@
 // Finds the circles of rules that drove a week's runaways.
 //
 // Each price was worked out from one rival's previous price, so it has a trail that leads back
-// through the week. If the trail comes back to the same shop, at half the price or less, or at
+// through the game. If the trail comes back to the same shop, at half the price or less, or at
 // twice or more, the price ran away. Such a trail splits exactly into laps of circles, and the
 // circles that pushed the price that way, and that it went round more than once, are the ones to
 // blame. If they didn't push it far enough, so are the strongest of those that it went round once.
@@ -28,13 +28,15 @@ pub data Runaway {
   end: Point,
   circles: List<Circle>,
   is_steady: Bool,  // whether the shop is in one of those, and each was gone round more than once
+  is_slow: Bool = false,  // whether it started in an earlier week
 }
 
 // One of the game's prices, and the rival's price that it came from.
 data Link { point: Point, source: Point? }
 
 // Whether, at this update, the shop's rule started from the price that this rival had just before,
-// and wasn't then moved this way by its floor or its cap.
+// and wasn't then moved this way by its floor or its cap. The shop still has the watch and adjust
+// clauses of that rule.
 spec fn took_price(
   game: Timeline,
   direction: Direction,
@@ -49,6 +51,9 @@ spec fn took_price(
       rule = then.rule
       before = game.boards[update - 1]
       then.name == shop
+        and (any now in game.weeks[game.weeks.size - 1] {
+          now.name == shop and now.rule.watch == rule.watch and now.rule.adjust == rule.adjust
+        })
         and (if rule.watch is :shop(name) { name == rival })
         and pricing.watched_price(rule.watch, shop, before) is some(price)
         and is_listed(before, rival, price)
@@ -69,12 +74,18 @@ spec fn next_in(circle: [Name], i: Int) -> Name {
   if i == circle.size - 1 { circle[0] } else { circle[i + 1] }
 }
 
-// Whether one shop's price really did double, or halve, during the week, and each shop in a blamed
-// circle took its price from the next while that was going on.
+// Whether it ends after the week's opening, and is called slow just if it starts before that.
+spec fn is_timely(runaway: Runaway, opening: Int) -> Bool {
+  max(runaway.start.update, opening) < runaway.end.update
+    and runaway.is_slow == (runaway.start.update < opening)
+}
+
+// Whether one shop's price really did double, or halve, by some time in the latest week, and each
+// shop in a blamed circle took its price from the next while that was going on.
 spec fn is_true_of(game: Timeline, runaway: Runaway) -> Bool {
   is_on_board(game, runaway.start)
     and is_on_board(game, runaway.end)
-    and game.opening() <= runaway.start.update < runaway.end.update
+    and is_timely(runaway, game.opening())
     and has_doubled(runaway.direction, runaway.start, runaway.end)
     and every circle in runaway.circles {
       every i, shop in circle {
@@ -85,7 +96,8 @@ spec fn is_true_of(game: Timeline, runaway: Runaway) -> Bool {
     }
 }
 
-// Lists the steady ones first, and then by steepness. It leaves out any that isn't news.
+// Finds the latest week's runaways. Of those that go one way, it lists the slow ones last, and
+// otherwise the steady ones first, and then by steepness. It leaves out any that isn't news.
 pub fn find(game: Timeline) -> List<Runaway> {
   claim every runaway in result { is_true_of(game, runaway) }
 
@@ -111,7 +123,7 @@ fn search(links: [List<Link>], opening: Int, direction: Direction) -> List<Runaw
   proved require are_dated(links)
   claim every runaway in result { is_along_links(links, opening, direction, runaway) }
 
-  // If any price has doubled along its trail, a runaway is reported.
+  // If any of this week's prices has run away along its trail, a runaway is reported.
   claim if result.is_empty() {
     every row in links[opening..] { is_calm(row, links, opening, direction) }
   }
@@ -132,11 +144,17 @@ fn search(links: [List<Link>], opening: Int, direction: Direction) -> List<Runaw
         proof trails_follow_links(links, opening, this_week, runaway)
         found.push(runaway)
       }
+
+      if slow_runaway_along(trail, opening, direction) is some(runaway) {
+        proof trails_follow_links(links, opening, trail, runaway)
+        found.push(runaway)
+      }
     }
   }
 
   found.sort_by(each => {
-    (not each.is_steady, -direction.gain(each.start, each.end), each.end.update - each.start.update)
+    span = each.end.update - each.start.update
+    (each.is_slow, not each.is_steady, -direction.gain(each.start, each.end), span)
   })
 
   without_repeats(found)
@@ -157,7 +175,7 @@ fn without_repeats(found: [Runaway]) -> List<Runaway> {
 // While ranks keep changing, the shops of one spiral form many passing circles. Naming them all
 // would bury the report, and give away more rules than it has to.
 fn Runaway.is_news_after(self, named: [Circle]) -> Bool {
-  if @is_steady { return @circles.any(circle => not named.has(circle)) }
+  if @is_steady and not @is_slow { return @circles.any(circle => not named.has(circle)) }
   not named.any(other => other.any(shop => @circles.any(circle => circle.has(shop))))
 }
 
@@ -197,14 +215,18 @@ fn links_of(game: Timeline, direction: Direction) -> List<List<Link>> {
 fn link_at(game: Timeline, shop: Name, update: Int, direction: Direction) -> Link {
   claim is_dated(result, update) and is_true_link(game, direction, result)
 
-  // A trail only ends at the opening price, or at one that a limit forced this way.
+  // A trail only ends at the game's opening, at a price that was set by a watch or adjust clause
+  // that the shop no longer has, or at one that a limit forced this way.
   claim if result.source is none and update > 0 {
     rule = rule_of(game.weeks[weeks_before(update)], shop)
-    pricing.watched_price(rule.watch, shop, game.boards[update - 1]) is some(price)
-      and match direction {
-        :up => rule.adjust.apply(price) < rule.floor.units
-        :down => rule.adjust.apply(price) > rule.cap.units
-      }
+    today = rule_of(game.weeks[game.weeks.size - 1], shop)
+    rule.watch != today.watch
+      or rule.adjust != today.adjust
+      or (pricing.watched_price(rule.watch, shop, game.boards[update - 1]) is some(price)
+        and match direction {
+          :up => rule.adjust.apply(price) < rule.floor.units
+          :down => rule.adjust.apply(price) > rule.cap.units
+        })
   }
 
   // Of rivals with the same price, the one that's followed is the first in the lots.
@@ -220,6 +242,13 @@ fn link_at(game: Timeline, shop: Name, update: Int, direction: Direction) -> Lin
   if update == 0 { return Link { point, source: none } }
   before = game.boards[update - 1]
   rule = rule_of(game.weeks[weeks_before(update)], shop)
+
+  // The report shows today's clauses, so it can't put this price down to any others.
+  today = rule_of(game.weeks[game.weeks.size - 1], shop)
+  if rule.watch != today.watch or rule.adjust != today.adjust {
+    return Link { point, source: none }
+  }
+
   price = pricing.watched_price(rule.watch, shop, before) else panic("the shop was repriced")
   if is_forced(rule, price, direction) { return Link { point, source: none } }
 
@@ -266,7 +295,7 @@ fn trail_behind(last: Link, links: [List<Link>]) -> List<Point> {
 fn runaway_along(trail: [Point], direction: Direction) -> Runaway? {
   proved require every back, point in trail { point.update == trail[0].update - back }
   claim if result is some(runaway) {
-    runaway.direction == direction and is_along_trail(trail, runaway)
+    runaway.direction == direction and is_along_trail(trail, runaway) and not runaway.is_slow
   }
 
   // A price that has doubled is never passed over.
@@ -279,6 +308,47 @@ fn runaway_along(trail: [Point], direction: Direction) -> Runaway? {
   circles = drivers.map(laps => laps.circle)
   is_steady = circles.any(circle => circle.has(end.shop)) and drivers.all(laps => laps.count >= 2)
   Runaway { direction, start, end, circles, is_steady }
+}
+
+// Returns none for a price that has come furthest within this week, which opened at `opening`.
+fn slow_runaway_along(trail: [Point], opening: Int, direction: Direction) -> Runaway? {
+  proved require every back, point in trail { point.update == trail[0].update - back }
+  claim if result is some(runaway) {
+    runaway.direction == direction
+      and is_along_trail(trail, runaway)
+      and is_timely(runaway, opening)
+      and goes_further(trail, opening, direction)
+  }
+
+  // If it has doubled and gone further, it's only passed over for having doubled within the week.
+  claim if result is none
+      and goes_further(trail, opening, direction)
+      and any point in trail { has_doubled(direction, point, trail[0]) } {
+    any point in trail {
+      point.update >= opening and has_doubled(direction, point, trail[0])
+    }
+  }
+
+  end = trail[0]
+  has_been_as_far = trail.any(was => {
+    was.shop == end.shop and was.update <= opening and match direction {
+      :up => was.price >= end.price
+      :down => was.price <= end.price
+    }
+  })
+
+  if has_been_as_far { return none }
+  runaway = try runaway_along(trail, direction)
+  if runaway.start.update < opening { Runaway { ..runaway, is_slow: true } } else { none }
+}
+
+// Whether the latest price is beyond all of its shop's prices on the trail in earlier weeks.
+spec fn goes_further(trail: [Point], opening: Int, direction: Direction) -> Bool {
+  every was in trail {
+    if was.shop == trail[0].shop and was.update <= opening {
+      if direction is :up { trail[0].price > was.price } else { trail[0].price < was.price }
+    }
+  }
 }
 
 // Whether one shop's price has at least doubled, or if it's going down, halved.

@@ -68,7 +68,7 @@ spec fn is_along_links(
   runaway.direction == direction
     and has_point(links, runaway.start)
     and has_point(links, runaway.end)
-    and opening <= runaway.start.update < runaway.end.update
+    and is_timely(runaway, opening)
     and has_doubled(runaway.direction, runaway.start, runaway.end)
     and every circle in runaway.circles {
       every i, shop in circle {
@@ -79,19 +79,23 @@ spec fn is_along_links(
     }
 }
 
-// Whether none of these prices has doubled, or halved, along its trail.
+// Whether the latest price has doubled, or halved, within the week. Or else whether it has since an
+// earlier week, and is further that way than ever.
+spec fn has_run_away(trail: [Point], opening: Int, direction: Direction) -> Bool {
+  any point in trail {
+    has_doubled(direction, point, trail[0])
+      and (point.update >= opening or goes_further(trail, opening, direction))
+  }
+}
+
 spec fn is_calm(row: [Link], links: [List<Link>], opening: Int, direction: Direction) -> Bool {
   every link in row {
-    if trail_behind(link, links) returns trail {
-      every point in trail {
-        point.update < opening or not has_doubled(direction, point, trail[0])
-      }
-    }
+    if trail_behind(link, links) returns trail { not has_run_away(trail, opening, direction) }
   }
 }
 
 proof fn trails_follow_links(links: [List<Link>], opening: Int, trail: [Point], runaway: Runaway) {
-  require is_trail(links, trail), is_along_trail(trail, runaway), opening <= runaway.start.update
+  require is_trail(links, trail), is_along_trail(trail, runaway), is_timely(runaway, opening)
 
   claim is_along_links(links, opening, runaway.direction, runaway)
 }
