@@ -123,11 +123,11 @@ prices and lots, seating makes no difference to who is blamed. The bar is exactl
 Each of the week's prices is traced back to the limit given above. If it's at least double one of the
 same shop's on the way, a runaway up is found, provided that one is from this week, or the price is
 above all of that shop's on the trail in earlier weeks. No slow runaway is found without that last
-condition. The same goes for halving.
+condition. The same goes for halving. Each runaway that's found is reported, unless a shop in its
+circles is already blamed for a move that way.
 
 *Only tested:* that a runaway has circles named for it, that they did enough to double or halve its
-price, and the order of the report. That each of several separate runaways is reported is tested for
-shops that watch by name.
+price, and the order of the report.
 
 **Waiting (8).** Until a round's time is up, its week runs only if each player is ready, or is cut off
 and the wait for them is over.

@@ -128,6 +128,15 @@ fn search(links: [List<Link>], opening: Int, direction: Direction) -> List<Runaw
     every row in links[opening..] { is_calm(row, links, opening, direction) }
   }
 
+  // However many there are, each is reported, unless its blame is already given.
+  claim every row in links[opening..] {
+    every link in row {
+      if runaways_ending_at(link, links, opening, direction) returns ended {
+        every runaway in ended { is_accounted_for(runaway, result) }
+      }
+    }
+  }
+
   var found = List<Runaway>()
   for updates, row in links[opening..] {
     invariant every runaway in found { is_along_links(links, opening, direction, runaway) }
@@ -138,17 +147,12 @@ fn search(links: [List<Link>], opening: Int, direction: Direction) -> List<Runaw
           and every done in links[opening..][..updates] { is_calm(done, links, opening, direction) }
       }
 
-      trail = trail_behind(link, links)
-      this_week = trail.first_items(updates + 1)
-      if runaway_along(this_week, direction) is some(runaway) {
-        proof trails_follow_links(links, opening, this_week, runaway)
-        found.push(runaway)
-      }
+      invariant is_collected(row[..lot], links, opening, direction, found)
+        and every done in links[opening..][..updates] {
+          is_collected(done, links, opening, direction, found)
+        }
 
-      if slow_runaway_along(trail, opening, direction) is some(runaway) {
-        proof trails_follow_links(links, opening, trail, runaway)
-        found.push(runaway)
-      }
+      found.append(runaways_ending_at(link, links, opening, direction))
     }
   }
 
@@ -160,11 +164,62 @@ fn search(links: [List<Link>], opening: Int, direction: Direction) -> List<Runaw
   without_repeats(found)
 }
 
+// A price may have run away within the week, or slowly, or both.
+fn runaways_ending_at(
+  last: Link,
+  links: [List<Link>],
+  opening: Int,
+  direction: Direction,
+) -> List<Runaway> {
+  proved require are_dated(links) and 0 <= opening <= last.point.update and has_link(links, last)
+  claim every runaway in result { is_along_links(links, opening, direction, runaway) }
+  claim if trail_behind(last, links) returns trail {
+    result.is_empty() != has_run_away(trail, opening, direction)
+  }
+
+  var found = List<Runaway>()
+  trail = trail_behind(last, links)
+  this_week = trail.first_items(last.point.update - opening + 1)
+  if runaway_along(this_week, direction) is some(runaway) {
+    proof trails_follow_links(links, opening, this_week, runaway)
+    found.push(runaway)
+  }
+
+  if slow_runaway_along(trail, opening, direction) is some(runaway) {
+    proof trails_follow_links(links, opening, trail, runaway)
+    found.push(runaway)
+  }
+
+  found
+}
+
+// Whether it's told, or else has no blame to add. A steady one within a week adds none only if all
+// its circles are named, and any other if one of its circles' shops is blamed.
+spec fn is_accounted_for(runaway: Runaway, told: [Runaway]) -> Bool {
+  told.has(runaway)
+    or if runaway.is_steady and not runaway.is_slow {
+      every circle in runaway.circles {
+        any other in told { other.circles.has(circle) }
+      }
+    } else {
+      any other in told {
+        any named in other.circles {
+          any shop in named {
+            any circle in runaway.circles { circle.has(shop) }
+          }
+        }
+      }
+    }
+}
+
 fn without_repeats(found: [Runaway]) -> List<Runaway> {
   claim result.is_empty() == found.is_empty() and every runaway in result { found.has(runaway) }
+  claim every runaway in found { is_accounted_for(runaway, result) }
 
   var distinct = List<Runaway>()
-  for runaway in found {
+  for i, runaway in found {
+    invariant every done in found[..i] { is_accounted_for(done, distinct) }
+
     named = distinct.flat_map(each => each.circles)
     if distinct.is_empty() or runaway.is_news_after(named) { distinct.push(runaway) }
   }

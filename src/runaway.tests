@@ -64,6 +64,18 @@ test "separate circles are each named, whether they rise or fall" {
   expect blamed(shops) == ["up e f", "up a b", "down c d"]
 }
 
+test "separate circles are each named, when their shops watch by rank" {
+  shops = [
+    Shop { name: "ann", rule: Rule { watch: :second_cheapest, adjust: :percent(30) } },
+    Shop { name: "bob", rule: Rule { watch: :dearest, adjust: :percent(100) } },
+    Shop { name: "cy", rule: Rule { watch: :cheapest, adjust: :percent(80) } },
+    Shop { name: "dee", rule: Rule { watch: :dearest, adjust: :percent(20) } },
+  ]
+  seed = each(0..48)
+  expect find(timeline_of(shops, seed)).size == 2
+  expect blamed(shops, seed) == ["up bob dee", "up ann cy"]
+}
+
 // Bob and cy take each other from $2 to $7. Ann only comes into it for the last few cents.
 test "a runaway isn't put down to a circle that had only a small part in it" {
   shops = [

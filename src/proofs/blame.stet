@@ -94,6 +94,21 @@ spec fn is_calm(row: [Link], links: [List<Link>], opening: Int, direction: Direc
   }
 }
 
+// Whether every runaway that ends at one of these prices is among those found.
+spec fn is_collected(
+  row: [Link],
+  links: [List<Link>],
+  opening: Int,
+  direction: Direction,
+  found: [Runaway],
+) -> Bool {
+  every link in row {
+    if runaways_ending_at(link, links, opening, direction) returns ended {
+      every runaway in ended { found.has(runaway) }
+    }
+  }
+}
+
 proof fn trails_follow_links(links: [List<Link>], opening: Int, trail: [Point], runaway: Runaway) {
   require is_trail(links, trail), is_along_trail(trail, runaway), is_timely(runaway, opening)
 
