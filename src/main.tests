@@ -439,3 +439,16 @@ test "a player who was cut off as the game ended is shown its result, and gets n
     expect reply.bytes() == "Sorry. No game here has that shop and key.\n" and reply.is_closed()
   })
 }
+
+test "no week runs when one player drops just as the others are ready" with scenarios {
+  with_server(() => {
+    resume = start_game(["ann", "bob", "cy"])
+    _ = simulate(only: [], () => tasks.map(["ann", "bob", "cy"], name => {
+      if name == "ann" { close(name) } else { _ = send(name, "ready\n") }
+    }))
+
+    wait(170s)
+    expect send("ann", resume).contains("Round 1 of 3.")
+    expect send("ann", "ready\n").count("=== Week") == 1
+  })
+}

@@ -18,6 +18,7 @@ fn main() {
   if Exec.stream(server, :output)?.next() is none { panic("the server didn't start") }
 
   _ = tasks.map_index(markets, market => play_game(port, market))
+  play_slow_spiral(port)
 
   // On Windows, :term is a kill.
   stopped = exec.stop(server, :term, 10s)
@@ -29,6 +30,38 @@ fn main() {
 // Every shop watches the dearest, and they turn together from doubling to halving and back, so
 // every week has a runaway.
 fn play_game(port: net.Port, market: Int) {
+  clients = start_game(port, market)
+  for week in 1..=weeks {
+    (adjust, price) = if week % 2 == 1 { ("+100%", "$1,000,000.00") } else { ("-50%", "$0.50") }
+    for client in clients { client.add("adjust {adjust}\nready\n".bytes) }
+    for client in clients {
+      seen = read_report(client, week)
+      sunday = seen.lines().first_where(line => line.starts_with("Sun")) else panic("no prices")
+      if sunday.count(price) != shops { panic("wrong prices in week {week}: {sunday}") }
+      if not seen.contains("Driven by the circle") { panic("no runaway in week {week}") }
+    }
+  }
+}
+
+// No clause changes after the first round, so the last week's prices have the longest trails.
+fn play_slow_spiral(port: net.Port) {
+  clients = start_game(port, markets)
+  for client in clients { client.add("adjust +1c\n".bytes) }
+  for week in 1..=weeks {
+    began = Clock.monotonic()
+    for client in clients { client.add("ready\n".bytes) }
+    for client in clients {
+      seen = read_report(client, week)
+      if seen.contains("from $2.00 on Mon of week 1") != (week >= 8) {
+        panic("wrong runaways in week {week}: {seen}")
+      }
+    }
+
+    if Clock.monotonic() - began > 1s { panic("week {week} took over a second") }
+  }
+}
+
+fn start_game(port: net.Port, market: Int) -> List<net.Conn> {
   var clients = List<net.Conn>()
   for shop in 0..shops {
     client = net.connect("127.0.0.1", port)
@@ -39,16 +72,11 @@ fn play_game(port: net.Port, market: Int) {
 
   for client in clients { client.add("ready\n".bytes) }
   for client in clients { _ = read_until(client, "Round 1 of") }
-  for week in 1..=weeks {
-    (adjust, price) = if week % 2 == 1 { ("+100%", "$1,000,000.00") } else { ("-50%", "$0.50") }
-    for client in clients { client.add("adjust {adjust}\nready\n".bytes) }
-    for client in clients {
-      seen = read_until(client, if week < weeks { "Round {week + 1} of" } else { "Game over" })
-      sunday = seen.lines().first_where(line => line.starts_with("Sun")) else panic("no prices")
-      if sunday.count(price) != shops { panic("wrong prices in week {week}: {sunday}") }
-      if not seen.contains("Driven by the circle") { panic("no runaway in week {week}") }
-    }
-  }
+  clients
+}
+
+fn read_report(client: net.Conn, week: Int) -> Text {
+  read_until(client, if week < weeks { "Round {week + 1} of" } else { "Game over" })
 }
 
 fn read_until(client: net.Conn, wanted: Str) -> Text {
