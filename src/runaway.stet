@@ -185,10 +185,7 @@ fn runaways_ending_at(
     found.push(runaway)
   }
 
-  if slow_runaway_along(trail, opening, direction) is some(runaway) {
-    proof trails_follow_links(links, opening, trail, runaway)
-    found.push(runaway)
-  }
+  if slow_runaway_along(trail, opening, direction) is some(runaway) { found.push(runaway) }
 
   found
 }
@@ -217,9 +214,7 @@ fn without_repeats(found: [Runaway]) -> List<Runaway> {
   claim every runaway in found { is_accounted_for(runaway, result) }
 
   var distinct = List<Runaway>()
-  for i, runaway in found {
-    invariant every done in found[..i] { is_accounted_for(done, distinct) }
-
+  for runaway in found {
     named = distinct.flat_map(each => each.circles)
     if distinct.is_empty() or runaway.is_news_after(named) { distinct.push(runaway) }
   }
