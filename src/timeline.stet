@@ -30,7 +30,11 @@ pub fn Timeline.followed_by(self, next: Week) -> Timeline {
 }
 
 // The update whose prices the latest week opened at.
-pub fn Timeline.opening(self) -> Int { (@weeks.size - 1) * updates_per_week }
+pub fn Timeline.opening(self) -> Int {
+  claim result + 28 == 28 * @weeks.size
+
+  (@weeks.size - 1) * updates_per_week
+}
 
 // How many weeks had ended before this update. The game's opening counts as part of its first week.
 pub fn weeks_before(update: Int) -> Int { max(update - 1, 0) / updates_per_week }

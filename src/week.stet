@@ -17,7 +17,12 @@ pub data Week {
   boards: List<List<Listing>>,  // the opening prices, and then those after each update
 }
 
-pub fn Week.shops(self) -> List<Shop> { @market.stalls.map(stall => stall.shop) }
+pub fn Week.shops(self) -> List<Shop> {
+  claim result.size == @market.stalls.size
+    and every i, shop in result { shop == @market.stalls[i].shop }
+
+  @market.stalls.map(stall => stall.shop)
+}
 
 // Whether the board lists these shops, in their order.
 spec fn is_board_of(shops: [Shop], board: [Listing]) -> Bool {
