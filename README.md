@@ -127,7 +127,7 @@ condition. The same goes for halving. Each runaway that's found is reported, unl
 circles is already blamed for a move that way.
 
 *Only tested:* that a runaway has circles named for it, that they did enough to double or halve its
-price, and the order of the report.
+price, the order of the report, and that each clause is printed beside its own shop.
 
 **Waiting (8).** Until a round's time is up, its week runs only if each player is ready, or is cut off
 and the wait for them is over.
@@ -147,7 +147,7 @@ abandoned. If it fails in a command, that client's connection ends.
 ## Where things are
 
 In src/, `rule`, `pricing`, `market` and `week` are the economy, and `runaway` finds the circles
-in a game's `timeline`. `game` has the rounds and scores, and `bot` the computer rivals. `command` reads lines, and `help`,
-`wording`, `report` and `screens` write them. `main`, `talk`, `timer`, `hall` and `room` are the
-server. `secrecy` and proofs/ hold only proofs. NOTES.md has the rules that must always hold, and the
-choices that the spec left open.
+in a game's `timeline`. `game` has the rounds and scores, and `bot` the computer rivals. `command`
+reads lines, and `help`, `wording`, `report` and `screens` write them. `main`, `talk`, `timer`, `hall`
+and `room` are the server. `secrecy` and proofs/ hold only proofs. NOTES.md has the rules that must
+always hold, and the choices that the spec left open.
