@@ -1,14 +1,7 @@
 # Notes
 
 ## Open questions about the spec
-- **May a price that has only just reached a limit be reported once more?** Taken as yes, since the
-  rule compares it with its shop's prices *on its trail*. Two shops with `watch dearest`, `adjust +2%`
-  and `cap 6.05` reach the cap in week 2's last update. In week 3 each one's $6.05 comes, by way of the
-  other, from its own $5.93, so that week reports it too, and later weeks don't. The other way is to
-  compare it with the shop's opening price as well.
-- **Should a result be kept for a player whose connection died unnoticed?** Taken as no: a player is
-  cut off once the server sees their connection end. If the game ends before that, their `resume` line
-  is refused, as it is for anyone who was there at the end. The other way is to keep every result.
+None.
 
 ## Rules that must always hold
 1. Where I sit makes no difference: every shop reprices from the same previous prices.
@@ -23,6 +16,11 @@
 8. If I resume within one round's time of being cut off, no week has been run without my `ready`,
    except by a round's time limit.
 9. A report never shows a clause of a shop that it doesn't blame, or one that a shop no longer has.
+10. My guesses and trials depend only on my own shop, what I typed, and what everyone is shown. They
+    tell me nothing more of a rival's secrets.
+11. Guessing and trying change nothing in the real game, and no rival is shown anything of them.
+12. If my guesses are right about the rules that my rivals trade by, the trial's prices are exactly
+    the real week's.
 
 ## Other rules
 - Each week a shop scores a point for each rival that it out-earned. Most points wins, and total
@@ -42,6 +40,9 @@
 - A runaway that started in an earlier week is a slow one. It's reported in each week that takes it
   further that way than that shop's prices on the trail in all earlier weeks, so a price that rests at
   a limit isn't reported again. Its start has the week, and a week's closing price is its Sunday's.
+- A price that has only just reached a limit may be reported once more. Two shops with `watch dearest`,
+  `adjust +2%` and `cap 6.05` reach the cap in week 2's last update. Week 3 reports it too, since each
+  one's $6.05 comes, by way of the other, from its own $5.93. Later weeks don't.
 - Slow runaways follow the others that go the same way. One is left out if a shop in its circles is
   already blamed that week for a move that way.
 - The circles named for a runaway doubled or halved its price between them. They're those that pushed
@@ -67,12 +68,29 @@
   even into the next round, and `status` lists them unless they're ready. A round's time limit still
   applies. After that they aren't waited for until they resume, and if everyone else is ready, the
   week runs within two seconds.
-- If a game ends while a player is cut off, their `resume` line shows its final standings and ending,
-  as often as they type it, and gives no seat. It works even if the market's name is in use again. The
-  results of the latest 1,000 such games are kept. A game that's replaced or abandoned has none.
+- Once a game has ended, the `resume` line of every player who hadn't left it, connected or not, shows
+  its final standings and ending, as often as they type it, and gives no seat. It works even if the
+  market's name is in use again. The results of the latest 1,000 games are kept. A game that's
+  replaced or abandoned has none.
 - After a game, `history` still shows the last week that the player saw, until they take another seat.
 - A game with nobody connected goes on by the clock. Once there are 1,000 markets, a new one replaces
   such a game.
+- `guess`, `guesses` and `try` need a seat in a game that has started, and work after `ready` too. A
+  line that's badly formed gets its advice first. Guessing at myself, or at a name that no rival has
+  or could have, is refused.
+- A guessed clause has the forms, limits and refusals that it would have if that rival had typed it,
+  with the guess as their rule. `try CLAUSE` is refused where choosing that clause would be.
+- A guess begins as the first rule, with stock 0. Only `guess` and a real report alter it. A report
+  that blames a rival replaces the guess's watch and adjust clauses as its week is run, even if I'm
+  cut off, and not again when `resume` shows it. Guesses survive `resume`, and end with the game.
+- A report doesn't tell `adjust +0c` from `adjust +0%`, so a guess takes either as `+0%`.
+- `guesses` lists every rival in order of name, with bots and the shops of players who have left. A
+  price fits if the guess, applied to the real prices just before, gives exactly it. The first miss is
+  left out if all 28 fit, and the whole line before any week has run.
+- A trial is laid out and run as a real week is, with no standings. Its runaways are traced only to
+  its own opening, and show the clauses that it used. Its customers and lots depend only on the shops'
+  names. It chooses nothing, and leaves guesses, `history`, readiness and the clock alone.
+- Each round's prompt mentions `try`.
 - A mistyped command gets advice. The server hangs up after a wrong key, a line of over 256 bytes,
   two hours of silence, five minutes' pause within a line, or 64 KB of output that's waiting to be sent.
 - Names are 1 to 12 ASCII letters or digits, and all input is read as lower case.
