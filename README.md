@@ -38,7 +38,7 @@ for all the commands, and `about` for how the customers and the wholesaler behav
 
 When a game starts, you're given a `resume` line to type if you lose the connection. The game waits
 for you for one round's time, though a round still ends when its time is up. If the game is over
-by the time you're back, that line shows you how it ended.
+by the time you're back, that line shows you how it ended, even if the server never noticed the drop.
 
 | Clause | Choices | At first |
 |-|-|-|

@@ -34,8 +34,8 @@ data Session {
   last_week: Frozen<Week>? = none,  // so that `history` still works once the game is over
 }
 
-// How a game ended, for the players who were cut off from it at the time.
-data GameResult { market: Name, absent: Map<Name, Member>, text: Text }
+// How a game ended, for all the players who hadn't left it, since a connection may die unnoticed.
+data GameResult { market: Name, members: Map<Name, Member>, text: Text }
 
 pub shared port Shared = SharedState<Hall>
 
@@ -231,7 +231,7 @@ fn Hall.result_for(self, seat: Seat, key: Str) -> Text fails Refusal {
   for i in 0..@results.size() {
     kept = @results.get(i) else panic("that's within the queue")
     is_owner = kept.market == seat.market
-      and kept.absent.get(seat.name) is some(member)
+      and kept.members.get(seat.name) is some(member)
       and member.has_key(key)
     if is_owner { return kept.text }
   }
@@ -328,10 +328,7 @@ fn Hall.run_week(edit self, edit tx: Tx, market: Name, now: ProofOnly<MonotonicT
 }
 
 fn Hall.keep_result(edit self, market: Name, text: Str) {
-  var absent = copy @rooms.at(market).members
-  absent.retain((_, member) => member.session is none)
-  if absent.is_empty() { return }
-  @results.push_back(GameResult { market, absent, text })
+  @results.push_back(GameResult { market, members: @rooms.at(market).members, text })
   if @results.size() > max_result_count { @results.pop_front() }
 }
 

@@ -509,9 +509,9 @@ fn Hall.answer_to(edit self, resume: Str) -> Text {
   answer
 }
 
-test "a key shows its own game's result, just if its owner was cut off at the end" {
+test "a key shows its own game's result, unless its owner had left it" {
   var hall = empty_hall(), tx = Tx.for_test(), rng = random.new(4)
-  var answers = List<(Text, Text)>()
+  var answers = List<(Text, Text)>(), leavers = 0, connected = 0, cut_off = 0
   names: List<Name> = ["ann", "bob", "cy"]
   refusal = "{Refusal.wrong_key.advice}\n"
 
@@ -535,9 +535,11 @@ test "a key shows its own game's result, just if its owner was cut off at the en
     for i, diary in diaries {
       resume = "resume main {diary.name} {diary.key}"
       answer = hall.answer_to(resume)
-      if diary.cut_off_at is none {
+      if diary.has_left {
+        leavers += 1
         expect answer == refusal
       } else {
+        if diary.cut_off_at is none { connected += 1 } else { cut_off += 1 }
         expect answer.starts_with("Standings") and answer.contains("Game over: ")
         expect answer.count("order {order};") == 3
       }
@@ -549,10 +551,10 @@ test "a key shows its own game's result, just if its owner was cut off at the en
   }
 
   for (resume, answer) in answers { expect hall.answer_to(resume) == answer }
-  expect 30 < answers.count(each => each.1 != refusal) < 90
+  expect leavers > 3 and connected > 20 and 30 < cut_off < 90
 }
 
-test "the latest 1,000 results are kept, of games that ended while someone was cut off" {
+test "the latest 1,000 results are kept, whether or not anyone was cut off" {
   var hall = Hall { settings: Settings { weeks: 1, round_time: 1m } }, tx = Tx.for_test()
   var resumes = List<Text>()
   for _ in 0..1001 {
@@ -563,10 +565,13 @@ test "the latest 1,000 results are kept, of games that ended while someone was c
     hall.run_timer()
   }
 
-  // Nobody is cut off from this game, so it pushes no result out.
-  hall.visit(["join ann", "bot", "ready", "ready"])
   expect hall.answer_to(resumes[0]) == "{Refusal.wrong_key.advice}\n"
   for i in [1, 1000] { expect hall.answer_to(resumes[i]).contains("Game over: ") }
+
+  // Nobody is cut off from this game, and it pushes a result out too.
+  hall.visit(["join ann", "bot", "ready", "ready"])
+  expect hall.answer_to(resumes[1]) == "{Refusal.wrong_key.advice}\n"
+  expect hall.answer_to(resumes[2]).contains("Game over: ")
 }
 
 test "of shops that outbid one another alike, the same two are blamed in every week" {

@@ -452,3 +452,23 @@ test "no week runs when one player drops just as the others are ready" with scen
     expect send("ann", "ready\n").count("=== Week") == 1
   })
 }
+
+test "a game's result is kept for a player who was connected at its end, but not one who left"
+    with scenarios {
+  with_server(() => {
+    names: List<Str> = ["ann", "bob", "cy"]
+    seat(names)
+    replies = names.map(name => send(name, "ready\n"))
+    resumes = List.filled_by(3, i => resume_line(replies[i] + receive(names[i])))
+    _ = send("cy", "leave\n")
+    for _ in 0..2 { _ = all_ready(["ann", "bob"]) }
+    result = all_ready(["ann", "bob"]).split_text("\nStandings").last() else panic("it has parts")
+    expect result.contains("The rules at the end:") and result.contains("Game over: ")
+
+    _ = receive("new")
+    expect send("new", resumes[0]) == "Standings{result}"
+    expect send("new", "status\n").starts_with("Sorry. You have no shop yet.")
+    expect receive("ann") == ""
+    expect send("cy", resumes[2]) == "Sorry. No game here has that shop and key.\n"
+  })
+}
