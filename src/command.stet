@@ -1,4 +1,5 @@
 // Reads the lines that players type.
+import ./guess { Revision, Stock }
 import ./money { Price, Usd }
 import ./name { Name }
 import ./refusal { Refusal }
@@ -15,6 +16,8 @@ pub type Command =
   | choose(Clause)
   | undo
   | rule
+  | guess(rival: Name, revision: Revision)
+  | guesses
   | ready
   | status
   | history
@@ -33,19 +36,34 @@ pub fn parse(line: Str) -> Command fails Refusal {
     ["bot"] => :add_bot
     ["undo"] => :undo
     ["rule"] => :rule
+    ["guess", ..] => parse_guess(words[1..])
+    ["guesses"] => :guesses
     ["ready"] => :ready
     ["status"] => :status
     ["history"] => :history
     ["leave"] => :leave
     ["quit"] => :quit
-    [keyword, ..] => :choose(parse_clause(keyword, words[1..].join(" ")))
-    [] => fail Refusal.unknown_command
+    else => :choose(parse_clause(words) else fail Refusal.unknown_command)
   }
 }
 
 fn parse_name(word: Str) -> Name fails Refusal { Name.of(word) else fail Refusal.bad_name }
 
-fn parse_clause(keyword: Str, value: Str) -> Clause fails Refusal {
+fn parse_guess(words: [Str]) -> Command fails Refusal {
+  [name, keyword, ..] = words else fail Refusal.bad_guess
+  revision: Revision = if keyword == "stock" {
+    :stock(parse_stock(words[2..].join(" ")) else fail Refusal.bad_stock)
+  } else {
+    :clause(parse_clause(words[1..]) else fail Refusal.bad_guess)
+  }
+
+  :guess(Name.of(name) else fail Refusal.no_such_rival, revision)
+}
+
+// Returns none if the first word isn't a clause's.
+fn parse_clause(words: [Str]) -> Clause? fails Refusal {
+  keyword = try words.first()
+  value = words[1..].join(" ")
   match keyword {
     "watch" => :watch(parse_watch(value) else fail Refusal.bad_watch)
     "adjust" => :adjust(parse_adjustment(value) else fail Refusal.bad_adjustment)
@@ -53,7 +71,7 @@ fn parse_clause(keyword: Str, value: Str) -> Clause fails Refusal {
     "cap" => :cap(parse_price(value) else fail Refusal.bad_cap)
     "order" => :order(parse_order(value) else fail Refusal.bad_order)
     "empty" => :empty(WhenEmpty.from_name(value) else fail Refusal.bad_empty)
-    else => fail Refusal.unknown_command
+    else => none
   }
 }
 
@@ -84,3 +102,5 @@ fn parse_price(text: Str) -> Price? {
 fn parse_floor(text: Str) -> Floor? { Floor.of(try parse_price(text)) }
 
 fn parse_order(text: Str) -> Order? { Order.of(try text.to_int()) }
+
+fn parse_stock(text: Str) -> Stock? { Stock.of(try text.to_int()) }

@@ -12,6 +12,21 @@ test "a clause can be typed back as it's printed" (clause: Clause) {
   expect parse(wording.clause_line(clause)) == :choose(clause)
 }
 
+test "any clause can be guessed, and so can a stock" (clause: Clause, stock: Stock) {
+  expect parse("guess bob {wording.clause_line(clause)}") == :guess("bob", :clause(clause))
+  expect parse("GUESS Stock stock {stock}") == :guess("stock", :stock(stock))
+}
+
+test "a badly formed guess gets advice" {
+  expect parse(
+    "guess {each("", "bob", "order 5", "bob ready", "bob guess cy order 5")}"
+  ) fails :bad_guess
+  expect parse("guess bob stock {each("", "-1", "10000", "1.5", "5 5")}") fails :bad_stock
+  expect parse("guess bob floor 5.01") fails :bad_floor
+  expect parse("guess bob! order 5") fails :no_such_rival
+  expect parse(each("stock 5", "guesses bob")) fails :unknown_command
+}
+
 test "numbers can be typed more briefly" {
   expect parse("adjust 10%") == :choose(:adjust(:percent(10)))
   expect parse("floor 1.5") == :choose(:floor(1.5))
@@ -32,6 +47,7 @@ test "a value that's out of range, or a part of a cent, is refused" {
 }
 
 test "no line makes the parser panic" (value: Text) {
-  keyword = each("", "join", "watch", "adjust", "floor", "cap", "order", "empty")
+  keyword =
+    each("", "join", "watch", "adjust", "floor", "cap", "order", "empty", "guess", "guess a")
   _ = parse("{keyword} {value}") catch _ { :help }
 }

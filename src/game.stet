@@ -53,6 +53,8 @@ pub fn Game.is_over(self) -> Bool { @weeks_run >= @length }
 
 pub fn Game.has_shop(self, name: Name) -> Bool { @players.any(player => player.shop.name == name) }
 
+pub fn Game.is_rival(self, own: Name, other: Name) -> Bool { other != own and @has_shop(other) }
+
 pub fn Game.player(self, name: Name) -> read Player {
   claim result.shop.name == name and @players.has(result)
 
@@ -126,15 +128,20 @@ pub fn Game.choose(edit self, name: Name, clause: Clause) fails Refusal {
     }
   }
 
+  seat = @seat_of(name)
+  amended = @amended_rule(name, @players[seat].shop.rule, clause)
+  if @has_started { @players[seat].change = clause } else { @players[seat].shop.rule = amended }
+}
+
+// What the shop would get by typing the clause, if this were its rule.
+pub fn Game.amended_rule(self, name: Name, rule: Rule, clause: Clause) -> Rule fails Refusal {
   if clause is :watch(:shop(rival)) {
     // A shop can still leave the lobby, and then there would be nobody to watch.
     if not @has_started { fail Refusal.rivals_unsettled }
-    if rival == name or not @has_shop(rival) { fail Refusal.no_such_rival }
+    if not @is_rival(name, rival) { fail Refusal.no_such_rival }
   }
 
-  seat = @seat_of(name)
-  amended = @players[seat].shop.rule.amended(clause) else fail Refusal.floor_above_cap
-  if @has_started { @players[seat].change = clause } else { @players[seat].shop.rule = amended }
+  rule.amended(clause) else fail Refusal.floor_above_cap
 }
 
 pub fn Game.withdraw_change(edit self, name: Name) {

@@ -6,6 +6,7 @@ import shared_state { Queue, SharedState, Table, Tx, Visitor }
 import tasks
 import ./command { Command }
 import ./game { Game, Weeks }
+import ./guess { Revision }
 import ./help
 import ./name { Name }
 import ./refusal { Refusal }
@@ -115,6 +116,8 @@ pub fn Hall.obey(edit self, edit tx: Tx, id: SessionId, command: Command) fails 
       @show_rule(edit tx, id)
     }
     :rule => @show_rule(edit tx, id)
+    :guess(rival, revision) => @guess(edit tx, id, rival, revision)
+    :guesses => @show_guesses(edit tx, id)
     :ready => @mark_ready(edit tx, id)
     :status => @tell(edit tx, id, screens.status(@rooms.at(@seat_of(id).market), Clock.monotonic()))
     :history => {
@@ -135,6 +138,12 @@ pub fn Hall.obey(edit self, edit tx: Tx, id: SessionId, command: Command) fails 
 
 fn Hall.seat_of(self, id: SessionId) -> Seat fails Refusal {
   @sessions.at(id).seat else fail Refusal.not_seated
+}
+
+fn Hall.seat_in_game(self, id: SessionId) -> Seat fails Refusal {
+  seat = @seat_of(id)
+  if not @rooms.at(seat.market).game.has_started { fail Refusal.still_in_lobby }
+  seat
 }
 
 // Whether this is the game, and the shop in it, at which the session sits.
@@ -163,6 +172,18 @@ fn Hall.undo(edit self, id: SessionId) fails Refusal {
   edit game = @rooms.at_to_edit(seat.market).game
   if game.player(seat.name).change is none { fail Refusal.nothing_to_undo }
   game.withdraw_change(seat.name)
+}
+
+fn Hall.guess(edit self, edit tx: Tx, id: SessionId, rival: Name, revision: Revision)
+    fails Refusal {
+  seat = @seat_in_game(id)
+  @rooms.at_to_edit(seat.market).revise_guess(seat.name, rival, revision)
+  @tell(edit tx, id, screens.guess_entry(@rooms.at(seat.market), seat.name, rival))
+}
+
+fn Hall.show_guesses(edit self, edit tx: Tx, id: SessionId) fails Refusal {
+  seat = @seat_in_game(id)
+  @tell(edit tx, id, screens.guesses(@rooms.at(seat.market), seat.name))
 }
 
 fn Hall.member_at(edit self, seat: Seat) -> edit Member {

@@ -26,7 +26,9 @@ claim never uses hall.Hall.undo except [hall.Hall.obey]
 claim never uses game.Game.run_week except [hall.Hall.run_week]
 
 // A rule is only put into words for its owner, in the report of a runaway, or at the game's end.
-claim never uses wording.clause_line except [screens.own_rule, screens.ending]
+// A guess at one is only for the player who made it.
+claim never uses wording.clause_line except [screens.own_rule, screens.ending, screens.guess_entry]
+claim never uses screens.guess_entry except [hall.Hall.guess, hall.Hall.show_guesses]
 claim never uses wording.price_phrase except [report.summary]
 claim never uses screens.own_rule except [hall.Hall.show_rule]
 claim never uses report.own_books except [hall.Hall.show_last_week]

@@ -472,3 +472,62 @@ test "a game's result is kept for a player who was connected at its end, but not
     expect send("cy", resumes[2]) == "Sorry. No game here has that shop and key.\n"
   })
 }
+
+const first_guess =
+  "watch cheapest; adjust +0%; floor $0.50; cap $1,000,000.00; order 30; empty sell; stock 0"
+
+test "a player keeps a private guess at each rival, and they're listed by name" with scenarios {
+  with_server(() => {
+    start_game(["cy", "ann", "bob"])
+    expect send("ann", "guesses\n") == "bob: {first_guess}\ncy: {first_guess}\n"
+    _ = send("ann", "guess cy watch shop ann\nguess cy adjust -1c\nguess cy floor 1\n")
+    _ = send("ann", "guess cy cap 9\nguess cy order 5\nguess cy empty close\n")
+    entry =
+      "cy: watch shop ann; adjust -1c; floor $1.00; cap $9.00; order 5; empty close; stock 9999"
+    expect send("ann", "guess cy stock 9999\n") == "{entry}\n"
+    expect send("ann", "guesses\n") == "bob: {first_guess}\n{entry}\n"
+    expect receive("cy") == ""
+    expect send("bob", "guesses\n") == "ann: {first_guess}\ncy: {first_guess}\n"
+  })
+}
+
+test "guessing needs a seat in a game that has started" with scenarios {
+  with_server(() => {
+    line = each("guesses\n", "guess bob order 5\n")
+    expect send("ann", line).ends_with("Sorry. You have no shop yet. Type: join NAME\n")
+    seat(["ann", "bob"])
+    expect send("ann", line) == "Sorry. You can guess and try once the game has started.\n"
+  })
+}
+
+test "a guess is refused as it would be if that rival had typed it" with scenarios {
+  with_server(() => {
+    start_game(["ann", "bob"])
+    for line in ["guess ann order 5", "guess zed order 5", "guess bob watch shop bob"] {
+      expect send("ann", "{line}\n") == "Sorry. You have no rival of that name.\n"
+    }
+
+    expect send("ann", "guess bob cap 0.40\n") == "Sorry. Your floor can't be above your cap.\n"
+    for line in ["guess bob", "guess bob stock 10000", "stock 5"] {
+      expect send("ann", "{line}\n").starts_with("Sorry. ")
+    }
+
+    expect send("ann", "guesses\n") == "bob: {first_guess}\n"
+    expect send("ann", "guess bob watch shop ann\n").starts_with("bob: watch shop ann; ")
+    expect send("ann", "guess bob floor 0.10\nguess bob cap 0.40\n").contains("cap $0.40;")
+  })
+}
+
+test "guesses survive a resume, and end with the game" with scenarios {
+  with_server(() => {
+    resume = start_game(["ann", "bob"])
+    entry = send("ann", "guess bob order 5\n")
+    close("ann")
+    _ = send("ann", resume)
+    expect send("ann", "guesses\n") == entry and entry.contains("order 5;")
+
+    for _ in 0..3 { _ = all_ready(["ann", "bob"]) }
+    start_game(["ann", "bob"])
+    expect send("ann", "guesses\n") == "bob: {first_guess}\n"
+  })
+}

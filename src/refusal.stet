@@ -17,6 +17,9 @@ pub table Refusal  | advice: Str {
   bad_cap          | "A cap is from $0.01 to $1,000,000.00, in whole cents."
   bad_order        | "Order from 0 to 99 pencils."
   bad_empty        | "Type empty sell, or empty close."
+  bad_guess        | "Type guess NAME and one clause, as in guess bob order 5, or: guess NAME stock N"
+  bad_stock        | "Guess a stock of 0 to 9999 pencils."
+  still_in_lobby   | "You can guess and try once the game has started."
   no_rivals        | "A game needs two shops or more. Wait for a friend, or type bot."
   no_week_yet      | "No week has been run yet."
   nothing_to_undo  | "You haven't chosen a change in this round."

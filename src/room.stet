@@ -3,6 +3,7 @@ import random { Rng }
 import sha256
 import ./bot
 import ./game { Game }
+import ./guess { Guess, Revision }
 import ./name { Name }
 import ./refusal { Refusal }
 import ./runaway { Runaway }
@@ -33,7 +34,8 @@ pub data Room {
   deadline: MonotonicTime? = none,  // of the round, since a lobby has none
   last_week: Frozen<Week>? = none,
   timeline: Frozen<Timeline>? = none,
-  runaways: List<Runaway> = [],  // those of the last week
+  runaways: List<Runaway> = [],               // those of the last week
+  guesses: Map<(Name, Name), Guess> = Map(),  // by the player who guesses, and then the rival
 }
 
 pub fn Room.sessions(self) -> List<SessionId> { @members.filter_map((_, member) => member.session) }
@@ -85,6 +87,19 @@ pub fn Room.add_bot(edit self, edit rng: Rng) -> Name fails Refusal {
   @game.add_shop(name, bot.opening_rule(edit rng))
   @bots.push(name)
   name
+}
+
+pub fn Room.guess_at(self, own: Name, rival: Name) -> Guess {
+  @guesses.get((own, rival)) else Guess {}
+}
+
+pub fn Room.revise_guess(edit self, own: Name, rival: Name, revision: Revision) fails Refusal {
+  if not @game.is_rival(own, rival) { fail Refusal.no_such_rival }
+  was = @guess_at(own, rival)
+  @guesses[(own, rival)] = match revision {
+    :clause(clause) => Guess { ..was, rule: @game.amended_rule(rival, was.rule, clause) }
+    :stock(stock) => Guess { ..was, stock }
+  }
 }
 
 // The bots choose their next changes as soon as they've seen the week.

@@ -1,6 +1,7 @@
 // Prints where a game stands.
 import ./game { Game, Player, Score }
 import ./money { ceiling, dollars }
+import ./name { Name }
 import ./report
 import ./room { Room }
 import ./wording
@@ -10,6 +11,17 @@ pub fn own_rule(player: Player) -> Text {
   rule = "Your rule: {wording.rule_line(player.shop.rule)}"
   change = player.change else return rule
   "{rule}\nYour secret change: {wording.clause_line(change)}"
+}
+
+// Only the player called `own` may be shown this, or one of its entries.
+pub fn guesses(room: Room, own: Name) -> Text {
+  rivals = room.game.players.map(player => player.shop.name).filter(name => name != own)
+  rivals.sorted().map(rival => guess_entry(room, own, rival)).join("\n")
+}
+
+pub fn guess_entry(room: Room, own: Name, rival: Name) -> Text {
+  guess = room.guess_at(own, rival)
+  "{rival}: {wording.rule_line(guess.rule)}; stock {guess.stock}"
 }
 
 pub fn status(room: Room, now: MonotonicTime) -> Text {
