@@ -531,3 +531,21 @@ test "guesses survive a resume, and end with the game" with scenarios {
     expect send("ann", "guesses\n") == "bob: {first_guess}\n"
   })
 }
+
+test "a guess is checked against last week's prices" with scenarios {
+  with_server(() => {
+    seat(["ann", "bob"])
+    _ = send("bob", "adjust +10%\ncap 3.50\n")
+    _ = all_ready(["ann", "bob"])
+    expect all_ready(["ann", "bob"]).contains("No runaway this week.")
+    expect send("ann", "guesses\n") == """
+      bob: {first_guess}
+        Fits 16 of last week's 28 prices. First miss: Mon 1, $2.00 for a real $2.20.\n
+      """
+    expect send("ann", "guess bob adjust +10%\n") == """
+      bob: watch cheapest; adjust +10%; floor $0.50; cap $1,000,000.00; order 30; empty sell; stock 0
+        Fits 10 of last week's 28 prices. First miss: Wed 3, $3.54 for a real $3.50.\n
+      """
+    expect send("ann", "guess bob cap 3.50\n").ends_with("\n  Fits 28 of last week's 28 prices.\n")
+  })
+}

@@ -94,3 +94,15 @@ pub proof fn seating_is_ignored(rule: Rule, own: Name, board: [Listing], reseate
   prove is_permutation(a, b)
   permutation_sorted(a.sorted(), b.sorted(), (x, y) => x < y)
 }
+
+pub fn is_listed(board: [Listing], shop: Name, price: Price) -> Bool {
+  claim result == board.has(Listing { name: shop, price })
+
+  board.any(each => each.name == shop and each.price == price)
+}
+
+pub fn price_on(board: [Listing], shop: Name) -> Price {
+  claim is_listed(board, shop, result)
+
+  (board.first_where(each => each.name == shop) else panic("every shop is on the board")).price
+}

@@ -17,11 +17,10 @@ pub fn summary(week: Week, found: [Runaway]) -> Text {
 }
 
 // Every price of the week.
-pub fn history(week: Week) -> Text {
-  price_table(week, "Prices", 1, update => {
-    "{day_of(update)} {(update - 1) % updates_per_day + 1}"
-  })
-}
+pub fn history(week: Week) -> Text { price_table(week, "Prices", 1, time_of) }
+
+// As in "Wed 3", which is Wednesday's third update.
+pub fn time_of(update: Int) -> Text { "{day_of(update)} {(update - 1) % updates_per_day + 1}" }
 
 // What only the shop's owner is shown.
 pub fn own_books(stall: Stall) -> Text {

@@ -10,7 +10,7 @@ part proofs/seating, proofs/blame
 import ./market { Shop }
 import ./money { Price }
 import ./name { Name }
-import ./pricing { Listing }
+import ./pricing { Listing, is_listed, price_on }
 import ./rule { Rule }
 import ./timeline { Timeline, weeks_before }
 
@@ -227,18 +227,6 @@ fn without_repeats(found: [Runaway]) -> List<Runaway> {
 fn Runaway.is_news_after(self, named: [Circle]) -> Bool {
   if @is_steady and not @is_slow { return @circles.any(circle => not named.has(circle)) }
   not named.any(other => other.any(shop => @circles.any(circle => circle.has(shop))))
-}
-
-fn is_listed(board: [Listing], shop: Name, price: Price) -> Bool {
-  claim result == board.has(Listing { name: shop, price })
-
-  board.any(each => each.name == shop and each.price == price)
-}
-
-fn price_on(board: [Listing], shop: Name) -> Price {
-  claim is_listed(board, shop, result)
-
-  (board.first_where(each => each.name == shop) else panic("every shop is on the board")).price
 }
 
 fn rule_of(shops: [Shop], name: Name) -> read Rule {

@@ -215,7 +215,8 @@ test "each shop in a blamed circle did take its price from the next" (sketches: 
         var times = 0
         for update in runaway.start.update..runaway.end.update {
           board = week.boards[update]
-          if pricing.watched_price(shops[own].rule.watch, name, board) == price_on(board, rival) {
+          if pricing.watched_price(shops[own].rule.watch, name, board)
+              == pricing.price_on(board, rival) {
             times += 1
           }
         }
@@ -264,7 +265,7 @@ fn source_of(week: Timeline, point: Point) -> Point {
   board = week.boards[point.update - 1]
   watch = rule_of(week.weeks[0], point.shop).watch
   price = pricing.watched_price(watch, point.shop, board) else panic("it has a rival")
-  tied = week.lots.filter(name => name != point.shop and price_on(board, name) == price)
+  tied = week.lots.filter(name => name != point.shop and pricing.price_on(board, name) == price)
   Point { shop: if watch is :shop(name) { name } else { tied[0] }, update: point.update - 1, price }
 }
 

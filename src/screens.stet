@@ -1,9 +1,11 @@
 // Prints where a game stands.
 import ./game { Game, Player, Score }
+import ./guess { Miss }
 import ./money { ceiling, dollars }
 import ./name { Name }
 import ./report
 import ./room { Room }
+import ./week { updates_per_week }
 import ./wording
 
 // Only the shop's owner may be shown this.
@@ -21,7 +23,15 @@ pub fn guesses(room: Room, own: Name) -> Text {
 
 pub fn guess_entry(room: Room, own: Name, rival: Name) -> Text {
   guess = room.guess_at(own, rival)
-  "{rival}: {wording.rule_line(guess.rule)}; stock {guess.stock}"
+  entry = "{rival}: {wording.rule_line(guess.rule)}; stock {guess.stock}"
+  week = room.last_week else return entry
+  "{entry}\n  {fit(guess.misses(rival, week.boards))}"
+}
+
+fn fit(misses: [Miss]) -> Text {
+  score = "Fits {updates_per_week - misses.size} of last week's {updates_per_week} prices."
+  Miss { update, guessed, real } = misses.first() else return score
+  "{score} First miss: {report.time_of(update)}, {dollars(guessed)} for a real {dollars(real)}."
 }
 
 pub fn status(room: Room, now: MonotonicTime) -> Text {
