@@ -549,3 +549,53 @@ test "a guess is checked against last week's prices" with scenarios {
     expect send("ann", "guess bob cap 3.50\n").ends_with("\n  Fits 28 of last week's 28 prices.\n")
   })
 }
+
+test "a report corrects the guesses at the shops that it blames, even of a player who is cut off"
+    with scenarios {
+  with_server(() => {
+    seat(["cy", "ann", "bob"])
+    for name in ["ann", "bob"] { _ = send(name, "watch dearest\nadjust +10%\n") }
+    _ = send("cy", "adjust -5%\ncap 3\n")
+    resume = resume_line(all_ready(["cy", "ann", "bob"]))
+    _ = send("cy", "guess bob adjust -1c\nguess bob order 7\n")
+    close("cy")
+    _ = all_ready(["ann", "bob"])
+    wait(3m)
+    expect receive("ann").contains("Driven by the circle ann -> bob -> ann:")
+
+    _ = send("cy", resume)
+    entry = "bob: watch dearest; adjust +10%; floor $0.50; cap $1,000,000.00; order 7; empty sell; "
+      + "stock 0\n  Fits"
+    expect send("cy", "guesses\n").ends_with("{entry} 28 of last week's 28 prices.\n")
+    expect send("ann", "guesses\n").contains("cy: {first_guess}\n")
+
+    _ = send("bob", "adjust -9%\n")
+    expect all_ready(["cy", "ann", "bob"]).contains("No runaway this week.")
+    expect send("cy", "guesses\n").ends_with(
+      "{entry} 0 of last week's 28 prices. First miss: Mon 1, $31.72 for a real $26.24.\n"
+    )
+  })
+}
+
+test "a report that resume shows again doesn't correct a guess again" with scenarios {
+  with_server(() => {
+    resume = start_game(["ann", "bob"])
+    _ = send("bob", "adjust +10%\n")
+    _ = all_ready(["ann", "bob"])
+    expect send("ann", "guesses\n").contains("adjust +10%;")
+    entry = send("ann", "guess bob adjust +3%\n")
+    close("ann")
+    expect send("ann", resume).contains("bob charges the cheapest rival's price +10%")
+    expect send("ann", "guesses\n") == entry
+  })
+}
+
+test "a guess learns no more of an adjustment of nothing than the report shows" with scenarios {
+  with_server(() => {
+    start_game(["ann", "bob"])
+    _ = send("ann", "adjust +10%\nguess bob adjust +7%\n")
+    _ = send("bob", "adjust {each("+0c", "+0%")}\n")
+    expect all_ready(["ann", "bob"]).contains("bob charges the cheapest rival's price\n")
+    expect send("ann", "guesses\n").starts_with("bob: {first_guess}\n")
+  })
+}

@@ -70,12 +70,15 @@ fn trade_row(stall: Stall) -> List<Text> {
 }
 
 // The part of a shop's rule that a runaway gives away.
-data Disclosure { name: Name, watch: Watch, adjust: Adjustment }
+pub data Disclosure { name: Name, watch: Watch, adjust: Adjustment }
 
 // Returns none for a shop that's in no blamed circle.
-fn disclosure_of(shop: Shop, found: [Runaway]) -> Disclosure? {
+pub fn disclosure_of(shop: Shop, found: [Runaway]) -> Disclosure? {
   if not found.any(runaway => runaway.circles.any(circle => circle.has(shop.name))) { return none }
-  Disclosure { name: shop.name, watch: shop.rule.watch, adjust: shop.rule.adjust }
+
+  // The report words these two alike, so which of them a shop has is still its secret.
+  adjust = if shop.rule.adjust is :cents(0) { :percent(0) } else { shop.rule.adjust }
+  Disclosure { name: shop.name, watch: shop.rule.watch, adjust }
 }
 
 fn runaways(week: Week, found: [Runaway]) -> Text {

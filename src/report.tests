@@ -48,3 +48,21 @@ test "an owner's books show the wholesale bill and the stock that's left" {
   expect own_books(squeeze().market.stalls[2])
     == "Your books: $349.90 from customers, and $73.20 to the wholesaler. Pencils left: 0."
 }
+
+test "clauses that a report words alike are disclosed alike" {
+  point = runaway.Point { shop: "ann", update: 0, price: 2 }
+  found = [
+    Runaway { direction: :up, start: point, end: point, circles: [["ann"]], is_steady: true },
+  ]
+  watches: List<Watch> = [:cheapest, :second_cheapest, :second_dearest, :dearest, :shop("dearest")]
+  var adjustments = List<Adjustment>(), by_phrase = Map<Text, Disclosure?>()
+  for percent in -50..=100 { adjustments.push(:percent(percent)) }
+  for cents in -100..=100 { adjustments.push(:cents(cents)) }
+  for watch in watches {
+    for adjust in adjustments {
+      shown = disclosure_of(Shop { name: "ann", rule: Rule { watch, adjust } }, found)
+      expect shown is not none
+      expect by_phrase.get_or_insert(wording.price_phrase(watch, adjust), shown) == shown
+    }
+  }
+}

@@ -6,6 +6,8 @@ import ./game { Game }
 import ./guess { Guess, Revision }
 import ./name { Name }
 import ./refusal { Refusal }
+import ./report { Disclosure }
+import ./rule { Rule }
 import ./runaway { Runaway }
 import ./timeline { Timeline }
 import ./week { Week }
@@ -102,6 +104,16 @@ pub fn Room.revise_guess(edit self, own: Name, rival: Name, revision: Revision) 
   }
 }
 
+// Every rival of a blamed shop takes what the report shows into their guess, connected or not.
+fn Room.correct_guesses(edit self, shown: Disclosure) {
+  for own in @members.keys() {
+    if own == shown.name { continue }
+    was = @guess_at(own, shown.name)
+    rule = Rule { ..was.rule, watch: shown.watch, adjust: shown.adjust }
+    @guesses[(own, shown.name)] = Guess { ..was, rule }
+  }
+}
+
 // The bots choose their next changes as soon as they've seen the week.
 pub fn Room.run_week(edit self, edit rng: Rng) {
   // A bot chooses for no shop but a bot's.
@@ -131,6 +143,10 @@ pub fn Room.run_week(edit self, edit rng: Rng) {
   }
 
   @runaways = runaway.find(timeline)
+  for shop in week.shops() {
+    if report.disclosure_of(shop, @runaways) is some(shown) { @correct_guesses(shown) }
+  }
+
   @timeline = Frozen.of(timeline)
   @last_week = Frozen.of(week)
 }
