@@ -18,6 +18,7 @@ pub type Command =
   | rule
   | guess(rival: Name, revision: Revision)
   | guesses
+  | trial(Clause?)
   | ready
   | status
   | history
@@ -38,6 +39,8 @@ pub fn parse(line: Str) -> Command fails Refusal {
     ["rule"] => :rule
     ["guess", ..] => parse_guess(words[1..])
     ["guesses"] => :guesses
+    ["try"] => :trial(none)
+    ["try", ..] => :trial(parse_clause(words[1..]) else fail Refusal.bad_trial)
     ["ready"] => :ready
     ["status"] => :status
     ["history"] => :history

@@ -17,6 +17,13 @@ test "any clause can be guessed, and so can a stock" (clause: Clause, stock: Sto
   expect parse("GUESS Stock stock {stock}") == :guess("stock", :stock(stock))
 }
 
+test "a trial takes any one clause, or none" (clause: Clause) {
+  expect parse("try") == :trial(none)
+  expect parse("try {wording.clause_line(clause)}") == :trial(clause)
+  expect parse("try {each("stock 5", "ready", "try")}") fails :bad_trial
+  expect parse("try order 100") fails :bad_order
+}
+
 test "a badly formed guess gets advice" {
   expect parse(
     "guess {each("", "bob", "order 5", "bob ready", "bob guess cy order 5")}"
@@ -48,6 +55,6 @@ test "a value that's out of range, or a part of a cent, is refused" {
 
 test "no line makes the parser panic" (value: Text) {
   keyword =
-    each("", "join", "watch", "adjust", "floor", "cap", "order", "empty", "guess", "guess a")
+    each("", "join", "watch", "adjust", "floor", "cap", "order", "empty", "guess", "guess a", "try")
   _ = parse("{keyword} {value}") catch _ { :help }
 }

@@ -14,6 +14,7 @@ import ./report
 import ./room { Member, Room, SessionId }
 import ./rule { Clause }
 import ./screens
+import ./trial
 import ./week { Week }
 
 const max_outbox_size = 64 << 10  // A client that falls further behind than this is disconnected.
@@ -118,6 +119,7 @@ pub fn Hall.obey(edit self, edit tx: Tx, id: SessionId, command: Command) fails 
     :rule => @show_rule(edit tx, id)
     :guess(rival, revision) => @guess(edit tx, id, rival, revision)
     :guesses => @show_guesses(edit tx, id)
+    :trial(clause) => @show_trial(edit tx, id, clause)
     :ready => @mark_ready(edit tx, id)
     :status => @tell(edit tx, id, screens.status(@rooms.at(@seat_of(id).market), Clock.monotonic()))
     :history => {
@@ -184,6 +186,11 @@ fn Hall.guess(edit self, edit tx: Tx, id: SessionId, rival: Name, revision: Revi
 fn Hall.show_guesses(edit self, edit tx: Tx, id: SessionId) fails Refusal {
   seat = @seat_in_game(id)
   @tell(edit tx, id, screens.guesses(@rooms.at(seat.market), seat.name))
+}
+
+fn Hall.show_trial(edit self, edit tx: Tx, id: SessionId, clause: Clause?) fails Refusal {
+  seat = @seat_in_game(id)
+  @tell(edit tx, id, trial.answer(@rooms.at(seat.market), seat.name, clause))
 }
 
 fn Hall.member_at(edit self, seat: Seat) -> edit Member {
@@ -388,7 +395,7 @@ fn Hall.show_last_week(edit self, edit tx: Tx, id: SessionId) {
   }
 
   // A week is reported with its own runaways.
-  claim before report.summary(shown, found) {
+  claim before report.summary(shown, found, _) {
     (old @sessions).get(id)?.seat is some(seat)
       and (old @rooms).get(seat.market) is some(room)
       and room.last_week is some(week)
@@ -401,8 +408,7 @@ fn Hall.show_last_week(edit self, edit tx: Tx, id: SessionId) {
   seat = @sessions.at(id).seat else panic("a member has a seat")
   room = @rooms.at(seat.market)
   week = room.last_week else return
-  stall = week.market.stalls.first_where(each => each.shop.name == seat.name)
-    else panic("every shop traded")
+  stall = copy week.value.stall_of(seat.name)
   summary = report.summary(week.value, room.runaways)
   @tell(edit tx, id, "\n=== Week {room.game.weeks_run} ===\n{summary}")
   @tell(edit tx, id, "\n{report.own_books(stall)}")

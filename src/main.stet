@@ -14,6 +14,7 @@ import ./screens
 import ./secrecy
 import ./talk
 import ./timer
+import ./trial
 import ./wording
 
 // A change is only chosen, or withdrawn, by the functions that check whose shop it is.
@@ -31,7 +32,8 @@ claim never uses wording.clause_line except [screens.own_rule, screens.ending, s
 claim never uses screens.guess_entry except [hall.Hall.guess, hall.Hall.show_guesses]
 claim never uses wording.price_phrase except [report.summary]
 claim never uses screens.own_rule except [hall.Hall.show_rule]
-claim never uses report.own_books except [hall.Hall.show_last_week]
+claim never uses report.own_books except [hall.Hall.show_last_week, trial.answer]
+claim never uses trial.answer except [hall.Hall.show_trial]
 
 data Options is cli.Cli {
   listen: net.Address,         // where players connect

@@ -491,9 +491,9 @@ test "a player keeps a private guess at each rival, and they're listed by name" 
   })
 }
 
-test "guessing needs a seat in a game that has started" with scenarios {
+test "guessing and trying need a seat in a game that has started" with scenarios {
   with_server(() => {
-    line = each("guesses\n", "guess bob order 5\n")
+    line = each("guesses\n", "guess bob order 5\n", "try\n", "try watch shop bob\n")
     expect send("ann", line).ends_with("Sorry. You have no shop yet. Type: join NAME\n")
     seat(["ann", "bob"])
     expect send("ann", line) == "Sorry. You can guess and try once the game has started.\n"
@@ -597,5 +597,129 @@ test "a guess learns no more of an adjustment of nothing than the report shows" 
     _ = send("bob", "adjust {each("+0c", "+0%")}\n")
     expect all_ready(["ann", "bob"]).contains("bob charges the cheapest rival's price\n")
     expect send("ann", "guesses\n").starts_with("bob: {first_guess}\n")
+  })
+}
+
+// The cells of a report's first row with this label.
+fn row(report: Str, label: Str) -> List<Text> {
+  line = report.lines().first_where(each => each.starts_with("{label}  ")) else panic("no such row")
+  line.words().map(word => "{word}")[1..].list()
+}
+
+fn number(cell: Str) -> Int { cell.to_int() else panic("it's a number") }
+
+fn price_table(report: Str) -> Text {
+  (report.cut_text("===\n").1 else panic("it has a heading")).cut_text("\n\n").0
+}
+
+test "a trial goes by the player's guesses, and with the right ones has the real week's prices"
+    with scenarios {
+  with_server(() => {
+    seat(["ann", "bob"])
+    _ = send("ann", "watch dearest\nadjust +10%\n")
+    _ = send("bob", "adjust +10%\n")
+    _ = all_ready(["ann", "bob"])
+    expect send("ann", "guesses\n") == "bob: {first_guess}\n"
+    first = send("ann", "try\n")
+    expect first.starts_with("=== Trial of week 1, by your guesses ===\nPrices ")
+    expect row(first, "Sun") == ["$7.59", "$7.59"]
+    expect first.contains("Driven by the circle ann -> bob -> ann:")
+    expect first.contains("bob charges the cheapest rival's price\n")
+
+    _ = send("ann", "guess bob adjust +10%\n")
+    second = send("ann", "try\n")
+    expect row(second, "Mon") == ["$2.93", "$2.93"] and row(second, "Sun") == ["$28.84", "$28.84"]
+    expect second.split_text("\n\n").map(part => part.words().first() else "")
+      == ["===", "Trade", "RUNAWAY", "Your"]
+    expect send("ann", "try\n") == second
+    expect receive("bob") == ""
+    expect price_table(all_ready(["ann", "bob"])) == price_table(second)
+  })
+}
+
+test "a tried clause takes the place of the chosen change, and chooses nothing" with scenarios {
+  with_server(() => {
+    start_game(["ann", "bob"])
+    _ = send("ann", "adjust +1c\n{each("", "ready\n")}")
+    expect row(send("ann", "try\n"), "Sun") == ["$2.14", "$2.14"]
+    expect row(send("ann", "try cap 1.50\n"), "Sun") == ["$1.50", "$1.50"]
+    expect row(send("ann", "try order 5\n"), "Sun") == ["$2.00", "$2.00"]
+    expect send("ann", "rule\n").ends_with("Your secret change: adjust +1c\n")
+    expect send("ann", "history\n") == "Sorry. No week has been run yet.\n"
+    expect row(all_ready(["ann", "bob"]), "Sun") == ["$2.14", "$2.14"]
+  })
+}
+
+test "a clause is tried just where it could be chosen" with scenarios {
+  with_server(() => {
+    start_game(["ann", "bob"])
+    _ = send("ann", "floor 0.10\n")
+    expect send("ann", "try cap 0.40\n") == "Sorry. Your floor can't be above your cap.\n"
+    for name in ["ann", "zed"] {
+      expect send("ann", "try watch shop {name}\n") == "Sorry. You have no rival of that name.\n"
+    }
+
+    expect send("ann", "try stock 5\n").starts_with("Sorry. Type try alone, or with one clause")
+    _ = send("ann", "floor 5\n")
+    expect send("ann", "try watch shop bob\ntry cap 3\n").count("=== Trial") == 2
+  })
+}
+
+test "in a trial, a rival trades by the guessed order, stock and empty clause" with scenarios {
+  with_server(() => {
+    seat(["ann", "bob"])
+    _ = send("ann", "floor 5\norder 99\n")
+    _ = all_ready(["ann", "bob"])
+    squeeze = send("ann", "guess bob order 0\nguess bob cap 3\ntry\n")
+    sold = number(row(squeeze, "bob")[0])
+    expect sold > 0 and row(squeeze, "bob")[1..3] == ["{sold}", "${5 * sold}.00"]
+    expect row(squeeze, "ann")[3] == "${5 * sold}.00"
+
+    expect row(send("ann", "guess bob stock 500\ntry\n"), "bob")[1] == "0"
+    expect row(send("ann", "guess bob stock 0\nguess bob empty close\ntry\n"), "bob")[0] == "0"
+
+    // Her real stock is this week's order, less what she ships in it.
+    real = all_ready(["ann", "bob"])
+    shipped = number(row(real, "ann")[0]) + number(row(real, "bob")[1])
+    expect real.contains("Pencils left: {99 - shipped}.")
+  })
+}
+
+test "a trial starts from the player's real stock" with scenarios {
+  with_server(() => {
+    start_game(["ann", "bob"])
+    _ = send("ann", "order 99\n")
+    real = all_ready(["ann", "bob"]).cut_text("Pencils left: ").1 else panic("she has books")
+    left = number(real.cut('.').0)
+
+    // Bob's stock is enough, so she ships only what she sells.
+    tried = send("ann", "guess bob stock 500\ntry\n")
+    sold = number(row(tried, "ann")[0])
+    expect tried.ends_with("Pencils left: {left + 99 - sold}.\n")
+  })
+}
+
+// Plays two rounds, and returns ann's guesses and her trial in the second.
+fn slow_spiral_as_ann_tries_it(order: [Str], bobs_rule: Str, bobs_change: Str) -> (Text, Text) {
+  seat(order)
+  _ = send("ann", "watch dearest\nadjust +2%\norder 0\n")
+  _ = send("bob", "watch dearest\nadjust +2%\n{bobs_rule}")
+  for _ in 0..2 { _ = all_ready(order) }
+  _ = send("bob", bobs_change)
+  _ = send("ann", "guess bob adjust +2%\n")
+  seen = (send("ann", "guesses\n"), send("ann", "try\n"))
+  expect all_ready(order).contains("from $2.00 on Mon of week 1 to $6.05 on Sun.")
+  for name in order { _ = send(name, "leave\n") }
+  seen
+}
+
+test "a trial owes nothing to a rival's secrets or seat, and names no slow runaway" with scenarios {
+  with_server(() => {
+    (guesses, tried) = slow_spiral_as_ann_tries_it(["ann", "bob"], "order 0\n", "")
+    other = slow_spiral_as_ann_tries_it(["bob", "ann"], "cap 900\norder 99\n", "floor 1\n")
+    expect other.0 == guesses
+    expect other.1.replace("bob    ann", "ann    bob").lines().sorted() == tried.lines().sorted()
+    expect tried.starts_with("=== Trial of week 2, ") and row(tried, "Sun") == ["$6.05", "$6.05"]
+    expect tried.contains("\nNo runaway within the trial's week.\n")
   })
 }

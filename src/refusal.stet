@@ -19,6 +19,7 @@ pub table Refusal  | advice: Str {
   bad_empty        | "Type empty sell, or empty close."
   bad_guess        | "Type guess NAME and one clause, as in guess bob order 5, or: guess NAME stock N"
   bad_stock        | "Guess a stock of 0 to 9999 pencils."
+  bad_trial        | "Type try alone, or with one clause, as in: try adjust +10%"
   still_in_lobby   | "You can guess and try once the game has started."
   no_rivals        | "A game needs two shops or more. Wait for a friend, or type bot."
   no_week_yet      | "No week has been run yet."

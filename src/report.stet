@@ -11,9 +11,10 @@ import ./timeline
 import ./week { Week, updates_per_day, updates_per_week }
 import ./wording
 
-// What everyone is shown.
-pub fn summary(week: Week, found: [Runaway]) -> Text {
-  [closing_prices(week), profits(week), runaways(week, found)].join("\n\n")
+// What everyone is shown of a real week. `calm` is what it says if there's no runaway.
+pub fn summary(week: Week, found: [Runaway], calm: Str = "No runaway this week.") -> Text {
+  told = if found.is_empty() { "{calm}" } else { runaways(week, found) }
+  [closing_prices(week), profits(week), told].join("\n\n")
 }
 
 // Every price of the week.
@@ -86,7 +87,6 @@ fn runaways(week: Week, found: [Runaway]) -> Text {
 }
 
 fn stories(found: [Runaway], disclosures: [Disclosure?]) -> Text {
-  if found.is_empty() { return "No runaway this week." }
   disclosed = disclosures.filter_map(each => each)
   found.map(each => story_of(each, disclosed)).join("\n")
 }

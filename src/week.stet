@@ -1,6 +1,6 @@
 // Runs a week of price updates and customers.
 import random { Rng }
-import ./market { Customer, Market, Shop }
+import ./market { Customer, Market, Shop, Stall }
 import ./money { Price, Usd }
 import ./name { Name }
 import ./pricing { Listing }
@@ -22,6 +22,10 @@ pub fn Week.shops(self) -> List<Shop> {
     and every i, shop in result { shop == @market.stalls[i].shop }
 
   @market.stalls.map(stall => stall.shop)
+}
+
+pub fn Week.stall_of(self, name: Name) -> read Stall {
+  @market.stalls.first_where(each => each.shop.name == name) else panic("every shop traded")
 }
 
 // Whether the board lists these shops, in their order.
