@@ -71,6 +71,23 @@ There's a limit to that. A price is traced back no further than the game's openi
 that forced it, or a price that a shop set by a `watch` or `adjust` clause that it no longer has. So
 shops that keep changing those two clauses can creep up, or down, and never be named.
 
+### Guessing and trying
+
+Once the game is on, you keep a private guess at each rival's rule. It begins as the first rule, with
+no stock. `guess bob adjust +10%` sets one clause, as often as you like, and `guess bob stock 40` the
+pencils that you think he has left, up to 9999. A report that blames a rival replaces your guess's
+`watch` and `adjust` with those that it shows. `guesses` lists them all, and checks each against the
+real prices:
+
+    bob: watch cheapest; adjust +10%; floor $0.50; cap $1,000,000.00; order 30; empty sell; stock 0
+      Fits 10 of last week's 28 prices. First miss: Wed 3, $3.54 for a real $3.50.
+
+`try` rehearses the coming week from today's prices. You trade with your real stock, your rule and the
+change that you've chosen, and each rival trades by your guess. `try cap 3` uses that clause in place of
+your change. A trial chooses nothing, and only you see it. Its customers are made up, and are the same
+in each of your trials, so you can compare two changes fairly. It traces runaways only to its own
+opening, so it doesn't warn of a slow spiral.
+
 ## What's proved, and what isn't
 
 The numbers are those of the rules in NOTES.md. A proof covers the calls that return. The server
@@ -147,7 +164,8 @@ abandoned. If it fails in a command, that client's connection ends.
 ## Where things are
 
 In src/, `rule`, `pricing`, `market` and `week` are the economy, and `runaway` finds the circles
-in a game's `timeline`. `game` has the rounds and scores, and `bot` the computer rivals. `command`
-reads lines, and `help`, `wording`, `report` and `screens` write them. `main`, `talk`, `timer`, `hall`
-and `room` are the server. `secrecy` and proofs/ hold only proofs. NOTES.md has the rules that must
-always hold, and the choices that the spec left open.
+in a game's `timeline`. `game` has the rounds and scores, and `bot` the computer rivals. `guess` and
+`trial` are a player's guesses and rehearsals. `command` reads lines, and `help`, `wording`, `report`
+and `screens` write them. `main`, `talk`, `timer`, `hall` and `room` are the server. `secrecy` and
+proofs/ hold only proofs. NOTES.md has the rules that must always hold, and the choices that the spec
+left open.

@@ -17,6 +17,11 @@ pub const commands = """
     undo                take back this round's change
     status              see the standings, and who isn't ready
     history             see every price of the last week
+    guess NAME CLAUSE   set one clause of your private guess at a rival's rule
+    guess NAME stock N  guess how many pencils they have left, 0 to 9999
+    guesses             see your guesses, and how well they fit last week's prices
+    try [CLAUSE]        rehearse the coming week against your guesses, with your
+                        change or with this clause in its place; chooses nothing
     resume MARKET NAME KEY
                         return to your shop after losing the connection
     about               learn how the game works
@@ -51,6 +56,12 @@ pub const about = """
 
   Rules that watch each other can spiral. The circle behind a runaway is named,
   and everyone sees its shops' watch and adjust clauses.
+
+  Once the game is on, you keep a private guess at each rival's rule. Alter it
+  as in guess bob adjust +10%, and type guesses to see how well each fits last
+  week's prices. A report that blames a rival corrects your guess. Type try to
+  rehearse the coming week against your guesses, with made-up customers, or
+  try cap 5 to rehearse another change. Nobody else sees any of this.
 
   Each week you score a point for each rival that you out-earn. Most points
   wins, and total profit breaks a tie.

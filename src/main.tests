@@ -723,3 +723,18 @@ test "a trial owes nothing to a rival's secrets or seat, and names no slow runaw
     expect tried.contains("\nNo runaway within the trial's week.\n")
   })
 }
+
+test "help and about teach guessing and trying, and each round's prompt mentions try"
+    with scenarios {
+  with_server(() => {
+    for page in ["help\n", "about\n"] {
+      words = send("ann", page).words().map(word => "{word}")
+      expect ["guess", "guesses", "try"].all(command => words.has(command))
+    }
+
+    seat(["ann", "bob"])
+    for _ in 1..=3 {
+      expect all_ready(["ann", "bob"]).contains("ready.\nTo rehearse the week first, type try.\n")
+    }
+  })
+}

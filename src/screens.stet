@@ -50,7 +50,8 @@ pub fn round(room: Room, now: MonotonicTime) -> Text {
   deadline = room.deadline else panic("a round has a deadline")
   seconds_left = max((deadline - now).ms().ceil_div(1000), 0)
   "Round {room.game.weeks_run + 1} of {room.game.length}. The ceiling is {dollars(ceiling)}.\n"
-    + "You have {seconds_left.with_noun("second")} to change one clause, or none, and type ready."
+    + "You have {seconds_left.with_noun("second")} to change one clause, or none, and type ready.\n"
+    + "To rehearse the week first, type try."
 }
 
 pub fn standings(game: Game) -> Text { score_table(game.standings()) }
