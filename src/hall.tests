@@ -64,6 +64,8 @@ type Move =
   | watch
   | undo
   | ready
+  | guess
+  | trial
   | history
   | leave
   | resume
@@ -78,6 +80,8 @@ fn Hall.make_move(edit self, id: SessionId, name: Name, move: Move) fails Refusa
     :join_elsewhere => "join {name} soho"
     :order => "order 77"
     :watch => "watch shop p0"
+    :guess => "guess p0 watch shop p1"
+    :trial => "try watch shop p0"
     :resume => "resume main p0 {@rooms.get("main")?.members.get("p0")?.key else "0"}"
     :bot | :undo | :ready | :history | :leave => move.name
     :drop => return @disconnect(edit tx, id)
@@ -103,7 +107,7 @@ test "whatever clients do, seats and members agree, and a rule stays its owner's
     draft.make_move(ids[client], "p{client}", move) catch _ { continue }
     if move is :drop { ids[client] = draft.connect() }
 
-    if move is :order | :watch | :undo {
+    if move is :order | :watch | :undo | :guess | :trial {
       expect ids.all(id => id == ids[client] or not draft.has_output(id))
       seat = hall.seat_of(ids[client])
       for was in hall.rooms.at(seat.market).game.players {
@@ -288,6 +292,10 @@ const probes: List<Text> = [
   "watch shop ann",
   "floor 5",
   "cap 0.01",
+  "guesses",
+  "guess ann floor 5",
+  "guess ann cap 1",
+  "try",
   "join ann",
   "join eve",
   "resume main ann 0",
@@ -366,6 +374,7 @@ fn spiral_as_others_see_it(choices: [IdleChoice?], is_timed: Bool) -> Text {
     var script = List<(SessionId, Text)>()
     if choice?.lines() is some((anns, cys)) { script += [(ann, anns), (cy, cys)] }
     script += [(bob, "status"), (bob, "history"), (others[1], "join ann")]
+    script += [(bob, "guesses"), (bob, "try")]
     for (id, line) in script { seen.add(hall.overhear(id, line, others)) }
 
     if round > 0 {
@@ -385,7 +394,9 @@ fn spiral_as_others_see_it(choices: [IdleChoice?], is_timed: Bool) -> Text {
   }
 
   (before_the_end, rules) = seen.cut_text("The rules at the end:")
-  expect rules is not none and before_the_end.count("circle ann -> bob -> ann") == 3
+
+  // Three weeks blame them, and so do bob's two trials once a report has corrected his guess.
+  expect rules is not none and before_the_end.count("circle ann -> bob -> ann") == 5
   before_the_end
 }
 
@@ -670,5 +681,45 @@ test "eight shops that creep up by a cent for a year have one circle named, and 
   expect told[51].contains("from $2.00 on Mon of week 1 to $16.56 on Sun.")
   for each in told[7..] {
     expect each.lines().size == 4 and each.lines()[1..] == told[7].lines()[1..]
+  }
+}
+
+// What ann may type about bob, or about the coming week.
+type Musing = guess(Revision) | guesses | trial(Clause?)
+
+fn Musing.line(self) -> Text {
+  match self {
+    :guess(:clause(clause)) => "guess bob {wording.clause_line(clause)}"
+    :guess(:stock(stock)) => "guess bob stock {stock}"
+    :guesses => "guesses"
+    :trial(clause) => "try {clause.map(wording.clause_line) else ""}"
+  }
+}
+
+test "whatever ann guesses or tries, the game goes on as if she hadn't" (
+  musings: [Musing; 4],
+  stage: Stage,
+  is_ready: Bool,
+) {
+  var plain = empty_hall()
+  ids = [plain.visit(["join ann"]), plain.visit(["join bob", "adjust +10%"])]
+  for _ in 0..Int(stage) {
+    for id in ids { _ = plain.overhear(id, "ready", ids) }
+  }
+
+  _ = plain.overhear(ids[0], "order 5", ids)
+  if is_ready { _ = plain.overhear(ids[0], "ready", ids) }
+  var musing = copy plain
+  for each in musings {
+    _ = musing.overhear(ids[0], each.line(), [ids[0]])
+    expect not musing.has_output(ids[1])
+  }
+
+  _ = tasks.sleep(10s)
+  acts = ["guesses", "try", "status", "rule"].list().map(line => (ids[1], line))
+    + ["status", "rule", "history", "ready"].list().map(line => (ids[0], line))
+    + ["ready", "guesses", "try"].list().map(line => (ids[1], line))
+  for (id, line) in acts {
+    expect musing.overhear(id, line, ids) == plain.overhear(id, line, ids)
   }
 }

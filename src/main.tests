@@ -738,3 +738,23 @@ test "help and about teach guessing and trying, and each round's prompt mentions
     }
   })
 }
+
+test "players who guess and try as the others get ready each see only their own" with scenarios {
+  with_server(() => {
+    names: List<Str> = ["ann", "bob", "cy"]
+    start_game(names)
+    replies = simulate(only: [], () => tasks.map_index(3, i => {
+      rival = names[(i + 1) % 3]
+      send(names[i], "guess {rival} cap 1.{i}1\ntry\nready\nguesses\n")
+    }))
+
+    for i, name in names {
+      seen = replies[i] + receive(name)
+      expect seen.count("=== Trial of week 1,") == 1 and seen.count("=== Week 1 ===") == 1
+      expect row(seen, "Sun") == List.filled(3, "$1.{i}1")
+      for other in 0..3 { expect seen.contains("$1.{other}1") == (other == i) }
+      real = seen.cut_text("=== Week 1 ===").1 else panic("the week was run")
+      expect row(real, "Sun") == ["$2.00", "$2.00", "$2.00"]
+    }
+  })
+}

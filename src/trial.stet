@@ -14,7 +14,7 @@ import ./week { Week }
 const seed = 1
 
 // What the player called `own` is shown. A clause takes the place of their chosen change.
-pub fn answer(room: Room, own: Name, clause: Clause?) -> Text fails Refusal {
+pub fn answer(room: Room, own: Name, clause: Clause?) -> Text fails Refusal uses nothing {
   account_of(shops_for(room, own, clause), own, room.game.weeks_run + 1)
 }
 

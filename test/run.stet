@@ -33,14 +33,31 @@ fn play_game(port: net.Port, market: Int) {
   clients = start_game(port, market)
   for week in 1..=weeks {
     (adjust, price) = if week % 2 == 1 { ("+100%", "$1,000,000.00") } else { ("-50%", "$0.50") }
+    rehearse(clients[0], week, adjust, price)
     for client in clients { client.add("adjust {adjust}\nready\n".bytes) }
     for client in clients {
       seen = read_report(client, week)
-      sunday = seen.lines().first_where(line => line.starts_with("Sun")) else panic("no prices")
-      if sunday.count(price) != shops { panic("wrong prices in week {week}: {sunday}") }
-      if not seen.contains("Driven by the circle") { panic("no runaway in week {week}") }
+      check_runaway(seen, week, price)
     }
   }
+}
+
+// The first shop guesses every rival's rule, with the most stock allowed, and tries the week.
+fn rehearse(client: net.Conn, week: Int, adjust: Str, price: Str) {
+  for rival in 1..shops {
+    for revision in ["watch dearest", "adjust {adjust}", "stock 9999"] {
+      client.add("guess twelvebytes{rival} {revision}\n".bytes)
+    }
+  }
+
+  client.add("guesses\ntry adjust {adjust}\n".bytes)
+  check_runaway(read_until(client, "Your books: "), week, price)
+}
+
+fn check_runaway(seen: Str, week: Int, price: Str) {
+  sunday = seen.lines().first_where(line => line.starts_with("Sun")) else panic("no prices")
+  if sunday.count(price) != shops { panic("wrong prices in week {week}: {sunday}") }
+  if not seen.contains("Driven by the circle") { panic("no runaway in week {week}") }
 }
 
 // No clause changes after the first round, so the last week's prices have the longest trails.
