@@ -135,6 +135,14 @@ pub fn Game.choose(edit self, name: Name, clause: Clause) fails Refusal {
 
 // What the shop would get by typing the clause, if this were its rule.
 pub fn Game.amended_rule(self, name: Name, rule: Rule, clause: Clause) -> Rule fails Refusal {
+  claim if succeeds { is_amendment(rule, clause, result) }
+  claim fails
+    == if clause is :watch(:shop(rival)) {
+      not (@has_started and rival != name and @players.any(each => each.shop.name == rival))
+    } else {
+      puts_floor_above_cap(rule, clause)
+    }
+
   if clause is :watch(:shop(rival)) {
     // A shop can still leave the lobby, and then there would be nobody to watch.
     if not @has_started { fail Refusal.rivals_unsettled }

@@ -97,6 +97,18 @@ pub fn Hall.obey(edit self, edit tx: Tx, id: SessionId, command: Command) fails 
   claim before Hall.undo(_, chooser) { chooser == id and command is :undo }
   claim if succeeds and command is :choose(_) { Hall.choose returned _ }
 
+  // Guessing and trying are told to nobody else, and change nothing in a market but its guesses.
+  spec is_private = command is :guess(_, _) | :guesses | :trial(_)
+  claim before Hall.tell(_, _, reader, _) {
+    if is_private { reader == id }
+  }
+
+  claim every market: Name {
+    if is_private and (old @rooms).get(market) is some(was) {
+      @rooms.get(market) is some(now) and identical(now, Room { ..was, guesses: now.guesses })
+    }
+  }
+
   match command {
     :help => @tell(edit tx, id, help.commands)
     :about => @tell(edit tx, id, help.about)
@@ -178,17 +190,45 @@ fn Hall.undo(edit self, id: SessionId) fails Refusal {
 
 fn Hall.guess(edit self, edit tx: Tx, id: SessionId, rival: Name, revision: Revision)
     fails Refusal {
+  // A client revises only its own guess, is shown only that, and nobody else is told.
+  claim before Room.revise_guess(room, own, guessed, revised) {
+    (old self).is_seated_at(id, room.game, own) and guessed == rival and revised == revision
+  }
+
+  claim before screens.guess_entry(room, own, _) { (old self).is_seated_at(id, room.game, own) }
+  claim before Hall.tell(_, _, reader, _) { reader == id }
+
+  // No market changes, but for its guesses.
+  claim every market: Name {
+    if (old @rooms).get(market) is some(was) {
+      @rooms.get(market) is some(now) and identical(now, Room { ..was, guesses: now.guesses })
+    }
+  }
+
   seat = @seat_in_game(id)
   @rooms.at_to_edit(seat.market).revise_guess(seat.name, rival, revision)
   @tell(edit tx, id, screens.guess_entry(@rooms.at(seat.market), seat.name, rival))
 }
 
 fn Hall.show_guesses(edit self, edit tx: Tx, id: SessionId) fails Refusal {
+  // A client is shown only its own guesses, nobody else is told, and no market changes.
+  claim before screens.guesses(room, own) { (old self).is_seated_at(id, room.game, own) }
+  claim before Hall.tell(_, _, reader, _) { reader == id }
+  claim identical(@rooms, old @rooms)
+
   seat = @seat_in_game(id)
   @tell(edit tx, id, screens.guesses(@rooms.at(seat.market), seat.name))
 }
 
 fn Hall.show_trial(edit self, edit tx: Tx, id: SessionId, clause: Clause?) fails Refusal {
+  // A client is shown only its own trial, nobody else is told, and no market changes.
+  claim before trial.answer(room, own, tried) {
+    (old self).is_seated_at(id, room.game, own) and tried == clause
+  }
+
+  claim before Hall.tell(_, _, reader, _) { reader == id }
+  claim identical(@rooms, old @rooms)
+
   seat = @seat_in_game(id)
   @tell(edit tx, id, trial.answer(@rooms.at(seat.market), seat.name, clause))
 }

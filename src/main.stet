@@ -23,6 +23,9 @@ claim never uses game.Game.withdraw_change except [hall.Hall.undo]
 claim never uses hall.Hall.choose except [hall.Hall.obey]
 claim never uses hall.Hall.undo except [hall.Hall.obey]
 
+// A guess is only revised by the function that checks whose it is.
+claim never uses room.Room.revise_guess except [hall.Hall.guess]
+
 // A week is only run by the function that requires its players to have been waited for.
 claim never uses game.Game.run_week except [hall.Hall.run_week]
 

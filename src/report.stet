@@ -75,6 +75,20 @@ pub data Disclosure { name: Name, watch: Watch, adjust: Adjustment }
 
 // Returns none for a shop that's in no blamed circle.
 pub fn disclosure_of(shop: Shop, found: [Runaway]) -> Disclosure? {
+  claim (result is not none) == any runaway in found {
+    any circle in runaway.circles { circle.has(shop.name) }
+  }
+
+  claim if result is some(shown) {
+    shown.name == shop.name
+      and shown.watch == shop.rule.watch
+      and if shop.rule.adjust is :cents(0) {
+        shown.adjust is :percent(0)
+      } else {
+        shown.adjust == shop.rule.adjust
+      }
+  }
+
   if not found.any(runaway => runaway.circles.any(circle => circle.has(shop.name))) { return none }
 
   // The report words these two alike, so which of them a shop has is still its secret.

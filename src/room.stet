@@ -7,7 +7,7 @@ import ./guess { Guess, Revision }
 import ./name { Name }
 import ./refusal { Refusal }
 import ./report { Disclosure }
-import ./rule { Rule }
+import ./rule { Rule, is_amendment }
 import ./runaway { Runaway }
 import ./timeline { Timeline }
 import ./week { Week }
@@ -92,10 +92,28 @@ pub fn Room.add_bot(edit self, edit rng: Rng) -> Name fails Refusal {
 }
 
 pub fn Room.guess_at(self, own: Name, rival: Name) -> Guess {
+  claim result == (@guesses.get((own, rival)) else Guess { rule: Rule {}, stock: 0 })
+
   @guesses.get((own, rival)) else Guess {}
 }
 
 pub fn Room.revise_guess(edit self, own: Name, rival: Name, revision: Revision) fails Refusal {
+  // Nothing changes but that player's guess at that rival.
+  claim identical(self, Room { ..old self, guesses: @guesses })
+  claim every pair: (Name, Name) {
+    if pair != (own, rival) or fails { @guesses.get(pair) == (old @guesses).get(pair) }
+  }
+
+  // It gets what was typed, and keeps the rest.
+  claim if succeeds {
+    (before, after) = ((old self).guess_at(own, rival), @guess_at(own, rival))
+    match revision {
+      :clause(clause) =>
+        is_amendment(before.rule, clause, after.rule) and after.stock == before.stock
+      :stock(stock) => after == Guess { ..before, stock }
+    }
+  }
+
   if not @game.is_rival(own, rival) { fail Refusal.no_such_rival }
   was = @guess_at(own, rival)
   @guesses[(own, rival)] = match revision {
@@ -106,11 +124,34 @@ pub fn Room.revise_guess(edit self, own: Name, rival: Name, revision: Revision) 
 
 // Every rival of a blamed shop takes what the report shows into their guess, connected or not.
 fn Room.correct_guesses(edit self, shown: Disclosure) {
-  for own in @members.keys() {
+  claim identical(self, Room { ..old self, guesses: @guesses })
+  claim is_corrected(old self, self, shown, @members.keys())
+
+  guessers = @members.keys()
+  for done, own in guessers {
+    invariant is_corrected(old self, self, shown, guessers[..done])
+
     if own == shown.name { continue }
     was = @guess_at(own, shown.name)
     rule = Rule { ..was.rule, watch: shown.watch, adjust: shown.adjust }
     @guesses[(own, shown.name)] = Guess { ..was, rule }
+  }
+}
+
+// Whether these players' guesses at the shop have its two clauses, and no guess is otherwise
+// altered.
+spec fn is_corrected(was: Room, now: Room, shown: Disclosure, guessers: [Name]) -> Bool {
+  every own: Name {
+    every rival: Name {
+      before = was.guesses.get((own, rival)) else Guess {}
+      after = now.guesses.get((own, rival)) else Guess {}
+      if rival == shown.name and own != rival and guessers.has(own) {
+        after.stock == before.stock
+          and after.rule == Rule { ..before.rule, watch: shown.watch, adjust: shown.adjust }
+      } else {
+        after == before
+      }
+    }
   }
 }
 
@@ -129,6 +170,13 @@ pub fn Room.run_week(edit self, edit rng: Rng) {
 
   claim @timeline is some(now) and @runaways == runaway.find(now.value)
 
+  // A guess learns only what the week's report discloses.
+  claim before Room.correct_guesses(room, shown) {
+    room.last_week is some(last) and any stall in last.market.stalls {
+      report.disclosure_of(stall.shop, room.runaways) == shown
+    }
+  }
+
   week = @game.run_week(edit rng)
   for stall in week.market.stalls {
     if not @bots.has(stall.shop.name) { continue }
@@ -143,10 +191,10 @@ pub fn Room.run_week(edit self, edit rng: Rng) {
   }
 
   @runaways = runaway.find(timeline)
-  for shop in week.shops() {
+  @timeline = Frozen.of(timeline)
+  shops = week.shops()
+  @last_week = Frozen.of(week)
+  for shop in shops {
     if report.disclosure_of(shop, @runaways) is some(shown) { @correct_guesses(shown) }
   }
-
-  @timeline = Frozen.of(timeline)
-  @last_week = Frozen.of(week)
 }

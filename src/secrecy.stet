@@ -1,8 +1,11 @@
 // Proves that what everyone is shown doesn't depend on anyone's secrets. Nothing calls this, and
 // main imports it so that it's proved.
 import ./game { Game }
+import ./name { Name }
 import ./room { Room }
+import ./rule { Clause }
 import ./screens
+import ./trial
 
 // Whether two games have the same shops and scores. Their rules, changes and stock may all differ.
 spec fn games_look_alike(a: Game, b: Game) -> Bool {
@@ -14,7 +17,7 @@ spec fn games_look_alike(a: Game, b: Game) -> Bool {
     }
 }
 
-// The standings, the status and the start of a round show nothing of any rule or change.
+// The standings, the status and the start of a round show nothing of any rule, change or guess.
 pub proof fn screens_keep_secrets(a: Room, b: Room, now: MonotonicTime) {
   require games_look_alike(a.game, b.game)
   require identical(a.members, b.members), a.deadline == b.deadline
@@ -22,4 +25,41 @@ pub proof fn screens_keep_secrets(a: Room, b: Room, now: MonotonicTime) {
   claim if screens.standings(a.game) returns x and screens.standings(b.game) returns y { x == y }
   claim if screens.round(a, now) returns x and screens.round(b, now) returns y { x == y }
   claim if screens.status(a, now) returns x and screens.status(b, now) returns y { x == y }
+}
+
+// Whether two markets have the same prices, and this player has the same shop and guesses in both.
+// Their rivals' rules, changes, stock and guesses may all differ.
+spec fn look_alike_to(own: Name, a: Room, b: Room) -> Bool {
+  games_look_alike(a.game, b.game)
+    and (every i, x in a.game.players {
+      y = b.game.players[i]
+      x.shop.price == y.shop.price and if x.shop.name == own { x == y }
+    })
+    and a.last_week?.boards == b.last_week?.boards
+    and every rival: Name { a.guesses.get((own, rival)) == b.guesses.get((own, rival)) }
+}
+
+// A player's guesses, and how well they fit, show nothing of anyone else's secrets.
+pub proof fn guesses_keep_secrets(own: Name, a: Room, b: Room, rival: Name) {
+  require look_alike_to(own, a, b)
+
+  claim if screens.guess_entry(a, own, rival) returns x
+      and screens.guess_entry(b, own, rival) returns y {
+    x == y
+  }
+
+  claim if screens.guesses(a, own) returns x and screens.guesses(b, own) returns y { x == y }
+}
+
+// Nor does a trial.
+pub proof fn trials_keep_secrets(own: Name, a: Room, b: Room, clause: Clause?) {
+  require look_alike_to(own, a, b)
+
+  claim if trial.answer(a, own, clause) returns x and trial.answer(b, own, clause) returns y {
+    x == y
+  }
+
+  prove if trial.shops_for(a, own, clause) returns x and trial.shops_for(b, own, clause) returns y {
+    x == y
+  }
 }

@@ -5,7 +5,7 @@ import ./name { Name }
 import ./refusal { Refusal }
 import ./report
 import ./room { Room }
-import ./rule { Clause }
+import ./rule { Clause, is_amendment }
 import ./runaway
 import ./timeline { Timeline }
 import ./week { Week }
@@ -19,7 +19,25 @@ pub fn answer(room: Room, own: Name, clause: Clause?) -> Text fails Refusal uses
 }
 
 // Of a rival, this takes only the name and the price, which everyone is shown.
-fn shops_for(room: Room, own: Name, clause: Clause?) -> List<Shop> fails Refusal {
+pub fn shops_for(room: Room, own: Name, clause: Clause?) -> List<Shop> fails Refusal {
+  claim if succeeds {
+    result.size == room.game.players.size and every i, real in room.game.players {
+      shop = result[i]
+      shop.name == real.shop.name
+        and shop.price == real.shop.price
+        and if shop.name == own {
+          change = clause else real.change
+          shop.stock == real.shop.stock and match change {
+            some(tried) => is_amendment(real.shop.rule, tried, shop.rule)
+            none => shop.rule == real.shop.rule
+          }
+        } else {
+          guess = room.guess_at(own, shop.name)
+          shop.rule == guess.rule and shop.stock == guess.stock
+        }
+    }
+  }
+
   player = room.game.player(own)
   rule = match clause {
     some(tried) => room.game.amended_rule(own, player.shop.rule, tried)
