@@ -1,21 +1,26 @@
 // Rehearses the coming week for one player, by their guesses at their rivals.
+part proofs/trial
+
 import random
 import ./market { Shop }
 import ./name { Name }
+import ./pricing { Listing }
 import ./refusal { Refusal }
 import ./report
 import ./room { Room }
-import ./rule { Clause, is_amendment }
-import ./runaway
+import ./rule { Clause, Rule, is_amendment }
+import ./runaway { Runaway }
 import ./timeline { Timeline }
 import ./week { Week }
 
 // With one seed for every trial, the customers and lots depend only on the shops' names.
 const seed = 1
 
+data Trial { week: Week, runaways: List<Runaway> }
+
 // What the player called `own` is shown. A clause takes the place of their chosen change.
 pub fn answer(room: Room, own: Name, clause: Clause?) -> Text fails Refusal uses nothing {
-  account_of(shops_for(room, own, clause), own, room.game.weeks_run + 1)
+  account_of(run(shops_for(room, own, clause)), own, room.game.weeks_run + 1)
 }
 
 // Of a rival, this takes only the name and the price, which everyone is shown.
@@ -52,11 +57,15 @@ pub fn shops_for(room: Room, own: Name, clause: Clause?) -> List<Shop> fails Ref
   })
 }
 
-fn account_of(shops: [Shop], own: Name, week_number: Int) -> Text {
+fn run(shops: [Shop]) -> Trial {
   var rng = random.new(seed)
   traded = week.run(shops, edit rng)
-  found = runaway.find(Timeline(traded, edit rng))
-  summary = report.summary(traded, found, "No runaway within the trial's week.")
-  books = report.own_books(traded.stall_of(own))
+  runaways = runaway.find(Timeline(traded, edit rng))
+  Trial { week: traded, runaways }
+}
+
+fn account_of(trial: Trial, own: Name, week_number: Int) -> Text {
+  summary = report.summary(trial.week, trial.runaways, "No runaway within the trial's week.")
+  books = report.own_books(trial.week.stall_of(own))
   "=== Trial of week {week_number}, by your guesses ===\n{summary}\n\n{books}"
 }

@@ -1,5 +1,4 @@
 import ./game { Game }
-import ./rule { Rule }
 import ./samples { Sketches, climbers_and_fallers, lookalikes }
 
 fn room_of(shops: [Shop]) -> Room {
@@ -43,7 +42,7 @@ test "a trial reads the same however the shops are seated" (drawn: Int) {
   shops = if drawn % 2 == 0 { lookalikes(drawn) } else { climbers_and_fallers(drawn) }
   var reseated = copy shops, rng = random.new(drawn)
   rng.shuffle(edit reseated)
-  (a, b) = (account_of(shops, "s0", 1), account_of(reseated, "s0", 1))
+  (a, b) = (account_of(run(shops), "s0", 1), account_of(run(reseated), "s0", 1))
   expect parts(a)[1].lines().sorted() == parts(b)[1].lines().sorted()
   expect parts(a)[2..] == parts(b)[2..]
 }
