@@ -146,6 +146,20 @@ circles is already blamed for a move that way.
 *Only tested:* that a runaway has circles named for it, that they did enough to double or halve its
 price, the order of the report, and that each clause is printed beside its own shop.
 
+**Guesses and trials (10, 11, 12).** Given your own shop, your guesses, and everyone's prices and
+scores, your list of guesses and your trials read the same whatever your rivals' rules, changes, stock
+and guesses. They're made only for the client at your seat, and sent to nobody else. These commands
+change nothing in a market but your own guess, and only the part of it that you typed. When a report
+corrects a guess, it changes only the watch and adjust clauses, to those of a shop that it blames. In
+a trial, you have your real stock and rule, with the tried clause or else your change, and each rival
+has your guess. If you've rightly guessed the watch, adjust, floor and cap that each rival will trade
+by, all of the trial's prices are the real week's.
+
+*Only tested:* that a corrected guess holds no more than the report's words, that every blame does
+correct it, and that nothing else alters it; how well a guess fits; that refusals give nothing away;
+that a trial leaves `history` alone, and that the real week takes no notice of guesses; a trial's
+customers and runaways, and that it's printed as it was run.
+
 **Waiting (8).** Until a round's time is up, its week runs only if each player is ready, or is cut off
 and the wait for them is over.
 
@@ -157,9 +171,9 @@ week does run once nobody is waited for, and who is shown a finished game's resu
 Also only tested: the wording and figures that are printed, the bots' play, the round's timer, and
 the limits on connections.
 
-*Checked as it runs:* that each shop has a rival to watch, that a chosen change still fits its rule,
-and that a seat has its member. If one of those fails as the timer runs a week, that game is
-abandoned. If it fails in a command, that client's connection ends.
+*Checked as it runs:* that each shop and each guess has a rival to watch, that a chosen change still
+fits its rule, and that a seat has its member. If one of those fails as the timer runs a week, that
+game is abandoned. If it fails in a command, that client's connection ends.
 
 ## Where things are
 
