@@ -1,7 +1,11 @@
 # Notes
 
 ## Open questions about the spec
-None.
+- Should everyone be shown how many pencils each shop sold to its rivals? A guessed stock is meant to
+  lose all that left the rival's shelves, but a report shows only what rivals paid for theirs. If
+  several shops supplied them at moving prices, weeks that look the same can have different counts, so
+  the real one would break rule 10. For now that rule wins: the guess loses the fewest that the
+  figures allow (see below), and may stay too high. A new column in the report would make it exact.
 
 ## Rules that must always hold
 1. Where I sit makes no difference: every shop reprices from the same previous prices.
@@ -21,6 +25,8 @@ None.
 11. Guessing and trying change nothing in the real game, and no rival is shown anything of them.
 12. If my guesses are right about the rules that my rivals trade by, the trial's prices are exactly
     the real week's.
+13. Each real week moves a guessed stock just once, whether I'm connected or not.
+14. A guessed stock is always from 0 to 9999.
 
 ## Other rules
 - Each week a shop scores a point for each rival that it out-earned. Most points wins, and total
@@ -80,9 +86,17 @@ None.
   or could have, is refused.
 - A guessed clause has the forms, limits and refusals that it would have if that rival had typed it,
   with the guess as their rule. `try CLAUSE` is refused where choosing that clause would be.
-- A guess begins as the first rule, with stock 0. Only `guess` and a real report alter it. A report
+- A guess begins as the first rule, with stock 0. Only `guess` and a real week alter it. A report
   that blames a rival replaces the guess's watch and adjust clauses as its week is run, even if I'm
   cut off, and not again when `resume` shows it. Guesses survive `resume`, and end with the game.
+- As a real week is run, each of my guesses gains its `order` as it then stands, and loses the pencils
+  that left that rival's shelves, for customers or other shops. The sum is held from 0 to 9999, and is
+  0 if the rival bought any in. This goes for bots, the shops of players who have left, and guesses
+  that I've never typed. A trial, a `resume` or a later `order` doesn't move it.
+- The pencils that a rival sold to other shops are counted as the larger of two numbers. One is what it
+  was paid for them over its highest price of the week, rounded up. The other is all that were bought
+  in, less those that I supplied and the most that each other shop can have: what it was paid over its
+  lowest price, rounded down, and no more than its rivals bought in.
 - A report doesn't tell `adjust +0c` from `adjust +0%`, so a guess takes either as `+0%`.
 - `guesses` lists every rival in order of name, with bots and the shops of players who have left. A
   price fits if the guess, applied to the real prices just before, gives exactly it. The first miss is
