@@ -1,6 +1,5 @@
 import random
 import ./market { Shop }
-import ./rule { Rule }
 import ./samples { Sketches, climbers_and_fallers, lookalikes, week_of }
 
 // Some shops run out and others have plenty, so that there are often several suppliers.

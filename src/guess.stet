@@ -4,12 +4,20 @@ import ./name { Name }
 import ./pricing { Listing }
 import ./rule { Clause, Rule }
 
-pub type Stock = Int where 0 <= it <= 9999
+const max_stock = 9999
+
+pub type Stock = Int where 0 <= it <= max_stock
 
 pub data Guess { rule: Rule = Rule {}, stock: Stock = 0 }
 
 // What one `guess` command sets.
 pub type Revision = clause(Clause) | stock(Stock)
+
+// The guess once a real week has been run. A shop that bought any pencils in had run out.
+pub fn Guess.carried(self, shipped: Int, bought_in: Size) -> Guess {
+  stock = if bought_in > 0 { 0 } else { (@stock + @rule.order - shipped).clamp(0, max_stock) }
+  Guess { ..self, stock }
+}
 
 // An update at which a guess gives some other price than the rival really had.
 pub data Miss { update: Int, guessed: Price, real: Price }

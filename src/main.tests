@@ -595,8 +595,11 @@ test "a guess learns no more of an adjustment of nothing than the report shows" 
     start_game(["ann", "bob"])
     _ = send("ann", "adjust +10%\nguess bob adjust +7%\n")
     _ = send("bob", "adjust {each("+0c", "+0%")}\n")
-    expect all_ready(["ann", "bob"]).contains("bob charges the cheapest rival's price\n")
-    expect send("ann", "guesses\n").starts_with("bob: {first_guess}\n")
+    report = all_ready(["ann", "bob"])
+    expect report.contains("bob charges the cheapest rival's price\n")
+    left = 30 - number(row(report, "bob")[0]) - number(row(report, "ann")[1])
+    carried = first_guess.replace("stock 0", "stock {left}")
+    expect send("ann", "guesses\n").starts_with("bob: {carried}\n")
   })
 }
 
@@ -706,7 +709,9 @@ fn slow_spiral_as_ann_tries_it(order: [Str], bobs_rule: Str, bobs_change: Str) -
   _ = send("bob", "watch dearest\nadjust +2%\n{bobs_rule}")
   for _ in 0..2 { _ = all_ready(order) }
   _ = send("bob", bobs_change)
-  _ = send("ann", "guess bob adjust +2%\n")
+
+  // Bob's order shows in last week's sales, which everyone sees and which move a guessed stock.
+  _ = send("ann", "guess bob adjust +2%\nguess bob stock 0\n")
   seen = (send("ann", "guesses\n"), send("ann", "try\n"))
   expect all_ready(order).contains("from $2.00 on Mon of week 1 to $6.05 on Sun.")
   for name in order { _ = send(name, "leave\n") }
@@ -756,5 +761,116 @@ test "players who guess and try as the others get ready each see only their own"
       real = seen.cut_text("=== Week 1 ===").1 else panic("the week was run")
       expect row(real, "Sun") == ["$2.00", "$2.00", "$2.00"]
     }
+  })
+}
+
+// Every customer can afford both shops, so each week ann sells 91 pencils and bob sells 28. Returns
+// the line with which ann can resume.
+fn start_steady_trade(bobs_order: Int = 40) -> ignorable Text {
+  seat(["ann", "bob"])
+  _ = send("ann", "cap 0.50\norder 99\n")
+  _ = send("bob", "floor 1\ncap 1\norder {bobs_order}\n")
+  resume_line(all_ready(["ann", "bob"]))
+}
+
+// The stock of each guess that's shown in reply to the line.
+fn stocks(connection: Str, line: Str = "guesses") -> List<Int> {
+  send(connection, "{line}\n").lines().filter_map(entry => entry.cut_text("; stock ").1.map(number))
+}
+
+test "a guess that was never typed carries its stock" with scenarios {
+  with_server(() => {
+    start_steady_trade()
+    for stock in [0, 2, 4] {
+      expect stocks("ann") == [stock] and stocks("bob") == [0]
+      _ = all_ready(["ann", "bob"])
+    }
+  })
+}
+
+test "a guessed stock carries by the order guessed then, and a trial uses it but doesn't move it"
+    with scenarios {
+  with_server(() => {
+    start_steady_trade()
+    _ = send("ann", "guess bob order 40\n")
+    _ = send("bob", "guess ann order 99\n")
+    for (hers, his) in [(12, 8), (24, 16)] {
+      _ = all_ready(["ann", "bob"])
+      expect stocks("ann") == [hers] and stocks("bob") == [his]
+    }
+
+    expect stocks("ann", "guess bob order 0") == [24]
+    _ = send("ann", "guess bob floor 1\nguess bob cap 1\n")
+    expect row(send("ann", "try\n"), "bob")[..3] == ["28", "4", "$2.00"]
+    expect stocks("ann") == [24]
+  })
+}
+
+test "a rival who bought in has no stock, and the one who supplied them has less" with scenarios {
+  with_server(() => {
+    start_steady_trade(bobs_order: 20)
+    _ = send("ann", "guess bob stock 50\n")
+    _ = send("bob", "guess ann order 99\nguess ann stock 10\n")
+    expect row(all_ready(["ann", "bob"]), "bob")[..2] == ["28", "8"]
+    expect stocks("ann") == [0] and stocks("bob") == [10]
+  })
+}
+
+test "a guessed stock stops at 9999, and carries on from one that's typed" with scenarios {
+  with_server(() => {
+    start_steady_trade()
+    _ = send("ann", "guess bob stock 9999\nguess bob order 99\n")
+    _ = all_ready(["ann", "bob"])
+    expect stocks("ann") == [9999]
+    expect stocks("ann", "guess bob stock 7") == [7]
+    _ = all_ready(["ann", "bob"])
+    expect stocks("ann") == [78]
+  })
+}
+
+test "a guessed stock carries once for a player who is cut off, and for a rival who has left"
+    with scenarios {
+  with_server(() => {
+    resume = start_steady_trade()
+    _ = send("ann", "guess bob order 40\nready\n")
+    close("ann")
+    expect send("bob", "ready\n").contains("=== Week 1 ===")
+    for connection in ["second", "third"] {
+      expect send(connection, resume).contains("=== Week 1 ===")
+      expect stocks(connection) == [12]
+    }
+
+    _ = send("bob", "leave\n")
+    expect send("third", "ready\n").contains("=== Week 2 ===")
+    expect stocks("third") == [24]
+  })
+}
+
+test "a guess that a report corrects carries its stock too" with scenarios {
+  with_server(() => {
+    names: List<Str> = ["ann", "bob", "cy"]
+    seat(names)
+    for name in names { _ = send(name, "order 0\n") }
+    for name in ["ann", "bob"] { _ = send(name, "watch dearest\nadjust +10%\n") }
+    _ = all_ready(names)
+    _ = send("cy", "guess bob order 5\n")
+    expect all_ready(names).contains("Driven by the circle ann -> bob -> ann:")
+    clauses = "bob: watch dearest; adjust +10%; floor $0.50; cap $1,000,000.00"
+    expect send("cy", "guesses\n")
+      .ends_with("{clauses}; order 5; empty sell; stock 5\n  Fits 28 of last week's 28 prices.\n")
+    expect send("ann", "guesses\n").starts_with("{clauses}; order 30; empty sell; stock 30\n")
+  })
+}
+
+test "a stock that's typed just as the week runs is carried once or not at all" with scenarios {
+  with_server(() => {
+    start_steady_trade()
+    _ = send("ann", "ready\n")
+    (hers, _) = simulate(only: [], () => {
+      tasks.all(() => send("ann", "guess bob stock 100\n"), () => send("bob", "ready\n"))
+    })
+
+    before_the_week = (hers + receive("ann")).cut_text("=== Week 1 ===").0
+    expect stocks("ann") == [if before_the_week.contains("stock 100") { 102 } else { 100 }]
   })
 }

@@ -2,6 +2,7 @@
 import random { Rng }
 import sha256
 import ./bot
+import ./evidence { Evidence }
 import ./game { Game }
 import ./guess { Guess, Revision }
 import ./name { Name }
@@ -122,6 +123,14 @@ pub fn Room.revise_guess(edit self, own: Name, rival: Name, revision: Revision) 
   }
 }
 
+// Carries each of the player's guessed stocks through the week.
+fn Room.carry_guesses(edit self, own: Name, known: Evidence) {
+  for rival in known.rivals {
+    was = @guess_at(own, rival.name)
+    @guesses[(own, rival.name)] = was.carried(known.fewest_shipped(rival), rival.bought_in)
+  }
+}
+
 // Every rival of a blamed shop takes what the report shows into their guess, connected or not.
 fn Room.correct_guesses(edit self, shown: Disclosure) {
   claim identical(self, Room { ..old self, guesses: @guesses })
@@ -192,6 +201,7 @@ pub fn Room.run_week(edit self, edit rng: Rng) {
 
   @runaways = runaway.find(timeline)
   @timeline = Frozen.of(timeline)
+  for own in @members.keys() { @carry_guesses(own, Evidence(week, own)) }
   shops = week.shops()
   @last_week = Frozen.of(week)
   for shop in shops {
