@@ -723,3 +723,62 @@ test "whatever ann guesses or tries, the game goes on as if she hadn't" (
     expect musing.overhear(id, line, ids) == plain.overhear(id, line, ids)
   }
 }
+
+// Only the bot's price moves, so the figures always settle how many pencils left each shop.
+test "each week moves a guessed stock once, by the rival's real books, however players come and go" {
+  var rng = random.new(3), moves_while_cut_off = 0
+  names: List<Name> = ["ann", "bob", "cy"]
+  shops = names + ["bot1"]
+  for _ in 0..20 {
+    var hall = Hall { settings: Settings { weeks: 52, round_time: 1m } }, tx = Tx.for_test()
+    ids = names.map(name => {
+      price = rng.between(1, 5)
+      hall.visit(["join {name}", "floor {price}", "cap {price}", "order {rng.below(100)}"])
+    })
+
+    hall.obey(edit tx, ids[0], :add_bot)
+    for id in ids { hall.obey(edit tx, id, :ready) }
+    var diaries = List.filled_by(3, i => {
+      Diary { name: names[i], key: hall.member_at(hall.seat_of(ids[i])).key, id: ids[i] }
+    })
+
+    // By the player, and then the rival.
+    var orders = [[30; 4]; 3], stocks = [[0; 4]; 3], weeks = 0
+    for _ in 0..80 {
+      (player, rival) = (rng.below(3), rng.below(4))
+      if rng.chance(0.1) {
+        _ = tasks.sleep(1m)
+        hall.run_timer()
+      } else if rng.chance(0.4) and rival != player and diaries[player].id is some(id) {
+        orders[player][rival] = rng.below(100)
+        _ = hall.overhear(id, "guess {shops[rival]} order {orders[player][rival]}", [id])
+        if rng.chance(0.3) {
+          stocks[player][rival] = if rng.chance(0.5) { 9999 } else { rng.below(100) }
+          _ = hall.overhear(id, "guess {shops[rival]} stock {stocks[player][rival]}", [id])
+        }
+
+        _ = hall.overhear(id, "try", [id])
+      } else {
+        diaries[player].act(edit hall, edit rng)
+      }
+
+      room = hall.rooms.get("main") else break
+      has_run = replace(edit weeks, room.game.weeks_run) != room.game.weeks_run
+      for i, diary in diaries {
+        for j, shop in shops {
+          if diary.has_left or i == j { continue }
+          if has_run {
+            books = (room.last_week else panic("a week was run")).value.stall_of(shop).books
+            sum = stocks[i][j] + orders[i][j] - books.shipped
+            stocks[i][j] = if books.bought_in > 0 or sum < 0 { 0 } else { min(sum, 9999) }
+            if diary.id is none and stocks[i][j] > 0 { moves_while_cut_off += 1 }
+          }
+
+          expect room.guess_at(diary.name, shop).stock == stocks[i][j]
+        }
+      }
+    }
+  }
+
+  expect moves_while_cut_off > 100
+}
