@@ -82,6 +82,12 @@ real prices:
     bob: watch cheapest; adjust +10%; floor $0.50; cap $1,000,000.00; order 30; empty sell; stock 0
       Fits 10 of last week's 28 prices. First miss: Wed 3, $3.54 for a real $3.50.
 
+A guessed stock carries over from week to week. It gains the guess's `order`, loses the pencils that
+left that rival's shelves, and stays from 0 to 9999. If the rival bought any in, they ran out, so it
+becomes 0. A report shows what a shop was paid by its rivals, but not for how many pencils. So if two
+or more of your rivals supplied other shops in a week when their prices moved, your guess loses only
+the fewest that the figures allow, and may be left too high.
+
 `try` rehearses the coming week from today's prices. You trade with your real stock, your rule and the
 change that you've chosen, and each rival trades by your guess. `try cap 3` uses that clause in place of
 your change. A trial chooses nothing, and only you see it. Its customers are made up, and are the same
@@ -179,7 +185,7 @@ game is abandoned. If it fails in a command, that client's connection ends.
 
 In src/, `rule`, `pricing`, `market` and `week` are the economy, and `runaway` finds the circles
 in a game's `timeline`. `game` has the rounds and scores, and `bot` the computer rivals. `guess` and
-`trial` are a player's guesses and rehearsals. `command` reads lines, and `help`, `wording`, `report`
-and `screens` write them. `main`, `talk`, `timer`, `hall` and `room` are the server. `secrecy` and
-proofs/ hold only proofs. NOTES.md has the rules that must always hold, and the choices that the spec
-left open.
+`trial` are a player's guesses and rehearsals, and `evidence` is what a week tells them of a rival's
+stock. `command` reads lines, and `help`, `wording`, `report` and `screens` write them. `main`, `talk`,
+`timer`, `hall` and `room` are the server. `secrecy` and proofs/ hold only proofs. NOTES.md has the
+rules that must always hold, and the choices that the spec left open.

@@ -744,6 +744,12 @@ test "help and about teach guessing and trying, and each round's prompt mentions
   })
 }
 
+test "about says that a guessed stock carries over" with scenarios {
+  with_server(() => {
+    expect send("ann", "about\n").contains("A guessed stock carries over")
+  })
+}
+
 test "players who guess and try as the others get ready each see only their own" with scenarios {
   with_server(() => {
     names: List<Str> = ["ann", "bob", "cy"]
