@@ -19,6 +19,7 @@ fn main() {
 
   _ = tasks.map_index(markets, market => play_game(port, market))
   play_slow_spiral(port)
+  carry_stocks(port)
 
   // On Windows, :term is a kill.
   stopped = exec.stop(server, :term, 10s)
@@ -75,6 +76,31 @@ fn play_slow_spiral(port: net.Port) {
     }
 
     if Clock.monotonic() - began > 1s { panic("week {week} took over a second") }
+  }
+}
+
+// After the first round every shop charges $5, and orders more than it sells. So with the right
+// orders, a guess at a shop has the pencils that its owner is told are left.
+fn carry_stocks(port: net.Port) {
+  clients = start_game(port, markets + 1)
+  for client in clients {
+    client.add("floor 5\n".bytes)
+    for rival in 0..shops { client.add("guess twelvebytes{rival} order 99\n".bytes) }
+  }
+
+  for week in 1..weeks {
+    for client in clients { client.add("ready\n".bytes) }
+    left = clients.map(client => {
+      books = read_report(client, week).cut_text("Pencils left: ").1 else panic("no books")
+      books.cut('.').0.to_int() else panic("no stock")
+    })
+
+    for own, client in clients {
+      client.add("guesses\nstatus\n".bytes)
+      entries = read_until(client, "Waiting for: ")
+      stocks = entries.lines().filter_map(entry => entry.cut_text("; stock ").1?.to_int())
+      if stocks != left[..own] + left[own + 1..] { panic("wrong stocks in week {week}: {entries}") }
+    }
   }
 }
 
