@@ -22,13 +22,35 @@ pub data Evidence {
   supplied_by_rivals: Int,  // those of them that didn't come from the player's shelves
 }
 
+pub spec fn Evidence.has_distinct_names(self) -> Bool {
+  every i, a in @rivals {
+    every j, b in @rivals { i == j or a.name != b.name }
+  }
+}
+
+spec fn has_distinct_names(week: Week) -> Bool {
+  every i, a in week.market.stalls {
+    every j, b in week.market.stalls { i == j or a.shop.name != b.shop.name }
+  }
+}
+
 // A player knows how many pencils left their own shelves, from those that they have left.
 pub fn Evidence.new(week: Week, own: Name) -> Evidence {
+  // It has every shop but the player's own, with that shop's sales.
+  claim every stall in week.market.stalls {
+    (stall.shop.name != own) == any rival in result.rivals {
+      rival.name == stall.shop.name
+        and (rival.sold, rival.bought_in) == (stall.books.sold, stall.books.bought_in)
+    }
+  }
+
+  claim if has_distinct_names(week) { result.has_distinct_names() }
+
   figures = week.market.stalls.map(stall => figures_of(stall, week.boards))
+  rivals = figures.filter(shop => shop.name != own)
   bought_in = figures.sum(shop => shop.bought_in)
   books = week.stall_of(own).books
   own_supply = books.shipped - (books.sold - books.bought_in)
-  rivals = figures.filter(shop => shop.name != own)
   Evidence { rivals, bought_in, supplied_by_rivals: bought_in - own_supply }
 }
 

@@ -15,6 +15,13 @@ pub type Revision = clause(Clause) | stock(Stock)
 
 // The guess once a real week has been run. A shop that bought any pencils in had run out.
 pub fn Guess.carried(self, shipped: Int, bought_in: Size) -> Guess {
+  spec sum = @stock + @rule.order - shipped
+  claim result.stock == if bought_in > 0 or sum < 0 { 0 } else { min(sum, 9999) }
+  claim result.rule == @rule
+
+  // Pencils don't come from nowhere.
+  claim if shipped >= 0 { 0 <= result.stock <= @stock + @rule.order }
+
   stock = if bought_in > 0 { 0 } else { (@stock + @rule.order - shipped).clamp(0, max_stock) }
   Guess { ..self, stock }
 }

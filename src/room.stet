@@ -125,9 +125,46 @@ pub fn Room.revise_guess(edit self, own: Name, rival: Name, revision: Revision) 
 
 // Carries each of the player's guessed stocks through the week.
 fn Room.carry_guesses(edit self, own: Name, known: Evidence) {
-  for rival in known.rivals {
+  proved require known.has_distinct_names()
+
+  claim identical(self, Room { ..old self, guesses: @guesses })
+  claim is_carried(old self, self, own, known)
+
+  // No clause changes, and nor does anyone else's guess.
+  claim every pair: (Name, Name) {
+    (before, after) = ((old @guesses).get(pair), @guesses.get(pair))
+    if pair.0 == own {
+      (after else Guess {}).rule == (before else Guess {}).rule
+    } else {
+      after == before
+    }
+  }
+
+  for done, rival in known.rivals {
+    invariant every each in known.rivals[..done] {
+      before = (old self).guess_at(own, each.name)
+      @guess_at(own, each.name) == before.carried(known.fewest_shipped(each), each.bought_in)
+    }
+
+    invariant every pair: (Name, Name) {
+      if pair.0 != own or known.rivals[..done].all(each => each.name != pair.1) {
+        @guesses.get(pair) == (old @guesses).get(pair)
+      }
+    }
+
     was = @guess_at(own, rival.name)
     @guesses[(own, rival.name)] = was.carried(known.fewest_shipped(rival), rival.bought_in)
+  }
+}
+
+// Whether each of the player's guessed stocks has been carried through one week.
+spec fn is_carried(was: Room, now: Room, own: Name, known: Evidence) -> Bool {
+  every rival in known.rivals {
+    before = was.guesses.get((own, rival.name)) else Guess {}
+    after = now.guesses.get((own, rival.name)) else Guess {}
+    if before.carried(known.fewest_shipped(rival), rival.bought_in) returns carried {
+      after.stock == carried.stock
+    }
   }
 }
 
@@ -179,7 +216,12 @@ pub fn Room.run_week(edit self, edit rng: Rng) {
 
   claim @timeline is some(now) and @runaways == runaway.find(now.value)
 
-  // A guess learns only what the week's report discloses.
+  // Each player's guessed stocks are carried just once, by what that player knows of this week.
+  claim @last_week is some(last) and every own, _ in old @members {
+    if Evidence(last.value, own) returns known { is_carried(old self, self, own, known) }
+  }
+
+  // A guess's clauses learn only what the week's report discloses.
   claim before Room.correct_guesses(room, shown) {
     room.last_week is some(last) and any stall in last.market.stalls {
       report.disclosure_of(stall.shop, room.runaways) == shown
@@ -201,10 +243,36 @@ pub fn Room.run_week(edit self, edit rng: Rng) {
 
   @runaways = runaway.find(timeline)
   @timeline = Frozen.of(timeline)
-  for own in @members.keys() { @carry_guesses(own, Evidence(week, own)) }
+  guessers = @members.keys()
+  for done, own in guessers {
+    invariant every each in guessers[..done] {
+      if Evidence(week, each) returns theirs { is_carried(old self, self, each, theirs) }
+    }
+
+    invariant every pair: (Name, Name) {
+      if not guessers[..done].has(pair.0) { @guesses.get(pair) == (old @guesses).get(pair) }
+    }
+
+    known = Evidence(week, own)
+    prove not guessers[..done].has(own)
+    @carry_guesses(own, known)
+    prove is_carried(old self, self, own, known)
+    prove every each in guessers[..done] {
+      if Evidence(week, each) returns theirs { is_carried(old self, self, each, theirs) }
+    }
+  }
+
   shops = week.shops()
   @last_week = Frozen.of(week)
+  spec carried = self
   for shop in shops {
+    invariant every own: Name {
+      every rival: Name {
+        (@guesses.get((own, rival)) else Guess {}).stock
+          == (carried.guesses.get((own, rival)) else Guess {}).stock
+      }
+    }
+
     if report.disclosure_of(shop, @runaways) is some(shown) { @correct_guesses(shown) }
   }
 }

@@ -1,11 +1,14 @@
 // Proves that what everyone is shown doesn't depend on anyone's secrets. Nothing calls this, and
 // main imports it so that it's proved.
+import ./evidence { Evidence }
 import ./game { Game }
 import ./name { Name }
+import ./report
 import ./room { Room }
 import ./rule { Clause }
 import ./screens
 import ./trial
+import ./week { Week }
 
 // Whether two games have the same shops and scores. Their rules, changes and stock may all differ.
 spec fn games_look_alike(a: Game, b: Game) -> Bool {
@@ -62,4 +65,15 @@ pub proof fn trials_keep_secrets(own: Name, a: Room, b: Room, clause: Clause?) {
   prove if trial.shops_for(a, own, clause) returns x and trial.shops_for(b, own, clause) returns y {
     x == y
   }
+}
+
+// What carries a player's guessed stocks is the same in any weeks that look alike to them, however
+// many pencils each rival had or shipped.
+pub proof fn evidence_keeps_secrets(own: Name, a: Week, b: Week) {
+  require report.weeks_look_alike(a, b)
+  require every i, stall in a.market.stalls {
+    if stall.shop.name == own { stall == b.market.stalls[i] }
+  }
+
+  claim if Evidence(a, own) returns x and Evidence(b, own) returns y { x == y }
 }

@@ -2,7 +2,7 @@
 part of report
 
 // Whether two weeks had the same prices, sales and profits. Their rules and stock may all differ.
-spec fn weeks_look_alike(a: Week, b: Week) -> Bool {
+pub spec fn weeks_look_alike(a: Week, b: Week) -> Bool {
   a.boards == b.boards
     and a.market.stalls.size == b.market.stalls.size
     and every i, x in a.market.stalls {
