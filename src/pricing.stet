@@ -91,7 +91,6 @@ pub proof fn seating_is_ignored(rule: Rule, own: Name, board: [Listing], reseate
   // Both boards show the same prices in view, and those have only one sorted order.
   spec a = prices_in_view(rule.watch, own, board)
   spec b = prices_in_view(rule.watch, own, reseated)
-  prove is_permutation(a, b)
   permutation_sorted(a.sorted(), b.sorted(), (x, y) => x < y)
 }
 
