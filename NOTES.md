@@ -4,8 +4,9 @@
 - Should everyone be shown how many pencils each shop sold to its rivals? A guessed stock is meant to
   lose all that left the rival's shelves, but a report shows only what rivals paid for theirs. If
   several shops supplied them at moving prices, weeks that look the same can have different counts, so
-  the real one would break rule 10. For now that rule wins: the guess loses the fewest that the
-  figures allow (see below), and may stay too high. A new column in the report would make it exact.
+  the real one would break rule 10. For now that rule wins: the guess loses only the pencils that the
+  figures make sure of (see below), and may stay too high. A new column in the report would make it
+  exact.
 
 ## Rules that must always hold
 1. Where I sit makes no difference: every shop reprices from the same previous prices.

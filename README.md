@@ -86,7 +86,7 @@ A guessed stock carries over from week to week. It gains the guess's `order`, lo
 left that rival's shelves, and stays from 0 to 9999. If the rival bought any in, they ran out, so it
 becomes 0. A report shows what a shop was paid by its rivals, but not for how many pencils. So if two
 or more of your rivals supplied other shops in a week when their prices moved, your guess loses only
-the fewest that the figures allow, and may be left too high.
+the pencils that those payments and the price ranges make sure of, and may be left too high.
 
 `try` rehearses the coming week from today's prices. You trade with your real stock, your rule and the
 change that you've chosen, and each rival trades by your guess. `try cap 3` uses that clause in place of
@@ -162,9 +162,18 @@ has your guess. If you've rightly guessed the watch, adjust, floor and cap that 
 by, all of the trial's prices are the real week's.
 
 *Only tested:* that a corrected guess holds no more than the report's words, that every blame does
-correct it, and that nothing else alters it; how well a guess fits; that refusals give nothing away;
+correct it, and that nothing else alters its clauses; how well a guess fits; that refusals give nothing away;
 that a trial leaves `history` alone, and that the real week takes no notice of guesses; a trial's
 customers and runaways, and that it's printed as it was run.
+
+**Guessed stock (10, 13, 14).** Running a week carries every player's guess at every rival just once,
+connected or not. Its stock gains the guess's order and loses the pencils that were counted, is held
+from 0 to 9999, and is 0 if the rival bought in. Carrying changes no clause. Given your own shop and
+books, and the prices, sales and profits that everyone is shown, the count is the same whatever your
+rivals really had or shipped.
+
+*Only tested:* that the count is never more than really left the shelves, and is exact unless two
+rivals supplied other shops at moving prices; and that `resume` doesn't carry a stock again.
 
 **Waiting (8).** Until a round's time is up, its week runs only if each player is ready, or is cut off
 and the wait for them is over.
