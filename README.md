@@ -96,99 +96,112 @@ opening, so it doesn't warn of a slow spiral.
 
 ## What's proved, and what isn't
 
-The numbers are those of the rules in NOTES.md. A proof covers the calls that return. The server
-isn't proved free of panics, but a command or a week that panics changes nothing.
+Each list below is proved, and the numbers are those of the rules in NOTES.md. A few things are only
+tested throughout:
 
-**Prices (1, 2).** A week opens at last week's closing prices. At each of its 28 updates, every shop
-reprices by its own rule from the board just before, and gets the same price however the shops are
-seated. A rule starts from the right rival's price, for every kind of `watch`. The new price is
-whole cents, rounded to the nearest with half a cent going up, held between the shop's floor and its
-cap, and never below a cent or above $1,000,000.
+- that the server reads a command rightly, carries it out, and refuses it only when it should
+- that `join` and `resume` give each connection the right seat, and that keys stay private
+- that each round runs just one week, and that nothing else in the server alters a game or a guess
+- that what's printed is what was worked out, with nothing left out and each figure or clause beside
+  the right shop
+- the bots' play, and the limits on connections
 
-**Sales (1, 3, 4).** A customer goes to their favorite shop if it's open and within their budget,
-and otherwise to the cheapest that is. An empty seller buys from the cheapest rival with stock. Both
-ties go by the customer's lots. Each sale is entered in both shops' books at their own prices, so
-what one pays is what the other gets. As many pencils are delivered as leave the shops' stock, and a
-shop's stock changes only by what it orders and what it ships. A shop keeps its week's profit, and
-scores a point for each rival that made less.
+The server isn't proved free of panics. It checks as it runs that each shop and each guess has a rival
+to watch, that a chosen change still fits its rule, and that a seat has its player. A command that
+panics changes nothing, but ends that client's connection. If a week panics when the clock runs it,
+that game is abandoned.
+
+**Prices (1, 2)**
+- A week opens at last week's closing prices.
+- At each of its 28 updates, every shop reprices by its own rule from the prices just before. Where
+  the shops sit makes no difference.
+- Every kind of `watch` starts from the right rival's price.
+- A price is rounded to the nearest cent, with half a cent going up. It stays between the shop's floor
+  and cap, and so from a cent to $1,000,000.
+
+**Sales (1, 3, 4)**
+- A customer goes to their favorite shop if it's open and within their budget, and otherwise to the
+  cheapest that is. A seller with no stock buys from the cheapest rival that has some. Ties go by lot.
+- A sale goes in the books at the seller's price, and a pencil bought in at the supplier's. What one
+  shop pays is what the other gets.
+- Every pencil delivered leaves some shop's stock. A stock changes only by what its shop orders and
+  what it hands over.
+- A shop keeps its week's profit, and scores a point for each rival that made less.
 
 *Only tested:* which customers come and when, that their budgets and lots owe nothing to seating,
 the wholesaler's prices, and naming the winner.
 
-**Changes (1, 5).** Whichever seat it gets, a shop opens at $2 with no stock, points or profit.
-Adding a shop, removing one and starting the game touch no other shop. A choice is kept, unless it
-names a shop that can't be watched, or puts the floor above the cap. The next week trades by each
-shop's last choice, and by no other change. Once a game has started, a rule changes only when a week
-is run, and by one clause at most. A client chooses or undoes only for the shop at its own seat, a
-bot only for a bot's shop, and nothing else does either.
+**Changes (1, 5)**
+- Every shop opens at $2, with no stock, points or profit. Adding a shop, removing one and starting
+  the game touch no other shop.
+- The game keeps any clause that it's given, unless it names a shop that can't be watched, or puts the
+  floor above the cap. The next week trades by each shop's last choice, and by no other change.
+- Once a game has started, a rule changes only when a week is run, and by one clause at most.
+- You choose or undo only for the shop at your own seat, and a bot chooses only for a bot's shop.
 
-*Only tested:* reading commands, giving each connection the right seat (by `join` and `resume`),
-keeping the list of bots, running just one week for each round, and that the server touches a game
-in no other way.
+*Only tested:* keeping track of which shops are bots.
 
-**Secrets (6, 9).** The standings, the status, a round's heading and the price history are the same
-whatever the rules, changes and stock behind them. So is a week's report, given its prices, sales,
-profits and runaways, apart from the watch and adjust clauses of the shops that it blames. The
-screen of a shop's rule, and its books, are made only for the client at its seat, and the list of
-all rules only for a game that's over. Which runaways are found does depend on the rules, and
-nothing is proved about timing.
+**Secrets (6, 9)**
+- The standings, the status, a round's heading and the price history show nothing of anyone's rule,
+  change or stock, beyond what prices and scores give away.
+- Nor does a week's report, beyond its prices, sales, profits and runaways, and the `watch` and
+  `adjust` clauses of the shops that it blames.
+- Until the game is over, your whole rule is shown only at your seat. Your books go nowhere else.
 
 *Only tested:* that announcements, refusals and the server's choice of what to send give nothing
-away, by playing with and without a secret and comparing all that others are sent; and that keys
-stay private.
+away. Whether a runaway is named does depend on secret clauses, and nothing is proved about timing.
 
-**Runaways (1, 7, 9).** Each week is added to the game's timeline, and reported with the runaways that
-are then found in it. A reported runaway is a shop's price that did at least double, or halve, ending
-in that week. While it did, each shop in a blamed circle took its price from the next, by the watch
-and adjust clauses that it has now, and without its floor or cap forcing it that way. Of rivals with
-the same price, the one followed is the first by lot, and a game's lots never change. Given the same
-prices and lots, seating makes no difference to who is blamed. The bar is exactly double, or half.
-Each of the week's prices is traced back to the limit given above. If it's at least double one of the
-same shop's on the way, a runaway up is found, provided that one is from this week, or the price is
-above all of that shop's on the trail in earlier weeks. No slow runaway is found without that last
-condition. The same goes for halving. Each runaway that's found is reported, unless a shop in its
-circles is already blamed for a move that way.
+**Runaways (1, 7, 9)**
+- A reported runaway is real: a shop's price did at least double, or halve, ending in that week.
+- At some point in that move, each shop in a blamed circle took its price from the next. It did so by
+  the `watch` and `adjust` clauses that it has now, and no floor or cap forced it that way.
+- None is missed. Each of the week's prices is traced back, to the limit given under "Playing". If it
+  comes back to its own shop at least doubled, or halved, within the week, a runaway is found.
+- If that took longer, one is found just when the price has gone further than that shop's prices on
+  its trail in all earlier weeks.
+- Each runaway that's found goes to the report, unless a shop in its circles is already blamed for a
+  move the same way.
+- Seating makes no difference to who is blamed. Of rivals with the same price, a shop is said to have
+  followed the first in a draw that lasts the whole game.
 
 *Only tested:* that a runaway has circles named for it, that they did enough to double or halve its
-price, the order of the report, and that each clause is printed beside its own shop.
+price, and the order of the report.
 
-**Guesses and trials (10, 11, 12).** Given your own shop, your guesses, and everyone's prices and
-scores, your list of guesses and your trials read the same whatever your rivals' rules, changes, stock
-and guesses. They're made only for the client at your seat, and sent to nobody else. These commands
-change nothing in a market but your own guess, and only the part of it that you typed. When a report
-corrects a guess, it changes only the watch and adjust clauses, to those of a shop that it blames. In
-a trial, you have your real stock and rule, with the tried clause or else your change, and each rival
-has your guess. If you've rightly guessed the watch, adjust, floor and cap that each rival will trade
-by, all of the trial's prices are the real week's.
+**Guesses and trials (10, 11, 12)**
+- Your guesses and trials tell you no secrets. What they show depends only on your own shop, your
+  guesses, and everyone's prices and scores. It's sent only to your seat.
+- `guesses` and `try` change nothing in a market, and `guess` changes only guesses. Setting a clause or
+  a stock changes just that part of your own guess.
+- When a report corrects a guess, only `watch` and `adjust` change, to those of the blamed shop.
+- A trial is set up with your real stock and rule, and the tried clause or else your change. Each
+  rival has your guess.
+- If you've rightly guessed the `watch`, `adjust`, `floor` and `cap` that each rival will trade by, a
+  plain `try` has all of the real week's prices, so long as you then keep your own choice.
 
-*Only tested:* that a corrected guess holds no more than the report's words, that every blame does
-correct it, and that nothing else alters its clauses; how well a guess fits; that refusals give nothing away;
-that a trial leaves `history` alone, and that the real week takes no notice of guesses; a trial's
-customers and runaways, and that it's printed as it was run.
+*Only tested:* that `try CLAUSE` runs the trial with that clause; a trial's customers and runaways, and
+that it leaves `history` alone; that the real week takes no notice of guesses; how well a guess fits;
+and that every blame corrects a guess, with no more than the report's words.
 
-**Guessed stock (10, 13, 14).** Running a week carries every player's guess at every rival just once,
-connected or not. Its stock gains the guess's order and loses the pencils that were counted, is held
-from 0 to 9999, and is 0 if the rival bought in. Carrying changes no clause. Given your own shop and
-books, and the prices, sales and profits that everyone is shown, the count is the same whatever your
-rivals really had or shipped.
+**Guessed stock (10, 13, 14)**
+- Running a week moves each player's guessed stock for each rival just once, connected or not, and
+  leaves the guess's clauses alone.
+- The stock gains the guess's order, and loses the game's count of the pencils that left that rival's
+  shelves. It stays from 0 to 9999, and is 0 if the rival bought any in.
+- That count tells you no secrets. It depends only on your own shop and books, and on the prices,
+  sales and profits that everyone is shown.
 
-*Only tested:* that the count is never more than really left the shelves, and is exact unless two
-rivals supplied other shops at moving prices; and that `resume` doesn't carry a stock again.
+*Only tested:* that `resume` doesn't move a stock again, and that the count is right. It's never too
+high, and is exact unless two or more rivals supplied other shops at moving prices. Then it can be far
+too low: after a squeeze in a spiral, a guess may have 50 pencils for a rival who has none.
 
-**Waiting (8).** Until a round's time is up, its week runs only if each player is ready, or is cut off
-and the wait for them is over.
+**Waiting and markets (8)**
+- Until a round's time is up, its week runs only if each player is ready, or is cut off and the wait
+  for them is over.
+- Making space for a new market leaves every market with someone connected as it was.
 
-*Only tested:* that the wait is one round's time, that only `ready` makes a player ready, that the
-week does run once nobody is waited for, and who is shown a finished game's result.
-
-**Markets.** Making space for a new market leaves every market with someone connected as it was.
-
-Also only tested: the wording and figures that are printed, the bots' play, the round's timer, and
-the limits on connections.
-
-*Checked as it runs:* that each shop and each guess has a rival to watch, that a chosen change still
-fits its rule, and that a seat has its member. If one of those fails as the timer runs a week, that
-game is abandoned. If it fails in a command, that client's connection ends.
+*Only tested:* when a round's time is up, that the wait is one round's time, that only `ready` makes a
+player ready, that the week does run once nobody is waited for, and who is shown a finished game's
+result.
 
 ## Where things are
 
