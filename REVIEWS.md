@@ -1,5 +1,65 @@
 # Reviews
 
+## 2027-01-09, at 2760555: two bugs, both in reports of slow runaways
+
+Clauses that aren't given are the first ones, and the options are the defaults.
+
+### Bug 1: a price that's at rest is reported as a runaway, week after week
+- **Input.** Ann and bob have `watch dearest` and `adjust +100%`. Cy has `watch dearest`, `adjust -5%`
+  and `floor 5`. Everyone just types `ready`. From Friday of week 1 no price moves: ann and bob are at
+  the ceiling, and cy is at $950,000.00.
+- **Right answer.** Week 1 names the spiral, and weeks 2 to 8 say "No runaway this week." README.md
+  names a spiral again only "in each week that takes it further". NOTES.md says that "a price that
+  rests at a limit isn't reported again", or just once more if it has only just got there, and that
+  sitting at the ceiling isn't a runaway.
+- **What it did.** In 20 games of 20, each of weeks 2 to 8 had 29 identical rows of prices, and a
+  runaway such as this:
+
+      RUNAWAY UP: cy's price went from $5.00 on Mon of week 1 to $950,000.00 on Mon.
+        Driven by the circle ann -> bob -> ann:
+
+- **It can give away a secret rule.** In that game, let ann choose `cap 100` in round 3. Her fall to
+  $100 is week 3's only move. The week still reports that runaway up, and in 10 games of 20 it also
+  blamed bob -> cy -> bob and showed cy's `watch` and `adjust`, which no report had shown before.
+- **It's common, and goes down too.** With `adjust -10%` for ann and bob and `adjust +10%` for cy,
+  prices rest from week 1. In 38 games of 60, every later week had a runaway, such as "RUNAWAY DOWN:
+  cy's price went from $2.00 on Mon of week 1 to $0.55 on Mon." The other 22 had none. Of 400 games
+  of two to five shops with random, unchanging rules, 62 reported a runaway when no price had moved
+  for two whole weeks.
+
+### Bug 2: a slow spiral that starts again, after a cap or a floor reset it, isn't named
+- **Input.** Ann and bob both have `adjust +2%`, and reach $10.53 in week 3. Ann chooses `cap 1` in
+  round 4, and `cap 1000000` in round 5. Her price closes weeks 4 to 8 at $1.00, $1.71, $2.99, $5.20
+  and $9.04. Nobody changes `watch` or `adjust`.
+- **Right answer.** Weeks 6, 7 and 8 each name a runaway up, driven by ann -> bob -> ann. README.md
+  says that a slow spiral is named "once it has doubled or halved a price". It and NOTES.md both stop a
+  trail at a floor or a cap that forced the price, so the $10.53 from before the cap shouldn't count
+  against it. If ann has `cap 1` from the lobby instead, weeks 5 to 8 close at the same prices, and
+  those three weeks do name it.
+- **What it did.** In 20 games of 20, weeks 5 to 8 all said "No runaway this week."
+- **It goes down too.** Both have `adjust -2%`, and ann chooses `floor 5` in round 4 and `floor 0.50`
+  in round 5. Her price falls from $5.00 to $0.56 in weeks 5 to 8, and none of them names a runaway.
+- **For whoever fixes it.** NOTES.md's example with `cap 6.05` does follow a trail through a cap, one
+  that held a rising price back. So its words on where a trail stops need to be made exact too.
+
+### What else was tried, on the built server, with nothing found
+The review below checked runaways against a model of the rules for trails. This one judged them by
+the prices that a player sees, and then tried what that review doesn't list.
+- 300 games against one to seven bots (6,000 weeks, each with trials), with random guesses and extreme
+  clauses. `try CLAUSE` matched choosing the clause and then `try`, and was refused in the same cases.
+  A trial's payments balanced, no rival sold more of its own pencils than was guessed, its blame showed
+  the guessed clauses, and guesses were left alone. Points, totals and the winner matched the reports.
+- Four like shops in shuffled seats for 1,000 weeks, whose sales by seat were within 1%. A three-way
+  tie. A player named `bot1` among bots, and a bot that takes that name once they've left.
+- Options at and past their limits, IPv6, and a port that's in use. Prices such as `.5`, `1e3`, `1.005`
+  and `0,500`.
+- A report that arrives in the middle of a typed line, a connection that ends in one, a client that
+  closes only its sending side, and lines that follow `quit`.
+- A 52-week game of eight shops run wholly by the clock. 6,000 games on one connection, after which
+  the 1,000th latest result was kept and the 1,001st wasn't.
+
+The three known gaps below are still the owner's to decide.
+
 ## 2027-01-09, at e3c4806: no bug found
 
 ### What was tried, on the built server
