@@ -597,32 +597,44 @@ test "of shops that outbid one another alike, the same two are blamed in every w
   expect circles.size == 6 and Set.of(circles).size == 1
 }
 
-// Plays a game, and returns what each week's report says of runaways. Each player types their lines
-// in the lobby, and the last player also types `in_round_2`.
-fn runaways_by_week(weeks: Weeks, players: [Text], in_round_2: Str = "rule") -> List<Text> {
+// A line that the player in this seat types in a round.
+data Turn { round: Int, seat: Int, line: Text }
+
+// Plays a game, and returns what the first player is sent in each round, with its week's report.
+// Each player types their own lines in the lobby.
+fn reports_by_week(weeks: Weeks, players: [Text], turns: [Turn] = []) -> List<Text> {
   var hall = Hall { settings: Settings { weeks, round_time: 1m } }, tx = Tx.for_test()
   ids = players.map(lines => hall.visit(lines.split_text("; ").list()))
   for id in ids { hall.obey(edit tx, id, :ready) }
-  var told = List<Text>()
+  var reports = List<Text>()
   for round in 1..=weeks {
-    if round == 2 {
-      hall.obey(edit tx, ids[ids.size - 1], command.parse(in_round_2))
+    for id in ids { _ = hall.take_outbox(id) }
+    for turn in turns {
+      if turn.round == round { hall.obey(edit tx, ids[turn.seat], command.parse(turn.line)) }
     }
 
-    for id in ids { _ = hall.take_outbox(id) }
     for id in ids { hall.obey(edit tx, id, :ready) }
-    told.push(
-      hall.take_outbox(ids[0]).text.split_text("\n\n").get(3) else panic("it has four parts")
-    )
+    reports.push(hall.take_outbox(ids[0]).text)
   }
 
-  told
+  reports
+}
+
+fn runaways_in(seen: Str) -> Text {
+  seen.split_text("\n\n").get(3) else panic("it has four parts")
+}
+
+// The cells of a report's first row with this label, with one space between them.
+fn row_in(seen: Str, label: Str) -> Text {
+  line = seen.lines().first_where(each => each.starts_with("{label}  ")) else panic("no such row")
+  line.words().list()[1..].join(" ")
 }
 
 // A report may name either of two shops that have the same prices, so this makes it ann.
-fn ann_and_bob(weeks: Weeks, clauses: Str, bob_in_round_2: Str = "rule") -> List<Text> {
-  runaways_by_week(weeks, ["join ann; {clauses}", "join bob; {clauses}"], bob_in_round_2)
-    .map(told => told.replace("bob's price went", "ann's price went"))
+fn ann_and_bob(weeks: Weeks, clauses: Str, bob_in_round_2: Text = "rule") -> List<Text> {
+  turn = Turn { round: 2, seat: 1, line: bob_in_round_2 }
+  reports_by_week(weeks, ["join ann; {clauses}", "join bob; {clauses}"], [turn])
+    .map(seen => runaways_in(seen).replace("bob's price went", "ann's price went"))
 }
 
 const calm = "No runaway this week."
@@ -651,11 +663,47 @@ test "a slow spiral is traced no further than a price set by an adjustment that 
   ]
 }
 
-// Ann's $6.05 in week 3 comes by way of bob from her $5.93, so it's further along that trail.
-test "a spiral that reaches its cap in a week's last update is reported once more" {
-  told = ann_and_bob(4, "watch dearest; adjust +2%; cap 6.05")
-  expect told[1].contains("to $6.05 on Sun.") and told[2].contains("to $6.05 on Mon.")
-  expect told[3] == calm
+test "a spiral that reaches its cap in a week's last update isn't reported again" {
+  told = ann_and_bob(8, "watch dearest; adjust +2%; cap 6.05")
+  expect told[1].contains("from $2.00 on Mon of week 1 to $6.05 on Sun.")
+  expect told[2..] == List.filled(6, "{calm}")
+}
+
+// Ann and bob reach the ceiling in week 1, and cy comes to rest just below it.
+const at_the_ceiling: List<Text> = [
+  "join bob; watch dearest; adjust +100%",
+  "join ann; watch dearest; adjust +100%",
+  "join cy; watch dearest; adjust -5%; floor 5",
+]
+
+// The trails depend on each game's draw, so this test and the next two play many games.
+test "a price that rests below a spiral at the ceiling is no runaway" {
+  for _ in 0..10 {
+    reports = reports_by_week(8, at_the_ceiling)
+    expect runaways_in(reports[0]).starts_with("RUNAWAY UP: ")
+    expect runaways_in(reports[0]).contains("Driven by the circle ann -> bob -> ann:")
+    expect row_in(reports[0], "Sun") == "$1,000,000.00 $1,000,000.00 $950,000.00"
+    for seen in reports[1..] { expect runaways_in(seen) == calm }
+  }
+}
+
+test "a rival's cap doesn't give away the rule of a shop whose price is at rest" {
+  turns = [Turn { round: 3, seat: 1, line: "cap 100" }, Turn { round: 8, seat: 0, line: "guesses" }]
+  for _ in 0..10 {
+    reports = reports_by_week(8, at_the_ceiling, turns)
+    expect reports[7].contains("\ncy: watch cheapest; adjust +0%; ")
+    for seen in reports[1..] { expect runaways_in(seen) == calm }
+  }
+}
+
+test "a price that rests above a spiral at the floor is no runaway" {
+  players: List<Text> = ["join ann; adjust -10%", "join bob; adjust -10%", "join cy; adjust +10%"]
+  for _ in 0..10 {
+    reports = reports_by_week(8, players)
+    expect runaways_in(reports[0]).starts_with("RUNAWAY DOWN: ")
+    expect row_in(reports[0], "Sun") == "$0.50 $0.50 $0.55"
+    for seen in reports[1..] { expect runaways_in(seen) == calm }
+  }
 }
 
 test "a slow fall is reported until it rests at a floor" {
@@ -675,7 +723,8 @@ test "a runaway within a week isn't told again as a slow one" {
 }
 
 test "eight shops that creep up by a cent for a year have one circle named, and always the same" {
-  told = runaways_by_week(52, List.filled_by(8, i => "join s{i}; watch dearest; adjust +1c"))
+  players: List<Text> = List.filled_by(8, i => "join s{i}; watch dearest; adjust +1c")
+  told = reports_by_week(52, players).map(seen => runaways_in(seen))
   expect told[..7].all(each => each == calm)
   expect told[7].contains("from $2.00 on Mon of week 1 to $4.24 on Sun.")
   expect told[51].contains("from $2.00 on Mon of week 1 to $16.56 on Sun.")
