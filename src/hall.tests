@@ -716,6 +716,50 @@ test "a slow fall is reported until it rests at a floor" {
     == [calm, calm, calm, falls[0], falls[1], falls[2], calm, calm]
 }
 
+// Both shops have the adjustment. Ann sets a limit in round 4, and lifts it in round 5.
+fn reset_in_round_4(adjust: Str, limit: Text, lifted: Text) -> List<Text> {
+  turns = [Turn { round: 4, seat: 0, line: limit }, Turn { round: 5, seat: 0, line: lifted }]
+  reports_by_week(8, ["join ann; adjust {adjust}", "join bob; adjust {adjust}"], turns)
+}
+
+fn anns_closing_price(seen: Str) -> Text { row_in(seen, "Sun").cut(' ').0 }
+
+// Whether the report has just one runaway, of ann and bob's circle, from one of these in week 4.
+fn restarts_from(told: Str, direction: Str, anns: Str, bobs: Str, phrase: Str) -> Bool {
+  headline = told.lines()[0]
+  told == "{headline}{both_charge(phrase)}"
+    and headline.contains(" of week 4 to ")
+    and (headline.starts_with("RUNAWAY {direction}: ann's price went from {anns} on ")
+      or headline.starts_with("RUNAWAY {direction}: bob's price went from {bobs} on "))
+}
+
+test "a slow rise that starts again after a cap is named, below its old height" {
+  reports = reset_in_round_4("+2%", "cap 1", "cap 1000000")
+  expect reports[3..].map(seen => anns_closing_price(seen))
+    == ["$1.00", "$1.71", "$2.99", "$5.20", "$9.04"]
+  told = reports.map(seen => runaways_in(seen))
+  expect told[0] == calm and told[4] == calm
+  expect told[1].contains("from $2.00 on Mon of week 1 to $6.05 on Sun.")
+  expect told[2].contains("from $2.00 on Mon of week 1 to $10.53 on Sun.")
+  expect told[3].starts_with(
+    "RUNAWAY UP: bob's price went from $2.04 on Mon of week 1 to $10.74 on Mon."
+  )
+  for each in told[5..] {
+    expect restarts_from(each, "UP", "$1.00", "$1.02", "the cheapest rival's price +2%")
+  }
+}
+
+test "a slow fall that starts again after a floor is named, above its old depth" {
+  reports = reset_in_round_4("-2%", "floor 5", "floor 0.50")
+  expect reports[3..].map(seen => anns_closing_price(seen))
+    == ["$5.00", "$2.84", "$1.62", "$0.93", "$0.56"]
+  told = reports.map(seen => runaways_in(seen))
+  expect told[3] == calm and told[4] == calm
+  for each in told[5..] {
+    expect restarts_from(each, "DOWN", "$5.00", "$4.90", "the cheapest rival's price -2%")
+  }
+}
+
 test "a runaway within a week isn't told again as a slow one" {
   expect ann_and_bob(2, "watch dearest; adjust +10%")[1]
     == "RUNAWAY UP: ann's price went from $28.84 on Mon to $415.89 on Sun."
