@@ -5,6 +5,7 @@ import ./money { Usd }
 import ./pricing
 import ./rule { Adjustment, Clause, Rule, Watch }
 import ./runaway { Direction, Point }
+import ./samples { climbers_and_fallers }
 import ./screens
 
 // For each of the game's updates and each seat: its price, and the seat that the trail goes on to.
@@ -57,19 +58,20 @@ fn trail_from(sources: Sources, update: Int, seat: Int) -> List<Point> {
   trail
 }
 
-fn is_beyond(direction: Direction, was: Point, now: Point) -> Bool {
-  if direction is :up { now.price > was.price } else { now.price < was.price }
+// Whether the price is further this way than all 28 that its shop set in the week before the last.
+fn is_past_week_before(weeks: [Week], end: Point, direction: Direction) -> Bool {
+  weeks[weeks.size - 2].boards[1..].all(board => {
+    was = pricing.price_on(board, end.shop)
+    if direction is :up { end.price > was } else { end.price < was }
+  })
 }
 
-// Whether this week's report has to tell of the move from `start` to the head of the trail.
-fn is_runaway(trail: [Point], start: Point, opening: Int, direction: Direction) -> Bool {
-  end = trail[0]
+// Whether the last week's report has to tell of this move, along the trail of its end.
+fn is_runaway(weeks: [Week], start: Point, end: Point, direction: Direction) -> Bool {
   (low, high) = if direction is :up { (start, end) } else { (end, start) }
   start.shop == end.shop
     and high.price >= low.price * 2
-    and (start.update >= opening or trail.all(was => {
-      was.shop != end.shop or was.update > opening or is_beyond(direction, was, end)
-    }))
+    and (start.update >= 28 * (weeks.size - 1) or is_past_week_before(weeks, end, direction))
 }
 
 // There are few to choose from, so that shops often tie, and often go back to an old clause.
@@ -132,11 +134,48 @@ fn after_each_week_of_mild_games(check: fn(Room, [Week])) {
   }
 }
 
+// All of a game's shops drift one way, and now and then one sets a limit that takes their prices
+// back, and lifts it in the next round.
+fn after_each_week_of_reset_games(check: fn(Room, [Week])) {
+  var rng = random.new(6)
+  for sign in [1, -1].list().repeat(10) {
+    var room = Room { game: Game(8) }, weeks = List<Week>()
+    names: List<Name> = List.filled_by(rng.between(2, 4), i => "s{i}")
+    for name in names {
+      room.game.add_shop(name, Rule { adjust: :percent(sign * rng.between(1, 3)) })
+    }
+
+    room.game.start()
+    while not room.game.is_over() {
+      for name in names {
+        limit = Usd.units(100 * rng.between(1, 5))
+        clause: Clause = match (sign, rng.chance(0.1)) {
+          (1, true) => :cap(limit)
+          (1, false) => :cap(1_000_000)
+          (_, true) => :floor(limit)
+          (_, false) => :floor(0.5)
+        }
+
+        room.game.choose(name, clause)
+      }
+
+      room.run_week(edit rng)
+      weeks.push((room.last_week else panic("a week was run")).value)
+      check(room, weeks)
+    }
+  }
+}
+
+fn after_each_week_of_games(check: fn(Room, [Week])) {
+  after_each_week_of_mild_games(check)
+  after_each_week_of_reset_games(check)
+}
+
 fn Room.lots(self) -> List<Name> { (@timeline else panic("a week was run")).lots }
 
 test "every price that runs away, in however many weeks, has a shop on its trail blamed" {
   var slow = 0
-  after_each_week_of_mild_games((room, weeks) => {
+  after_each_week_of_games((room, weeks) => {
     opening = 28 * (weeks.size - 1)
     for direction in Direction.all {
       sources = sources_in(weeks, room.lots(), direction)
@@ -146,7 +185,7 @@ test "every price that runs away, in however many weeks, has a shop on its trail
       for update in opening + 1..sources.size {
         for seat in 0..room.game.players.size {
           trail = trail_from(sources, update, seat)
-          back = trail.find_last_where(start => is_runaway(trail, start, opening, direction))
+          back = trail.find_last_where(start => is_runaway(weeks, start, trail[0], direction))
             else continue
           expect trail[..back].any(point => blamed.has(point.shop))
           if trail[back].update < opening { slow += 1 }
@@ -160,7 +199,7 @@ test "every price that runs away, in however many weeks, has a shop on its trail
 
 test "a runaway that's reported did happen, by the clauses that its circles' shops have now" {
   var slow = 0
-  after_each_week_of_mild_games((room, weeks) => {
+  after_each_week_of_games((room, weeks) => {
     opening = 28 * (weeks.size - 1)
     expect room.runaways.map(each => (Int(each.direction), each.start.update < opening)).is_sorted()
     for i, Runaway { direction, start, end, circles, .. } in room.runaways {
@@ -168,7 +207,7 @@ test "a runaway that's reported did happen, by the clauses that its circles' sho
         room.game.players.find_where(each => each.shop.name == end.shop) else panic("it's a shop")
       trail = trail_from(sources_in(weeks, room.lots(), direction), end.update, seat)
       expect end.update > opening and trail[0] == end and trail.has(start)
-      expect is_runaway(trail, start, opening, direction) and not circles.is_empty()
+      expect is_runaway(weeks, start, end, direction) and not circles.is_empty()
 
       steps = List.filled_by(end.update - start.update, t => (trail[t].shop, trail[t + 1].shop))
       for circle in circles {
@@ -185,6 +224,25 @@ test "a runaway that's reported did happen, by the clauses that its circles' sho
   })
 
   expect slow > 40
+}
+
+// These spirals soon reach a limit, where other shops come to rest beside them.
+test "a week in which no price moves has no runaway" {
+  var weeks_at_rest = 0
+  for seed in 0..100 {
+    var room = Room { game: Game(4) }, rng = random.new(seed)
+    for shop in climbers_and_fallers(seed) { room.game.add_shop(shop.name, shop.rule) }
+    room.game.start()
+    while not room.game.is_over() {
+      room.run_week(edit rng)
+      boards = (room.last_week else panic("a week was run")).boards
+      if boards.any(board => board != boards[0]) { continue }
+      weeks_at_rest += 1
+      expect room.runaways == []
+    }
+  }
+
+  expect weeks_at_rest > 100
 }
 
 // In week 2 only dee sells, and buys all of it in. Bob and cy supply her at the same rising prices,

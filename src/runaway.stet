@@ -96,10 +96,24 @@ spec fn is_true_of(game: Timeline, runaway: Runaway) -> Bool {
     }
 }
 
+// Whether the price is further this way than all 28 that its shop set in the week before.
+spec fn is_past_week_before(game: Timeline, direction: Direction, end: Point) -> Bool {
+  every update, board in game.boards {
+    if game.opening() - 28 < update <= game.opening() and price_on(board, end.shop) returns was {
+      if direction is :up { end.price > was } else { end.price < was }
+    }
+  }
+}
+
 // Finds the latest week's runaways. Of those that go one way, it lists the slow ones last, and
 // otherwise the steady ones first, and then by steepness. It leaves out any that isn't news.
 pub fn find(game: Timeline) -> List<Runaway> {
   claim every runaway in result { is_true_of(game, runaway) }
+
+  // A price that's at rest, or that only goes back over last week's ground, is no slow runaway.
+  claim every runaway in result {
+    if runaway.is_slow { is_past_week_before(game, runaway.direction, runaway.end) }
+  }
 
   // These, and the like in `find_going`, only tell the proof about seating how the answer is made.
   claim find_going(game, :up) returns _ and find_going(game, :down) returns _
