@@ -28,6 +28,7 @@
     the real week's.
 13. Each real week moves a guessed stock just once, whether I'm connected or not.
 14. A guessed stock is always from 0 to 9999.
+15. A slow runaway always ends at a price beyond all that its shop set the week before.
 
 ## Other rules
 - Each week a shop scores a point for each rival that it out-earned. Most points wins, and total
@@ -41,15 +42,14 @@
   to remove a player.
 - A runaway is a price that passes from shop to shop and comes back to its own at least doubled, or
   halved. A jump forced by a floor or a cap isn't one, and nor is sitting at the ceiling.
-- A price is traced back through the game's earlier weeks. Its trail stops at the game's opening, at a
-  floor or cap that forced it, or at a price that a shop set by a watch or adjust clause that it no
-  longer has. Other changes don't stop it, and a clause that a shop has gone back to is one that it has.
-- A runaway that started in an earlier week is a slow one. It's reported in each week that takes it
-  further that way than that shop's prices on the trail in all earlier weeks, so a price that rests at
-  a limit isn't reported again. Its start has the week, and a week's closing price is its Sunday's.
-- A price that has only just reached a limit may be reported once more. Two shops with `watch dearest`,
-  `adjust +2%` and `cap 6.05` reach the cap in week 2's last update. Week 3 reports it too, since each
-  one's $6.05 comes, by way of the other, from its own $5.93. Later weeks don't.
+- A price is traced back through the game's earlier weeks. Its trail stops at the game's opening, or at
+  a price that a shop set by a watch or adjust clause that it no longer has. A rise's trail also stops
+  at a floor that lifted the price, and a fall's at a cap that cut it. A limit that only held the price
+  back doesn't stop it, and nor do other changes. A clause that a shop has gone back to is one that it
+  has.
+- A runaway that started in an earlier week is a slow one. It's reported in each week that takes the
+  price further that way than all 28 prices that its shop set the week before, and in no other. Its
+  start has the week, and a week's closing price is its Sunday's.
 - Slow runaways follow the others that go the same way. One is left out if a shop in its circles is
   already blamed that week for a move that way.
 - The circles named for a runaway doubled or halved its price between them. They're those that pushed

@@ -62,14 +62,15 @@ breaks a tie. Here is part of a week in which cy kept selling at $3 after runnin
         ann charges the dearest rival's price +100%
         bob charges ann's price +50%
 
-A slow spiral is named too, once it has doubled or halved a price, and again in each week that takes
-it further:
+A slow spiral is named too, once it has doubled or halved a price. It's named in each week that takes
+the price further that way than all 28 prices that its shop set the week before, and in no other:
 
     RUNAWAY UP: ann's price went from $2.00 on Mon of week 1 to $6.05 on Sun.
 
-There's a limit to that. A price is traced back no further than the game's opening, a floor or a cap
-that forced it, or a price that a shop set by a `watch` or `adjust` clause that it no longer has. So
-shops that keep changing those two clauses can creep up, or down, and never be named.
+There's a limit to that. A price is traced back no further than the game's opening, or a price that a
+shop set by a `watch` or `adjust` clause that it no longer has. So shops that keep changing those two
+clauses can creep up, or down, and never be named. A rise's trail also stops at a floor that lifted the
+price, and a fall's at a cap that cut it. A limit that only held the price back doesn't stop a trail.
 
 ### Guessing and trying
 
@@ -151,14 +152,14 @@ the wholesaler's prices, and naming the winner.
 *Only tested:* that announcements, refusals and the server's choice of what to send give nothing
 away. Whether a runaway is named does depend on secret clauses, and nothing is proved about timing.
 
-**Runaways (1, 7, 9)**
+**Runaways (1, 7, 9, 15)**
 - A reported runaway is real: a shop's price did at least double, or halve, ending in that week.
 - At some point in that move, each shop in a blamed circle took its price from the next. It did so by
   the `watch` and `adjust` clauses that it has now, and no floor or cap forced it that way.
 - None is missed. Each of the week's prices is traced back, to the limit given under "Playing". If it
   comes back to its own shop at least doubled, or halved, within the week, a runaway is found.
-- If that took longer, one is found just when the price has gone further than that shop's prices on
-  its trail in all earlier weeks.
+- If that took longer, one is found just when the price is further that way than all 28 that its shop
+  set the week before. No slow runaway is reported at any other price.
 - Each runaway that's found goes to the report, unless a shop in its circles is already blamed for a
   move the same way.
 - Seating makes no difference to who is blamed. Of rivals with the same price, a shop is said to have

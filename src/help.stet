@@ -55,7 +55,10 @@ pub const about = """
   the cheapest rival that has some, at that rival's price, whatever it is.
 
   Rules that watch each other can spiral. The circle behind a runaway is named,
-  and everyone sees its shops' watch and adjust clauses.
+  and everyone sees its shops' watch and adjust clauses. A slow spiral is named
+  once it has doubled or halved a price, in each week that takes the price
+  beyond all that its shop set the week before. A rise is traced back no further
+  than a floor that lifted the price, and a fall than a cap that cut it.
 
   Once the game is on, you keep a private guess at each rival's rule. Alter it
   as in guess bob adjust +10%, and type guesses to see how well each fits last

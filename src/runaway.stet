@@ -13,6 +13,7 @@ import ./name { Name }
 import ./pricing { Listing, is_listed, price_on }
 import ./rule { Rule }
 import ./timeline { Timeline, weeks_before }
+import ./week { updates_per_week }
 
 pub type Direction = up | down
 
@@ -124,6 +125,10 @@ pub fn find(game: Timeline) -> List<Runaway> {
 
 fn find_going(game: Timeline, direction: Direction) -> List<Runaway> {
   claim every runaway in result { is_true_of(game, runaway) }
+  claim every runaway in result {
+    if runaway.is_slow { is_past_week_before(game, runaway.direction, runaway.end) }
+  }
+
   claim links_of(game, direction) returns _
     and search(links_of(game, direction), game.opening(), direction) returns _
   claim result == search(links_of(game, direction), game.opening(), direction)
@@ -188,7 +193,7 @@ fn runaways_ending_at(
   proved require are_dated(links) and 0 <= opening <= last.point.update and has_link(links, last)
   claim every runaway in result { is_along_links(links, opening, direction, runaway) }
   claim if trail_behind(last, links) returns trail {
-    result.is_empty() != has_run_away(trail, opening, direction)
+    result.is_empty() != has_run_away(trail, links, opening, direction)
   }
 
   var found = List<Runaway>()
@@ -199,9 +204,25 @@ fn runaways_ending_at(
     found.push(runaway)
   }
 
-  if slow_runaway_along(trail, opening, direction) is some(runaway) { found.push(runaway) }
+  if not was_as_far(last.point, links, opening, direction)
+      and slow_runaway_along(trail, opening, direction) is some(runaway) {
+    found.push(runaway)
+  }
 
   found
+}
+
+// Whether the shop set this price, or one further this way, in the week that closed at `opening`.
+fn was_as_far(end: Point, links: [List<Link>], opening: Int, direction: Direction) -> Bool {
+  proved require 0 <= opening < links.size
+  claim result != goes_further(end, links, opening, direction)
+
+  links[..=opening].last_items(updates_per_week).any(row => row.any(link => {
+    link.point.shop == end.shop and match direction {
+      :up => link.point.price >= end.price
+      :down => link.point.price <= end.price
+    }
+  }))
 }
 
 // Whether it's told, or else has no blame to add. A steady one within a week adds none only if all
@@ -364,43 +385,23 @@ fn runaway_along(trail: [Point], direction: Direction) -> Runaway? {
 
 // Returns none for a price that has come furthest within this week, which opened at `opening`.
 fn slow_runaway_along(trail: [Point], opening: Int, direction: Direction) -> Runaway? {
+  proved require trail.size > 0 and opening < trail[0].update
   proved require every back, point in trail { point.update == trail[0].update - back }
   claim if result is some(runaway) {
     runaway.direction == direction
       and is_along_trail(trail, runaway)
       and is_timely(runaway, opening)
-      and goes_further(trail, opening, direction)
   }
 
-  // If it has doubled and gone further, it's only passed over for having doubled within the week.
-  claim if result is none
-      and goes_further(trail, opening, direction)
-      and any point in trail { has_doubled(direction, point, trail[0]) } {
+  // If it has doubled, it's only passed over for having doubled within the week.
+  claim if result is none and any point in trail { has_doubled(direction, point, trail[0]) } {
     any point in trail {
       point.update >= opening and has_doubled(direction, point, trail[0])
     }
   }
 
-  end = trail[0]
-  has_been_as_far = trail.any(was => {
-    was.shop == end.shop and was.update <= opening and match direction {
-      :up => was.price >= end.price
-      :down => was.price <= end.price
-    }
-  })
-
-  if has_been_as_far { return none }
   runaway = try runaway_along(trail, direction)
   if runaway.start.update < opening { Runaway { ..runaway, is_slow: true } } else { none }
-}
-
-// Whether the latest price is beyond all of its shop's prices on the trail in earlier weeks.
-spec fn goes_further(trail: [Point], opening: Int, direction: Direction) -> Bool {
-  every was in trail {
-    if was.shop == trail[0].shop and was.update <= opening {
-      if direction is :up { trail[0].price > was.price } else { trail[0].price < was.price }
-    }
-  }
 }
 
 // Whether one shop's price has at least doubled, or if it's going down, halved.

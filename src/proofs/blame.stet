@@ -69,6 +69,7 @@ spec fn is_along_links(
     and has_point(links, runaway.start)
     and has_point(links, runaway.end)
     and is_timely(runaway, opening)
+    and (if runaway.is_slow { goes_further(runaway.end, links, opening, direction) })
     and has_doubled(runaway.direction, runaway.start, runaway.end)
     and every circle in runaway.circles {
       every i, shop in circle {
@@ -79,18 +80,37 @@ spec fn is_along_links(
     }
 }
 
+// Whether the price is further this way than all of its shop's in the week that closed at
+// `opening`.
+spec fn goes_further(end: Point, links: [List<Link>], opening: Int, direction: Direction) -> Bool {
+  every update, row in links {
+    every link in row {
+      if opening - 28 < update <= opening and link.point.shop == end.shop {
+        if direction is :up { end.price > link.point.price } else { end.price < link.point.price }
+      }
+    }
+  }
+}
+
 // Whether the latest price has doubled, or halved, within the week. Or else whether it has since an
-// earlier week, and is further that way than ever.
-spec fn has_run_away(trail: [Point], opening: Int, direction: Direction) -> Bool {
+// earlier week, and is further that way than its shop went in the week before.
+spec fn has_run_away(
+  trail: [Point],
+  links: [List<Link>],
+  opening: Int,
+  direction: Direction,
+) -> Bool {
   any point in trail {
     has_doubled(direction, point, trail[0])
-      and (point.update >= opening or goes_further(trail, opening, direction))
+      and (point.update >= opening or goes_further(trail[0], links, opening, direction))
   }
 }
 
 spec fn is_calm(row: [Link], links: [List<Link>], opening: Int, direction: Direction) -> Bool {
   every link in row {
-    if trail_behind(link, links) returns trail { not has_run_away(trail, opening, direction) }
+    if trail_behind(link, links) returns trail {
+      not has_run_away(trail, links, opening, direction)
+    }
   }
 }
 
@@ -111,6 +131,7 @@ spec fn is_collected(
 
 proof fn trails_follow_links(links: [List<Link>], opening: Int, trail: [Point], runaway: Runaway) {
   require is_trail(links, trail), is_along_trail(trail, runaway), is_timely(runaway, opening)
+  require not runaway.is_slow
 
   claim is_along_links(links, opening, runaway.direction, runaway)
 }
