@@ -50,12 +50,14 @@ by the time you're back, that line shows you how it ended, even if the server ne
 | `empty` | with no stock, `sell` anyway or `close` | `sell` |
 
 Each week you score a point for each rival that you out-earn. Most points wins, and total profit
-breaks a tie. Here is part of a week in which cy kept selling at $3 after running out:
+breaks a tie. A report shows everyone the pencils that each shop sold to customers (`Sold`), how many of
+those came from a rival (`Bought in`), and those that it sold to other shops (`Supplied`). Here is part
+of a week in which cy kept selling at $3 after running out:
 
-    Trade  Sold  Bought in  Paid to rivals  Paid by rivals           Profit
-    ann       1          0           $0.00  $21,299,078.00   $21,299,063.40
-    bob       1          0           $0.00   $8,192,479.00    $8,192,463.40
-    cy      118         58  $29,491,557.00           $0.00  -$29,491,280.30
+    Trade  Sold  Bought in  Supplied  Paid to rivals  Paid by rivals           Profit
+    ann       1          0        29           $0.00  $21,299,078.00   $21,299,063.40
+    bob       1          0        29           $0.00   $8,192,479.00    $8,192,463.40
+    cy      118         58         0  $29,491,557.00           $0.00  -$29,491,280.30
 
     RUNAWAY UP: ann's price went from $2.00 on Mon to $1,000,000.00 on Sat.
       Driven by the circle ann -> bob -> ann:

@@ -49,8 +49,7 @@ pub fn Evidence.new(week: Week, own: Name) -> Evidence {
   figures = week.market.stalls.map(stall => figures_of(stall, week.boards))
   rivals = figures.filter(shop => shop.name != own)
   bought_in = figures.sum(shop => shop.bought_in)
-  books = week.stall_of(own).books
-  own_supply = books.shipped - (books.sold - books.bought_in)
+  own_supply = week.stall_of(own).books.supplied()
   Evidence { rivals, bought_in, supplied_by_rivals: bought_in - own_supply }
 }
 

@@ -53,6 +53,8 @@ pub const about = """
   Wholesale, each Monday's first pencil costs 4c, the second 8c, and so on: 30
   cost $18.60, and 60 cost $73.20. A shop that sells with no stock must buy from
   the cheapest rival that has some, at that rival's price, whatever it is.
+  In a report, Sold counts a shop's sales to customers, Bought in the pencils
+  that it got from rivals, and Supplied those that it sold to other shops.
 
   Rules that watch each other can spiral. The circle behind a runaway is named,
   and everyone sees its shops' watch and adjust clauses. A slow spiral is named

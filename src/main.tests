@@ -675,8 +675,8 @@ test "in a trial, a rival trades by the guessed order, stock and empty clause" w
     _ = all_ready(["ann", "bob"])
     squeeze = send("ann", "guess bob order 0\nguess bob cap 3\ntry\n")
     sold = number(row(squeeze, "bob")[0])
-    expect sold > 0 and row(squeeze, "bob")[1..3] == ["{sold}", "${5 * sold}.00"]
-    expect row(squeeze, "ann")[3] == "${5 * sold}.00"
+    expect sold > 0 and row(squeeze, "bob")[1..4] == ["{sold}", "0", "${5 * sold}.00"]
+    expect row(squeeze, "ann")[2..5] == ["{sold}", "$0.00", "${5 * sold}.00"]
 
     expect row(send("ann", "guess bob stock 500\ntry\n"), "bob")[1] == "0"
     expect row(send("ann", "guess bob stock 0\nguess bob empty close\ntry\n"), "bob")[0] == "0"
@@ -779,6 +779,23 @@ fn start_steady_trade(bobs_order: Int = 40) -> ignorable Text {
   resume_line(all_ready(["ann", "bob"]))
 }
 
+test "a trial and a report show everyone how many pencils each shop supplied" with scenarios {
+  with_server(() => {
+    resume = start_steady_trade(bobs_order: 20)
+    trade = """
+      \nTrade  Sold  Bought in  Supplied  Paid to rivals  Paid by rivals    Profit
+      ann      91          0         8           $0.00           $4.00  -$148.50
+      bob      28          8         0           $4.00           $0.00    $15.60\n
+      """
+    _ = send("ann", "guess bob floor 1\nguess bob cap 1\nguess bob order 20\n")
+    expect send("ann", "try\nready\n").contains(trade)
+    expect send("bob", "ready\n").contains(trade)
+    expect receive("ann").contains(trade)
+    close("ann")
+    expect send("ann", resume).contains(trade)
+  })
+}
+
 // The stock of each guess that's shown in reply to the line.
 fn stocks(connection: Str, line: Str = "guesses") -> List<Int> {
   send(connection, "{line}\n").lines().filter_map(entry => entry.cut_text("; stock ").1.map(number))
@@ -807,7 +824,7 @@ test "a guessed stock carries by the order guessed then, and a trial uses it but
 
     expect stocks("ann", "guess bob order 0") == [24]
     _ = send("ann", "guess bob floor 1\nguess bob cap 1\n")
-    expect row(send("ann", "try\n"), "bob")[..3] == ["28", "4", "$2.00"]
+    expect row(send("ann", "try\n"), "bob")[..4] == ["28", "4", "0", "$2.00"]
     expect stocks("ann") == [24]
   })
 }

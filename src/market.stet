@@ -29,6 +29,9 @@ pub fn Books.profit(self) -> Usd {
   @takings + @paid_by_rivals - @paid_to_rivals - @wholesale_bill
 }
 
+// The pencils that the shop sold to other shops.
+pub fn Books.supplied(self) -> Int { @shipped - (@sold - @bought_in) }
+
 pub data Stall { shop: Shop, books: Books }
 
 // `lots` has every shop's name, in the order that this customer breaks ties. So nothing about a
@@ -148,6 +151,7 @@ spec fn is_booked(
   now.sold == was.sold + Int(sells)
     and now.shipped == was.shipped + Int(supplies)
     and now.bought_in == was.bought_in + buys_in
+    and now.supplied() == was.supplied() + Int(supplies and not sells)
     and now.takings.units == was.takings.units + Int(sells) * price.units
     and now.paid_to_rivals.units == was.paid_to_rivals.units + buys_in * cost.units
     and now.paid_by_rivals.units

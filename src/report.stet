@@ -54,7 +54,9 @@ fn price_table(week: Week, title: Text, step: Int, label: fn(Int) -> Text) -> Te
 fn day_of(update: Int) -> Text { week.days[max(update - 1, 0) / updates_per_day % 7] }
 
 fn profits(week: Week) -> Text {
-  heading: List<Text> = ["Trade", "Sold", "Bought in", "Paid to rivals", "Paid by rivals", "Profit"]
+  heading: List<Text> = [
+    "Trade", "Sold", "Bought in", "Supplied", "Paid to rivals", "Paid by rivals", "Profit",
+  ]
   format_table([heading].list() + week.market.stalls.map(trade_row))
 }
 
@@ -64,6 +66,7 @@ fn trade_row(stall: Stall) -> List<Text> {
     stall.shop.name,
     "{books.sold}",
     "{books.bought_in}",
+    "{books.supplied()}",
     dollars(books.paid_to_rivals),
     dollars(books.paid_by_rivals),
     dollars(books.profit()),

@@ -25,10 +25,10 @@ test "the summary of a squeeze" {
     Sat      $1,000,000.00  $1,000,000.00  $3.00
     Sun      $1,000,000.00  $1,000,000.00  $3.00
 
-    Trade  Sold  Bought in  Paid to rivals  Paid by rivals           Profit
-    ann       1          0           $0.00  $21,299,078.00   $21,299,063.40
-    bob       1          0           $0.00   $8,192,479.00    $8,192,463.40
-    cy      118         58  $29,491,557.00           $0.00  -$29,491,280.30
+    Trade  Sold  Bought in  Supplied  Paid to rivals  Paid by rivals           Profit
+    ann       1          0        29           $0.00  $21,299,078.00   $21,299,063.40
+    bob       1          0        29           $0.00   $8,192,479.00    $8,192,463.40
+    cy      118         58         0  $29,491,557.00           $0.00  -$29,491,280.30
 
     RUNAWAY UP: ann's price went from $2.00 on Mon to $1,000,000.00 on Sat.
       Driven by the circle ann -> bob -> ann:

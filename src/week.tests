@@ -25,6 +25,16 @@ test "the shops' profits are what customers paid, less the wholesale bills" (ske
     == stalls.sum(stall => stall.books.takings - stall.books.wholesale_bill)
 }
 
+test "shops supply as many pencils as they buy in, and are paid just if they do" (
+  sketches: Sketches,
+) {
+  books = week_of(sketches.shops()).market.stalls.map(stall => stall.books)
+  expect books.sum(each => each.supplied()) == books.sum(each => each.bought_in)
+  for each in books {
+    expect each.supplied().sign() == each.paid_by_rivals.units.sign()
+  }
+}
+
 test "shops with the same rule do about as well as each other, whatever their names" {
   names: List<Name> = ["ann", "mo", "zed"]
   shops = names.map(name => Shop { name, rule: Rule { order: 60 } })

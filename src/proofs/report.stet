@@ -9,6 +9,7 @@ pub spec fn weeks_look_alike(a: Week, b: Week) -> Bool {
       y = b.market.stalls[i]
       x.shop.name == y.shop.name
         and (x.books.sold, x.books.bought_in) == (y.books.sold, y.books.bought_in)
+        and x.books.supplied() == y.books.supplied()
         and x.books.paid_to_rivals == y.books.paid_to_rivals
         and x.books.paid_by_rivals == y.books.paid_by_rivals
         and x.books.takings.units - x.books.wholesale_bill.units
