@@ -839,6 +839,25 @@ test "a rival who bought in has no stock, and the one who supplied them has less
   })
 }
 
+test "rivals who are squeezed dry have no guessed stock left" with scenarios {
+  with_server(() => {
+    names: List<Str> = ["ann", "bob", "cy"]
+    seat(names)
+    _ = send("ann", "cap 1\norder 0\n")
+    for name in names[1..] { _ = send(name, "watch dearest\nadjust +100%\norder 60\n") }
+    _ = all_ready(names)
+    _ = send("ann", "guess bob order 60\nguess cy order 60\n")
+    report = all_ready(names)
+
+    // Each has its pencils sold, bought in and supplied.
+    [ann, bob, cy] = names.map(name => row(report, name)[..3].map(cell => number(cell)))
+      else panic("there are three shops")
+    expect bob[0] + bob[2] == 60 and cy[0] + cy[2] == 60
+    expect ann[2] == 0 and ann[1] == bob[2] + cy[2]
+    expect stocks("ann") == [0, 0]
+  })
+}
+
 test "a guessed stock stops at 9999, and carries on from one that's typed" with scenarios {
   with_server(() => {
     start_steady_trade()
