@@ -875,3 +875,51 @@ test "each week moves a guessed stock once, by the rival's real books, however p
 
   expect moves_while_cut_off > 100
 }
+
+fn number_after(text: Str, label: Str) -> Int {
+  rest = text.cut_text(label).1 else panic("it has that label")
+  rest.split_in(ascii_set(".\n")).first()?.to_int() else panic("a number follows")
+}
+
+test "with the right orders, each guessed stock is the one in that rival's own books" {
+  var rng = random.new(6), weeks_with_several_suppliers = 0, stocks_left = 0
+  ranks = ["cheapest", "second cheapest", "second dearest", "dearest"]
+  names: List<Name> = ["ann", "bob", "cy", "dee", "eve", "fay", "gus", "hal"]
+  for _ in 0..12 {
+    var hall = Hall { settings: Settings { weeks: 8, round_time: 1m } }, tx = Tx.for_test()
+    var orders = List.filled_by(8, _ => rng.below(100))
+    ids = List.filled_by(8, i => hall.visit([
+      "join {names[i]}",
+      "watch {ranks[rng.below(4)]}",
+      "adjust {rng.between(-10, 15)}%",
+      "empty {if rng.chance(0.8) { "sell" } else { "close" }}",
+      "order {orders[i]}",
+    ]))
+
+    for id in ids { hall.obey(edit tx, id, :ready) }
+    for week in 1..=8 {
+      for i in 1..8 {
+        if rng.chance(0.3) {
+          orders[i] = rng.below(100)
+          hall.obey(edit tx, ids[i], :choose(:order(orders[i])))
+        }
+
+        hall.obey(edit tx, ids[0], command.parse("guess {names[i]} order {orders[i]}"))
+      }
+
+      for id in ids { hall.obey(edit tx, id, :ready) }
+      seen = ids.map(id => hall.take_outbox(id).text)
+      trade = names.map(name => row_in(seen[0], name).split(' ').filter_map(cell => cell.to_int()))
+      expect trade.sum(counts => counts[2]) == trade.sum(counts => counts[1])
+      if trade.count(counts => counts[2] > 0) >= 3 { weeks_with_several_suppliers += 1 }
+      if week == 8 { continue }
+
+      entries = hall.overhear(ids[0], "guesses", [ids[0]]).lines()
+      guessed = entries.filter_map(entry => entry.cut_text("; stock ").1?.to_int())
+      expect guessed == seen[1..].map(books => number_after(books, "Pencils left: "))
+      stocks_left += guessed.count(stock => stock > 0)
+    }
+  }
+
+  expect weeks_with_several_suppliers > 50 and stocks_left > 100
+}

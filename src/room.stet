@@ -221,6 +221,16 @@ pub fn Room.run_week(edit self, edit rng: Rng) {
     if Evidence(last.value, own) returns known { is_carried(old self, self, own, known) }
   }
 
+  // A guessed stock that's right stays right, if the rival trades by the guessed order.
+  claim every own, _ in old @members {
+    every i, was in old @game.players {
+      (rival, guess) = (@game.players[i].shop, (old self).guess_at(own, was.shop.name))
+      if rival.name != own and guess.stock == was.shop.stock and guess.rule.order == rival.rule.order {
+        @guess_at(own, rival.name).stock == rival.stock
+      }
+    }
+  }
+
   // A guess's clauses learn only what the week's report discloses.
   claim before Room.correct_guesses(room, shown) {
     room.last_week is some(last) and any stall in last.market.stalls {
