@@ -1,12 +1,7 @@
 # Notes
 
 ## Open questions about the spec
-- Should everyone be shown how many pencils each shop sold to its rivals? A guessed stock is meant to
-  lose all that left the rival's shelves, but a report shows only what rivals paid for theirs. If
-  several shops supplied them at moving prices, weeks that look the same can have different counts, so
-  the real one would break rule 10. For now that rule wins: the guess loses only the pencils that the
-  figures make sure of (see below), and may stay too high. A new column in the report would make it
-  exact.
+None.
 
 ## Rules that must always hold
 1. Where I sit makes no difference: every shop reprices from the same previous prices.
@@ -29,6 +24,8 @@
 13. Each real week moves a guessed stock just once, whether I'm connected or not.
 14. A guessed stock is always from 0 to 9999.
 15. A slow runaway always ends at a price beyond all that its shop set the week before.
+16. If I guess a rival's order rightly every week, and never type a stock, my guessed stock is their
+    real one.
 
 ## Other rules
 - Each week a shop scores a point for each rival that it out-earned. Most points wins, and total
@@ -91,13 +88,9 @@
   that blames a rival replaces the guess's watch and adjust clauses as its week is run, even if I'm
   cut off, and not again when `resume` shows it. Guesses survive `resume`, and end with the game.
 - As a real week is run, each of my guesses gains its `order` as it then stands, and loses the pencils
-  that left that rival's shelves, for customers or other shops. The sum is held from 0 to 9999, and is
-  0 if the rival bought any in. This goes for bots, the shops of players who have left, and guesses
-  that I've never typed. A trial, a `resume` or a later `order` doesn't move it.
-- The pencils that a rival sold to other shops are counted as the larger of two numbers. One is what it
-  was paid for them over its highest price of the week, rounded up. The other is all that were bought
-  in, less those that I supplied and the most that each other shop can have: what it was paid over its
-  lowest price, rounded down, and no more than its rivals bought in.
+  that left that rival's shelves: `Sold`, less `Bought in`, plus `Supplied`. The sum is held from 0 to
+  9999, and is 0 if the rival bought any in. This goes for bots, the shops of players who have left, and
+  guesses that I've never typed. A trial, a `resume` or a later `order` doesn't move it.
 - A report doesn't tell `adjust +0c` from `adjust +0%`, so a guess takes either as `+0%`.
 - `guesses` lists every rival in order of name, with bots and the shops of players who have left. A
   price fits if the guess, applied to the real prices just before, gives exactly it. The first miss is

@@ -85,11 +85,10 @@ real prices:
     bob: watch cheapest; adjust +10%; floor $0.50; cap $1,000,000.00; order 30; empty sell; stock 0
       Fits 10 of last week's 28 prices. First miss: Wed 3, $3.54 for a real $3.50.
 
-A guessed stock carries over from week to week. It gains the guess's `order`, loses the pencils that
-left that rival's shelves, and stays from 0 to 9999. If the rival bought any in, they ran out, so it
-becomes 0. A report shows what a shop was paid by its rivals, but not for how many pencils. So if two
-or more of your rivals supplied other shops in a week when their prices moved, your guess loses only
-the pencils that those payments and the price ranges make sure of, and may be left too high.
+A guessed stock carries over from week to week. It gains the guess's `order`, and loses the pencils that
+left that rival's shelves: `Sold`, less `Bought in`, plus `Supplied`. It stays from 0 to 9999. If the
+rival bought any in, they ran out, so it becomes 0. So if you guess a rival's order rightly every week,
+and never type a stock, your guess has their real stock.
 
 `try` rehearses the coming week from today's prices. You trade with your real stock, your rule and the
 change that you've chosen, and each rival trades by your guess. `try cap 3` uses that clause in place of
@@ -126,7 +125,7 @@ that game is abandoned.
 - A customer goes to their favorite shop if it's open and within their budget, and otherwise to the
   cheapest that is. A seller with no stock buys from the cheapest rival that has some. Ties go by lot.
 - A sale goes in the books at the seller's price, and a pencil bought in at the supplier's. What one
-  shop pays is what the other gets.
+  shop pays is what the other gets, and the pencil counts as one that the other supplied.
 - Every pencil delivered leaves some shop's stock. A stock changes only by what its shop orders and
   what it hands over.
 - A shop keeps its week's profit, and scores a point for each rival that made less.
@@ -185,17 +184,17 @@ price, and the order of the report.
 that it leaves `history` alone; that the real week takes no notice of guesses; how well a guess fits;
 and that every blame corrects a guess, with no more than the report's words.
 
-**Guessed stock (10, 13, 14)**
-- Running a week moves each player's guessed stock for each rival just once, connected or not, and
-  leaves the guess's clauses alone.
-- The stock gains the guess's order, and loses the game's count of the pencils that left that rival's
-  shelves. It stays from 0 to 9999, and is 0 if the rival bought any in.
-- That count tells you no secrets. It depends only on your own shop and books, and on the prices,
-  sales and profits that everyone is shown.
+**Guessed stock (10, 13, 14, 16)**
+- Running a week moves each player's guessed stock for each rival just once, connected or not.
+  Carrying it leaves the guess's clauses alone.
+- The stock gains the guess's order, and loses the rival's `Sold`, less `Bought in`, plus `Supplied`.
+  It stays from 0 to 9999, and is 0 if the rival bought any in.
+- A guess and a shop both begin with no stock. If your guessed stock is the real one, and the rival
+  trades by the order that you guessed, it's still the real one after the week.
+- Carrying it tells you no secrets. It depends only on your guess, and on figures that everyone is
+  shown.
 
-*Only tested:* that `resume` doesn't move a stock again, and that the count is right. It's never too
-high, and is exact unless two or more rivals supplied other shops at moving prices. Then it can be far
-too low: after a squeeze in a spiral, a guess may have 50 pencils for a rival who has none.
+*Only tested:* that `resume` doesn't move a stock again.
 
 **Waiting and markets (8)**
 - Until a round's time is up, its week runs only if each player is ready, or is cut off and the wait
@@ -210,7 +209,7 @@ result.
 
 In src/, `rule`, `pricing`, `market` and `week` are the economy, and `runaway` finds the circles
 in a game's `timeline`. `game` has the rounds and scores, and `bot` the computer rivals. `guess` and
-`trial` are a player's guesses and rehearsals, and `evidence` is what a week tells them of a rival's
-stock. `command` reads lines, and `help`, `wording`, `report` and `screens` write them. `main`, `talk`,
-`timer`, `hall` and `room` are the server. `secrecy` and proofs/ hold only proofs. NOTES.md has the
-rules that must always hold, and the choices that the spec left open.
+`trial` are a player's guesses and rehearsals. `command` reads lines, and `help`, `wording`, `report`
+and `screens` write them. `main`, `talk`, `timer`, `hall` and `room` are the server. `secrecy` and
+proofs/ hold only proofs. NOTES.md has the rules that must always hold, and the choices that the spec
+left open.

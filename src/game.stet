@@ -36,6 +36,8 @@ pub type Game {
   claim every i, a in @players {
     every j, b in @players { i == j or a.shop.name != b.shop.name }
   }
+  // No shop has more pencils than it could have ordered.
+  claim every player in @players { player.shop.stock <= 99 * @weeks_run }
   // Once a game has started, a rule changes only as a week is run, and then by one clause at most.
   claim every method {
     if (old self).has_started {

@@ -1,4 +1,5 @@
 // What a player thinks that a rival's rule and stock are.
+import ./market { Books }
 import ./money { Price }
 import ./name { Name }
 import ./pricing { Listing }
@@ -13,17 +14,17 @@ pub data Guess { rule: Rule = Rule {}, stock: Stock = 0 }
 // What one `guess` command sets.
 pub type Revision = clause(Clause) | stock(Stock)
 
-// The guess once a real week has been run. A shop that bought any pencils in had run out.
-pub fn Guess.carried(self, shipped: Int, bought_in: Size) -> Guess {
-  spec sum = @stock + @rule.order - shipped
-  claim result.stock == if bought_in > 0 or sum < 0 { 0 } else { min(sum, 9999) }
+// The guess once the rival has had a real week. A shop that bought any pencils in had run out.
+pub fn Guess.carried(self, books: Books) -> Guess {
+  spec sum = @stock + @rule.order - (books.sold - books.bought_in + books.supplied())
+  claim result.stock == if books.bought_in > 0 or sum < 0 { 0 } else { min(sum, 9999) }
   claim result.rule == @rule
 
   // Pencils don't come from nowhere.
-  claim if shipped >= 0 { 0 <= result.stock <= @stock + @rule.order }
+  claim 0 <= result.stock <= @stock + @rule.order
 
-  stock = if bought_in > 0 { 0 } else { (@stock + @rule.order - shipped).clamp(0, max_stock) }
-  Guess { ..self, stock }
+  left = if books.bought_in > 0 { 0 } else { @stock + @rule.order - books.shipped }
+  Guess { ..self, stock: left.clamp(0, max_stock) }
 }
 
 // An update at which a guess gives some other price than the rival really had.

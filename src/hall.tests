@@ -817,7 +817,6 @@ test "whatever ann guesses or tries, the game goes on as if she hadn't" (
   }
 }
 
-// Only the bot's price moves, so the figures always settle how many pencils left each shop.
 test "each week moves a guessed stock once, by the rival's real books, however players come and go" {
   var rng = random.new(3), moves_while_cut_off = 0
   names: List<Name> = ["ann", "bob", "cy"]

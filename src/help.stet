@@ -69,8 +69,8 @@ pub const about = """
   try cap 5 to rehearse another change. Nobody else sees any of this.
 
   A guessed stock carries over too. Each week it gains the guess's order, and
-  loses the pencils that the report shows must have left that rival's shelves.
-  If they bought any in, they ran out, so it becomes 0.
+  loses the pencils that left that rival's shelves: Sold, less Bought in, plus
+  Supplied. If they bought any in, they ran out, so it becomes 0.
 
   Each week you score a point for each rival that you out-earn. Most points
   wins, and total profit breaks a tie.

@@ -44,6 +44,8 @@ pub type Market { pub readonly stalls: List<Stall> }
   claim every stall in @stalls {
     stall.shop.stock + stall.books.shipped == stall.books.stocked
   }
+  // A shop only buys in once it has run out.
+  claim every stall in @stalls { stall.books.bought_in == 0 or stall.shop.stock == 0 }
   // What shops pay their rivals is what their rivals get.
   claim @stalls.sum(stall => stall.books.paid_to_rivals.units)
     == @stalls.sum(stall => stall.books.paid_by_rivals.units)

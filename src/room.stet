@@ -2,9 +2,9 @@
 import random { Rng }
 import sha256
 import ./bot
-import ./evidence { Evidence }
 import ./game { Game }
 import ./guess { Guess, Revision }
+import ./market { Stall }
 import ./name { Name }
 import ./refusal { Refusal }
 import ./report { Disclosure }
@@ -124,11 +124,13 @@ pub fn Room.revise_guess(edit self, own: Name, rival: Name, revision: Revision) 
 }
 
 // Carries each of the player's guessed stocks through the week.
-fn Room.carry_guesses(edit self, own: Name, known: Evidence) {
-  proved require known.has_distinct_names()
+fn Room.carry_guesses(edit self, own: Name, stalls: [Stall]) {
+  proved require every i, a in stalls {
+    every j, b in stalls { i == j or a.shop.name != b.shop.name }
+  }
 
   claim identical(self, Room { ..old self, guesses: @guesses })
-  claim is_carried(old self, self, own, known)
+  claim is_carried(old self, self, own, stalls)
 
   // No clause changes, and nor does anyone else's guess.
   claim every pair: (Name, Name) {
@@ -140,29 +142,25 @@ fn Room.carry_guesses(edit self, own: Name, known: Evidence) {
     }
   }
 
-  for done, rival in known.rivals {
-    invariant every each in known.rivals[..done] {
-      before = (old self).guess_at(own, each.name)
-      @guess_at(own, each.name) == before.carried(known.fewest_shipped(each), each.bought_in)
-    }
-
+  for done, Stall { shop, books } in stalls {
+    invariant is_carried(old self, self, own, stalls[..done])
     invariant every pair: (Name, Name) {
-      if pair.0 != own or known.rivals[..done].all(each => each.name != pair.1) {
+      if pair.0 != own or stalls[..done].all(each => each.shop.name != pair.1) {
         @guesses.get(pair) == (old @guesses).get(pair)
       }
     }
 
-    was = @guess_at(own, rival.name)
-    @guesses[(own, rival.name)] = was.carried(known.fewest_shipped(rival), rival.bought_in)
+    if shop.name == own { continue }
+    @guesses[(own, shop.name)] = @guess_at(own, shop.name).carried(books)
   }
 }
 
-// Whether each of the player's guessed stocks has been carried through one week.
-spec fn is_carried(was: Room, now: Room, own: Name, known: Evidence) -> Bool {
-  every rival in known.rivals {
-    before = was.guesses.get((own, rival.name)) else Guess {}
-    after = now.guesses.get((own, rival.name)) else Guess {}
-    if before.carried(known.fewest_shipped(rival), rival.bought_in) returns carried {
+// Whether the player's guessed stock for each of these rivals has been carried through one week.
+spec fn is_carried(was: Room, now: Room, own: Name, stalls: [Stall]) -> Bool {
+  every stall in stalls {
+    before = was.guesses.get((own, stall.shop.name)) else Guess {}
+    after = now.guesses.get((own, stall.shop.name)) else Guess {}
+    if stall.shop.name != own and before.carried(stall.books) returns carried {
       after.stock == carried.stock
     }
   }
@@ -216,16 +214,17 @@ pub fn Room.run_week(edit self, edit rng: Rng) {
 
   claim @timeline is some(now) and @runaways == runaway.find(now.value)
 
-  // Each player's guessed stocks are carried just once, by what that player knows of this week.
-  claim @last_week is some(last) and every own, _ in old @members {
-    if Evidence(last.value, own) returns known { is_carried(old self, self, own, known) }
-  }
+  // Each player's guessed stocks are carried just once, by this week's trade.
+  claim @last_week is some(last)
+    and every own, _ in old @members { is_carried(old self, self, own, last.market.stalls) }
 
   // A guessed stock that's right stays right, if the rival trades by the guessed order.
   claim every own, _ in old @members {
     every i, was in old @game.players {
       (rival, guess) = (@game.players[i].shop, (old self).guess_at(own, was.shop.name))
-      if rival.name != own and guess.stock == was.shop.stock and guess.rule.order == rival.rule.order {
+      if rival.name != own
+          and guess.stock == was.shop.stock
+          and guess.rule.order == rival.rule.order {
         @guess_at(own, rival.name).stock == rival.stock
       }
     }
@@ -239,7 +238,18 @@ pub fn Room.run_week(edit self, edit rng: Rng) {
   }
 
   week = @game.run_week(edit rng)
+  prove every i, was in old @game.players {
+    Stall { shop, books } = week.market.stalls[i]
+    shop.name == was.shop.name
+      and shop.stock <= 9999
+      and shop.stock + books.shipped == was.shop.stock + shop.rule.order
+      and (books.bought_in == 0 or shop.stock == 0)
+  }
+
   for stall in week.market.stalls {
+    invariant @game.has_started and @game.players.size == (old @game.players).size
+    invariant every i, player in @game.players { player.shop == week.market.stalls[i].shop }
+
     if not @bots.has(stall.shop.name) { continue }
     @game.choose(stall.shop.name, bot.next_change(stall, edit rng)) catch _ {
       panic("a bot's change is allowed")
@@ -256,20 +266,17 @@ pub fn Room.run_week(edit self, edit rng: Rng) {
   guessers = @members.keys()
   for done, own in guessers {
     invariant every each in guessers[..done] {
-      if Evidence(week, each) returns theirs { is_carried(old self, self, each, theirs) }
+      is_carried(old self, self, each, week.market.stalls)
     }
 
     invariant every pair: (Name, Name) {
       if not guessers[..done].has(pair.0) { @guesses.get(pair) == (old @guesses).get(pair) }
     }
 
-    known = Evidence(week, own)
     prove not guessers[..done].has(own)
-    @carry_guesses(own, known)
-    prove is_carried(old self, self, own, known)
-    prove every each in guessers[..done] {
-      if Evidence(week, each) returns theirs { is_carried(old self, self, each, theirs) }
-    }
+    @carry_guesses(own, week.market.stalls)
+    prove is_carried(old self, self, own, week.market.stalls)
+    prove every each in guessers[..done] { is_carried(old self, self, each, week.market.stalls) }
   }
 
   shops = week.shops()

@@ -1,7 +1,7 @@
 // Proves that what everyone is shown doesn't depend on anyone's secrets. Nothing calls this, and
 // main imports it so that it's proved.
-import ./evidence { Evidence }
 import ./game { Game }
+import ./guess { Guess }
 import ./name { Name }
 import ./report
 import ./room { Room }
@@ -67,13 +67,12 @@ pub proof fn trials_keep_secrets(own: Name, a: Room, b: Room, clause: Clause?) {
   }
 }
 
-// What carries a player's guessed stocks is the same in any weeks that look alike to them, however
-// many pencils each rival had or shipped.
-pub proof fn evidence_keeps_secrets(own: Name, a: Week, b: Week) {
+// A guessed stock is carried alike through any weeks that look alike, whatever stock each rival
+// had.
+pub proof fn carries_keep_secrets(guess: Guess, a: Week, b: Week) {
   require report.weeks_look_alike(a, b)
-  require every i, stall in a.market.stalls {
-    if stall.shop.name == own { stall == b.market.stalls[i] }
-  }
 
-  claim if Evidence(a, own) returns x and Evidence(b, own) returns y { x == y }
+  claim every i, stall in a.market.stalls {
+    guess.carried(stall.books) == guess.carried(b.market.stalls[i].books)
+  }
 }
