@@ -7,10 +7,10 @@ fn with_server(scenario: fn()) {
   scenarios.run(main, settings: ["--listen", "127.0.0.1:8090", "--weeks", "3"], scenario)
 }
 
-fn with_six_second_rounds(scenario: fn()) {
+fn with_rounds_of(round_time: Text, scenario: fn()) {
   scenarios.run(
     main,
-    settings: ["--listen", "127.0.0.1:8090", "--weeks", "3", "--round-time", "6s"],
+    settings: ["--listen", "127.0.0.1:8090", "--weeks", "3", "--round-time", round_time],
     scenario,
   )
 }
@@ -393,7 +393,7 @@ fn receive_until(connection: Str, wanted: Str) -> Text {
 }
 
 test "a player who is cut off is waited for" with scenarios {
-  with_six_second_rounds(() => {
+  with_rounds_of("6s", () => {
     resume = cut_ann_off()
     expect receive("bob") == "ann has lost the connection.\n"
     expect send("bob", "ready\n") == "bob is ready.\n"
@@ -406,7 +406,7 @@ test "a player who is cut off is waited for" with scenarios {
 
 test "a player who stays away is waited for into the next round, for one round's time"
     with scenarios {
-  with_six_second_rounds(() => {
+  with_rounds_of("6s", () => {
     cut_ann_off()
     dropped_at = checkpoint().at
     _ = send("bob", "ready\n")
@@ -421,7 +421,7 @@ test "a player who stays away is waited for into the next round, for one round's
 
 test "a player who was cut off as the game ended is shown its result, and gets no seat"
     with scenarios {
-  with_six_second_rounds(() => {
+  with_rounds_of("6s", () => {
     resume = cut_ann_off()
     wait(7s)
     seen = send("bob", "ready\nready\n")
@@ -914,5 +914,64 @@ test "a stock that's typed just as the week runs is carried once or not at all" 
 
     before_the_week = (hers + receive("ann")).cut_text("=== Week 1 ===").0
     expect stocks("ann") == [if before_the_week.contains("stock 100") { 102 } else { 100 }]
+  })
+}
+
+const unseated = "You weren't ready in time, and have left main.\n"
+
+test "a player who walks away from a lobby loses their seat, and the game starts" with scenarios {
+  with_rounds_of("3s", () => {
+    seat(["zed"])
+    wait(5s)
+    seat(["ann", "bob"])
+    first_ready_at = checkpoint().at
+    for name in ["ann", "bob"] { _ = send(name, "ready\n") }
+    expect receive_until("zed", unseated).ends_with("bob is ready.\n{unseated}")
+    expect 3000 <= checkpoint().at - first_ready_at <= 5000
+
+    for name in ["ann", "bob"] {
+      seen = receive_until(name, "Your rule: ")
+      expect seen.contains("zed has left.\n") and seen.contains("Round 1 of 3.")
+    }
+
+    expect send("zed", "join zed soho\n").starts_with("zed opens a shop in soho.\n")
+    expect receive_until("ann", "Opening").contains("=== Week 1 ===\nPrices     ann    bob\n")
+  })
+}
+
+test "a player whose only rival walks away has to be ready again" with scenarios {
+  with_rounds_of("3s", () => {
+    seat(["zed", "ann"])
+    _ = send("ann", "ready\n")
+    wait(10s)
+    expect receive("zed") == "ann is ready.\n{unseated}"
+    expect receive("ann")
+      == "zed has left.\nYou have no rival now. Type ready again once you have one.\n"
+  })
+}
+
+test "any line keeps a seat in a lobby, even a blank or refused one" with scenarios {
+  with_rounds_of("3s", () => {
+    seat(["zed", "ann", "bob"])
+    for name in ["ann", "bob"] { _ = send(name, "ready\n") }
+    for line in ["status", "", "xyzzy", "help", "order 20", "undo"] {
+      sent_at = checkpoint().at
+      expect not send("zed", "{line}\n").contains(unseated)
+      wait(2s - Duration.from_ms(checkpoint().at - sent_at))
+    }
+
+    expect send("zed", "ready\n").contains("Round 1 of 3.")
+    expect receive_until("zed", "Opening").contains("\nPrices     zed    ann    bob\n")
+  })
+}
+
+test "a bot doesn't hurry the players in its lobby" with scenarios {
+  with_rounds_of("3s", () => {
+    _ = send("cy", "join cy soho\nbot\n")
+    _ = send("dee", "join dee soho\n")
+    wait(10s)
+    for name in ["cy", "dee"] {
+      expect send(name, "status\n").contains("Shops in the lobby: cy, bot1, dee.")
+    }
   })
 }
