@@ -1,7 +1,10 @@
 # Notes
 
 ## Open questions about the spec
-None.
+- Must it be the same player who was ready through all of an idle player's time in a lobby? For now it
+  must. If ann is ready, then bob is, and then ann leaves, zed's time counts from bob's `ready`. That
+  unseats nobody sooner than the other reading, and no ready player waits longer than a round's time
+  for a silent one.
 
 ## Rules that must always hold
 1. Where I sit makes no difference: every shop reprices from the same previous prices.
@@ -26,6 +29,7 @@ None.
 15. A slow runaway always ends at a price beyond all that its shop set the week before.
 16. If I guess a rival's order rightly every week, and never type a stock, my guessed stock is their
     real one.
+17. A lobby's wait never unseats a player who is ready, or anyone whose game has started.
 
 ## Other rules
 - Each week a shop scores a point for each rival that it out-earned. Most points wins, and total
@@ -35,8 +39,8 @@ None.
   other clauses stay secret until the game ends.
 - A rule may be worked out from the report, since that's the game. Prices and profits are public, and
   they often give away a floor, a cap or an order.
-- The server needn't stand up to hostile strangers, so there's no limit on a client's pace and no way
-  to remove a player.
+- The server needn't stand up to hostile strangers, so there's no limit on a client's pace and no
+  command that removes a player.
 - A runaway is a price that passes from shop to shop and comes back to its own at least doubled, or
   halved. A jump forced by a floor or a cap isn't one, and nor is sitting at the ceiling.
 - A price is traced back through the game's earlier weeks. Its trail stops at the game's opening, or at
@@ -62,8 +66,12 @@ None.
   left at the end is worth nothing.
 - A floor above the cap is refused. A player can still alter their change after typing `ready`, until
   the week runs. When a round's time is up, the changes chosen so far apply.
-- A lobby has no time limit, and nobody can join a game that has started. A player who is ready in a
-  lobby, and loses their last rival, has to type `ready` again.
+- In a lobby, a player who isn't ready loses their seat once they've sent no line for one round's time,
+  through all of which another player there was ready. Bots don't count as players. Any line counts,
+  even a blank or refused one, but part of a line doesn't. It happens within two seconds, just as if
+  they had typed `leave`, and they stay connected. Otherwise a lobby has no time limit.
+- Nobody can join a game that has started. A player who is ready in a lobby, and loses their last rival,
+  has to type `ready` again.
 - A player who leaves a game can't return, and their shop trades on by its rule. A market closes when
   its game ends or its last player leaves.
 - A player who is cut off from a game can return with the `resume` line that they got at its start,

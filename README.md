@@ -17,8 +17,8 @@ rival's price, and a spiral can take that price to $1,000,000.
 (`3m` by default, from `1s` to `1h`). Games are kept in memory, so they end when the server does.
 
 The server isn't built to stand up to hostile strangers, so run it among people you trust. One client
-can hold up a lobby by never being ready, or join and leave it until a slow reader is cut off. By
-opening 1,000 markets, it can also end a game whose players are all cut off.
+can hold up a lobby by sending lines and never being ready, or join and leave it until a slow reader is
+cut off. By opening 1,000 markets, it can also end a game whose players are all cut off.
 
 Connect with a client such as `nc 127.0.0.1 9000`. This starts a game against two computer rivals,
 and runs its first week:
@@ -35,6 +35,11 @@ and runs its first week:
 In the lobby you can write your whole rule. The game starts, and later each week runs, when every
 player has typed `ready`. Friends meet by naming the same market, as in `join bob soho`. Type `help`
 for all the commands, and `about` for how the customers and the wholesaler behave.
+
+A lobby doesn't wait for someone who has walked away. If you aren't ready, and send no line for one
+round's time while another player is ready throughout, you leave the market. Any line will do, even a
+blank one, and bots don't count as players. You stay connected, and can `join` again. Otherwise a lobby
+has no time limit.
 
 When a game starts, you're given a `resume` line to type if you lose the connection. The game waits
 for you for one round's time, though a round still ends when its time is up. If the game is over
@@ -196,14 +201,15 @@ and that every blame corrects a guess, with no more than the report's words.
 
 *Only tested:* that `resume` doesn't move a stock again.
 
-**Waiting and markets (8)**
+**Waiting and markets (8, 17)**
 - Until a round's time is up, its week runs only if each player is ready, or is cut off and the wait
   for them is over.
+- A lobby's wait never unseats a player who is ready, or anyone whose game has started.
 - Making space for a new market leaves every market with someone connected as it was.
 
 *Only tested:* when a round's time is up, that the wait is one round's time, that only `ready` makes a
-player ready, that the week does run once nobody is waited for, and who is shown a finished game's
-result.
+player ready, that the week does run once nobody is waited for, that an idle player does lose their seat
+in a lobby, and when, and who is shown a finished game's result.
 
 ## Where things are
 

@@ -31,6 +31,7 @@ pub data Outbox { text: Text = "", is_last: Bool = false }
 data Seat { market: Name, name: Name }
 
 data Session {
+  last_line_at: MonotonicTime,  // or when it connected, until it sends one
   outbox: Outbox = Outbox {},
   seat: Seat? = none,
   last_week: Frozen<Week>? = none,  // so that `history` still works once the game is over
@@ -65,8 +66,12 @@ pub fn output_signal(id: SessionId) -> tasks.Notify { output_added.derive(Int(id
 pub fn Hall.connect(edit self) -> SessionId {
   @sessions_opened += 1
   id = SessionId(@sessions_opened)
-  @sessions.put(id, Session {})
+  @sessions.put(id, Session { last_line_at: Clock.monotonic() })
   id
+}
+
+pub fn Hall.note_line(edit self, id: SessionId) {
+  @sessions.at_to_edit(id).last_line_at = Clock.monotonic()
 }
 
 // A seat in a game is kept for the player's return, and they're waited for during one round's time.
@@ -325,16 +330,32 @@ fn Hall.show_rule(edit self, edit tx: Tx, id: SessionId) fails Refusal {
 fn Hall.mark_ready(edit self, edit tx: Tx, id: SessionId) fails Refusal {
   seat = @seat_of(id)
   if @rooms.at(seat.market).game.players.size < 2 { fail Refusal.no_rivals }
-  if replace(edit @member_at(seat).is_ready, true) {
+  if @member_at(seat).is_ready() {
     @tell(edit tx, id, "You are already ready.")
   } else {
+    @member_at(seat).ready_since = Clock.monotonic()
     @announce(edit tx, seat.market, "{seat.name} is ready.")
   }
 
   @advance_if_ready(edit tx, seat.market)
 }
 
+spec fn Hall.is_lobby(self, market: Name) -> Bool {
+  @rooms.get(market) is some(room) and not room.game.has_started
+}
+
+spec fn Hall.has_member(self, seat: Seat) -> Bool {
+  @rooms.get(seat.market) is some(room) and room.members.has(seat.name)
+}
+
 fn Hall.give_up_seat(edit self, edit tx: Tx, id: SessionId) {
+  // Leaving a lobby costs nobody else their seat.
+  claim if (old @sessions).get(id)?.seat is some(own) and (old self).is_lobby(own.market) {
+    every seat: Seat {
+      if seat != own and (old self).has_member(seat) { @has_member(seat) }
+    }
+  }
+
   seat = @sessions.at_to_edit(id).seat.take() else return
   edit room = @rooms.at_to_edit(seat.market)
   if not room.game.has_started { room.game.remove_shop(seat.name) }
@@ -345,6 +366,13 @@ fn Hall.give_up_seat(edit self, edit tx: Tx, id: SessionId) {
 }
 
 fn Hall.advance_if_ready(edit self, edit tx: Tx, market: Name) {
+  // Starting a game costs nobody their seat.
+  claim if (old self).is_lobby(market) {
+    every seat: Seat {
+      if (old self).has_member(seat) { @has_member(seat) }
+    }
+  }
+
   now = Clock.monotonic()
   if not @rooms.at(market).is_everyone_ready(now) { return }
   if @rooms.at(market).game.has_started { return @run_week(edit tx, market, proof_only(now)) }
@@ -400,13 +428,43 @@ fn Hall.keep_result(edit self, market: Name, text: Str) {
   if @results.size() > max_result_count { @results.pop_front() }
 }
 
-// Those whose round's time is up, or whose wait for a player who is cut off is over.
+// Those whose round's time is up, or whose wait for a player who is cut off or idle is over.
 pub fn Hall.due_markets(self, now: MonotonicTime) -> List<Name> {
-  @rooms.keys_where((_, room) => room.is_late(now) or room.is_everyone_ready(now))
+  @rooms.keys_where((_, room) => {
+    room.is_late(now) or room.is_everyone_ready(now) or room.sessions().any(id => @is_idle(id, now))
+  })
 }
 
-// This tests the round again, since the players may have ended it after it was found due.
-pub fn Hall.run_week_if_due(edit self, edit tx: Tx, market: Name) {
+// Whether the client has held up a lobby, and sent no line, for one round's time.
+fn Hall.is_idle(self, id: SessionId, now: MonotonicTime) -> Bool {
+  session = @sessions.at(id)
+  seat = session.seat else return false
+  then = now - @settings.round_time
+  session.last_line_at <= then and @rooms.at(seat.market).is_held_up_by(seat.name, then)
+}
+
+// Does whatever is due in a market, which may have changed or closed since it was found due.
+pub fn Hall.end_waits(edit self, edit tx: Tx, market: Name) {
+  room = @rooms.get(market) else return
+  for id in room.sessions() { @unseat_if_idle(edit tx, id) }
+  @run_week_if_due(edit tx, market)
+}
+
+fn Hall.unseat_if_idle(edit self, edit tx: Tx, id: SessionId) {
+  // It never unseats a player who is ready, or anyone whose game has started.
+  claim every seat: Seat {
+    if (old @rooms).get(seat.market) is some(was) and was.members.get(seat.name) is some(member) {
+      if member.is_ready() or was.game.has_started { @has_member(seat) }
+    }
+  }
+
+  if not @is_idle(id, Clock.monotonic()) { return }
+  seat = @sessions.at(id).seat else panic("an idle player has a seat")
+  @give_up_seat(edit tx, id)
+  @tell(edit tx, id, "You weren't ready in time, and have left {seat.market}.")
+}
+
+fn Hall.run_week_if_due(edit self, edit tx: Tx, market: Name) {
   now = Clock.monotonic()
   room = @rooms.get(market) else return
   if not room.is_late(now) { return @advance_if_ready(edit tx, market) }

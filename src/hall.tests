@@ -134,8 +134,9 @@ test "whatever clients do, seats and members agree, and a rule stays its owner's
 }
 
 // Some faults take several particular moves in a row, which generated lists seldom have. `check` is
-// given the hall before a move, the client that made it, and the hall after it.
-fn after_each_random_move(check: fn(Hall, SessionId, Hall)) {
+// given the hall before a move, the client that made it unless the clock did, and the hall after
+// it.
+fn after_each_random_move(check: fn(Hall, SessionId?, Hall)) {
   var rng = random.new(1)
   for _ in 0..60 {
     var hall = empty_hall()
@@ -145,7 +146,7 @@ fn after_each_random_move(check: fn(Hall, SessionId, Hall)) {
       move = if rng.chance(0.3) { Move.ready } else { Move.all[rng.below(Move.all.size)] }
       var draft = copy hall
       draft.make_move(ids[client], "p{client}", move) catch _ { continue }
-      mover = ids[client]
+      mover = if move is :timeout { none } else { ids[client] }
       if move is :drop { ids[client] = draft.connect() }
       for id in ids { _ = draft.take_outbox(id) }
       check(hall, mover, draft)
@@ -181,11 +182,33 @@ test "until a week runs, nothing that one client does touches another's shop" {
       now = after.rooms.get(market) else return
       if now.game.weeks_run > was.game.weeks_run { return }
       for player in was.game.players {
-        if before.sessions.at(mover).seat == Seat { market, name: player.shop.name } { continue }
-        expect now.game.players.has(player)
+        name = player.shop.name
+        may_change = match mover {
+          some(id) => before.sessions.at(id).seat == Seat { market, name }
+          none => not was.game.has_started and was.members.get(name)?.is_ready() == false
+        }
+
+        expect may_change or now.game.players.has(player)
       }
     })
   })
+}
+
+test "the timer leaves a lobby alone if its idle player sends a line, is ready or goes first" {
+  var hall = empty_hall(), tx = Tx.for_test()
+  zed = hall.visit(["join zed"])
+  ann = hall.visit(["join ann", "ready"])
+  _ = tasks.sleep(1m)
+  expect hall.due_markets(Clock.monotonic()) == ["main"]
+  match each(0..3) {
+    0 => hall.note_line(zed)
+    1 => hall.obey(edit tx, zed, :ready)
+    else => for id in [zed, ann] { hall.obey(edit tx, id, :leave) }
+  }
+
+  for id in [zed, ann] { _ = hall.take_outbox(id) }
+  hall.end_waits(edit tx, "main")
+  expect hall.take_outboxes([zed, ann]) == ""
 }
 
 test "each player gets their own last change, whatever rivals, bots and other markets do" (
@@ -464,7 +487,7 @@ fn Diary.act(edit self, edit hall: Hall, edit rng: random.Rng) {
 
 fn Hall.run_timer(edit self) {
   var tx = Tx.for_test()
-  for market in @due_markets(Clock.monotonic()) { @run_week_if_due(edit tx, market) }
+  for market in @due_markets(Clock.monotonic()) { @end_waits(edit tx, market) }
 }
 
 test "a week runs just when its time is up, or nobody is waited for, however players come and go" {

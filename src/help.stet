@@ -41,6 +41,9 @@ pub const about = """
   from a rival's price. Write any rule that you like in the lobby. After that,
   you may change one clause in each round, and then a week is run.
 
+  If you aren't ready in a lobby, and send no line for one round's time while
+  another player is ready throughout, you lose your seat. Any line keeps it.
+
   Four times a day, all shops reprice from the same previous prices, to the
   nearest cent, with half a cent going up. Prices start at $2.00, and prices
   and stock carry over from week to week.

@@ -29,6 +29,13 @@ claim never uses room.Room.revise_guess except [hall.Hall.guess]
 // A week is only run by the function that requires its players to have been waited for.
 claim never uses game.Game.run_week except [hall.Hall.run_week]
 
+// A seat is only given up by its own client, or by the function that checks that it's idle.
+claim never uses hall.Hall.give_up_seat except [
+  hall.Hall.obey,
+  hall.Hall.disconnect,
+  hall.Hall.unseat_if_idle,
+]
+
 // A rule is only put into words for its owner, in the report of a runaway, or at the game's end.
 // A guess at one is only for the player who made it.
 claim never uses wording.clause_line except [screens.own_rule, screens.ending, screens.guess_entry]

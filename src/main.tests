@@ -750,6 +750,15 @@ test "about says that a guessed stock carries over" with scenarios {
   })
 }
 
+test "about explains slow spirals, the Supplied column and the wait in a lobby" with scenarios {
+  with_server(() => {
+    about = send("ann", "about\n")
+    for phrase in ["set the week before", "a floor that lifted", "Supplied", "lose your seat"] {
+      expect about.contains(phrase)
+    }
+  })
+}
+
 test "players who guess and try as the others get ready each see only their own" with scenarios {
   with_server(() => {
     names: List<Str> = ["ann", "bob", "cy"]
@@ -962,6 +971,22 @@ test "any line keeps a seat in a lobby, even a blank or refused one" with scenar
 
     expect send("zed", "ready\n").contains("Round 1 of 3.")
     expect receive_until("zed", "Opening").contains("\nPrices     zed    ann    bob\n")
+  })
+}
+
+test "players who get ready just as their time is up are in the game or told that they aren't"
+    with scenarios {
+  with_rounds_of("3s", () => {
+    late: List<Str> = ["yan", "zed"]
+    seat(["yan", "zed", "ann", "bob"])
+    for name in ["ann", "bob"] { _ = send(name, "ready\n") }
+    wait(each(2500ms, 3s, 3500ms, 4s))
+    replies = simulate(only: [], () => tasks.map(late, name => send(name, "ready\n")))
+    heading = receive_until("ann", "Opening").cut_text("\nPrices").1 else panic("a week was run")
+    for i, name in late {
+      is_in_game = heading.lines()[0].contains(name)
+      expect replies[i].contains(unseated) != is_in_game
+    }
   })
 }
 

@@ -19,12 +19,14 @@ pub type SessionId = distinct Int
 pub data Member {
   session: SessionId?,  // none while the player's connection is lost
   key: Text,            // the secret that lets them back in
-  is_ready: Bool = false,
+  ready_since: MonotonicTime? = none,
   awaited_until: MonotonicTime? = none,  // set when the connection is lost
 }
 
+pub fn Member.is_ready(self) -> Bool { @ready_since is not none }
+
 fn Member.is_awaited(self, now: MonotonicTime) -> Bool {
-  not @is_ready and (@session is not none or (@awaited_until is some(end) and now < end))
+  not @is_ready() and (@session is not none or (@awaited_until is some(end) and now < end))
 }
 
 pub fn Member.has_key(self, key: Str) -> Bool { sha256.constant_time_eq(@key, key) }
@@ -60,7 +62,7 @@ pub fn Room.awaited(self, now: MonotonicTime) -> List<Name> {
 // Whether each player is ready, or is cut off and has been waited for long enough.
 pub spec fn Room.overrules_nobody(self, now: MonotonicTime) -> Bool {
   every _, member in @members {
-    member.is_ready
+    member.is_ready()
       or (member.session is none and if member.awaited_until is some(end) { now >= end })
   }
 }
@@ -74,13 +76,21 @@ pub fn Room.is_everyone_ready(self, now: MonotonicTime) -> Bool {
 
 pub fn Room.is_late(self, now: MonotonicTime) -> Bool { @deadline is some(end) and now >= end }
 
+// Whether this is a lobby in which the player isn't ready, and another has been since `then`.
+pub fn Room.is_held_up_by(self, name: Name, then: MonotonicTime) -> Bool {
+  not @game.has_started
+    and @members.get(name) is some(member)
+    and not member.is_ready()
+    and @members.any((_, other) => other.ready_since is some(since) and since <= then)
+}
+
 pub fn Room.open_round(edit self, deadline: MonotonicTime) {
   @deadline = deadline
   @clear_ready()
 }
 
 pub fn Room.clear_ready(edit self) {
-  for _, edit member in @members { member.is_ready = false }
+  for _, edit member in @members { member.ready_since = none }
 }
 
 pub fn Room.add_bot(edit self, edit rng: Rng) -> Name fails Refusal {

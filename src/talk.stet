@@ -49,6 +49,8 @@ pub fn handle_connection(edit connection: listener.Connection) {
 }
 
 fn run_line(id: SessionId, line: Str) {
+  // This is a change of its own, since a refused command's is dropped and its line still counts.
+  shared_state.change(Shared, (state, _) => state.note_line(id))
   if line.is_blank() { return }
   parsed = command.parse(line)
   shared_state.change(Shared, (state, tx) => state.obey(edit tx, id, parsed))

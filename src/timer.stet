@@ -1,5 +1,5 @@
 // Runs the week of any round whose time is up, or that is no longer waiting for a player who is cut
-// off, so that one idle or absent player can't stall a game.
+// off, and unseats anyone who has held up a lobby. So one idle or absent player can't stall a game.
 import shared_state
 import tasks
 import ./hall { Shared }
@@ -8,7 +8,7 @@ pub fn end_late_rounds() {
   while tasks.sleep(1s) is :woke {
     for market in shared_state.read(Shared, state => state.due_markets(Clock.monotonic())) {
       tasks.isolated(() => {
-        shared_state.change(Shared, (state, tx) => state.run_week_if_due(edit tx, market))
+        shared_state.change(Shared, (state, tx) => state.end_waits(edit tx, market))
       }) catch why {
         if tasks.is_canceled() { return }
 
