@@ -12,14 +12,31 @@ const weeks = 52
 fn main() {
   program = Env.get("PROGRAM") else panic("PROGRAM isn't set")
   port = settings.port("PORT") else panic("PORT isn't set")
-  command = exec.any_program(program, ["--listen", "127.0.0.1:{port}", "--weeks", "{weeks}"])
+  with_server(program, port, "3m", () => {
+    _ = tasks.map_index(markets, market => play_game(port, market))
+    play_slow_spiral(port)
+    carry_stocks(port)
+  })
+
+  with_server(program, port, "3s", () => {
+    _ = tasks.map_index(markets, market => walk_away(port, market))
+  })
+}
+
+fn with_server<E>(program: Str, port: net.Port, round_time: Str, play: fn() fails E) {
+  command = exec.any_program(program, [
+    "--listen",
+    "127.0.0.1:{port}",
+    "--weeks",
+    "{weeks}",
+    "--round-time",
+    "{round_time}",
+  ])
   :started(server) = exec.start(command, exec.Start { output: :pipe, error: :inherit })
     else panic("the server didn't start")
   if Exec.stream(server, :output)?.next() is none { panic("the server didn't start") }
 
-  _ = tasks.map_index(markets, market => play_game(port, market))
-  play_slow_spiral(port)
-  carry_stocks(port)
+  play()
 
   // On Windows, :term is a kill.
   stopped = exec.stop(server, :term, 10s)
@@ -104,7 +121,22 @@ fn carry_stocks(port: net.Port) {
   }
 }
 
-fn start_game(port: net.Port, market: Int) -> List<net.Conn> {
+// Two players in a full lobby get ready, and the others have walked away.
+fn walk_away(port: net.Port, market: Int) {
+  clients = fill_lobby(port, market)
+  began = Clock.monotonic()
+  for client in clients[..2] { client.add("ready\n".bytes) }
+  for client in clients[2..] {
+    _ = read_until(client, "You weren't ready in time, and have left m{market}.")
+    waited = Clock.monotonic() - began
+    if not (3s <= waited <= 5s) { panic("a seat was lost after {waited}") }
+  }
+
+  seen = read_until(clients[0], "Round 1 of")
+  if seen.count("has left.") != shops - 2 { panic("the wrong players left: {seen}") }
+}
+
+fn fill_lobby(port: net.Port, market: Int) -> List<net.Conn> {
   var clients = List<net.Conn>()
   for shop in 0..shops {
     client = net.connect("127.0.0.1", port)
@@ -113,6 +145,11 @@ fn start_game(port: net.Port, market: Int) -> List<net.Conn> {
     clients.push(client)
   }
 
+  clients
+}
+
+fn start_game(port: net.Port, market: Int) -> List<net.Conn> {
+  clients = fill_lobby(port, market)
   for client in clients { client.add("ready\n".bytes) }
   for client in clients { _ = read_until(client, "Round 1 of") }
   clients
