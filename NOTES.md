@@ -1,11 +1,5 @@
 # Notes
 
-## Open questions about the spec
-- Must it be the same player who was ready through all of an idle player's time in a lobby? For now it
-  must. If ann is ready, then bob is, and then ann leaves, zed's time counts from bob's `ready`. That
-  unseats nobody sooner than the other reading, and no ready player waits longer than a round's time
-  for a silent one.
-
 ## Rules that must always hold
 1. Where I sit makes no difference: every shop reprices from the same previous prices.
 2. Every price is whole cents, rounded the same way for everyone, from one cent up to the announced
@@ -67,9 +61,11 @@
 - A floor above the cap is refused. A player can still alter their change after typing `ready`, until
   the week runs. When a round's time is up, the changes chosen so far apply.
 - In a lobby, a player who isn't ready loses their seat once they've sent no line for one round's time,
-  through all of which another player there was ready. Bots don't count as players. Any line counts,
-  even a blank or refused one, but part of a line doesn't. It happens within two seconds, just as if
-  they had typed `leave`, and they stay connected. Otherwise a lobby has no time limit.
+  through all of which another player there was ready. It must be the same player throughout: if ann is
+  ready, then bob is, and then ann leaves, zed's time counts from bob's `ready`. Bots don't count as
+  players. Any line counts, even a blank or refused one, but part of a line doesn't. It happens within
+  two seconds, just as if they had typed `leave`, and they stay connected. Otherwise a lobby has no
+  time limit.
 - Nobody can join a game that has started. A player who is ready in a lobby, and loses their last rival,
   has to type `ready` again.
 - A player who leaves a game can't return, and their shop trades on by its rule. A market closes when
