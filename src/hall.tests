@@ -2,6 +2,7 @@ import clock { FakeRandom }
 import sim
 import ./money { Usd }
 import ./rule { Rule, WhenEmpty }
+import ./testing/reports { guessed_stocks, pencils, pencils_left, row, runaways_in }
 import ./timer
 import ./wording
 
@@ -643,16 +644,6 @@ fn reports_by_week(weeks: Weeks, players: [Text], turns: [Turn] = []) -> List<Te
   reports
 }
 
-fn runaways_in(seen: Str) -> Text {
-  seen.split_text("\n\n").get(3) else panic("it has four parts")
-}
-
-// The cells of a report's first row with this label, with one space between them.
-fn row_in(seen: Str, label: Str) -> Text {
-  line = seen.lines().first_where(each => each.starts_with("{label}  ")) else panic("no such row")
-  line.words().list()[1..].join(" ")
-}
-
 // A report may name either of two shops that have the same prices, so this makes it ann.
 fn ann_and_bob(weeks: Weeks, clauses: Str, bob_in_round_2: Text = "rule") -> List<Text> {
   turn = Turn { round: 2, seat: 1, line: bob_in_round_2 }
@@ -705,7 +696,7 @@ test "a price that rests below a spiral at the ceiling is no runaway" {
     reports = reports_by_week(8, at_the_ceiling)
     expect runaways_in(reports[0]).starts_with("RUNAWAY UP: ")
     expect runaways_in(reports[0]).contains("Driven by the circle ann -> bob -> ann:")
-    expect row_in(reports[0], "Sun") == "$1,000,000.00 $1,000,000.00 $950,000.00"
+    expect row(reports[0], "Sun") == ["$1,000,000.00", "$1,000,000.00", "$950,000.00"]
     for seen in reports[1..] { expect runaways_in(seen) == calm }
   }
 }
@@ -724,7 +715,7 @@ test "a price that rests above a spiral at the floor is no runaway" {
   for _ in 0..10 {
     reports = reports_by_week(8, players)
     expect runaways_in(reports[0]).starts_with("RUNAWAY DOWN: ")
-    expect row_in(reports[0], "Sun") == "$0.50 $0.50 $0.55"
+    expect row(reports[0], "Sun") == ["$0.50", "$0.50", "$0.55"]
     for seen in reports[1..] { expect runaways_in(seen) == calm }
   }
 }
@@ -745,7 +736,7 @@ fn reset_in_round_4(adjust: Str, limit: Text, lifted: Text) -> List<Text> {
   reports_by_week(8, ["join ann; adjust {adjust}", "join bob; adjust {adjust}"], turns)
 }
 
-fn anns_closing_price(seen: Str) -> Text { row_in(seen, "Sun").cut(' ').0 }
+fn anns_closing_price(seen: Str) -> Text { row(seen, "Sun")[0] }
 
 // Whether the report has just one runaway, of ann and bob's circle, from one of these in week 4.
 fn restarts_from(told: Str, direction: Str, anns: Str, bobs: Str, phrase: Str) -> Bool {
@@ -898,11 +889,6 @@ test "each week moves a guessed stock once, by the rival's real books, however p
   expect moves_while_cut_off > 100
 }
 
-fn number_after(text: Str, label: Str) -> Int {
-  rest = text.cut_text(label).1 else panic("it has that label")
-  rest.split_in(ascii_set(".\n")).first()?.to_int() else panic("a number follows")
-}
-
 test "with the right orders, each guessed stock is the one in that rival's own books" {
   var rng = random.new(6), weeks_with_several_suppliers = 0, stocks_left = 0
   ranks = ["cheapest", "second cheapest", "second dearest", "dearest"]
@@ -931,14 +917,13 @@ test "with the right orders, each guessed stock is the one in that rival's own b
 
       for id in ids { hall.obey(edit tx, id, :ready) }
       seen = ids.map(id => hall.take_outbox(id).text)
-      trade = names.map(name => row_in(seen[0], name).split(' ').filter_map(cell => cell.to_int()))
-      expect trade.sum(counts => counts[2]) == trade.sum(counts => counts[1])
-      if trade.count(counts => counts[2] > 0) >= 3 { weeks_with_several_suppliers += 1 }
+      trade = names.map(name => pencils(seen[0], name))
+      expect trade.sum(shop => shop.supplied) == trade.sum(shop => shop.bought_in)
+      if trade.count(shop => shop.supplied > 0) >= 3 { weeks_with_several_suppliers += 1 }
       if week == 8 { continue }
 
-      entries = hall.overhear(ids[0], "guesses", [ids[0]]).lines()
-      guessed = entries.filter_map(entry => entry.cut_text("; stock ").1?.to_int())
-      expect guessed == seen[1..].map(books => number_after(books, "Pencils left: "))
+      guessed = guessed_stocks(hall.overhear(ids[0], "guesses", [ids[0]]))
+      expect guessed == seen[1..].map(books => pencils_left(books))
       stocks_left += guessed.count(stock => stock > 0)
     }
   }

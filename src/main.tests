@@ -1,55 +1,10 @@
 // These tests run the real main on a simulated network and clock, so a wait takes no time and a
 // race can be repeated.
 import tasks
-import server/scenarios { checkpoint, close, send_sigterm, wait, write_bytes, write_bytes_until }
-
-fn with_server(scenario: fn()) {
-  scenarios.run(main, settings: ["--listen", "127.0.0.1:8090", "--weeks", "3"], scenario)
-}
-
-fn with_rounds_of(round_time: Text, scenario: fn()) {
-  scenarios.run(
-    main,
-    settings: ["--listen", "127.0.0.1:8090", "--weeks", "3", "--round-time", round_time],
-    scenario,
-  )
-}
-
-// Sends text on the named connection, which stays open, and returns what arrives within a second.
-fn send(connection: Str, text: Str) -> Text {
-  write_bytes(connection, text, 1s).bytes().utf8_lossy()
-}
-
-fn receive(connection: Str) -> Text { send(connection, "") }
-
-// Seats each player in the default market, on a connection of the same name, with nothing unread.
-fn seat(names: [Str]) {
-  for name in names {
-    expect send(name, "join {name}\n").contains("{name} opens a shop")
-  }
-
-  for name in names { _ = receive(name) }
-}
-
-// Has each player type ready, and returns what the first is sent after the last has.
-fn all_ready(names: [Str]) -> Text {
-  replies = names.map(name => send(name, "ready\n"))
-  unread = names.map(name => receive(name))
-  replies[0] + unread[0]
-}
-
-// Returns the line with which the first player can resume.
-fn start_game(names: [Str]) -> ignorable Text {
-  seat(names)
-  seen = all_ready(names)
-  expect seen.contains("Round 1 of 3. The ceiling is $1,000,000.00.")
-  resume_line(seen)
-}
-
-fn resume_line(seen: Str) -> Text {
-  expect seen.count("resume") == 1
-  rest = seen.cut_text("resume").1 else panic("a key is given out")
-  "resume{rest.lines()[0]}\n"
+import server/scenarios { checkpoint, close, send_sigterm, wait, write_bytes }
+import ./testing/reports { guessed_stocks, pencils, pencils_left, price_table, row }
+import ./testing/server {
+  all_ready, receive, receive_until, resume_line, seat, send, start_game, with_server,
 }
 
 test "players hear who comes to their own market, and who goes" with scenarios {
@@ -385,15 +340,8 @@ fn cut_ann_off() -> ignorable Text {
   resume
 }
 
-// Returns what the connection is sent, up to the given text.
-fn receive_until(connection: Str, wanted: Str) -> Text {
-  write_bytes_until(connection, "", 10s, reply => reply.bytes().contains(wanted))
-    .bytes()
-    .utf8_lossy()
-}
-
 test "a player who is cut off is waited for" with scenarios {
-  with_rounds_of("6s", () => {
+  with_server(round_time: 6s, () => {
     resume = cut_ann_off()
     expect receive("bob") == "ann has lost the connection.\n"
     expect send("bob", "ready\n") == "bob is ready.\n"
@@ -406,7 +354,7 @@ test "a player who is cut off is waited for" with scenarios {
 
 test "a player who stays away is waited for into the next round, for one round's time"
     with scenarios {
-  with_rounds_of("6s", () => {
+  with_server(round_time: 6s, () => {
     cut_ann_off()
     dropped_at = checkpoint().at
     _ = send("bob", "ready\n")
@@ -421,7 +369,7 @@ test "a player who stays away is waited for into the next round, for one round's
 
 test "a player who was cut off as the game ended is shown its result, and gets no seat"
     with scenarios {
-  with_rounds_of("6s", () => {
+  with_server(round_time: 6s, () => {
     resume = cut_ann_off()
     wait(7s)
     seen = send("bob", "ready\nready\n")
@@ -597,22 +545,10 @@ test "a guess learns no more of an adjustment of nothing than the report shows" 
     _ = send("bob", "adjust {each("+0c", "+0%")}\n")
     report = all_ready(["ann", "bob"])
     expect report.contains("bob charges the cheapest rival's price\n")
-    left = 30 - number(row(report, "bob")[0]) - number(row(report, "ann")[1])
+    left = 30 - pencils(report, "bob").sold - pencils(report, "ann").bought_in
     carried = first_guess.replace("stock 0", "stock {left}")
     expect send("ann", "guesses\n").starts_with("bob: {carried}\n")
   })
-}
-
-// The cells of a report's first row with this label.
-fn row(report: Str, label: Str) -> List<Text> {
-  line = report.lines().first_where(each => each.starts_with("{label}  ")) else panic("no such row")
-  line.words().map(word => "{word}")[1..].list()
-}
-
-fn number(cell: Str) -> Int { cell.to_int() else panic("it's a number") }
-
-fn price_table(report: Str) -> Text {
-  (report.cut_text("===\n").1 else panic("it has a heading")).cut_text("\n\n").0
 }
 
 test "a trial goes by the player's guesses, and with the right ones has the real week's prices"
@@ -674,7 +610,7 @@ test "in a trial, a rival trades by the guessed order, stock and empty clause" w
     _ = send("ann", "floor 5\norder 99\n")
     _ = all_ready(["ann", "bob"])
     squeeze = send("ann", "guess bob order 0\nguess bob cap 3\ntry\n")
-    sold = number(row(squeeze, "bob")[0])
+    sold = pencils(squeeze, "bob").sold
     expect sold > 0 and row(squeeze, "bob")[1..4] == ["{sold}", "0", "${5 * sold}.00"]
     expect row(squeeze, "ann")[2..5] == ["{sold}", "$0.00", "${5 * sold}.00"]
 
@@ -683,7 +619,7 @@ test "in a trial, a rival trades by the guessed order, stock and empty clause" w
 
     // Her real stock is this week's order, less what she ships in it.
     real = all_ready(["ann", "bob"])
-    shipped = number(row(real, "ann")[0]) + number(row(real, "bob")[1])
+    shipped = pencils(real, "ann").sold + pencils(real, "bob").bought_in
     expect real.contains("Pencils left: {99 - shipped}.")
   })
 }
@@ -692,12 +628,11 @@ test "a trial starts from the player's real stock" with scenarios {
   with_server(() => {
     start_game(["ann", "bob"])
     _ = send("ann", "order 99\n")
-    real = all_ready(["ann", "bob"]).cut_text("Pencils left: ").1 else panic("she has books")
-    left = number(real.cut('.').0)
+    left = pencils_left(all_ready(["ann", "bob"]))
 
     // Bob's stock is enough, so she ships only what she sells.
     tried = send("ann", "guess bob stock 500\ntry\n")
-    sold = number(row(tried, "ann")[0])
+    sold = pencils(tried, "ann").sold
     expect tried.ends_with("Pencils left: {left + 99 - sold}.\n")
   })
 }
@@ -805,16 +740,12 @@ test "a trial and a report show everyone how many pencils each shop supplied" wi
   })
 }
 
-// The stock of each guess that's shown in reply to the line.
-fn stocks(connection: Str, line: Str = "guesses") -> List<Int> {
-  send(connection, "{line}\n").lines().filter_map(entry => entry.cut_text("; stock ").1.map(number))
-}
-
 test "a guess that was never typed carries its stock" with scenarios {
   with_server(() => {
     start_steady_trade()
     for stock in [0, 2, 4] {
-      expect stocks("ann") == [stock] and stocks("bob") == [0]
+      expect guessed_stocks(send("ann", "guesses\n")) == [stock]
+      expect guessed_stocks(send("bob", "guesses\n")) == [0]
       _ = all_ready(["ann", "bob"])
     }
   })
@@ -828,13 +759,14 @@ test "a guessed stock carries by the order guessed then, and a trial uses it but
     _ = send("bob", "guess ann order 99\n")
     for (hers, his) in [(12, 8), (24, 16)] {
       _ = all_ready(["ann", "bob"])
-      expect stocks("ann") == [hers] and stocks("bob") == [his]
+      expect guessed_stocks(send("ann", "guesses\n")) == [hers]
+      expect guessed_stocks(send("bob", "guesses\n")) == [his]
     }
 
-    expect stocks("ann", "guess bob order 0") == [24]
+    expect guessed_stocks(send("ann", "guess bob order 0\n")) == [24]
     _ = send("ann", "guess bob floor 1\nguess bob cap 1\n")
     expect row(send("ann", "try\n"), "bob")[..4] == ["28", "4", "0", "$2.00"]
-    expect stocks("ann") == [24]
+    expect guessed_stocks(send("ann", "guesses\n")) == [24]
   })
 }
 
@@ -844,7 +776,8 @@ test "a rival who bought in has no stock, and the one who supplied them has less
     _ = send("ann", "guess bob stock 50\n")
     _ = send("bob", "guess ann order 99\nguess ann stock 10\n")
     expect row(all_ready(["ann", "bob"]), "bob")[..2] == ["28", "8"]
-    expect stocks("ann") == [0] and stocks("bob") == [10]
+    expect guessed_stocks(send("ann", "guesses\n")) == [0]
+    expect guessed_stocks(send("bob", "guesses\n")) == [10]
   })
 }
 
@@ -857,13 +790,10 @@ test "rivals who are squeezed dry have no guessed stock left" with scenarios {
     _ = all_ready(names)
     _ = send("ann", "guess bob order 60\nguess cy order 60\n")
     report = all_ready(names)
-
-    // Each has its pencils sold, bought in and supplied.
-    [ann, bob, cy] = names.map(name => row(report, name)[..3].map(cell => number(cell)))
-      else panic("there are three shops")
-    expect bob[0] + bob[2] == 60 and cy[0] + cy[2] == 60
-    expect ann[2] == 0 and ann[1] == bob[2] + cy[2]
-    expect stocks("ann") == [0, 0]
+    [ann, bob, cy] = names.map(name => pencils(report, name)) else panic("there are three shops")
+    expect bob.sold + bob.supplied == 60 and cy.sold + cy.supplied == 60
+    expect ann.supplied == 0 and ann.bought_in == bob.supplied + cy.supplied
+    expect guessed_stocks(send("ann", "guesses\n")) == [0, 0]
   })
 }
 
@@ -872,10 +802,10 @@ test "a guessed stock stops at 9999, and carries on from one that's typed" with 
     start_steady_trade()
     _ = send("ann", "guess bob stock 9999\nguess bob order 99\n")
     _ = all_ready(["ann", "bob"])
-    expect stocks("ann") == [9999]
-    expect stocks("ann", "guess bob stock 7") == [7]
+    expect guessed_stocks(send("ann", "guesses\n")) == [9999]
+    expect guessed_stocks(send("ann", "guess bob stock 7\n")) == [7]
     _ = all_ready(["ann", "bob"])
-    expect stocks("ann") == [78]
+    expect guessed_stocks(send("ann", "guesses\n")) == [78]
   })
 }
 
@@ -888,12 +818,12 @@ test "a guessed stock carries once for a player who is cut off, and for a rival 
     expect send("bob", "ready\n").contains("=== Week 1 ===")
     for connection in ["second", "third"] {
       expect send(connection, resume).contains("=== Week 1 ===")
-      expect stocks(connection) == [12]
+      expect guessed_stocks(send(connection, "guesses\n")) == [12]
     }
 
     _ = send("bob", "leave\n")
     expect send("third", "ready\n").contains("=== Week 2 ===")
-    expect stocks("third") == [24]
+    expect guessed_stocks(send("third", "guesses\n")) == [24]
   })
 }
 
@@ -922,14 +852,15 @@ test "a stock that's typed just as the week runs is carried once or not at all" 
     })
 
     before_the_week = (hers + receive("ann")).cut_text("=== Week 1 ===").0
-    expect stocks("ann") == [if before_the_week.contains("stock 100") { 102 } else { 100 }]
+    expect guessed_stocks(send("ann", "guesses\n"))
+      == [if before_the_week.contains("stock 100") { 102 } else { 100 }]
   })
 }
 
 const unseated = "You weren't ready in time, and have left main.\n"
 
 test "a player who walks away from a lobby loses their seat, and the game starts" with scenarios {
-  with_rounds_of("3s", () => {
+  with_server(round_time: 3s, () => {
     seat(["zed"])
     wait(5s)
     seat(["ann", "bob"])
@@ -949,7 +880,7 @@ test "a player who walks away from a lobby loses their seat, and the game starts
 }
 
 test "a player whose only rival walks away has to be ready again" with scenarios {
-  with_rounds_of("3s", () => {
+  with_server(round_time: 3s, () => {
     seat(["zed", "ann"])
     _ = send("ann", "ready\n")
     wait(10s)
@@ -960,7 +891,7 @@ test "a player whose only rival walks away has to be ready again" with scenarios
 }
 
 test "any line keeps a seat in a lobby, even a blank or refused one" with scenarios {
-  with_rounds_of("3s", () => {
+  with_server(round_time: 3s, () => {
     seat(["zed", "ann", "bob"])
     for name in ["ann", "bob"] { _ = send(name, "ready\n") }
     for line in ["status", "", "xyzzy", "help", "order 20", "undo"] {
@@ -976,7 +907,7 @@ test "any line keeps a seat in a lobby, even a blank or refused one" with scenar
 
 test "players who get ready just as their time is up are in the game or told that they aren't"
     with scenarios {
-  with_rounds_of("3s", () => {
+  with_server(round_time: 3s, () => {
     late: List<Str> = ["yan", "zed"]
     seat(["yan", "zed", "ann", "bob"])
     for name in ["ann", "bob"] { _ = send(name, "ready\n") }
@@ -991,7 +922,7 @@ test "players who get ready just as their time is up are in the game or told tha
 }
 
 test "a bot doesn't hurry the players in its lobby" with scenarios {
-  with_rounds_of("3s", () => {
+  with_server(round_time: 3s, () => {
     _ = send("cy", "join cy soho\nbot\n")
     _ = send("dee", "join dee soho\n")
     wait(10s)
