@@ -1,6 +1,6 @@
 import ./game { Game }
 import ./room { Room }
-import ./samples { Sketches, week_of }
+import ./testing/samples { Sketches, week_of }
 
 test "a bot's change is always one that a player could make" (sketches: Sketches, seed: Int) {
   var rng = random.new(seed)

@@ -4,6 +4,8 @@ test "case and spaces don't matter, and the market can be left out" {
   expect parse("  JOIN Ann ") == :join("ann", "main")
   expect parse("join ann soho") == :join("ann", "soho")
   expect parse("Watch second   cheapest") == :choose(:watch(:second_cheapest))
+  expect parse("watch second DEAREST") == :choose(:watch(:second_dearest))
+  expect parse("WATCH cheapest") == :choose(:watch(:cheapest))
   expect parse("join ann!") fails :bad_name
   expect parse(each("", "join", "leave now", "dance")) fails :unknown_command
 }

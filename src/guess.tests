@@ -1,4 +1,4 @@
-import ./samples { Sketches, week_of }
+import ./testing/samples { Sketches, week_of }
 
 test "a shop's real rule misses none of its prices" (sketches: Sketches) {
   week = week_of(sketches.shops())

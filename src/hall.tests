@@ -3,6 +3,7 @@ import sim
 import ./money { Usd }
 import ./rule { Rule, WhenEmpty }
 import ./testing/reports { guessed_stocks, pencils, pencils_left, row, runaways_in }
+import ./testing/samples { ranks }
 import ./timer
 import ./wording
 
@@ -371,12 +372,12 @@ type HighDollars = Int where 25 <= it <= 1_000_000
 
 // The line that ann types, and the one that cy does. Only cy's watch and adjust clauses are secret.
 fn IdleChoice.lines(self) -> (Text, Text) {
-  watches = ["cheapest", "second cheapest", "second dearest", "dearest", "shop ann", "shop bob"]
+  watches = ranks + [:shop("ann"), :shop("bob")]
   match self {
     :floor(cents) => ("floor {Usd.units(cents)}", "floor {Usd.units(cents)}")
     :cap(dollars) => ("cap {dollars}", "cap {dollars}")
     :empty(empty) => ("empty {empty.name}", "empty {empty.name}")
-    :watch(i) => ("rule", "watch {watches[i % 6]}")
+    :watch(i) => ("rule", wording.clause_line(:watch(watches[i % 6])))
     :adjust_by_no_cents => ("rule", "adjust +0c")
   }
 }
@@ -891,14 +892,13 @@ test "each week moves a guessed stock once, by the rival's real books, however p
 
 test "with the right orders, each guessed stock is the one in that rival's own books" {
   var rng = random.new(6), weeks_with_several_suppliers = 0, stocks_left = 0
-  ranks = ["cheapest", "second cheapest", "second dearest", "dearest"]
   names: List<Name> = ["ann", "bob", "cy", "dee", "eve", "fay", "gus", "hal"]
   for _ in 0..12 {
     var hall = Hall { settings: Settings { weeks: 8, round_time: 1m } }, tx = Tx.for_test()
     var orders = List.filled_by(8, _ => rng.below(100))
     ids = List.filled_by(8, i => hall.visit([
       "join {names[i]}",
-      "watch {ranks[rng.below(4)]}",
+      wording.clause_line(:watch(ranks[rng.below(4)])),
       "adjust {rng.between(-10, 15)}%",
       "empty {if rng.chance(0.8) { "sell" } else { "close" }}",
       "order {orders[i]}",

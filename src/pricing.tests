@@ -1,3 +1,5 @@
+import ./testing/samples { ranks }
+
 fn board_of(prices: [Price]) -> List<Listing> {
   List.filled_by(prices.size, i => Listing { name: "s{i}", price: prices[i] })
 }
@@ -17,8 +19,7 @@ test "rivals with the same price each take a rank" {
 }
 
 test "an only rival has every rank" {
-  watch: Watch = each(:cheapest, :second_cheapest, :second_dearest, :dearest)
-  expect watched_price(watch, "s0", board_of([1, 7])) == 7
+  expect watched_price(each(ranks), "s0", board_of([1, 7])) == 7
 }
 
 test "the two rules in the spec" {

@@ -1,6 +1,6 @@
 import ./market { Shop }
 import ./rule { Rule }
-import ./samples { timeline_of, week_of }
+import ./testing/samples { ranks, timeline_of, week_of }
 
 // Two shops spiral, and the third keeps selling cheaply after it has run out.
 fn squeezers() -> List<Shop> {
@@ -54,7 +54,7 @@ test "clauses that a report words alike are disclosed alike" {
   found = [
     Runaway { direction: :up, start: point, end: point, circles: [["ann"]], is_steady: true },
   ]
-  watches: List<Watch> = [:cheapest, :second_cheapest, :second_dearest, :dearest, :shop("dearest")]
+  watches = ranks + [:shop("dearest")]
   var adjustments = List<Adjustment>(), by_phrase = Map<Text, Disclosure?>()
   for percent in -50..=100 { adjustments.push(:percent(percent)) }
   for cents in -100..=100 { adjustments.push(:cents(cents)) }

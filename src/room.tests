@@ -3,9 +3,9 @@
 import random
 import ./money { Usd }
 import ./pricing
-import ./rule { Adjustment, Clause, Rule, Watch }
+import ./rule { Adjustment, Clause, Rule }
 import ./runaway { Direction, Point }
-import ./samples { climbers_and_fallers }
+import ./testing/samples { climbers_and_fallers, ranks }
 import ./screens
 
 // For each of the game's updates and each seat: its price, and the seat that the trail goes on to.
@@ -76,14 +76,7 @@ fn is_runaway(weeks: [Week], start: Point, end: Point, direction: Direction) -> 
 
 // There are few to choose from, so that shops often tie, and often go back to an old clause.
 fn mild_clause(kind: Int, rival: Name, edit rng: Rng) -> Clause {
-  watches: List<Watch> = [
-    :cheapest,
-    :second_cheapest,
-    :second_dearest,
-    :dearest,
-    :shop(rival),
-    :shop(rival),
-  ]
+  watches = ranks + [:shop(rival), :shop(rival)]
   adjustments: List<Adjustment> = [
     :percent(-3),
     :percent(-2),

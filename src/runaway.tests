@@ -1,7 +1,7 @@
 import random
 import ./money { Usd }
 import ./rule { Percent, Watch }
-import ./samples { Sketches, climbers_and_fallers, timeline_of, week_of }
+import ./testing/samples { Sketches, climbers_and_fallers, ranks, timeline_of, week_of }
 import ./week { Week }
 
 fn shop_with(name: Name, watch: Watch, percent: Percent) -> Shop {
@@ -242,7 +242,6 @@ test "prices never rise a hundredfold without a circle being named" (sketches: S
 // Generated rules seldom spiral, so these are drawn to, often through ranks that keep changing.
 test "in unruly markets, every hundredfold move has a circle named for it" {
   var rng = random.new(7), moves = 0
-  ranks: List<Watch> = [:cheapest, :second_cheapest, :second_dearest, :dearest]
   for seed in 0..300 {
     shops = List.filled_by(rng.between(2, 8), i => {
       Shop { ..shop_with("s{i}", ranks[rng.below(4)], rng.between(-50, 100)), price: 1000 }

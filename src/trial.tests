@@ -1,5 +1,5 @@
 import ./game { Game }
-import ./samples { Sketches, climbers_and_fallers, lookalikes }
+import ./testing/samples { Sketches, climbers_and_fallers, lookalikes }
 
 fn room_of(shops: [Shop]) -> Room {
   var room = Room { game: Game(3) }

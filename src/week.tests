@@ -1,6 +1,6 @@
 import ./rule { Rule }
 import ./runaway
-import ./samples { Sketches, lookalikes, timeline_of, week_of }
+import ./testing/samples { Sketches, lookalikes, timeline_of, week_of }
 
 test "reseating the shops changes nobody's week" (sketches: Sketches, seed: Int) {
   shops = sketches.shops()

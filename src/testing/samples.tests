@@ -1,11 +1,13 @@
-// Markets for the tests of other modules.
+// Shops, and the weeks that they trade, for the tests of other modules.
 import random
-import ./market { Shop }
-import ./money { Price, Usd }
-import ./name { Name }
-import ./rule { Rule, Watch }
-import ./timeline { Timeline }
-import ./week { Week }
+import ../market { Shop }
+import ../money { Price, Usd }
+import ../name { Name }
+import ../rule { Rule, Watch }
+import ../timeline { Timeline }
+import ../week { Week }
+
+pub const ranks: List<Watch> = [:cheapest, :second_cheapest, :second_dearest, :dearest]
 
 // A generated shop. If it follows a rival by name, `offset` says how many seats along that is.
 pub data Sketch { rule: Rule, price: Price, stock: u8, offset: u8 }
@@ -23,7 +25,6 @@ pub fn Sketches.shops(self) -> List<Shop> {
 
 // Generated shops seldom tie. These all open at $2, and have few rules to choose from.
 pub fn lookalikes(seed: Int) -> List<Shop> {
-  ranks: List<Watch> = [:cheapest, :second_cheapest, :second_dearest, :dearest]
   var rng = random.new(seed)
   List.filled_by(rng.between(3, 8), i => {
     watch = ranks[rng.below(4)]
@@ -35,7 +36,6 @@ pub fn lookalikes(seed: Int) -> List<Shop> {
 // Generated shops seldom spiral. These do, through ranks that keep changing, and often into a
 // limit.
 pub fn climbers_and_fallers(seed: Int) -> List<Shop> {
-  ranks: List<Watch> = [:cheapest, :second_cheapest, :second_dearest, :dearest]
   var rng = random.new(seed)
   count = rng.between(3, 8)
   List.filled_by(count, i => {
