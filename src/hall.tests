@@ -2,55 +2,59 @@ import clock { FakeRandom }
 import sim
 import ./money { Usd }
 import ./rule { Rule, WhenEmpty }
+import ./testing/diaries { start_diaries }
+import ./testing/halls { get_ready, overhear, run_timer, take_outboxes, visit }
 import ./testing/reports { guessed_stocks, pencils, pencils_left, row, runaways_in }
 import ./testing/samples { ranks }
 import ./timer
 import ./wording
 
-fn empty_hall() -> Hall { Hall { settings: Settings { weeks: 2, round_time: 1m } } }
+// A hall's fields are private, so other modules' tests make one, and look into it, with these.
+pub fn empty_hall(weeks: Weeks = 2) -> Hall {
+  Hall { settings: Settings { weeks, round_time: 1m } }
+}
 
-// Connects, and types each line.
-fn Hall.visit(edit self, lines: [Str]) -> ignorable SessionId {
-  var tx = Tx.for_test()
-  id = @connect()
-  for line in lines { @obey(edit tx, id, command.parse(line)) }
-  id
+pub fn main_room(hall: Hall) -> read Room? { hall.rooms.get("main") }
+
+pub fn key_of(hall: Hall, id: SessionId) -> Text {
+  seat = hall.sessions.at(id).seat else panic("that client has a seat")
+  hall.rooms.at(seat.market).members[seat.name].key
 }
 
 test "when there are many markets, a new one replaces only a deserted game" {
   var hall = empty_hall(), tx = Tx.for_test()
-  ann = hall.visit(["join ann"])
-  bob = hall.visit(["join bob", "ready"])
+  ann = visit(edit hall, ["join ann"])
+  bob = visit(edit hall, ["join bob", "ready"])
   hall.obey(edit tx, ann, :ready)
   for id in [ann, bob] { hall.disconnect(edit tx, id) }
 
-  for i in 1..roomy_market_count { hall.visit(["join cy m{i}"]) }
+  for i in 1..roomy_market_count { visit(edit hall, ["join cy m{i}"]) }
   expect hall.rooms.has("main")
-  hall.visit(["join cy one"])
-  hall.visit(["join cy two"])
+  visit(edit hall, ["join cy one"])
+  visit(edit hall, ["join cy two"])
   expect not hall.rooms.has("main") and hall.rooms.size() == roomy_market_count + 1
 }
 
 test "a game with someone connected outlasts any number of new markets" {
   var hall = empty_hall(), tx = Tx.for_test()
-  ann = hall.visit(["join ann", "bot"])
+  ann = visit(edit hall, ["join ann", "bot"])
   if each(false, true) {
-    bob = hall.visit(["join bob", "ready"])
+    bob = visit(edit hall, ["join bob", "ready"])
     hall.obey(edit tx, ann, :ready)
     hall.disconnect(edit tx, bob)
   } else {
     hall.obey(edit tx, ann, :ready)
   }
 
-  for i in 0..1000 { hall.visit(["join cy m{i}"]) }
+  for i in 0..1000 { visit(edit hall, ["join cy m{i}"]) }
   _ = hall.take_outbox(ann)
-  expect hall.overhear(ann, "status", [ann]).contains("Round 1 of 2.")
+  expect overhear(edit hall, ann, "status", [ann]).contains("Round 1 of 2.")
   expect hall.rooms.size() == 1001
 }
 
 test "a client that stops reading is cut off, and its outbox stops growing" {
   var hall = empty_hall()
-  id = hall.visit(List.filled(100, "about"))
+  id = visit(edit hall, List.filled(100, "about"))
   outbox = hall.take_outbox(id)
   expect outbox.is_last and outbox.text.ends_with("You fell too far behind.\n")
   expect outbox.text.size < max_outbox_size + 100
@@ -89,7 +93,7 @@ fn Hall.make_move(edit self, id: SessionId, name: Name, move: Move) fails Refusa
     :drop => return @disconnect(edit tx, id)
     :timeout => {
       _ = tasks.sleep(1m)
-      return @run_timer()
+      return run_timer(edit self)
     }
   }
 
@@ -101,7 +105,11 @@ test "whatever clients do, seats and members agree, and a rule stays its owner's
   starts_in_a_game: Bool,
 ) {
   var hall = empty_hall()
-  var ids = [hall.visit(["join p0"]), hall.visit(["join p1", "ready"]), hall.visit([])]
+  var ids = [
+    visit(edit hall, ["join p0"]),
+    visit(edit hall, ["join p1", "ready"]),
+    visit(edit hall, []),
+  ]
   if starts_in_a_game { hall.make_move(ids[0], "p0", :ready) }
   for (client, move) in steps {
     for id in ids { _ = hall.take_outbox(id) }
@@ -142,7 +150,11 @@ fn after_each_random_move(check: fn(Hall, SessionId?, Hall)) {
   var rng = random.new(1)
   for _ in 0..60 {
     var hall = empty_hall()
-    var ids = [hall.visit(["join p0"]), hall.visit(["join p1", "ready"]), hall.visit([])]
+    var ids = [
+      visit(edit hall, ["join p0"]),
+      visit(edit hall, ["join p1", "ready"]),
+      visit(edit hall, []),
+    ]
     for _ in 0..60 {
       client = rng.below(3)
       move = if rng.chance(0.3) { Move.ready } else { Move.all[rng.below(Move.all.size)] }
@@ -162,10 +174,11 @@ test "however a client came by its seat, its history is that market's last week"
     for id in hall.sessions.keys() {
       seat = hall.seat_of(id) catch _ { continue }
       var asked = copy hall
-      expect asked.overhear(id, "history", [id]) == match hall.rooms.at(seat.market).last_week {
-        some(week) => "To {Int(id)}: {report.history(week.value)}\n"
-        none => "No week has been run yet.\n"
-      }
+      expect overhear(edit asked, id, "history", [id])
+        == match hall.rooms.at(seat.market).last_week {
+          some(week) => "To {Int(id)}: {report.history(week.value)}\n"
+          none => "No week has been run yet.\n"
+        }
     }
   })
 }
@@ -198,8 +211,8 @@ test "until a week runs, nothing that one client does touches another's shop" {
 
 test "the timer leaves a lobby alone if its idle player sends a line, is ready or goes first" {
   var hall = empty_hall(), tx = Tx.for_test()
-  zed = hall.visit(["join zed"])
-  ann = hall.visit(["join ann", "ready"])
+  zed = visit(edit hall, ["join zed"])
+  ann = visit(edit hall, ["join ann", "ready"])
   _ = tasks.sleep(1m)
   expect hall.due_markets(Clock.monotonic()) == ["main"]
   match each(0..3) {
@@ -210,7 +223,7 @@ test "the timer leaves a lobby alone if its idle player sends a line, is ready o
 
   for id in [zed, ann] { _ = hall.take_outbox(id) }
   hall.end_waits(edit tx, "main")
-  expect hall.take_outboxes([zed, ann]) == ""
+  expect take_outboxes(edit hall, [zed, ann]) == ""
 }
 
 test "each player gets their own last change, whatever rivals, bots and other markets do" (
@@ -218,10 +231,10 @@ test "each player gets their own last change, whatever rivals, bots and other ma
 ) {
   var hall = empty_hall(), tx = Tx.for_test()
   ids = ["join ann\nbot", "join bob", "join ann soho\nbot"].map(lines => {
-    hall.visit(lines.split('\n').list())
+    visit(edit hall, lines.split('\n').list())
   })
 
-  for id in ids { hall.obey(edit tx, id, :ready) }
+  get_ready(edit hall, ids)
   var expected = [Rule {}; 3]
   for (client, change) in changes {
     for id in ids { _ = hall.take_outbox(id) }
@@ -240,7 +253,7 @@ test "each player gets their own last change, whatever rivals, bots and other ma
     }
   }
 
-  for id in ids { hall.obey(edit tx, id, :ready) }
+  get_ready(edit hall, ids)
   for client, id in ids {
     seat = hall.seat_of(id)
     game = hall.rooms.at(seat.market).game
@@ -252,7 +265,7 @@ test "each player gets their own last change, whatever rivals, bots and other ma
 
 test "the timer leaves a round alone if the players ended the late one first" {
   var hall = empty_hall(), tx = Tx.for_test()
-  ann = hall.visit(["join ann", "bot", "ready"])
+  ann = visit(edit hall, ["join ann", "bot", "ready"])
   _ = tasks.sleep(1m)
   expect hall.due_markets(Clock.monotonic()) == ["main"]
   hall.obey(edit tx, ann, :ready)
@@ -263,8 +276,8 @@ test "the timer leaves a round alone if the players ended the late one first" {
 test "a game whose week panics is abandoned, and other games go on" {
   sim.allow_panics(1)
   var hall = empty_hall(), tx = Tx.for_test()
-  ann = hall.visit(["join ann"])
-  bob = hall.visit(["join bob soho", "bot", "ready"])
+  ann = visit(edit hall, ["join ann"])
+  bob = visit(edit hall, ["join bob soho", "bot", "ready"])
 
   // No command can make this rule, which has nobody to watch.
   hall.rooms.at_to_edit("main").game.add_shop("broken", Rule { watch: :shop("nobody") })
@@ -280,29 +293,6 @@ test "a game whose week panics is abandoned, and other games go on" {
     expect after.rooms.keys() == ["soho"]
     expect after.take_outbox(bob).text.count("=== Week") == 1
   }
-}
-
-// Types a line as the server would, on a draft, and returns what each of the readers is sent. The
-// same lines always draw the same lots.
-fn Hall.overhear(edit self, id: SessionId, line: Str, readers: [SessionId]) -> Text {
-  var draft = copy self, tx = Tx.for_test()
-  with Random = FakeRandom {} {
-    draft.obey(edit tx, id, command.parse(line)) catch refusal {
-      return if readers.has(id) { "{refusal.advice}\n" } else { "" }
-    }
-  }
-
-  self = draft
-  @take_outboxes(readers)
-}
-
-fn Hall.take_outboxes(edit self, readers: [SessionId]) -> Text {
-  var seen = ""
-  for reader in readers {
-    if @has_output(reader) { seen.add("To {Int(reader)}: {@take_outbox(reader).text}") }
-  }
-
-  seen
 }
 
 // Every command but `ready`, which could run a week.
@@ -336,17 +326,17 @@ test "until a week runs, nothing that others type shows what ann has chosen" (
   undoes: Bool,
 ) {
   var hall = empty_hall()
-  ann = hall.visit(["join ann"])
-  others = [hall.visit(["join bob"]), hall.visit(["join cy"]), hall.visit([])]
+  ann = visit(edit hall, ["join ann"])
+  others = [visit(edit hall, ["join bob"]), visit(edit hall, ["join cy"]), visit(edit hall, [])]
   for _ in 0..Int(stage) {
-    for id in [ann, others[0], others[1]] { _ = hall.overhear(id, "ready", others) }
+    for id in [ann, others[0], others[1]] { _ = overhear(edit hall, id, "ready", others) }
   }
 
   for id in others { _ = hall.take_outbox(id) }
   var secretive = copy hall
   lines = clauses.last_items(8).map(wording.clause_line) + if undoes { ["undo"] } else { [] }
   for line in lines {
-    _ = secretive.overhear(ann, line, [])
+    _ = overhear(edit secretive, ann, line, [])
     expect others.all(id => not secretive.has_output(id))
   }
 
@@ -354,7 +344,7 @@ test "until a week runs, nothing that others type shows what ann has chosen" (
     + [(others[0], "ready"), (ann, "ready"), (ann, "rule"), (ann, "status"), (ann, "leave")]
   for (id, line) in acts {
     var plain = copy hall, other = copy secretive
-    expect other.overhear(id, line, others) == plain.overhear(id, line, others)
+    expect overhear(edit other, id, line, others) == overhear(edit plain, id, line, others)
   }
 }
 
@@ -385,36 +375,36 @@ fn IdleChoice.lines(self) -> (Text, Text) {
 // Ann and bob outbid each other, and cy follows them. There's a choice for the lobby and for each
 // round. Returns all that bob and a bystander are sent, until the game's end shows the rules.
 fn spiral_as_others_see_it(choices: [IdleChoice?], is_timed: Bool) -> Text {
-  var hall = Hall { settings: Settings { weeks: 3, round_time: 1m } }, tx = Tx.for_test(), seen = ""
-  var ann = hall.visit(["join ann", "order 99", "watch dearest", "adjust +3%"])
+  var hall = empty_hall(weeks: 3), tx = Tx.for_test(), seen = ""
+  var ann = visit(edit hall, ["join ann", "order 99", "watch dearest", "adjust +3%"])
   bob = hall.connect()
   others = [bob, hall.connect()]
   for line in ["join bob", "order 99", "watch dearest", "adjust +3%"] {
-    seen.add(hall.overhear(bob, line, others))
+    seen.add(overhear(edit hall, bob, line, others))
   }
 
-  cy = hall.visit(["join cy", "order 99"])
-  seen.add(hall.take_outboxes(others))
+  cy = visit(edit hall, ["join cy", "order 99"])
+  seen.add(take_outboxes(edit hall, others))
   for round, choice in choices {
     var script = List<(SessionId, Text)>()
     if choice?.lines() is some((anns, cys)) { script += [(ann, anns), (cy, cys)] }
     script += [(bob, "status"), (bob, "history"), (others[1], "join ann")]
     script += [(bob, "guesses"), (bob, "try")]
-    for (id, line) in script { seen.add(hall.overhear(id, line, others)) }
+    for (id, line) in script { seen.add(overhear(edit hall, id, line, others)) }
 
     if round > 0 {
-      resume = "resume main ann {hall.member_at(hall.seat_of(ann)).key}"
+      resume = "resume main ann {key_of(hall, ann)}"
       hall.disconnect(edit tx, ann)
       ann = hall.connect()
-      seen.add(hall.overhear(ann, resume, others))
+      seen.add(overhear(edit hall, ann, resume, others))
     }
 
     if round > 0 and is_timed {
       _ = tasks.sleep(1m)
       with Random = FakeRandom {} { hall.run_week_if_due(edit tx, "main") }
-      seen.add(hall.take_outboxes(others))
+      seen.add(take_outboxes(edit hall, others))
     } else {
-      for id in [ann, cy, bob] { seen.add(hall.overhear(id, "ready", others)) }
+      for id in [ann, cy, bob] { seen.add(overhear(edit hall, id, "ready", others)) }
     }
   }
 
@@ -435,7 +425,7 @@ test "a game with runaways reads the same to others, whatever clauses didn't aff
 
 test "a player is sent their own key, and nobody else's" {
   var hall = empty_hall(), tx = Tx.for_test()
-  ids = [hall.visit(["join ann"]), hall.visit(["join bob"])]
+  ids = [visit(edit hall, ["join ann"]), visit(edit hall, ["join bob"])]
   for line in ["ready", "status", "ready", "history", "status"] {
     for id in ids { hall.obey(edit tx, id, command.parse(line)) }
   }
@@ -448,66 +438,18 @@ test "a player is sent their own key, and nobody else's" {
   }
 }
 
-// What a player knows of their own part in a game.
-data Diary {
-  name: Name,
-  key: Text,
-  id: SessionId?,
-  cut_off_at: MonotonicTime? = none,
-  is_ready: Bool = false,
-  has_left: Bool = false,
-}
-
-fn Diary.is_awaited(self) -> Bool {
-  is_long_gone = @cut_off_at is some(then) and Clock.monotonic() - then >= 1m
-  not (@is_ready or @has_left or is_long_gone)
-}
-
-// The player may be ready, lose the connection, come back or leave.
-fn Diary.act(edit self, edit hall: Hall, edit rng: random.Rng) {
-  var tx = Tx.for_test()
-  if @has_left or (@id is none and rng.chance(0.6)) { return }
-  id = @id else {
-    @id = hall.visit(["resume main {@name} {@key}"])
-    @cut_off_at = none
-    return
-  }
-
-  if rng.chance(0.3) {
-    hall.disconnect(edit tx, id)
-    @id = none
-    @cut_off_at = Clock.monotonic()
-  } else if rng.chance(0.03) {
-    hall.obey(edit tx, id, :leave)
-    @id = none
-    @has_left = true
-  } else {
-    hall.obey(edit tx, id, :ready)
-    @is_ready = true
-  }
-}
-
-fn Hall.run_timer(edit self) {
-  var tx = Tx.for_test()
-  for market in @due_markets(Clock.monotonic()) { @end_waits(edit tx, market) }
-}
-
 test "a week runs just when its time is up, or nobody is waited for, however players come and go" {
   var rng = random.new(2), weeks_without_someone = 0
   names: List<Name> = ["ann", "bob", "cy"]
   for _ in 0..40 {
-    var hall = Hall { settings: Settings { weeks: 52, round_time: 1m } }, tx = Tx.for_test()
-    ids = names.map(name => hall.visit(["join {name}"]))
-    for id in ids { hall.obey(edit tx, id, :ready) }
-    var diaries = List.filled_by(3, i => {
-      Diary { name: names[i], key: hall.member_at(hall.seat_of(ids[i])).key, id: ids[i] }
-    })
-
+    var hall = empty_hall(weeks: 52)
+    ids = names.map(name => visit(edit hall, ["join {name}"]))
+    var diaries = start_diaries(edit hall, names, ids)
     var weeks = 0, opened_at = Clock.monotonic()
     for _ in 0..80 {
       if rng.chance(0.3) {
         _ = tasks.sleep(10s * rng.between(1, 3))
-        hall.run_timer()
+        run_timer(edit hall)
       } else {
         diaries[rng.below(3)].act(edit hall, edit rng)
       }
@@ -529,7 +471,8 @@ test "a week runs just when its time is up, or nobody is waited for, however pla
       awaited = diaries.filter(diary => diary.is_awaited()).map(diary => diary.name)
       for id in connected {
         _ = hall.take_outbox(id)
-        expect hall.overhear(id, "status", [id]).ends_with("Waiting for: {awaited.join(", ")}\n")
+        expect overhear(edit hall, id, "status", [id])
+          .ends_with("Waiting for: {awaited.join(", ")}\n")
       }
     }
   }
@@ -540,29 +483,25 @@ test "a week runs just when its time is up, or nobody is waited for, however pla
 // What a new client is sent for a `resume` line that gives it no seat.
 fn Hall.answer_to(edit self, resume: Str) -> Text {
   id = @connect()
-  answer = @overhear(id, resume, [id]).trim_prefix("To {Int(id)}: ")
+  answer = overhear(edit self, id, resume, [id]).trim_prefix("To {Int(id)}: ")
   expect @seat_of(id) fails :not_seated
   answer
 }
 
 test "a key shows its own game's result, unless its owner had left it" {
-  var hall = empty_hall(), tx = Tx.for_test(), rng = random.new(4)
+  var hall = empty_hall(), rng = random.new(4)
   var answers = List<(Text, Text)>(), leavers = 0, connected = 0, cut_off = 0
   names: List<Name> = ["ann", "bob", "cy"]
   refusal = "{Refusal.wrong_key.advice}\n"
 
   // Every game has the same market and shops, and its orders tell it from the others.
   for order in 0..40 {
-    ids = names.map(name => hall.visit(["join {name}", "order {order}"]))
-    for id in ids { hall.obey(edit tx, id, :ready) }
-    var diaries = List.filled_by(3, i => {
-      Diary { name: names[i], key: hall.member_at(hall.seat_of(ids[i])).key, id: ids[i] }
-    })
-
+    ids = names.map(name => visit(edit hall, ["join {name}", "order {order}"]))
+    var diaries = start_diaries(edit hall, names, ids)
     while hall.rooms.has("main") {
       if rng.chance(0.1) {
         _ = tasks.sleep(1m)
-        hall.run_timer()
+        run_timer(edit hall)
       } else {
         diaries[rng.below(3)].act(edit hall, edit rng)
       }
@@ -591,31 +530,29 @@ test "a key shows its own game's result, unless its owner had left it" {
 }
 
 test "the latest 1,000 results are kept, whether or not anyone was cut off" {
-  var hall = Hall { settings: Settings { weeks: 1, round_time: 1m } }, tx = Tx.for_test()
+  var hall = empty_hall(weeks: 1), tx = Tx.for_test()
   var resumes = List<Text>()
   for _ in 0..1001 {
-    ann = hall.visit(["join ann", "bot", "ready"])
-    resumes.push("resume main ann {hall.member_at(hall.seat_of(ann)).key}")
+    ann = visit(edit hall, ["join ann", "bot", "ready"])
+    resumes.push("resume main ann {key_of(hall, ann)}")
     hall.disconnect(edit tx, ann)
     _ = tasks.sleep(1m)
-    hall.run_timer()
+    run_timer(edit hall)
   }
 
   expect hall.answer_to(resumes[0]) == "{Refusal.wrong_key.advice}\n"
   for i in [1, 1000] { expect hall.answer_to(resumes[i]).contains("Game over: ") }
 
   // Nobody is cut off from this game, and it pushes a result out too.
-  hall.visit(["join ann", "bot", "ready", "ready"])
+  visit(edit hall, ["join ann", "bot", "ready", "ready"])
   expect hall.answer_to(resumes[1]) == "{Refusal.wrong_key.advice}\n"
   expect hall.answer_to(resumes[2]).contains("Game over: ")
 }
 
 test "of shops that outbid one another alike, the same two are blamed in every week" {
-  var hall = Hall { settings: Settings { weeks: 6, round_time: 1m } }, tx = Tx.for_test()
-  ids = List.filled_by(8, i => hall.visit(["join s{i}", "watch dearest", "adjust +5%"]))
-  for _ in 0..=6 {
-    for id in ids { hall.obey(edit tx, id, :ready) }
-  }
+  var hall = empty_hall(weeks: 6)
+  ids = List.filled_by(8, i => visit(edit hall, ["join s{i}", "watch dearest", "adjust +5%"]))
+  for _ in 0..=6 { get_ready(edit hall, ids) }
 
   seen = hall.take_outbox(ids[0]).text
   circles = seen.lines().filter(line => line.contains("Driven by the circle"))
@@ -628,9 +565,9 @@ data Turn { round: Int, seat: Int, line: Text }
 // Plays a game, and returns what the first player is sent in each round, with its week's report.
 // Each player types their own lines in the lobby.
 fn reports_by_week(weeks: Weeks, players: [Text], turns: [Turn] = []) -> List<Text> {
-  var hall = Hall { settings: Settings { weeks, round_time: 1m } }, tx = Tx.for_test()
-  ids = players.map(lines => hall.visit(lines.split_text("; ").list()))
-  for id in ids { hall.obey(edit tx, id, :ready) }
+  var hall = empty_hall(weeks), tx = Tx.for_test()
+  ids = players.map(lines => visit(edit hall, lines.split_text("; ").list()))
+  get_ready(edit hall, ids)
   var reports = List<Text>()
   for round in 1..=weeks {
     for id in ids { _ = hall.take_outbox(id) }
@@ -638,7 +575,7 @@ fn reports_by_week(weeks: Weeks, players: [Text], turns: [Turn] = []) -> List<Te
       if turn.round == round { hall.obey(edit tx, ids[turn.seat], command.parse(turn.line)) }
     }
 
-    for id in ids { hall.obey(edit tx, id, :ready) }
+    get_ready(edit hall, ids)
     reports.push(hall.take_outbox(ids[0]).text)
   }
 
@@ -810,16 +747,16 @@ test "whatever ann guesses or tries, the game goes on as if she hadn't" (
   is_ready: Bool,
 ) {
   var plain = empty_hall()
-  ids = [plain.visit(["join ann"]), plain.visit(["join bob", "adjust +10%"])]
+  ids = [visit(edit plain, ["join ann"]), visit(edit plain, ["join bob", "adjust +10%"])]
   for _ in 0..Int(stage) {
-    for id in ids { _ = plain.overhear(id, "ready", ids) }
+    for id in ids { _ = overhear(edit plain, id, "ready", ids) }
   }
 
-  _ = plain.overhear(ids[0], "order 5", ids)
-  if is_ready { _ = plain.overhear(ids[0], "ready", ids) }
+  _ = overhear(edit plain, ids[0], "order 5", ids)
+  if is_ready { _ = overhear(edit plain, ids[0], "ready", ids) }
   var musing = copy plain
   for each in musings {
-    _ = musing.overhear(ids[0], each.line(), [ids[0]])
+    _ = overhear(edit musing, ids[0], each.line(), [ids[0]])
     expect not musing.has_output(ids[1])
   }
 
@@ -828,7 +765,7 @@ test "whatever ann guesses or tries, the game goes on as if she hadn't" (
     + ["status", "rule", "history", "ready"].list().map(line => (ids[0], line))
     + ["ready", "guesses", "try"].list().map(line => (ids[1], line))
   for (id, line) in acts {
-    expect musing.overhear(id, line, ids) == plain.overhear(id, line, ids)
+    expect overhear(edit musing, id, line, ids) == overhear(edit plain, id, line, ids)
   }
 }
 
@@ -837,17 +774,14 @@ test "each week moves a guessed stock once, by the rival's real books, however p
   names: List<Name> = ["ann", "bob", "cy"]
   shops = names + ["bot1"]
   for _ in 0..20 {
-    var hall = Hall { settings: Settings { weeks: 52, round_time: 1m } }, tx = Tx.for_test()
+    var hall = empty_hall(weeks: 52), tx = Tx.for_test()
     ids = names.map(name => {
       price = rng.between(1, 5)
-      hall.visit(["join {name}", "floor {price}", "cap {price}", "order {rng.below(100)}"])
+      visit(edit hall, ["join {name}", "floor {price}", "cap {price}", "order {rng.below(100)}"])
     })
 
     hall.obey(edit tx, ids[0], :add_bot)
-    for id in ids { hall.obey(edit tx, id, :ready) }
-    var diaries = List.filled_by(3, i => {
-      Diary { name: names[i], key: hall.member_at(hall.seat_of(ids[i])).key, id: ids[i] }
-    })
+    var diaries = start_diaries(edit hall, names, ids)
 
     // By the player, and then the rival.
     var orders = [[30; 4]; 3], stocks = [[0; 4]; 3], weeks = 0
@@ -855,16 +789,16 @@ test "each week moves a guessed stock once, by the rival's real books, however p
       (player, rival) = (rng.below(3), rng.below(4))
       if rng.chance(0.1) {
         _ = tasks.sleep(1m)
-        hall.run_timer()
+        run_timer(edit hall)
       } else if rng.chance(0.4) and rival != player and diaries[player].id is some(id) {
         orders[player][rival] = rng.below(100)
-        _ = hall.overhear(id, "guess {shops[rival]} order {orders[player][rival]}", [id])
+        _ = overhear(edit hall, id, "guess {shops[rival]} order {orders[player][rival]}", [id])
         if rng.chance(0.3) {
           stocks[player][rival] = if rng.chance(0.5) { 9999 } else { rng.below(100) }
-          _ = hall.overhear(id, "guess {shops[rival]} stock {stocks[player][rival]}", [id])
+          _ = overhear(edit hall, id, "guess {shops[rival]} stock {stocks[player][rival]}", [id])
         }
 
-        _ = hall.overhear(id, "try", [id])
+        _ = overhear(edit hall, id, "try", [id])
       } else {
         diaries[player].act(edit hall, edit rng)
       }
@@ -894,9 +828,9 @@ test "with the right orders, each guessed stock is the one in that rival's own b
   var rng = random.new(6), weeks_with_several_suppliers = 0, stocks_left = 0
   names: List<Name> = ["ann", "bob", "cy", "dee", "eve", "fay", "gus", "hal"]
   for _ in 0..12 {
-    var hall = Hall { settings: Settings { weeks: 8, round_time: 1m } }, tx = Tx.for_test()
+    var hall = empty_hall(weeks: 8), tx = Tx.for_test()
     var orders = List.filled_by(8, _ => rng.below(100))
-    ids = List.filled_by(8, i => hall.visit([
+    ids = List.filled_by(8, i => visit(edit hall, [
       "join {names[i]}",
       wording.clause_line(:watch(ranks[rng.below(4)])),
       "adjust {rng.between(-10, 15)}%",
@@ -904,7 +838,7 @@ test "with the right orders, each guessed stock is the one in that rival's own b
       "order {orders[i]}",
     ]))
 
-    for id in ids { hall.obey(edit tx, id, :ready) }
+    get_ready(edit hall, ids)
     for week in 1..=8 {
       for i in 1..8 {
         if rng.chance(0.3) {
@@ -915,14 +849,14 @@ test "with the right orders, each guessed stock is the one in that rival's own b
         hall.obey(edit tx, ids[0], command.parse("guess {names[i]} order {orders[i]}"))
       }
 
-      for id in ids { hall.obey(edit tx, id, :ready) }
+      get_ready(edit hall, ids)
       seen = ids.map(id => hall.take_outbox(id).text)
       trade = names.map(name => pencils(seen[0], name))
       expect trade.sum(shop => shop.supplied) == trade.sum(shop => shop.bought_in)
       if trade.count(shop => shop.supplied > 0) >= 3 { weeks_with_several_suppliers += 1 }
       if week == 8 { continue }
 
-      guessed = guessed_stocks(hall.overhear(ids[0], "guesses", [ids[0]]))
+      guessed = guessed_stocks(overhear(edit hall, ids[0], "guesses", [ids[0]]))
       expect guessed == seen[1..].map(books => pencils_left(books))
       stocks_left += guessed.count(stock => stock > 0)
     }
