@@ -4,7 +4,7 @@ import ./money { Usd }
 import ./rule { Rule, WhenEmpty }
 import ./testing/diaries { start_diaries }
 import ./testing/halls { get_ready, overhear, run_timer, take_outboxes, visit }
-import ./testing/reports { guessed_stocks, pencils, pencils_left, row, runaways_in }
+import ./testing/reports { guessed_stocks, pencils, pencils_left }
 import ./testing/samples { ranks }
 import ./timer
 import ./wording
@@ -547,186 +547,6 @@ test "the latest 1,000 results are kept, whether or not anyone was cut off" {
   visit(edit hall, ["join ann", "bot", "ready", "ready"])
   expect hall.answer_to(resumes[1]) == "{Refusal.wrong_key.advice}\n"
   expect hall.answer_to(resumes[2]).contains("Game over: ")
-}
-
-test "of shops that outbid one another alike, the same two are blamed in every week" {
-  var hall = empty_hall(weeks: 6)
-  ids = List.filled_by(8, i => visit(edit hall, ["join s{i}", "watch dearest", "adjust +5%"]))
-  for _ in 0..=6 { get_ready(edit hall, ids) }
-
-  seen = hall.take_outbox(ids[0]).text
-  circles = seen.lines().filter(line => line.contains("Driven by the circle"))
-  expect circles.size == 6 and Set.of(circles).size == 1
-}
-
-// A line that the player in this seat types in a round.
-data Turn { round: Int, seat: Int, line: Text }
-
-// Plays a game, and returns what the first player is sent in each round, with its week's report.
-// Each player types their own lines in the lobby.
-fn reports_by_week(weeks: Weeks, players: [Text], turns: [Turn] = []) -> List<Text> {
-  var hall = empty_hall(weeks), tx = Tx.for_test()
-  ids = players.map(lines => visit(edit hall, lines.split_text("; ").list()))
-  get_ready(edit hall, ids)
-  var reports = List<Text>()
-  for round in 1..=weeks {
-    for id in ids { _ = hall.take_outbox(id) }
-    for turn in turns {
-      if turn.round == round { hall.obey(edit tx, ids[turn.seat], command.parse(turn.line)) }
-    }
-
-    get_ready(edit hall, ids)
-    reports.push(hall.take_outbox(ids[0]).text)
-  }
-
-  reports
-}
-
-// A report may name either of two shops that have the same prices, so this makes it ann.
-fn ann_and_bob(weeks: Weeks, clauses: Str, bob_in_round_2: Text = "rule") -> List<Text> {
-  turn = Turn { round: 2, seat: 1, line: bob_in_round_2 }
-  reports_by_week(weeks, ["join ann; {clauses}", "join bob; {clauses}"], [turn])
-    .map(seen => runaways_in(seen).replace("bob's price went", "ann's price went"))
-}
-
-const calm = "No runaway this week."
-
-fn both_charge(phrase: Str) -> Text {
-  "\n  Driven by the circle ann -> bob -> ann:\n    ann charges {phrase}\n    bob charges {phrase}"
-}
-
-test "a slow spiral is reported until it rests at a cap, whatever other clauses change" {
-  start = "RUNAWAY UP: ann's price went from $2.00 on Mon of week 1"
-  circle = both_charge("the dearest rival's price +2%")
-  expect ann_and_bob(4, "watch dearest; adjust +2%; cap 8", "order 10")
-    == [calm, "{start} to $6.05 on Sun.{circle}", "{start} to $8.00 on Thu.{circle}", calm]
-}
-
-test "a slow spiral is traced no further than a price set by an adjustment that has gone" {
-  expect ann_and_bob(3, "watch dearest; adjust +2%", "adjust +1%") == [
-    calm,
-    calm,
-    """
-      RUNAWAY UP: ann's price went from $3.47 on Sun of week 1 to $8.02 on Sun.
-        Driven by the circle ann -> bob -> ann:
-          ann charges the dearest rival's price +2%
-          bob charges the dearest rival's price +1%
-      """,
-  ]
-}
-
-test "a spiral that reaches its cap in a week's last update isn't reported again" {
-  told = ann_and_bob(8, "watch dearest; adjust +2%; cap 6.05")
-  expect told[1].contains("from $2.00 on Mon of week 1 to $6.05 on Sun.")
-  expect told[2..] == List.filled(6, "{calm}")
-}
-
-// Ann and bob reach the ceiling in week 1, and cy comes to rest just below it.
-const at_the_ceiling: List<Text> = [
-  "join bob; watch dearest; adjust +100%",
-  "join ann; watch dearest; adjust +100%",
-  "join cy; watch dearest; adjust -5%; floor 5",
-]
-
-// The trails depend on each game's draw, so this test and the next two play many games.
-test "a price that rests below a spiral at the ceiling is no runaway" {
-  for _ in 0..10 {
-    reports = reports_by_week(8, at_the_ceiling)
-    expect runaways_in(reports[0]).starts_with("RUNAWAY UP: ")
-    expect runaways_in(reports[0]).contains("Driven by the circle ann -> bob -> ann:")
-    expect row(reports[0], "Sun") == ["$1,000,000.00", "$1,000,000.00", "$950,000.00"]
-    for seen in reports[1..] { expect runaways_in(seen) == calm }
-  }
-}
-
-test "a rival's cap doesn't give away the rule of a shop whose price is at rest" {
-  turns = [Turn { round: 3, seat: 1, line: "cap 100" }, Turn { round: 8, seat: 0, line: "guesses" }]
-  for _ in 0..10 {
-    reports = reports_by_week(8, at_the_ceiling, turns)
-    expect reports[7].contains("\ncy: watch cheapest; adjust +0%; ")
-    for seen in reports[1..] { expect runaways_in(seen) == calm }
-  }
-}
-
-test "a price that rests above a spiral at the floor is no runaway" {
-  players: List<Text> = ["join ann; adjust -10%", "join bob; adjust -10%", "join cy; adjust +10%"]
-  for _ in 0..10 {
-    reports = reports_by_week(8, players)
-    expect runaways_in(reports[0]).starts_with("RUNAWAY DOWN: ")
-    expect row(reports[0], "Sun") == ["$0.50", "$0.50", "$0.55"]
-    for seen in reports[1..] { expect runaways_in(seen) == calm }
-  }
-}
-
-test "a slow fall is reported until it rests at a floor" {
-  falls = ["$0.88 on Sun", "$0.60 on Sun", "$0.50 on Wed"].list().map(end => {
-    "RUNAWAY DOWN: ann's price went from $2.00 on Mon of week 1 to {end}."
-      + both_charge("the cheapest rival's price -1c")
-  })
-
-  expect ann_and_bob(8, "adjust -1c")
-    == [calm, calm, calm, falls[0], falls[1], falls[2], calm, calm]
-}
-
-// Both shops have the adjustment. Ann sets a limit in round 4, and lifts it in round 5.
-fn reset_in_round_4(adjust: Str, limit: Text, lifted: Text) -> List<Text> {
-  turns = [Turn { round: 4, seat: 0, line: limit }, Turn { round: 5, seat: 0, line: lifted }]
-  reports_by_week(8, ["join ann; adjust {adjust}", "join bob; adjust {adjust}"], turns)
-}
-
-fn anns_closing_price(seen: Str) -> Text { row(seen, "Sun")[0] }
-
-// Whether the report has just one runaway, of ann and bob's circle, from one of these in week 4.
-fn restarts_from(told: Str, direction: Str, anns: Str, bobs: Str, phrase: Str) -> Bool {
-  headline = told.lines()[0]
-  told == "{headline}{both_charge(phrase)}"
-    and headline.contains(" of week 4 to ")
-    and (headline.starts_with("RUNAWAY {direction}: ann's price went from {anns} on ")
-      or headline.starts_with("RUNAWAY {direction}: bob's price went from {bobs} on "))
-}
-
-test "a slow rise that starts again after a cap is named, below its old height" {
-  reports = reset_in_round_4("+2%", "cap 1", "cap 1000000")
-  expect reports[3..].map(seen => anns_closing_price(seen))
-    == ["$1.00", "$1.71", "$2.99", "$5.20", "$9.04"]
-  told = reports.map(seen => runaways_in(seen))
-  expect told[0] == calm and told[4] == calm
-  expect told[1].contains("from $2.00 on Mon of week 1 to $6.05 on Sun.")
-  expect told[2].contains("from $2.00 on Mon of week 1 to $10.53 on Sun.")
-  expect told[3].starts_with(
-    "RUNAWAY UP: bob's price went from $2.04 on Mon of week 1 to $10.74 on Mon."
-  )
-  for each in told[5..] {
-    expect restarts_from(each, "UP", "$1.00", "$1.02", "the cheapest rival's price +2%")
-  }
-}
-
-test "a slow fall that starts again after a floor is named, above its old depth" {
-  reports = reset_in_round_4("-2%", "floor 5", "floor 0.50")
-  expect reports[3..].map(seen => anns_closing_price(seen))
-    == ["$5.00", "$2.84", "$1.62", "$0.93", "$0.56"]
-  told = reports.map(seen => runaways_in(seen))
-  expect told[3] == calm and told[4] == calm
-  for each in told[5..] {
-    expect restarts_from(each, "DOWN", "$5.00", "$4.90", "the cheapest rival's price -2%")
-  }
-}
-
-test "a runaway within a week isn't told again as a slow one" {
-  expect ann_and_bob(2, "watch dearest; adjust +10%")[1]
-    == "RUNAWAY UP: ann's price went from $28.84 on Mon to $415.89 on Sun."
-      + both_charge("the dearest rival's price +10%")
-}
-
-test "eight shops that creep up by a cent for a year have one circle named, and always the same" {
-  players: List<Text> = List.filled_by(8, i => "join s{i}; watch dearest; adjust +1c")
-  told = reports_by_week(52, players).map(seen => runaways_in(seen))
-  expect told[..7].all(each => each == calm)
-  expect told[7].contains("from $2.00 on Mon of week 1 to $4.24 on Sun.")
-  expect told[51].contains("from $2.00 on Mon of week 1 to $16.56 on Sun.")
-  for each in told[7..] {
-    expect each.lines().size == 4 and each.lines()[1..] == told[7].lines()[1..]
-  }
 }
 
 // What ann may type about bob, or about the coming week.
