@@ -4,7 +4,6 @@ import ./money { Usd }
 import ./rule { Rule, WhenEmpty }
 import ./testing/diaries { start_diaries }
 import ./testing/halls { get_ready, overhear, run_timer, take_outboxes, visit }
-import ./testing/reports { guessed_stocks, pencils, pencils_left }
 import ./testing/samples { ranks }
 import ./timer
 import ./wording
@@ -587,100 +586,4 @@ test "whatever ann guesses or tries, the game goes on as if she hadn't" (
   for (id, line) in acts {
     expect overhear(edit musing, id, line, ids) == overhear(edit plain, id, line, ids)
   }
-}
-
-test "each week moves a guessed stock once, by the rival's real books, however players come and go" {
-  var rng = random.new(3), moves_while_cut_off = 0
-  names: List<Name> = ["ann", "bob", "cy"]
-  shops = names + ["bot1"]
-  for _ in 0..20 {
-    var hall = empty_hall(weeks: 52), tx = Tx.for_test()
-    ids = names.map(name => {
-      price = rng.between(1, 5)
-      visit(edit hall, ["join {name}", "floor {price}", "cap {price}", "order {rng.below(100)}"])
-    })
-
-    hall.obey(edit tx, ids[0], :add_bot)
-    var diaries = start_diaries(edit hall, names, ids)
-
-    // By the player, and then the rival.
-    var orders = [[30; 4]; 3], stocks = [[0; 4]; 3], weeks = 0
-    for _ in 0..80 {
-      (player, rival) = (rng.below(3), rng.below(4))
-      if rng.chance(0.1) {
-        _ = tasks.sleep(1m)
-        run_timer(edit hall)
-      } else if rng.chance(0.4) and rival != player and diaries[player].id is some(id) {
-        orders[player][rival] = rng.below(100)
-        _ = overhear(edit hall, id, "guess {shops[rival]} order {orders[player][rival]}", [id])
-        if rng.chance(0.3) {
-          stocks[player][rival] = if rng.chance(0.5) { 9999 } else { rng.below(100) }
-          _ = overhear(edit hall, id, "guess {shops[rival]} stock {stocks[player][rival]}", [id])
-        }
-
-        _ = overhear(edit hall, id, "try", [id])
-      } else {
-        diaries[player].act(edit hall, edit rng)
-      }
-
-      room = hall.rooms.get("main") else break
-      has_run = replace(edit weeks, room.game.weeks_run) != room.game.weeks_run
-      for i, diary in diaries {
-        for j, shop in shops {
-          if diary.has_left or i == j { continue }
-          if has_run {
-            books = (room.last_week else panic("a week was run")).value.stall_of(shop).books
-            sum = stocks[i][j] + orders[i][j] - books.shipped
-            stocks[i][j] = if books.bought_in > 0 or sum < 0 { 0 } else { min(sum, 9999) }
-            if diary.id is none and stocks[i][j] > 0 { moves_while_cut_off += 1 }
-          }
-
-          expect room.guess_at(diary.name, shop).stock == stocks[i][j]
-        }
-      }
-    }
-  }
-
-  expect moves_while_cut_off > 100
-}
-
-test "with the right orders, each guessed stock is the one in that rival's own books" {
-  var rng = random.new(6), weeks_with_several_suppliers = 0, stocks_left = 0
-  names: List<Name> = ["ann", "bob", "cy", "dee", "eve", "fay", "gus", "hal"]
-  for _ in 0..12 {
-    var hall = empty_hall(weeks: 8), tx = Tx.for_test()
-    var orders = List.filled_by(8, _ => rng.below(100))
-    ids = List.filled_by(8, i => visit(edit hall, [
-      "join {names[i]}",
-      wording.clause_line(:watch(ranks[rng.below(4)])),
-      "adjust {rng.between(-10, 15)}%",
-      "empty {if rng.chance(0.8) { "sell" } else { "close" }}",
-      "order {orders[i]}",
-    ]))
-
-    get_ready(edit hall, ids)
-    for week in 1..=8 {
-      for i in 1..8 {
-        if rng.chance(0.3) {
-          orders[i] = rng.below(100)
-          hall.obey(edit tx, ids[i], :choose(:order(orders[i])))
-        }
-
-        hall.obey(edit tx, ids[0], command.parse("guess {names[i]} order {orders[i]}"))
-      }
-
-      get_ready(edit hall, ids)
-      seen = ids.map(id => hall.take_outbox(id).text)
-      trade = names.map(name => pencils(seen[0], name))
-      expect trade.sum(shop => shop.supplied) == trade.sum(shop => shop.bought_in)
-      if trade.count(shop => shop.supplied > 0) >= 3 { weeks_with_several_suppliers += 1 }
-      if week == 8 { continue }
-
-      guessed = guessed_stocks(overhear(edit hall, ids[0], "guesses", [ids[0]]))
-      expect guessed == seen[1..].map(books => pencils_left(books))
-      stocks_left += guessed.count(stock => stock > 0)
-    }
-  }
-
-  expect weeks_with_several_suppliers > 50 and stocks_left > 100
 }

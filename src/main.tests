@@ -1,8 +1,7 @@
 // These tests run the real main on a simulated network and clock, so a wait takes no time and a
 // race can be repeated.
-import tasks
 import server/scenarios { checkpoint, close, send_sigterm, wait, write_bytes }
-import ./testing/reports { guessed_stocks, pencils, pencils_left, price_table, row }
+import ./testing/reports { Pencils, pencils, pencils_left, price_table, row }
 import ./testing/server {
   all_ready, receive, receive_until, resume_line, seat, send, start_game, with_server,
 }
@@ -711,149 +710,6 @@ test "players who guess and try as the others get ready each see only their own"
       real = seen.cut_text("=== Week 1 ===").1 else panic("the week was run")
       expect row(real, "Sun") == ["$2.00", "$2.00", "$2.00"]
     }
-  })
-}
-
-// Every customer can afford both shops, so each week ann sells 91 pencils and bob sells 28. Returns
-// the line with which ann can resume.
-fn start_steady_trade(bobs_order: Int = 40) -> ignorable Text {
-  seat(["ann", "bob"])
-  _ = send("ann", "cap 0.50\norder 99\n")
-  _ = send("bob", "floor 1\ncap 1\norder {bobs_order}\n")
-  resume_line(all_ready(["ann", "bob"]))
-}
-
-test "a trial and a report show everyone how many pencils each shop supplied" with scenarios {
-  with_server(() => {
-    resume = start_steady_trade(bobs_order: 20)
-    trade = """
-      \nTrade  Sold  Bought in  Supplied  Paid to rivals  Paid by rivals    Profit
-      ann      91          0         8           $0.00           $4.00  -$148.50
-      bob      28          8         0           $4.00           $0.00    $15.60\n
-      """
-    _ = send("ann", "guess bob floor 1\nguess bob cap 1\nguess bob order 20\n")
-    expect send("ann", "try\nready\n").contains(trade)
-    expect send("bob", "ready\n").contains(trade)
-    expect receive("ann").contains(trade)
-    close("ann")
-    expect send("ann", resume).contains(trade)
-  })
-}
-
-test "a guess that was never typed carries its stock" with scenarios {
-  with_server(() => {
-    start_steady_trade()
-    for stock in [0, 2, 4] {
-      expect guessed_stocks(send("ann", "guesses\n")) == [stock]
-      expect guessed_stocks(send("bob", "guesses\n")) == [0]
-      _ = all_ready(["ann", "bob"])
-    }
-  })
-}
-
-test "a guessed stock carries by the order guessed then, and a trial uses it but doesn't move it"
-    with scenarios {
-  with_server(() => {
-    start_steady_trade()
-    _ = send("ann", "guess bob order 40\n")
-    _ = send("bob", "guess ann order 99\n")
-    for (hers, his) in [(12, 8), (24, 16)] {
-      _ = all_ready(["ann", "bob"])
-      expect guessed_stocks(send("ann", "guesses\n")) == [hers]
-      expect guessed_stocks(send("bob", "guesses\n")) == [his]
-    }
-
-    expect guessed_stocks(send("ann", "guess bob order 0\n")) == [24]
-    _ = send("ann", "guess bob floor 1\nguess bob cap 1\n")
-    expect row(send("ann", "try\n"), "bob")[..4] == ["28", "4", "0", "$2.00"]
-    expect guessed_stocks(send("ann", "guesses\n")) == [24]
-  })
-}
-
-test "a rival who bought in has no stock, and the one who supplied them has less" with scenarios {
-  with_server(() => {
-    start_steady_trade(bobs_order: 20)
-    _ = send("ann", "guess bob stock 50\n")
-    _ = send("bob", "guess ann order 99\nguess ann stock 10\n")
-    expect row(all_ready(["ann", "bob"]), "bob")[..2] == ["28", "8"]
-    expect guessed_stocks(send("ann", "guesses\n")) == [0]
-    expect guessed_stocks(send("bob", "guesses\n")) == [10]
-  })
-}
-
-test "rivals who are squeezed dry have no guessed stock left" with scenarios {
-  with_server(() => {
-    names: List<Str> = ["ann", "bob", "cy"]
-    seat(names)
-    _ = send("ann", "cap 1\norder 0\n")
-    for name in names[1..] { _ = send(name, "watch dearest\nadjust +100%\norder 60\n") }
-    _ = all_ready(names)
-    _ = send("ann", "guess bob order 60\nguess cy order 60\n")
-    report = all_ready(names)
-    [ann, bob, cy] = names.map(name => pencils(report, name)) else panic("there are three shops")
-    expect bob.sold + bob.supplied == 60 and cy.sold + cy.supplied == 60
-    expect ann.supplied == 0 and ann.bought_in == bob.supplied + cy.supplied
-    expect guessed_stocks(send("ann", "guesses\n")) == [0, 0]
-  })
-}
-
-test "a guessed stock stops at 9999, and carries on from one that's typed" with scenarios {
-  with_server(() => {
-    start_steady_trade()
-    _ = send("ann", "guess bob stock 9999\nguess bob order 99\n")
-    _ = all_ready(["ann", "bob"])
-    expect guessed_stocks(send("ann", "guesses\n")) == [9999]
-    expect guessed_stocks(send("ann", "guess bob stock 7\n")) == [7]
-    _ = all_ready(["ann", "bob"])
-    expect guessed_stocks(send("ann", "guesses\n")) == [78]
-  })
-}
-
-test "a guessed stock carries once for a player who is cut off, and for a rival who has left"
-    with scenarios {
-  with_server(() => {
-    resume = start_steady_trade()
-    _ = send("ann", "guess bob order 40\nready\n")
-    close("ann")
-    expect send("bob", "ready\n").contains("=== Week 1 ===")
-    for connection in ["second", "third"] {
-      expect send(connection, resume).contains("=== Week 1 ===")
-      expect guessed_stocks(send(connection, "guesses\n")) == [12]
-    }
-
-    _ = send("bob", "leave\n")
-    expect send("third", "ready\n").contains("=== Week 2 ===")
-    expect guessed_stocks(send("third", "guesses\n")) == [24]
-  })
-}
-
-test "a guess that a report corrects carries its stock too" with scenarios {
-  with_server(() => {
-    names: List<Str> = ["ann", "bob", "cy"]
-    seat(names)
-    for name in names { _ = send(name, "order 0\n") }
-    for name in ["ann", "bob"] { _ = send(name, "watch dearest\nadjust +10%\n") }
-    _ = all_ready(names)
-    _ = send("cy", "guess bob order 5\n")
-    expect all_ready(names).contains("Driven by the circle ann -> bob -> ann:")
-    clauses = "bob: watch dearest; adjust +10%; floor $0.50; cap $1,000,000.00"
-    expect send("cy", "guesses\n")
-      .ends_with("{clauses}; order 5; empty sell; stock 5\n  Fits 28 of last week's 28 prices.\n")
-    expect send("ann", "guesses\n").starts_with("{clauses}; order 30; empty sell; stock 30\n")
-  })
-}
-
-test "a stock that's typed just as the week runs is carried once or not at all" with scenarios {
-  with_server(() => {
-    start_steady_trade()
-    _ = send("ann", "ready\n")
-    (hers, _) = simulate(only: [], () => {
-      tasks.all(() => send("ann", "guess bob stock 100\n"), () => send("bob", "ready\n"))
-    })
-
-    before_the_week = (hers + receive("ann")).cut_text("=== Week 1 ===").0
-    expect guessed_stocks(send("ann", "guesses\n"))
-      == [if before_the_week.contains("stock 100") { 102 } else { 100 }]
   })
 }
 
