@@ -1,5 +1,9 @@
 // Picks figures and passages out of what a player is sent.
 
+// How a guess is shown until something alters it.
+pub const first_guess =
+  "watch cheapest; adjust +0%; floor $0.50; cap $1,000,000.00; order 30; empty sell; stock 0"
+
 // The cells of a report's first row with this label.
 pub fn row(report: Str, label: Str) -> List<Text> {
   line = report.lines().first_where(each => each.starts_with("{label}  ")) else panic("no such row")
