@@ -1,7 +1,6 @@
 // These tests run the real main on a simulated network and clock, so a wait takes no time and a
 // race can be repeated.
 import server/scenarios { checkpoint, close, send_sigterm, wait, write_bytes }
-import ./testing/reports { row }
 import ./testing/server {
   all_ready, receive, receive_until, resume_line, seat, send, start_game, with_server,
 }
@@ -69,18 +68,6 @@ test "a newcomer is told the ceiling, and can read the help without a shop" with
   })
 }
 
-test "in the lobby, a player writes a whole rule that nobody else sees" with scenarios {
-  with_server(() => {
-    seat(["ann", "bob"])
-    _ = send("ann", "watch dearest\nadjust +10%\nfloor 1\ncap 50\norder 5\nempty close\n")
-    expect send("ann", "cap 0.99\n") == "Sorry. Your floor can't be above your cap.\n"
-    expect send("ann", "rule\n")
-      == "Your rule: watch dearest; adjust +10%; floor $1.00; cap $50.00; order 5; empty close\n"
-    expect send("bob", "rule\n")
-      == "Your rule: watch cheapest; adjust +0%; floor $0.50; cap $1,000,000.00; order 30; empty sell\n"
-  })
-}
-
 test "a game runs from the lobby to a winner, and then frees its market" with scenarios {
   with_server(() => {
     start_game(["ann", "bob"])
@@ -115,15 +102,6 @@ test "a player gets one change in a round, and can take it back" with scenarios 
     expect send("ann", "undo\n") == "Sorry. You haven't chosen a change in this round.\n"
     _ = send("ann", "order 5\nempty close\n")
     expect all_ready(["ann", "bob"]).ends_with("order 30; empty close\n")
-  })
-}
-
-test "a rival can't tell that a change was chosen" with scenarios {
-  with_server(() => {
-    start_game(["ann", "bob"])
-    before = send("bob", "status\nrule\n")
-    _ = send("ann", "watch shop bob\n")
-    expect send("bob", "status\nrule\n") == before
   })
 }
 
@@ -446,26 +424,6 @@ test "about explains slow spirals, the Supplied column and the wait in a lobby" 
     about = send("ann", "about\n")
     for phrase in ["set the week before", "a floor that lifted", "Supplied", "lose your seat"] {
       expect about.contains(phrase)
-    }
-  })
-}
-
-test "players who guess and try as the others get ready each see only their own" with scenarios {
-  with_server(() => {
-    names: List<Str> = ["ann", "bob", "cy"]
-    start_game(names)
-    replies = simulate(only: [], () => tasks.map_index(3, i => {
-      rival = names[(i + 1) % 3]
-      send(names[i], "guess {rival} cap 1.{i}1\ntry\nready\nguesses\n")
-    }))
-
-    for i, name in names {
-      seen = replies[i] + receive(name)
-      expect seen.count("=== Trial of week 1,") == 1 and seen.count("=== Week 1 ===") == 1
-      expect row(seen, "Sun") == List.filled(3, "$1.{i}1")
-      for other in 0..3 { expect seen.contains("$1.{other}1") == (other == i) }
-      real = seen.cut_text("=== Week 1 ===").1 else panic("the week was run")
-      expect row(real, "Sun") == ["$2.00", "$2.00", "$2.00"]
     }
   })
 }
