@@ -1,7 +1,7 @@
 import sim
 import ./rule { Rule }
 import ./testing/diaries { start_diaries }
-import ./testing/halls { get_ready, overhear, run_timer, take_outboxes, visit }
+import ./testing/halls { get_ready, overhear, run_timer, visit }
 import ./timer
 
 // A hall's fields are private, so other modules' tests make one, and look into it, with these.
@@ -204,23 +204,6 @@ test "until a week runs, nothing that one client does touches another's shop" {
   })
 }
 
-test "the timer leaves a lobby alone if its idle player sends a line, is ready or goes first" {
-  var hall = empty_hall(), tx = Tx.for_test()
-  zed = visit(edit hall, ["join zed"])
-  ann = visit(edit hall, ["join ann", "ready"])
-  _ = tasks.sleep(1m)
-  expect hall.due_markets(Clock.monotonic()) == ["main"]
-  match each(0..3) {
-    0 => hall.note_line(zed)
-    1 => hall.obey(edit tx, zed, :ready)
-    else => for id in [zed, ann] { hall.obey(edit tx, id, :leave) }
-  }
-
-  for id in [zed, ann] { _ = hall.take_outbox(id) }
-  hall.end_waits(edit tx, "main")
-  expect take_outboxes(edit hall, [zed, ann]) == ""
-}
-
 test "each player gets their own last change, whatever rivals, bots and other markets do" (
   changes: List<(Client, Clause?)>,
 ) {
@@ -258,16 +241,6 @@ test "each player gets their own last change, whatever rivals, bots and other ma
   }
 }
 
-test "the timer leaves a round alone if the players ended the late one first" {
-  var hall = empty_hall(), tx = Tx.for_test()
-  ann = visit(edit hall, ["join ann", "bot", "ready"])
-  _ = tasks.sleep(1m)
-  expect hall.due_markets(Clock.monotonic()) == ["main"]
-  hall.obey(edit tx, ann, :ready)
-  hall.run_week_if_due(edit tx, "main")
-  expect hall.rooms.at("main").game.weeks_run == 1
-}
-
 test "a game whose week panics is abandoned, and other games go on" {
   sim.allow_panics(1)
   var hall = empty_hall(), tx = Tx.for_test()
@@ -288,48 +261,6 @@ test "a game whose week panics is abandoned, and other games go on" {
     expect after.rooms.keys() == ["soho"]
     expect after.take_outbox(bob).text.count("=== Week") == 1
   }
-}
-
-test "a week runs just when its time is up, or nobody is waited for, however players come and go" {
-  var rng = random.new(2), weeks_without_someone = 0
-  names: List<Name> = ["ann", "bob", "cy"]
-  for _ in 0..40 {
-    var hall = empty_hall(weeks: 52)
-    ids = names.map(name => visit(edit hall, ["join {name}"]))
-    var diaries = start_diaries(edit hall, names, ids)
-    var weeks = 0, opened_at = Clock.monotonic()
-    for _ in 0..80 {
-      if rng.chance(0.3) {
-        _ = tasks.sleep(10s * rng.between(1, 3))
-        run_timer(edit hall)
-      } else {
-        diaries[rng.below(3)].act(edit hall, edit rng)
-      }
-
-      if diaries.all(diary => diary.has_left) { break }
-      connected = diaries.filter_map(diary => diary.id)
-      is_agreed = not connected.is_empty() and not diaries.any(diary => diary.is_awaited())
-      if is_agreed and diaries.any(diary => not diary.is_ready and not diary.has_left) {
-        weeks_without_someone += 1
-      }
-
-      if is_agreed or Clock.monotonic() - opened_at >= 1m {
-        weeks += 1
-        opened_at = Clock.monotonic()
-        for edit diary in diaries { diary.is_ready = false }
-      }
-
-      expect hall.rooms.at("main").game.weeks_run == weeks
-      awaited = diaries.filter(diary => diary.is_awaited()).map(diary => diary.name)
-      for id in connected {
-        _ = hall.take_outbox(id)
-        expect overhear(edit hall, id, "status", [id])
-          .ends_with("Waiting for: {awaited.join(", ")}\n")
-      }
-    }
-  }
-
-  expect weeks_without_someone > 30
 }
 
 // What a new client is sent for a `resume` line that gives it no seat.

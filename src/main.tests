@@ -2,7 +2,7 @@
 // race can be repeated.
 import server/scenarios { checkpoint, close, send_sigterm, wait, write_bytes }
 import ./testing/server {
-  all_ready, receive, receive_until, resume_line, seat, send, start_game, with_server,
+  all_ready, cut_ann_off, receive, resume_line, seat, send, start_game, with_server,
 }
 
 test "players hear who comes to their own market, and who goes" with scenarios {
@@ -134,50 +134,6 @@ test "players who are ready at the same moment run one week, with all their chan
   })
 }
 
-test "when time is up, the week runs with the changes chosen so far" with scenarios {
-  with_server(() => {
-    start_game(["ann", "bob"])
-    _ = send("ann", "order 5\n")
-    wait(170s)
-    expect receive("ann") == ""
-    wait(10s)
-    seen = receive("ann")
-    expect seen.starts_with("Time is up.\n\n=== Week 1 ===") and seen.count("=== Week") == 1
-    expect seen.contains("You have 180 seconds") and seen.ends_with("order 5; empty sell\n")
-  })
-}
-
-test "a round that ends early leaves the next its full time, and a lobby has no limit"
-    with scenarios {
-  with_server(() => {
-    seat(["ann", "bob"])
-    wait(4m)
-    expect receive("ann") == ""
-    _ = all_ready(["ann", "bob"])
-    wait(2m)
-    expect all_ready(["ann", "bob"]).contains("Round 2 of 3.")
-    wait(2m)
-    expect receive("ann") == ""
-  })
-}
-
-test "a game goes on without a player who is cut off, who can then catch up" with scenarios {
-  with_server(() => {
-    resume = start_game(["ann", "bob"])
-    _ = send("ann", "order 5\n")
-    _ = send("bob", "ready\n")
-    close("ann")
-    expect receive("bob") == "ann has lost the connection.\n"
-    wait(3m)
-    expect receive("bob").starts_with("Time is up.\n\n=== Week 1 ===")
-
-    seen = send("ann", resume)
-    expect seen.contains("=== Week 1 ===") and seen.ends_with("order 5; empty sell\n")
-    expect receive("bob") == "ann is back.\n"
-    expect send("bob", "ready\n") == "bob is ready.\n"
-  })
-}
-
 test "a key opens only its own shop, and a wrong one ends the connection" with scenarios {
   with_server(() => {
     resume = start_game(["ann", "bob"])
@@ -196,19 +152,6 @@ test "of connections that resume one shop at once, one keeps it" with scenarios 
     expect receive("ann") == "Your shop has been resumed on another connection.\n"
     expect replies.count(reply => reply.contains("resumed on another connection")) == 2
     expect send("bob", "status\n").ends_with("Waiting for: ann, bob\n")
-  })
-}
-
-test "a deserted game goes at the clock's pace, and then frees its market" with scenarios {
-  with_server(() => {
-    resume = start_game(["ann", "bob"])
-    close("ann")
-    close("bob")
-    wait(4m)
-    expect send("ann", resume).contains("Round 2 of 3.")
-    close("ann")
-    wait(6m)
-    seat(["ann"])
   })
 }
 
@@ -278,23 +221,6 @@ test "a new game's history isn't the last game's" with scenarios {
   })
 }
 
-test "the week runs when the only player to come back was ready" with scenarios {
-  with_server(() => {
-    resume = start_game(["ann", "bob"])
-    wait(1m)
-    close("bob")
-    wait(130s)
-    expect send("ann", "ready\n").ends_with("ann is ready.\n")
-    close("ann")
-
-    // The wait for bob ends in round 2, while nobody is connected.
-    wait(1m)
-    seen = send("ann", resume)
-    expect seen.contains("Round 2 of 3.") and seen.count("=== Week 2 ===") == 1
-    expect seen.contains("Round 3 of 3.")
-  })
-}
-
 test "a ready player who is left alone in a lobby is waited for again" with scenarios {
   with_server(() => {
     seat(["ann", "bob"])
@@ -302,45 +228,6 @@ test "a ready player who is left alone in a lobby is waited for again" with scen
     _ = send("bob", "leave\n")
     expect send("ann", "bot\nstatus\n").ends_with("Waiting for: ann\n")
     expect send("ann", "ready\n").starts_with("ann is ready.\n")
-  })
-}
-
-// Starts a game, and drops ann's connection two seconds into round 1. Returns her `resume` line.
-fn cut_ann_off() -> ignorable Text {
-  seat(["ann", "bob"])
-  _ = send("bob", "ready\n")
-  started_at = checkpoint().at
-  resume = resume_line(send("ann", "ready\n"))
-  _ = receive("bob")
-  wait(2s - Duration.from_ms(checkpoint().at - started_at))
-  close("ann")
-  resume
-}
-
-test "a player who is cut off is waited for" with scenarios {
-  with_server(round_time: 6s, () => {
-    resume = cut_ann_off()
-    expect receive("bob") == "ann has lost the connection.\n"
-    expect send("bob", "ready\n") == "bob is ready.\n"
-    expect send("bob", "status\n").ends_with("Waiting for: ann\n")
-    wait(1s)
-    expect send("ann", resume).contains("Round 1 of 3.")
-    expect send("ann", "ready\n").starts_with("ann is ready.\n\n=== Week 1 ===")
-  })
-}
-
-test "a player who stays away is waited for into the next round, for one round's time"
-    with scenarios {
-  with_server(round_time: 6s, () => {
-    cut_ann_off()
-    dropped_at = checkpoint().at
-    _ = send("bob", "ready\n")
-    expect receive_until("bob", "Round 2 of 3.").starts_with("Time is up.\n\n=== Week 1 ===")
-    expect send("bob", "ready\n") == "bob is ready.\n"
-    expect receive_until("bob", "Round 3 of 3.").starts_with("\n=== Week 2 ===")
-    expect 6000 <= checkpoint().at - dropped_at <= 8000
-    expect send("bob", "status\n").ends_with("Waiting for: bob\n")
-    expect send("bob", "ready\n").starts_with("bob is ready.\n\n=== Week 3 ===")
   })
 }
 
@@ -362,19 +249,6 @@ test "a player who was cut off as the game ended is shown its result, and gets n
     digit = if resume.ends_with("0\n") { "1" } else { "0" }
     reply = write_bytes("ann", "{resume[..resume.size - 2]}{digit}\n", 1s)
     expect reply.bytes() == "Sorry. No game here has that shop and key.\n" and reply.is_closed()
-  })
-}
-
-test "no week runs when one player drops just as the others are ready" with scenarios {
-  with_server(() => {
-    resume = start_game(["ann", "bob", "cy"])
-    _ = simulate(only: [], () => tasks.map(["ann", "bob", "cy"], name => {
-      if name == "ann" { close(name) } else { _ = send(name, "ready\n") }
-    }))
-
-    wait(170s)
-    expect send("ann", resume).contains("Round 1 of 3.")
-    expect send("ann", "ready\n").count("=== Week") == 1
   })
 }
 
@@ -424,81 +298,6 @@ test "about explains slow spirals, the Supplied column and the wait in a lobby" 
     about = send("ann", "about\n")
     for phrase in ["set the week before", "a floor that lifted", "Supplied", "lose your seat"] {
       expect about.contains(phrase)
-    }
-  })
-}
-
-const unseated = "You weren't ready in time, and have left main.\n"
-
-test "a player who walks away from a lobby loses their seat, and the game starts" with scenarios {
-  with_server(round_time: 3s, () => {
-    seat(["zed"])
-    wait(5s)
-    seat(["ann", "bob"])
-    first_ready_at = checkpoint().at
-    for name in ["ann", "bob"] { _ = send(name, "ready\n") }
-    expect receive_until("zed", unseated).ends_with("bob is ready.\n{unseated}")
-    expect 3000 <= checkpoint().at - first_ready_at <= 5000
-
-    for name in ["ann", "bob"] {
-      seen = receive_until(name, "Your rule: ")
-      expect seen.contains("zed has left.\n") and seen.contains("Round 1 of 3.")
-    }
-
-    expect send("zed", "join zed soho\n").starts_with("zed opens a shop in soho.\n")
-    expect receive_until("ann", "Opening").contains("=== Week 1 ===\nPrices     ann    bob\n")
-  })
-}
-
-test "a player whose only rival walks away has to be ready again" with scenarios {
-  with_server(round_time: 3s, () => {
-    seat(["zed", "ann"])
-    _ = send("ann", "ready\n")
-    wait(10s)
-    expect receive("zed") == "ann is ready.\n{unseated}"
-    expect receive("ann")
-      == "zed has left.\nYou have no rival now. Type ready again once you have one.\n"
-  })
-}
-
-test "any line keeps a seat in a lobby, even a blank or refused one" with scenarios {
-  with_server(round_time: 3s, () => {
-    seat(["zed", "ann", "bob"])
-    for name in ["ann", "bob"] { _ = send(name, "ready\n") }
-    for line in ["status", "", "xyzzy", "help", "order 20", "undo"] {
-      sent_at = checkpoint().at
-      expect not send("zed", "{line}\n").contains(unseated)
-      wait(2s - Duration.from_ms(checkpoint().at - sent_at))
-    }
-
-    expect send("zed", "ready\n").contains("Round 1 of 3.")
-    expect receive_until("zed", "Opening").contains("\nPrices     zed    ann    bob\n")
-  })
-}
-
-test "players who get ready just as their time is up are in the game or told that they aren't"
-    with scenarios {
-  with_server(round_time: 3s, () => {
-    late: List<Str> = ["yan", "zed"]
-    seat(["yan", "zed", "ann", "bob"])
-    for name in ["ann", "bob"] { _ = send(name, "ready\n") }
-    wait(each(2500ms, 3s, 3500ms, 4s))
-    replies = simulate(only: [], () => tasks.map(late, name => send(name, "ready\n")))
-    heading = receive_until("ann", "Opening").cut_text("\nPrices").1 else panic("a week was run")
-    for i, name in late {
-      is_in_game = heading.lines()[0].contains(name)
-      expect replies[i].contains(unseated) != is_in_game
-    }
-  })
-}
-
-test "a bot doesn't hurry the players in its lobby" with scenarios {
-  with_server(round_time: 3s, () => {
-    _ = send("cy", "join cy soho\nbot\n")
-    _ = send("dee", "join dee soho\n")
-    wait(10s)
-    for name in ["cy", "dee"] {
-      expect send(name, "status\n").contains("Shops in the lobby: cy, bot1, dee.")
     }
   })
 }

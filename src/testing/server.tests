@@ -1,6 +1,6 @@
 // Runs the real main on a simulated network and clock, so a wait takes no time and a race can be
 // repeated.
-import server/scenarios { write_bytes, write_bytes_until }
+import server/scenarios { checkpoint, close, wait, write_bytes, write_bytes_until }
 import ../main
 
 // Games have three weeks, unless the test says otherwise. Other options keep the server's defaults.
@@ -22,6 +22,11 @@ pub fn receive_until(connection: Str, wanted: Str) -> Text {
   write_bytes_until(connection, "", 10s, reply => reply.bytes().contains(wanted))
     .bytes()
     .utf8_lossy()
+}
+
+// Waits until this long after a checkpoint's time, since sending and receiving take time too.
+pub fn wait_until(start: Int, later: Duration) {
+  wait(later - Duration.from_ms(checkpoint().at - start))
 }
 
 // Seats each player in the default market, on a connection of the same name, with nothing unread.
@@ -52,4 +57,16 @@ pub fn resume_line(seen: Str) -> Text {
   expect seen.count("resume") == 1
   rest = seen.cut_text("resume").1 else panic("a key is given out")
   "resume{rest.lines()[0]}\n"
+}
+
+// Starts a game, and drops ann's connection two seconds into round 1. Returns her `resume` line.
+pub fn cut_ann_off() -> ignorable Text {
+  seat(["ann", "bob"])
+  _ = send("bob", "ready\n")
+  started_at = checkpoint().at
+  resume = resume_line(send("ann", "ready\n"))
+  _ = receive("bob")
+  wait_until(started_at, 2s)
+  close("ann")
+  resume
 }
