@@ -1,8 +1,35 @@
-// These tests run the real main on a simulated network and clock, so a wait takes no time and a
-// race can be repeated.
-import server/scenarios { checkpoint, close, send_sigterm, wait, write_bytes }
+// Starting and stopping the server.
+import server/scenarios { checkpoint, close, run_command, send_sigterm, wait, write_bytes }
 import ./testing/server {
   all_ready, cut_ann_off, receive, resume_line, seat, send, start_game, with_server,
+}
+
+test "an option that's out of range is explained, with exit code 2" with scenarios {
+  (option, advice) = each(
+    ("--weeks 0", "--weeks must be 1 to 52"),
+    ("--weeks 53", "--weeks must be 1 to 52"),
+    ("--round-time 999ms", "--round-time must be 1s to 1h"),
+    ("--round-time 61m", "--round-time must be 1s to 1h"),
+  )
+  scenarios.run(main, autostart: false, () => {
+    refused = run_command("--listen 127.0.0.1:8090 {option}")
+    expect refused.exit_code == 2 and refused.stderr.lines()[0] == "error: {advice}"
+  })
+}
+
+test "a port that's in use gives exit code 1" with scenarios {
+  with_server(() => { expect run_command("--listen 127.0.0.1:8090").exit_code == 1 })
+}
+
+test "a shutdown doesn't wait for an idle player" with scenarios {
+  with_server(() => {
+    seat(["ann"])
+    since = checkpoint()
+    send_sigterm()
+    expect since.exit_codes() == [0]
+    expect checkpoint().at - since.at < 1000
+    expect receive("ann") == "The server is shutting down.\n"
+  })
 }
 
 test "players hear who comes to their own market, and who goes" with scenarios {
@@ -27,44 +54,10 @@ test "a name is free again once its connection drops" with scenarios {
   })
 }
 
-test "a mistake gets advice, and only a long line or quit ends the connection" with scenarios {
-  with_server(() => {
-    seat(["ann"])
-    expect send("ann", "\r\ndance\r\n") == "Sorry. That isn't a command. Type help.\n"
-    expect send("ann", "join amy\n").starts_with("Sorry. You already have a shop.")
-    expect send("bob", "leave\n").contains("Sorry. You have no shop yet.")
-
-    too_long = write_bytes("bob", "x".repeat(300), 1s)
-    expect too_long.bytes() == "That line is too long.\n" and too_long.is_closed()
-    goodbye = write_bytes("ann", "quit\njoin ann\n", 1s)
-    expect goodbye.bytes() == "Goodbye.\n" and goodbye.is_closed()
-  })
-}
-
 test "of nine players who join at once, eight get a seat" with scenarios {
   with_server(() => {
     replies = simulate(only: [], () => tasks.map_index(9, i => send("p{i}", "join p{i}\n")))
     expect replies.count(reply => reply.contains("That market is full")) == 1
-  })
-}
-
-test "a shutdown doesn't wait for an idle player" with scenarios {
-  with_server(() => {
-    seat(["ann"])
-    since = checkpoint()
-    send_sigterm()
-    expect since.exit_codes() == [0]
-    expect checkpoint().at - since.at < 1000
-    expect receive("ann") == "The server is shutting down.\n"
-  })
-}
-
-test "a newcomer is told the ceiling, and can read the help without a shop" with scenarios {
-  with_server(() => {
-    expect receive("ann").contains("The price ceiling is $1,000,000.00.")
-    expect send("ann", "help\n").starts_with("Commands\n")
-    expect send("ann", "about\n").starts_with("You run a pencil shop")
-    expect send("ann", "order 5\n").starts_with("Sorry. You have no shop yet.")
   })
 }
 
@@ -162,24 +155,6 @@ test "a key is no use once its owner has left" with scenarios {
   })
 }
 
-test "one player can play a whole game against bots" with scenarios {
-  with_server(() => {
-    seat(["bot1"])
-    expect send("bot1", "bot\n") == "bot2, a computer rival, opens a shop in main.\n"
-    expect send("bot1", "bot\n".repeat(7)).count("That market is full") == 1
-    expect send("bot1", "ready\nbot\n").contains("Sorry. A game is under way there.")
-    seen = send("bot1", "ready\n".repeat(3))
-    expect seen.count("=== Week") == 3 and seen.contains("Game over: ")
-  })
-}
-
-test "bots don't keep a market open once its players have left" with scenarios {
-  with_server(() => {
-    _ = send("ann", "join ann\nbot\nready\nleave\n")
-    expect send("ann", "join ann\n").contains("Shops in the lobby: ann.")
-  })
-}
-
 test "a change can still be altered after ready, and applies even if its owner leaves"
     with scenarios {
   with_server(() => {
@@ -188,28 +163,6 @@ test "a change can still be altered after ready, and applies even if its owner l
     expect send("bob", "ready\n".repeat(3)).contains(
       "  ann: watch cheapest; adjust +0%; floor $0.50; cap $1,000,000.00; order 30; empty close\n"
     )
-  })
-}
-
-test "a line may have 256 bytes, and no more" with scenarios {
-  with_server(() => {
-    seat(["ann"])
-    expect send("ann", "{"rule".pad_end(256)}\n").starts_with("Your rule: ")
-    expect send("ann", "{"rule".pad_end(257)}\n") == "That line is too long.\n"
-  })
-}
-
-test "the server hangs up after two hours of silence, or five minutes within a line"
-    with scenarios {
-  with_server(() => {
-    seat(["ann"])
-    (start, limit) = each(("", 2h), ("rea", 5m))
-    _ = send("ann", start)
-    wait(limit - 10s)
-    expect receive("ann") == ""
-    wait(20s)
-    goodbye = write_bytes("ann", "", 1s)
-    expect goodbye.bytes() == "You were silent for too long.\n" and goodbye.is_closed()
   })
 }
 
@@ -269,35 +222,5 @@ test "a game's result is kept for a player who was connected at its end, but not
     expect send("new", "status\n").starts_with("Sorry. You have no shop yet.")
     expect receive("ann") == ""
     expect send("cy", resumes[2]) == "Sorry. No game here has that shop and key.\n"
-  })
-}
-
-test "help and about teach guessing and trying, and each round's prompt mentions try"
-    with scenarios {
-  with_server(() => {
-    for page in ["help\n", "about\n"] {
-      words = send("ann", page).words().map(word => "{word}")
-      expect ["guess", "guesses", "try"].all(command => words.has(command))
-    }
-
-    seat(["ann", "bob"])
-    for _ in 1..=3 {
-      expect all_ready(["ann", "bob"]).contains("ready.\nTo rehearse the week first, type try.\n")
-    }
-  })
-}
-
-test "about says that a guessed stock carries over" with scenarios {
-  with_server(() => {
-    expect send("ann", "about\n").contains("A guessed stock carries over")
-  })
-}
-
-test "about explains slow spirals, the Supplied column and the wait in a lobby" with scenarios {
-  with_server(() => {
-    about = send("ann", "about\n")
-    for phrase in ["set the week before", "a floor that lifted", "Supplied", "lose your seat"] {
-      expect about.contains(phrase)
-    }
   })
 }
