@@ -20,9 +20,6 @@ pub fn Guess.carried(self, books: Books) -> Guess {
   claim result.stock == if books.bought_in > 0 or sum < 0 { 0 } else { min(sum, 9999) }
   claim result.rule == @rule
 
-  // Pencils don't come from nowhere.
-  claim 0 <= result.stock <= @stock + @rule.order
-
   left = if books.bought_in > 0 { 0 } else { @stock + @rule.order - books.shipped }
   Guess { ..self, stock: left.clamp(0, max_stock) }
 }

@@ -8,10 +8,10 @@ import tasks
 import server/listener
 import ./game { Weeks }
 import ./hall { RoundTime, Shared }
+import ./proofs/secrecy
 import ./report
 import ./room
 import ./screens
-import ./secrecy
 import ./talk
 import ./timer
 import ./trial

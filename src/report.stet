@@ -11,14 +11,15 @@ import ./timeline
 import ./week { Week, updates_per_day, updates_per_week }
 import ./wording
 
-// What everyone is shown of a real week. `calm` is what it says if there's no runaway.
+// The closing prices, the trade and the runaways of a real week or a trial. `calm` is what it says
+// if there's no runaway.
 pub fn summary(week: Week, found: [Runaway], calm: Str = "No runaway this week.") -> Text {
   told = if found.is_empty() { "{calm}" } else { runaways(week, found) }
   [closing_prices(week), profits(week), told].join("\n\n")
 }
 
 // Every price of the week.
-pub fn history(week: Week) -> Text { price_table(week, "Prices", 1, time_of) }
+pub fn history(week: Week) -> Text { price_table(week, 1, time_of) }
 
 // As in "Wed 3", which is Wednesday's third update.
 pub fn time_of(update: Int) -> Text { "{day_of(update)} {(update - 1) % updates_per_day + 1}" }
@@ -36,10 +37,11 @@ pub fn format_table(rows: [List<Text>]) -> Text {
   unicode.format_table(rows, alignments).trim_end()
 }
 
-fn closing_prices(week: Week) -> Text { price_table(week, "Prices", updates_per_day, day_of) }
+fn closing_prices(week: Week) -> Text { price_table(week, updates_per_day, day_of) }
 
-fn price_table(week: Week, title: Text, step: Int, label: fn(Int) -> Text) -> Text {
-  var rows: List<List<Text>> = [[title].list() + week.boards[0].map(listing => "{listing.name}")]
+fn price_table(week: Week, step: Int, label: fn(Int) -> Text) -> Text {
+  heading: List<Text> = ["Prices"] + week.boards[0].map(listing => "{listing.name}")
+  var rows: List<List<Text>> = [heading]
   for update, board in week.boards {
     if update % step != 0 { continue }
     var row: List<Text> = [if update == 0 { "Opening" } else { label(update) }]

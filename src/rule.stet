@@ -33,16 +33,12 @@ pub type Clause =
   | empty(WhenEmpty)
 
 pub spec fn clauses_changed(a: Rule, b: Rule) -> Int {
-  one_if(a.watch != b.watch)
-    + one_if(a.adjust != b.adjust)
-    + one_if(a.floor != b.floor)
-    + one_if(a.cap != b.cap)
-    + one_if(a.order != b.order)
-    + one_if(a.empty != b.empty)
-}
-
-spec fn one_if(is_true: Bool) -> Int {
-  if is_true { 1 } else { 0 }
+  Int(a.watch != b.watch)
+    + Int(a.adjust != b.adjust)
+    + Int(a.floor != b.floor)
+    + Int(a.cap != b.cap)
+    + Int(a.order != b.order)
+    + Int(a.empty != b.empty)
 }
 
 spec fn has_clause(rule: Rule, clause: Clause) -> Bool {
@@ -59,7 +55,7 @@ spec fn has_clause(rule: Rule, clause: Clause) -> Bool {
 // Whether `after` has the clause, and is otherwise the same as `before`.
 pub spec fn is_amendment(before: Rule, clause: Clause, after: Rule) -> Bool {
   has_clause(after, clause)
-    and clauses_changed(before, after) == one_if(not has_clause(before, clause))
+    and clauses_changed(before, after) == Int(not has_clause(before, clause))
 }
 
 pub spec fn puts_floor_above_cap(rule: Rule, clause: Clause) -> Bool {
@@ -68,7 +64,6 @@ pub spec fn puts_floor_above_cap(rule: Rule, clause: Clause) -> Bool {
 
 pub fn Rule.amended(self, clause: Clause) -> Rule? {
   claim (result is none) == puts_floor_above_cap(self, clause)
-  claim if result is some(rule) { clauses_changed(self, rule) <= 1 }
   claim if result is some(rule) { is_amendment(self, clause, rule) }
 
   match clause {

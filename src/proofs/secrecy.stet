@@ -1,14 +1,14 @@
 // Proves that what everyone is shown doesn't depend on anyone's secrets. Nothing calls this, and
 // main imports it so that it's proved.
-import ./game { Game }
-import ./guess { Guess }
-import ./name { Name }
-import ./report
-import ./room { Room }
-import ./rule { Clause }
-import ./screens
-import ./trial
-import ./week { Week }
+import ../game { Game }
+import ../guess { Guess }
+import ../name { Name }
+import ../report
+import ../room { Room }
+import ../rule { Clause }
+import ../screens
+import ../trial
+import ../week { Week }
 
 // Whether two games have the same shops and scores. Their rules, changes and stock may all differ.
 spec fn games_look_alike(a: Game, b: Game) -> Bool {
