@@ -213,7 +213,7 @@ in a lobby, and when, and who is shown a finished game's result.
 
 ## Where things are
 
-In src/, `rule`, `pricing`, `market` and `week` are the economy, and `runaway` finds the circles
+In src/, `rule`, `pricing`, `trade` and `week` are the economy, and `runaway` finds the circles
 in a game's `timeline`. `game` has the rounds and scores, and `bot` the computer rivals. `guess` and
 `trial` are a player's guesses and rehearsals. `command` reads lines, and `help`, `wording`, `report`
 and `screens` write them. `main`, `talk`, `timer`, `hall` and `room` are the server.

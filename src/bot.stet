@@ -1,8 +1,8 @@
 // Computer rivals. A bot is given only its own stall, so it knows no more than a player would.
 import random { Rng }
-import ./market { Stall }
 import ./money { Price, Usd }
 import ./rule { Clause, Order, Rule, Watch }
+import ./trade { Stall }
 import ./week
 
 const ranks: List<Watch> = [:cheapest, :second_cheapest, :second_dearest, :dearest]

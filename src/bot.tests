@@ -6,7 +6,7 @@ import ./testing/server { seat, send, with_server }
 
 test "a bot's change is always one that a player could make" (sketches: Sketches, seed: Int) {
   var rng = random.new(seed)
-  for stall in week_of(sketches.shops()).market.stalls {
+  for stall in week_of(sketches.shops()).trade.stalls {
     expect stall.shop.rule.amended(next_change(stall, edit rng)) is not none
   }
 }
@@ -19,7 +19,7 @@ test "games among four bots have a mix of calm weeks, runaways and squeezes" {
     room.game.start()
     while not room.game.is_over() {
       room.run_week(edit rng)
-      stalls = (room.last_week else panic("a week was run")).market.stalls
+      stalls = (room.last_week else panic("a week was run")).trade.stalls
       if not room.runaways.is_empty() { runaways += 1 }
       if stalls.any(stall => stall.books.paid_to_rivals > stall.books.takings) { squeezes += 1 }
       if stalls.any(stall => stall.shop.price == money.ceiling) { millions += 1 }

@@ -1,12 +1,12 @@
 // One game: a lobby in which players write their rules freely, and then a round before each week,
 // in which each may change one clause.
 import random { Rng }
-import ./market { Shop }
 import ./money { Usd }
 import ./name { Name }
 import ./pricing { Listing }
 import ./refusal { Refusal }
 import ./rule { Clause, Rule, clauses_changed, is_amendment, puts_floor_above_cap }
+import ./trade { Shop }
 import ./week { Week }
 
 pub const max_shops = 8
@@ -60,17 +60,17 @@ pub fn Game.is_rival(self, own: Name, other: Name) -> Bool { other != own and @h
 pub fn Game.player(self, name: Name) -> read Player {
   claim result.shop.name == name and @players.has(result)
 
-  @players[@seat_of(name)]
+  @players[@position_of(name)]
 }
 
-fn Game.seat_of(self, name: Name) -> Int {
+fn Game.position_of(self, name: Name) -> Int {
   @players.find_where(player => player.shop.name == name) else panic("that shop is in the game")
 }
 
 pub fn Game.add_shop(edit self, name: Name, rule: Rule = Rule {}) fails Refusal {
   claim fails == (old @has_started or (old self).has_shop(name) or (old @players).size >= 8)
 
-  // Whichever seat it gets, a shop starts with nothing, at $2. No other shop is touched.
+  // Whenever it joins, a shop starts with nothing, at $2. No other shop is touched.
   spec shop = Shop { name, rule, price: 2, stock: 0 }
   spec newcomer = Player { shop, change: none, points: 0, profit: 0 }
   claim @players == if succeeds { old @players + [newcomer] } else { old @players }
@@ -130,9 +130,10 @@ pub fn Game.choose(edit self, name: Name, clause: Clause) fails Refusal {
     }
   }
 
-  seat = @seat_of(name)
-  amended = @amended_rule(name, @players[seat].shop.rule, clause)
-  if @has_started { @players[seat].change = clause } else { @players[seat].shop.rule = amended }
+  position = @position_of(name)
+  amended = @amended_rule(name, @players[position].shop.rule, clause)
+  edit player = @players[position]
+  if @has_started { player.change = clause } else { player.shop.rule = amended }
 }
 
 // What the shop would get by typing the clause, if this were its rule.
@@ -160,8 +161,8 @@ pub fn Game.withdraw_change(edit self, name: Name) {
     @players[i] == if was.shop.name == name { Player { ..was, change: none } } else { was }
   }
 
-  seat = @seat_of(name)
-  @players[seat].change = none
+  position = @position_of(name)
+  @players[position].change = none
 }
 
 // Applies everyone's change at once, and trades for a week. A shop scores a point for each rival
@@ -186,7 +187,7 @@ pub fn Game.run_week(edit self, edit rng: Rng) -> Week {
     shop = @players[i].shop
     result.boards[0][i] == Listing { name: shop.name, price: was.shop.price }
       and result.boards[28][i].price == shop.price
-      and result.market.stalls[i].shop == shop
+      and result.trade.stalls[i].shop == shop
   }
 
   claim every update in 1..=28 {
@@ -198,21 +199,21 @@ pub fn Game.run_week(edit self, edit rng: Rng) -> Week {
 
   // The pencils that a shop has left are the ones that it starts the next week with.
   claim every i, was in old @players {
-    @players[i].shop.stock + result.market.stalls[i].books.shipped
+    @players[i].shop.stock + result.trade.stalls[i].books.shipped
       == was.shop.stock + @players[i].shop.rule.order
   }
 
   // A shop keeps its own week's profit, and scores a point for each rival that made less.
   claim every i, was in old @players {
-    profit = result.market.stalls[i].books.profit()
+    profit = result.trade.stalls[i].books.profit()
     @players[i].profit.units == was.profit.units + profit.units
       and @players[i].points
-        == was.points + result.market.stalls.count(rival => rival.books.profit() < profit)
+        == was.points + result.trade.stalls.count(rival => rival.books.profit() < profit)
   }
 
   shops = @players.map(player => Shop { ..player.shop, rule: player.next_rule() })
   traded = week.run(shops, edit rng)
-  stalls = traded.market.stalls
+  stalls = traded.trade.stalls
   for i, edit player in @players {
     profit = stalls[i].books.profit()
     player = Player {

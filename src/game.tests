@@ -64,7 +64,7 @@ test "prices and profits carry over, until the last week" {
   expect game.is_over()
   expect second.boards[0] == first.boards[28] and second.boards[0][0].price == 2.14
   expect game.players[1].profit
-    == first.market.stalls[1].books.profit() + second.market.stalls[1].books.profit()
+    == first.trade.stalls[1].books.profit() + second.trade.stalls[1].books.profit()
 }
 
 test "a shop scores a point for each rival that it out-earned, and none for a tie" {
@@ -101,6 +101,6 @@ test "a change of any clause applies in the week that follows" {
   ]
   (clause, expected) = changes[each(0..6)]
   game.choose("ann", clause)
-  expect game.play_week().market.stalls[0].shop.rule == expected
+  expect game.play_week().trade.stalls[0].shop.rule == expected
   expect game.player("ann").shop.rule == expected
 }

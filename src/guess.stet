@@ -1,9 +1,9 @@
 // What a player thinks that a rival's rule and stock are.
-import ./market { Books }
 import ./money { Price }
 import ./name { Name }
 import ./pricing { Listing }
 import ./rule { Clause, Rule }
+import ./trade { Books }
 
 const max_stock = 9999
 

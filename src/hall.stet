@@ -489,7 +489,7 @@ fn Hall.show_last_week(edit self, edit tx: Tx, id: SessionId) {
     (old @sessions).get(id)?.seat is some(seat)
       and stall.shop.name == seat.name
       and (old @rooms).get(seat.market)?.last_week is some(week)
-      and week.market.stalls.has(stall)
+      and week.trade.stalls.has(stall)
   }
 
   // A week is reported with its own runaways.

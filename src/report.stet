@@ -2,12 +2,12 @@
 part proofs/report
 
 import unicode { Align }
-import ./market { Shop, Stall }
 import ./money { dollars }
 import ./name { Name }
 import ./rule { Adjustment, Watch }
 import ./runaway { Runaway }
 import ./timeline
+import ./trade { Shop, Stall }
 import ./week { Week, updates_per_day, updates_per_week }
 import ./wording
 
@@ -59,7 +59,7 @@ fn profits(week: Week) -> Text {
   heading: List<Text> = [
     "Trade", "Sold", "Bought in", "Supplied", "Paid to rivals", "Paid by rivals", "Profit",
   ]
-  format_table([heading].list() + week.market.stalls.map(trade_row))
+  format_table([heading].list() + week.trade.stalls.map(trade_row))
 }
 
 fn trade_row(stall: Stall) -> List<Text> {
@@ -102,7 +102,7 @@ pub fn disclosure_of(shop: Shop, found: [Runaway]) -> Disclosure? {
 }
 
 fn runaways(week: Week, found: [Runaway]) -> Text {
-  stories(found, week.market.stalls.map(stall => disclosure_of(stall.shop, found)))
+  stories(found, week.trade.stalls.map(stall => disclosure_of(stall.shop, found)))
 }
 
 fn stories(found: [Runaway], disclosures: [Disclosure?]) -> Text {

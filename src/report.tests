@@ -1,6 +1,6 @@
-import ./market { Shop }
 import ./rule { Rule }
 import ./testing/samples { ranks, timeline_of, week_of }
+import ./trade { Shop }
 
 // Two shops spiral, and the third keeps selling cheaply after it has run out.
 fn squeezers() -> List<Shop> {
@@ -45,7 +45,7 @@ test "the history has the opening prices and all 28 updates" {
 }
 
 test "an owner's books show the wholesale bill and the stock that's left" {
-  expect own_books(squeeze().market.stalls[2])
+  expect own_books(squeeze().trade.stalls[2])
     == "Your books: $349.90 from customers, and $73.20 to the wholesaler. Pencils left: 0."
 }
 

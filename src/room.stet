@@ -4,13 +4,13 @@ import sha256
 import ./bot
 import ./game { Game }
 import ./guess { Guess, Revision }
-import ./market { Stall }
 import ./name { Name }
 import ./refusal { Refusal }
 import ./report { Disclosure }
 import ./rule { Rule, is_amendment }
 import ./runaway { Runaway }
 import ./timeline { Timeline }
+import ./trade { Stall }
 import ./week { Week }
 
 // One connection.
@@ -226,7 +226,7 @@ pub fn Room.run_week(edit self, edit rng: Rng) {
 
   // Each player's guessed stocks are carried just once, by this week's trade.
   claim @last_week is some(last)
-    and every own, _ in old @members { is_carried(old self, self, own, last.market.stalls) }
+    and every own, _ in old @members { is_carried(old self, self, own, last.trade.stalls) }
 
   // A guessed stock that's right stays right, if the rival trades by the guessed order.
   claim every own, _ in old @members {
@@ -242,23 +242,23 @@ pub fn Room.run_week(edit self, edit rng: Rng) {
 
   // A guess's clauses learn only what the week's report discloses.
   claim before Room.correct_guesses(room, shown) {
-    room.last_week is some(last) and any stall in last.market.stalls {
+    room.last_week is some(last) and any stall in last.trade.stalls {
       report.disclosure_of(stall.shop, room.runaways) == shown
     }
   }
 
   week = @game.run_week(edit rng)
   prove every i, was in old @game.players {
-    Stall { shop, books } = week.market.stalls[i]
+    Stall { shop, books } = week.trade.stalls[i]
     shop.name == was.shop.name
       and shop.stock <= 9999
       and shop.stock + books.shipped == was.shop.stock + shop.rule.order
       and (books.bought_in == 0 or shop.stock == 0)
   }
 
-  for stall in week.market.stalls {
+  for stall in week.trade.stalls {
     invariant @game.has_started and @game.players.size == (old @game.players).size
-    invariant every i, player in @game.players { player.shop == week.market.stalls[i].shop }
+    invariant every i, player in @game.players { player.shop == week.trade.stalls[i].shop }
 
     if not @bots.has(stall.shop.name) { continue }
     @game.choose(stall.shop.name, bot.next_change(stall, edit rng)) catch _ {
@@ -275,18 +275,16 @@ pub fn Room.run_week(edit self, edit rng: Rng) {
   @timeline = Frozen.of(timeline)
   guessers = @members.keys()
   for done, own in guessers {
-    invariant every each in guessers[..done] {
-      is_carried(old self, self, each, week.market.stalls)
-    }
+    invariant every each in guessers[..done] { is_carried(old self, self, each, week.trade.stalls) }
 
     invariant every pair: (Name, Name) {
       if not guessers[..done].has(pair.0) { @guesses.get(pair) == (old @guesses).get(pair) }
     }
 
     prove not guessers[..done].has(own)
-    @carry_guesses(own, week.market.stalls)
-    prove is_carried(old self, self, own, week.market.stalls)
-    prove every each in guessers[..done] { is_carried(old self, self, each, week.market.stalls) }
+    @carry_guesses(own, week.trade.stalls)
+    prove is_carried(old self, self, own, week.trade.stalls)
+    prove every each in guessers[..done] { is_carried(old self, self, each, week.trade.stalls) }
   }
 
   shops = week.shops()

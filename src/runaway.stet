@@ -7,12 +7,12 @@
 // blame. If they didn't push it far enough, so are the strongest of those that it went round once.
 part proofs/seating, proofs/blame
 
-import ./market { Shop }
 import ./money { Price }
 import ./name { Name }
 import ./pricing { Listing, is_listed, price_on }
 import ./rule { Rule }
 import ./timeline { Timeline, weeks_before }
+import ./trade { Shop }
 import ./week { updates_per_week }
 
 pub type Direction = up | down

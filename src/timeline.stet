@@ -1,9 +1,9 @@
 // All of a game's prices so far, and the rules that set them. Its updates are numbered from the
 // game's opening, so week 2 opens at the prices of update 28.
 import random { Rng }
-import ./market { Shop }
 import ./name { Name }
 import ./pricing { Listing }
+import ./trade { Shop }
 import ./week { Week, updates_per_week }
 
 pub type Timeline {

@@ -2,7 +2,6 @@
 part proofs/trial
 
 import random
-import ./market { Shop }
 import ./name { Name }
 import ./pricing { Listing }
 import ./refusal { Refusal }
@@ -11,6 +10,7 @@ import ./room { Room }
 import ./rule { Clause, Rule, is_amendment }
 import ./runaway { Runaway }
 import ./timeline { Timeline }
+import ./trade { Shop }
 import ./week { Week }
 
 // With one seed for every trial, the customers and lots depend only on the shops' names.

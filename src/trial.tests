@@ -1,4 +1,4 @@
-// Trials: first as a player sees them, and then in drawn markets.
+// Trials: first as a player sees them, and then in drawn games.
 import server/scenarios
 import ./game { Game }
 import ./testing/reports { Pencils, first_guess, pencils, pencils_left, price_table, row }

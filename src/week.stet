@@ -1,9 +1,9 @@
 // Runs a week of price updates and customers.
 import random { Rng }
-import ./market { Customer, Market, Shop, Stall }
 import ./money { Price, Usd }
 import ./name { Name }
 import ./pricing { Listing }
+import ./trade { Customer, Trade, Shop, Stall }
 
 pub const days: List<Text> = ["Mon", "Tue", "Wed", "Thu", "Fri", "Sat", "Sun"]
 pub const updates_per_day = 4
@@ -13,19 +13,19 @@ pub const lowest_budget: Price = 1
 pub const highest_budget: Price = 6
 
 pub data Week {
-  market: Market,               // as it stood on Sunday night
+  trade: Trade,                 // as it stood on Sunday night
   boards: List<List<Listing>>,  // the opening prices, and then those after each update
 }
 
 pub fn Week.shops(self) -> List<Shop> {
-  claim result.size == @market.stalls.size
-    and every i, shop in result { shop == @market.stalls[i].shop }
+  claim result.size == @trade.stalls.size
+    and every i, shop in result { shop == @trade.stalls[i].shop }
 
-  @market.stalls.map(stall => stall.shop)
+  @trade.stalls.map(stall => stall.shop)
 }
 
 pub fn Week.stall_of(self, name: Name) -> read Stall {
-  @market.stalls.first_where(each => each.shop.name == name) else panic("every shop traded")
+  @trade.stalls.first_where(each => each.shop.name == name) else panic("every shop traded")
 }
 
 // Whether the board lists these shops, in their order.
@@ -33,10 +33,10 @@ spec fn is_board_of(shops: [Shop], board: [Listing]) -> Bool {
   board.size == shops.size and every i, shop in shops { board[i].name == shop.name }
 }
 
-// Whether the market has these shops, with their own rules, at the prices on the board.
-spec fn stands_at(market: Market, shops: [Shop], board: [Listing]) -> Bool {
-  market.stalls.size == shops.size and board.size == shops.size and every i, shop in shops {
-    now = market.stalls[i].shop
+// Whether the trade has these shops, with their own rules, at the prices on the board.
+spec fn stands_at(trade: Trade, shops: [Shop], board: [Listing]) -> Bool {
+  trade.stalls.size == shops.size and board.size == shops.size and every i, shop in shops {
+    now = trade.stalls[i].shop
     now == Shop { ..shop, price: board[i].price, stock: now.stock }
   }
 }
@@ -56,39 +56,39 @@ pub fn run(shops: [Shop], edit rng: Rng) -> Week {
   }
 
   // A shop ends the week with the rule that it began with, and its price on the last board.
-  claim stands_at(result.market, shops, result.boards[28])
+  claim stands_at(result.trade, shops, result.boards[28])
 
   // A shop's pencils are those that it had left and those that it ordered.
   claim every i, shop in shops {
-    stall = result.market.stalls[i]
+    stall = result.trade.stalls[i]
     stall.shop.stock + stall.books.shipped == shop.stock + shop.rule.order
   }
 
   // The names are sorted so that the draws don't depend on the seating.
   names = shops.map(shop => shop.name).sorted()
-  var market = Market.open(shops)
-  var boards: List<List<Listing>> = [market.board()]
+  var trade = Trade.open(shops)
+  var boards: List<List<Listing>> = [trade.board()]
   for update in 1..updates_per_week + 1 {
     invariant boards.size == update and every board in boards { is_board_of(shops, board) }
     invariant every i, shop in shops { boards[0][i].price == shop.price }
-    invariant stands_at(market, shops, boards[update - 1])
+    invariant stands_at(trade, shops, boards[update - 1])
     invariant every done in 1..update {
       every i, shop in shops {
         pricing.next_price(shop.rule, shop.name, boards[done - 1]) == boards[done][i].price
       }
     }
 
-    prove market.board() == boards[update - 1]
-    market.reprice()
-    boards.push(market.board())
+    prove trade.board() == boards[update - 1]
+    trade.reprice()
+    boards.push(trade.board())
     for customer in draw_customers(names, update, edit rng) {
-      invariant stands_at(market, shops, boards[update])
+      invariant stands_at(trade, shops, boards[update])
 
-      market.serve(customer)
+      trade.serve(customer)
     }
   }
 
-  Week { market, boards }
+  Week { trade, boards }
 }
 
 // After each update, there's a regular and a bargain hunter for each shop. All the regulars have

@@ -6,8 +6,8 @@ test "reseating the shops changes nobody's week" (sketches: Sketches, seed: Int)
   shops = sketches.shops()
   var reseated = copy shops, rng = random.new(seed)
   rng.shuffle(edit reseated)
-  expect week_of(reseated, seed).market.stalls.sorted_by(stall => stall.shop.name)
-    == week_of(shops, seed).market.stalls
+  expect week_of(reseated, seed).trade.stalls.sorted_by(stall => stall.shop.name)
+    == week_of(shops, seed).trade.stalls
 }
 
 test "reseating shops that often tie changes nobody's week, or who is blamed" (seed: Int) {
@@ -15,12 +15,12 @@ test "reseating shops that often tie changes nobody's week, or who is blamed" (s
   var reseated = copy shops, rng = random.new(seed)
   rng.shuffle(edit reseated)
   (week, other) = (week_of(shops, seed), week_of(reseated, seed))
-  expect other.market.stalls.sorted_by(stall => stall.shop.name) == week.market.stalls
+  expect other.trade.stalls.sorted_by(stall => stall.shop.name) == week.trade.stalls
   expect runaway.find(timeline_of(reseated, seed)) == runaway.find(timeline_of(shops, seed))
 }
 
 test "the shops' profits are what customers paid, less the wholesale bills" (sketches: Sketches) {
-  stalls = week_of(sketches.shops()).market.stalls
+  stalls = week_of(sketches.shops()).trade.stalls
   expect stalls.sum(stall => stall.books.profit())
     == stalls.sum(stall => stall.books.takings - stall.books.wholesale_bill)
 }
@@ -28,7 +28,7 @@ test "the shops' profits are what customers paid, less the wholesale bills" (ske
 test "shops supply as many pencils as they buy in, and are paid just if they do" (
   sketches: Sketches,
 ) {
-  books = week_of(sketches.shops()).market.stalls.map(stall => stall.books)
+  books = week_of(sketches.shops()).trade.stalls.map(stall => stall.books)
   expect books.sum(each => each.supplied()) == books.sum(each => each.bought_in)
   for each in books {
     expect each.supplied().sign() == each.paid_by_rivals.units.sign()
@@ -40,7 +40,7 @@ test "shops with the same rule do about as well as each other, whatever their na
   shops = names.map(name => Shop { name, rule: Rule { order: 60 } })
   var sales = [0; 3]
   for seed in 0..100 {
-    for i, stall in week_of(shops, seed).market.stalls { sales[i] += stall.books.sold }
+    for i, stall in week_of(shops, seed).trade.stalls { sales[i] += stall.books.sold }
   }
 
   // Four in five of 56 customers can pay $2, and each shop gets a third of the 7 office buyers.
@@ -57,5 +57,5 @@ test "a tenth more than the dearest compounds 28 times in a week" {
 
 test "only the daily office buyer pays a million dollars" {
   week = week_of([Shop { name: "ann", price: 1_000_000 }, Shop { name: "bob", price: 1_000_000 }])
-  expect week.market.stalls.sum(stall => stall.books.takings) == 7_000_000
+  expect week.trade.stalls.sum(stall => stall.books.takings) == 7_000_000
 }

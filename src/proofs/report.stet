@@ -4,9 +4,9 @@ part of report
 // Whether two weeks had the same prices, sales and profits. Their rules and stock may all differ.
 pub spec fn weeks_look_alike(a: Week, b: Week) -> Bool {
   a.boards == b.boards
-    and a.market.stalls.size == b.market.stalls.size
-    and every i, x in a.market.stalls {
-      y = b.market.stalls[i]
+    and a.trade.stalls.size == b.trade.stalls.size
+    and every i, x in a.trade.stalls {
+      y = b.trade.stalls[i]
       x.shop.name == y.shop.name
         and (x.books.sold, x.books.bought_in) == (y.books.sold, y.books.bought_in)
         and x.books.supplied() == y.books.supplied()
@@ -19,13 +19,13 @@ pub spec fn weeks_look_alike(a: Week, b: Week) -> Bool {
 
 // Whether each shop in a blamed circle has the same watch and adjust clauses in both weeks.
 spec fn blamed_look_alike(a: Week, b: Week, found: [Runaway]) -> Bool {
-  every i, x in a.market.stalls {
+  every i, x in a.trade.stalls {
     if any runaway in found {
       any circle in runaway.circles { circle.has(x.shop.name) }
     } {
-      i < b.market.stalls.size
-        and x.shop.rule.watch == b.market.stalls[i].shop.rule.watch
-        and x.shop.rule.adjust == b.market.stalls[i].shop.rule.adjust
+      i < b.trade.stalls.size
+        and x.shop.rule.watch == b.trade.stalls[i].shop.rule.watch
+        and x.shop.rule.adjust == b.trade.stalls[i].shop.rule.adjust
     }
   }
 }
@@ -44,12 +44,12 @@ pub proof fn summary_keeps_secrets(a: Week, b: Week, found: [Runaway]) {
 
   claim if summary(a, found) returns x and summary(b, found) returns y { x == y }
 
-  prove every i, stall in a.market.stalls {
-    disclosure_of(stall.shop, found) == disclosure_of(b.market.stalls[i].shop, found)
+  prove every i, stall in a.trade.stalls {
+    disclosure_of(stall.shop, found) == disclosure_of(b.trade.stalls[i].shop, found)
   }
 
-  prove every i, stall in a.market.stalls {
-    if trade_row(stall) returns x and trade_row(b.market.stalls[i]) returns y { x == y }
+  prove every i, stall in a.trade.stalls {
+    if trade_row(stall) returns x and trade_row(b.trade.stalls[i]) returns y { x == y }
   }
 
   prove if profits(a) returns x and profits(b) returns y { x == y }

@@ -72,7 +72,7 @@ pub proof fn trials_keep_secrets(own: Name, a: Room, b: Room, clause: Clause?) {
 pub proof fn carries_keep_secrets(guess: Guess, a: Week, b: Week) {
   require report.weeks_look_alike(a, b)
 
-  claim every i, stall in a.market.stalls {
-    guess.carried(stall.books) == guess.carried(b.market.stalls[i].books)
+  claim every i, stall in a.trade.stalls {
+    guess.carried(stall.books) == guess.carried(b.trade.stalls[i].books)
   }
 }

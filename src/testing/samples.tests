@@ -1,15 +1,15 @@
 // Shops, and the weeks that they trade, for the tests of other modules.
 import random
-import ../market { Shop }
 import ../money { Price, Usd }
 import ../name { Name }
 import ../rule { Rule, Watch }
 import ../timeline { Timeline }
+import ../trade { Shop }
 import ../week { Week }
 
 pub const ranks: List<Watch> = [:cheapest, :second_cheapest, :second_dearest, :dearest]
 
-// A generated shop. If it follows a rival by name, `offset` says how many seats along that is.
+// A generated shop. If it follows a rival by name, `offset` says how many places along that is.
 pub data Sketch { rule: Rule, price: Price, stock: u8, offset: u8 }
 pub data Sketches { first: Sketch, second: Sketch, others: List<Sketch> } where others.size <= 6
 

@@ -38,7 +38,7 @@ pub data Stall { shop: Shop, books: Books }
 // sale depends on where the shops sit.
 pub data Customer { favorite: Name?, budget: Price, lots: List<Name> }
 
-pub type Market { pub readonly stalls: List<Stall> }
+pub type Trade { pub readonly stalls: List<Stall> }
   // Every pencil delivered came out of some shop's stock, and no other pencil is missing.
   claim @stalls.sum(stall => stall.books.sold) == @stalls.sum(stall => stall.books.shipped)
   claim every stall in @stalls {
@@ -55,7 +55,7 @@ pub type Market { pub readonly stalls: List<Stall> }
 pub fn wholesale_bill(order: Order) -> Usd { Usd.units(2 * order * (order + 1)) }
 
 // Starts a week, in which each shop first receives its order.
-pub fn Market.open(shops: [Shop]) -> Market {
+pub fn Trade.open(shops: [Shop]) -> Trade {
   claim result.stalls.size == shops.size
   claim every i, shop in shops {
     result.stalls[i].books.stocked == shop.stock + shop.rule.order
@@ -73,10 +73,10 @@ pub fn Market.open(shops: [Shop]) -> Market {
     Stall { shop: Shop { ..shop, stock }, books }
   })
 
-  Market { stalls }
+  Trade { stalls }
 }
 
-pub fn Market.board(self) -> List<Listing> {
+pub fn Trade.board(self) -> List<Listing> {
   claim result.size == @stalls.size
   claim every i, stall in @stalls {
     result[i].name == stall.shop.name and result[i].price == stall.shop.price
@@ -85,7 +85,7 @@ pub fn Market.board(self) -> List<Listing> {
   @stalls.map(stall => Listing { name: stall.shop.name, price: stall.shop.price })
 }
 
-pub fn Market.reprice(edit self) {
+pub fn Trade.reprice(edit self) {
   // Every shop reprices from the same previous prices.
   claim @stalls.size == (old @stalls).size
   claim every i, was in old @stalls {
@@ -105,7 +105,7 @@ pub fn Market.reprice(edit self) {
 }
 
 // Sells one pencil, unless no open shop is within the customer's budget or no shop has any stock.
-pub fn Market.serve(edit self, customer: Customer) {
+pub fn Trade.serve(edit self, customer: Customer) {
   // A sale changes nobody's price or rule.
   claim @stalls.size == (old @stalls).size
   claim every i, was in old @stalls {
@@ -177,7 +177,7 @@ spec fn is_no_worse(customer: Customer, a: Shop, b: Shop) -> Bool {
 fn Shop.is_open(self) -> Bool { @stock > 0 or @rule.empty is :sell }
 
 // A customer goes to their favorite shop if they can, and otherwise to the cheapest.
-fn Market.seller_for(self, customer: Customer) -> Int? {
+fn Trade.seller_for(self, customer: Customer) -> Int? {
   // Nobody pays more than their budget, and a shop that chose to close is never made to sell.
   claim if result is some(i) {
     0 <= i < @stalls.size
@@ -185,7 +185,7 @@ fn Market.seller_for(self, customer: Customer) -> Int? {
       and (@stalls[i].shop.stock > 0 or @stalls[i].shop.rule.empty is :sell)
   }
 
-  // A customer only goes away if no shop can sell to them, and their choice owes nothing to seats.
+  // A customer only goes away if no shop can sell to them, and their choice ignores seating.
   claim every stall in @stalls {
     if can_sell_to(customer, stall.shop) {
       result is some(i)
@@ -206,7 +206,7 @@ fn Market.seller_for(self, customer: Customer) -> Int? {
 }
 
 // A seller with no stock must buy from the cheapest rival that has some, whatever that costs.
-fn Market.supplier_for(self, seller: Int, customer: Customer) -> Int? {
+fn Trade.supplier_for(self, seller: Int, customer: Customer) -> Int? {
   require 0 <= seller < @stalls.size
   claim if result is some(i) { 0 <= i < @stalls.size and @stalls[i].shop.stock > 0 }
   claim if @stalls[seller].shop.stock > 0 {
