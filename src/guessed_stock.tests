@@ -208,7 +208,7 @@ test "each week moves a guessed stock once, by the rival's real books, however p
             if diary.id is none and stocks[i][j] > 0 { moves_while_cut_off += 1 }
           }
 
-          expect room.guess_at(diary.name, shop).stock == stocks[i][j]
+          expect room.guesses.at(diary.name, shop).stock == stocks[i][j]
         }
       }
     }
@@ -270,7 +270,7 @@ test "weeks that look the same to ann have the same pencils shipped, and give he
   start.game.start()
   start.run_week(edit rng)
   start.game.choose("dee", :empty(:sell))
-  start.revise_guess("ann", "bob", :stock(500))
+  start.guesses.revise(start.game, "ann", "bob", :stock(500))
 
   var first_seen = Map<Text, (Text, Int)>(), repeats = 0
   for _ in 0..200 {

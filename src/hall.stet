@@ -6,7 +6,7 @@ import shared_state { Queue, SharedState, Table, Tx, Visitor }
 import tasks
 import ./command { Command }
 import ./game { Game, Weeks }
-import ./guess { Revision }
+import ./guess { Guesses, Revision }
 import ./help
 import ./name { Name }
 import ./refusal { Refusal }
@@ -196,8 +196,13 @@ fn Hall.undo(edit self, id: SessionId) fails Refusal {
 fn Hall.guess(edit self, edit tx: Tx, id: SessionId, rival: Name, revision: Revision)
     fails Refusal {
   // A client revises only its own guess, is shown only that, and nobody else is told.
-  claim before Room.revise_guess(room, own, guessed, revised) {
-    (old self).is_seated_at(id, room.game, own) and guessed == rival and revised == revision
+  claim before Guesses.revise(guesses, game, own, guessed, revised) {
+    (old self).is_seated_at(id, game, own)
+      and (old @sessions).get(id)?.seat is some(seat)
+      and (old @rooms).get(seat.market) is some(room)
+      and identical(guesses, room.guesses)
+      and guessed == rival
+      and revised == revision
   }
 
   claim before screens.guess_entry(room, own, _) { (old self).is_seated_at(id, room.game, own) }
@@ -211,7 +216,8 @@ fn Hall.guess(edit self, edit tx: Tx, id: SessionId, rival: Name, revision: Revi
   }
 
   seat = @seat_in_game(id)
-  @rooms.at_to_edit(seat.market).revise_guess(seat.name, rival, revision)
+  edit room = @rooms.at_to_edit(seat.market)
+  room.guesses.revise(room.game, seat.name, rival, revision)
   @tell(edit tx, id, screens.guess_entry(@rooms.at(seat.market), seat.name, rival))
 }
 

@@ -7,6 +7,7 @@ import net
 import tasks
 import server/listener
 import ./game { Weeks }
+import ./guess
 import ./hall { RoundTime, Shared }
 import ./proofs/secrecy
 import ./report
@@ -24,7 +25,7 @@ claim never uses hall.Hall.choose except [hall.Hall.obey]
 claim never uses hall.Hall.undo except [hall.Hall.obey]
 
 // A guess is only revised by the function that checks whose it is.
-claim never uses room.Room.revise_guess except [hall.Hall.guess]
+claim never uses guess.Guesses.revise except [hall.Hall.guess]
 
 // A week is only run by the function that requires its players to have been waited for.
 claim never uses game.Game.run_week except [hall.Hall.run_week]

@@ -3,11 +3,9 @@ import random { Rng }
 import sha256
 import ./bot
 import ./game { Game }
-import ./guess { Guess, Revision }
+import ./guess { Guesses, is_carried, learns_only_blame }
 import ./name { Name }
 import ./refusal { Refusal }
-import ./report { Disclosure }
-import ./rule { Rule, is_amendment }
 import ./runaway { Runaway }
 import ./timeline { Timeline }
 import ./trade { Stall }
@@ -39,8 +37,8 @@ pub data Room {
   deadline: MonotonicTime? = none,  // of the round, since a lobby has none
   last_week: Frozen<Week>? = none,
   timeline: Frozen<Timeline>? = none,
-  runaways: List<Runaway> = [],               // those of the last week
-  guesses: Map<(Name, Name), Guess> = Map(),  // by the player who guesses, and then the rival
+  runaways: List<Runaway> = [],  // those of the last week
+  guesses: Guesses = Guesses(),
 }
 
 pub fn Room.sessions(self) -> List<SessionId> { @members.filter_map((_, member) => member.session) }
@@ -102,114 +100,7 @@ pub fn Room.add_bot(edit self, edit rng: Rng) -> Name fails Refusal {
   name
 }
 
-pub fn Room.guess_at(self, own: Name, rival: Name) -> Guess {
-  claim result == (@guesses.get((own, rival)) else Guess { rule: Rule {}, stock: 0 })
-
-  @guesses.get((own, rival)) else Guess {}
-}
-
-pub fn Room.revise_guess(edit self, own: Name, rival: Name, revision: Revision) fails Refusal {
-  // Nothing changes but that player's guess at that rival.
-  claim identical(self, Room { ..old self, guesses: @guesses })
-  claim every pair: (Name, Name) {
-    if pair != (own, rival) or fails { @guesses.get(pair) == (old @guesses).get(pair) }
-  }
-
-  // It gets what was typed, and keeps the rest.
-  claim if succeeds {
-    (before, after) = ((old self).guess_at(own, rival), @guess_at(own, rival))
-    match revision {
-      :clause(clause) =>
-        is_amendment(before.rule, clause, after.rule) and after.stock == before.stock
-      :stock(stock) => after == Guess { ..before, stock }
-    }
-  }
-
-  if not @game.is_rival(own, rival) { fail Refusal.no_such_rival }
-  was = @guess_at(own, rival)
-  @guesses[(own, rival)] = match revision {
-    :clause(clause) => Guess { ..was, rule: @game.amended_rule(rival, was.rule, clause) }
-    :stock(stock) => Guess { ..was, stock }
-  }
-}
-
-// Carries each of the player's guessed stocks through the week.
-fn Room.carry_guesses(edit self, own: Name, stalls: [Stall]) {
-  proved require every i, a in stalls {
-    every j, b in stalls { i == j or a.shop.name != b.shop.name }
-  }
-
-  claim identical(self, Room { ..old self, guesses: @guesses })
-  claim is_carried(old self, self, own, stalls)
-
-  // No clause changes, and nor does anyone else's guess.
-  claim every pair: (Name, Name) {
-    (before, after) = ((old @guesses).get(pair), @guesses.get(pair))
-    if pair.0 == own {
-      (after else Guess {}).rule == (before else Guess {}).rule
-    } else {
-      after == before
-    }
-  }
-
-  for done, Stall { shop, books } in stalls {
-    invariant is_carried(old self, self, own, stalls[..done])
-    invariant every pair: (Name, Name) {
-      if pair.0 != own or stalls[..done].all(each => each.shop.name != pair.1) {
-        @guesses.get(pair) == (old @guesses).get(pair)
-      }
-    }
-
-    if shop.name == own { continue }
-    @guesses[(own, shop.name)] = @guess_at(own, shop.name).carried(books)
-  }
-}
-
-// Whether the player's guessed stock for each of these rivals has been carried through one week.
-spec fn is_carried(was: Room, now: Room, own: Name, stalls: [Stall]) -> Bool {
-  every stall in stalls {
-    before = was.guesses.get((own, stall.shop.name)) else Guess {}
-    after = now.guesses.get((own, stall.shop.name)) else Guess {}
-    if stall.shop.name != own and before.carried(stall.books) returns carried {
-      after.stock == carried.stock
-    }
-  }
-}
-
-// Every rival of a blamed shop takes what the report shows into their guess, connected or not.
-fn Room.correct_guesses(edit self, shown: Disclosure) {
-  claim identical(self, Room { ..old self, guesses: @guesses })
-  claim is_corrected(old self, self, shown, @members.keys())
-
-  guessers = @members.keys()
-  for done, own in guessers {
-    invariant is_corrected(old self, self, shown, guessers[..done])
-
-    if own == shown.name { continue }
-    was = @guess_at(own, shown.name)
-    rule = Rule { ..was.rule, watch: shown.watch, adjust: shown.adjust }
-    @guesses[(own, shown.name)] = Guess { ..was, rule }
-  }
-}
-
-// Whether these players' guesses at the shop have its two clauses, and no guess is otherwise
-// altered.
-spec fn is_corrected(was: Room, now: Room, shown: Disclosure, guessers: [Name]) -> Bool {
-  every own: Name {
-    every rival: Name {
-      before = was.guesses.get((own, rival)) else Guess {}
-      after = now.guesses.get((own, rival)) else Guess {}
-      if rival == shown.name and own != rival and guessers.has(own) {
-        after.stock == before.stock
-          and after.rule == Rule { ..before.rule, watch: shown.watch, adjust: shown.adjust }
-      } else {
-        after == before
-      }
-    }
-  }
-}
-
-// The bots choose their next changes as soon as they've seen the week.
+// Trades for a week, and brings all that follows from it up to date.
 pub fn Room.run_week(edit self, edit rng: Rng) {
   // A bot chooses for no shop but a bot's.
   claim before Game.choose(_, name, _) { (old @bots).has(name) }
@@ -226,46 +117,51 @@ pub fn Room.run_week(edit self, edit rng: Rng) {
 
   // Each player's guessed stocks are carried just once, by this week's trade.
   claim @last_week is some(last)
-    and every own, _ in old @members { is_carried(old self, self, own, last.trade.stalls) }
+    and every own, _ in old @members { is_carried(old @guesses, @guesses, own, last.trade.stalls) }
 
-  // A guessed stock that's right stays right, if the rival trades by the guessed order.
+  // A guessed stock that's right stays right, if the rival trades by the guessed order. A guess
+  // stops at 9999, but no real stock gets that far: 52 orders of 99 are only 5,148 pencils.
   claim every own, _ in old @members {
     every i, was in old @game.players {
-      (rival, guess) = (@game.players[i].shop, (old self).guess_at(own, was.shop.name))
+      (rival, guess) = (@game.players[i].shop, (old @guesses).at(own, was.shop.name))
       if rival.name != own
           and guess.stock == was.shop.stock
           and guess.rule.order == rival.rule.order {
-        @guess_at(own, rival.name).stock == rival.stock
+        @guesses.at(own, rival.name).stock == rival.stock
       }
     }
   }
 
-  // A guess's clauses learn only what the week's report discloses.
-  claim before Room.correct_guesses(room, shown) {
-    room.last_week is some(last) and any stall in last.trade.stalls {
-      report.disclosure_of(stall.shop, room.runaways) == shown
-    }
-  }
+  // A correction goes to every player, and a guess's clauses learn only what the report discloses.
+  claim before Guesses.correct(_, guessers, _) { guessers == (old @members).keys() }
+  claim @last_week is some(last)
+    and learns_only_blame(old @guesses, @guesses, last.trade.stalls, @runaways)
 
   week = @game.run_week(edit rng)
-  prove every i, was in old @game.players {
-    Stall { shop, books } = week.trade.stalls[i]
-    shop.name == was.shop.name
-      and shop.stock <= 9999
-      and shop.stock + books.shipped == was.shop.stock + shop.rule.order
-      and (books.bought_in == 0 or shop.stock == 0)
-  }
+  @play_bots(week, edit rng)
+  @find_runaways(week, edit rng)
+  @guesses.follow_week(@members.keys(), week.trade.stalls, @runaways)
+  @last_week = Frozen.of(week)
+}
+
+// The bots choose their next changes as soon as they've seen the week.
+fn Room.play_bots(edit self, week: Week, edit rng: Rng) {
+  proved require @game.has_started
+
+  // A choice waits for the next week, so no shop changes yet.
+  claim @game.players.size == (old @game.players).size
+    and every i, player in @game.players { player.shop == (old @game.players)[i].shop }
 
   for stall in week.trade.stalls {
-    invariant @game.has_started and @game.players.size == (old @game.players).size
-    invariant every i, player in @game.players { player.shop == week.trade.stalls[i].shop }
-
     if not @bots.has(stall.shop.name) { continue }
     @game.choose(stall.shop.name, bot.next_change(stall, edit rng)) catch _ {
       panic("a bot's change is allowed")
     }
   }
+}
 
+// Adds the week to the timeline, and searches that.
+fn Room.find_runaways(edit self, week: Week, edit rng: Rng) {
   timeline = match @timeline {
     some(past) => past.followed_by(week)
     none => Timeline(week, edit rng)
@@ -273,31 +169,4 @@ pub fn Room.run_week(edit self, edit rng: Rng) {
 
   @runaways = runaway.find(timeline)
   @timeline = Frozen.of(timeline)
-  guessers = @members.keys()
-  for done, own in guessers {
-    invariant every each in guessers[..done] { is_carried(old self, self, each, week.trade.stalls) }
-
-    invariant every pair: (Name, Name) {
-      if not guessers[..done].has(pair.0) { @guesses.get(pair) == (old @guesses).get(pair) }
-    }
-
-    prove not guessers[..done].has(own)
-    @carry_guesses(own, week.trade.stalls)
-    prove is_carried(old self, self, own, week.trade.stalls)
-    prove every each in guessers[..done] { is_carried(old self, self, each, week.trade.stalls) }
-  }
-
-  shops = week.shops()
-  @last_week = Frozen.of(week)
-  spec carried = self
-  for shop in shops {
-    invariant every own: Name {
-      every rival: Name {
-        (@guesses.get((own, rival)) else Guess {}).stock
-          == (carried.guesses.get((own, rival)) else Guess {}).stock
-      }
-    }
-
-    if report.disclosure_of(shop, @runaways) is some(shown) { @correct_guesses(shown) }
-  }
 }

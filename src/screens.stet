@@ -22,7 +22,7 @@ pub fn guesses(room: Room, own: Name) -> Text {
 }
 
 pub fn guess_entry(room: Room, own: Name, rival: Name) -> Text {
-  guess = room.guess_at(own, rival)
+  guess = room.guesses.at(own, rival)
   entry = "{rival}: {wording.rule_line(guess.rule)}; stock {guess.stock}"
   week = room.last_week else return entry
   "{entry}\n  {fit(guess.misses(rival, week.boards))}"

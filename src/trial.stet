@@ -37,7 +37,7 @@ pub fn shops_for(room: Room, own: Name, clause: Clause?) -> List<Shop> fails Ref
             none => shop.rule == real.shop.rule
           }
         } else {
-          guess = room.guess_at(own, shop.name)
+          guess = room.guesses.at(own, shop.name)
           shop.rule == guess.rule and shop.stock == guess.stock
         }
     }
@@ -52,7 +52,7 @@ pub fn shops_for(room: Room, own: Name, clause: Clause?) -> List<Shop> fails Ref
   room.game.players.map(each => {
     Shop { name, price, .. } = each.shop
     if name == own { return Shop { ..player.shop, rule } }
-    guess = room.guess_at(own, name)
+    guess = room.guesses.at(own, name)
     Shop { name, rule: guess.rule, price, stock: guess.stock }
   })
 }

@@ -18,7 +18,9 @@ fn Room.guess_right(edit self) {
     if rival.shop.name == "s0" { continue }
     Rule { watch, adjust, floor, cap, .. } = rival.next_rule()
     clauses: List<Clause> = [:floor(0.01), :cap(cap), :floor(floor), :watch(watch), :adjust(adjust)]
-    for clause in clauses { @revise_guess("s0", rival.shop.name, :clause(clause)) }
+    for clause in clauses {
+      @guesses.revise(@game, "s0", rival.shop.name, :clause(clause))
+    }
   }
 }
 
@@ -167,7 +169,7 @@ test "a trial reads the same however the shops are seated" (drawn: Int) {
 // Nobody runs out, and ann's price is $2 throughout, so only other customers could alter her sales.
 test "two changes are tried on the same customers, in any week" {
   var room = room_of([Shop { name: "ann" }, Shop { name: "bob" }]), rng = random.new(each(1, 2))
-  room.revise_guess("ann", "bob", :stock(9999))
+  room.guesses.revise(room.game, "ann", "bob", :stock(9999))
   first = parts(answer(room, "ann", :order(99)))[1].lines()
   for _ in 0..each(0, 2) { room.run_week(edit rng) }
   other = parts(answer(room, "ann", :order(98)))[1].lines()

@@ -39,7 +39,7 @@ spec fn look_alike_to(own: Name, a: Room, b: Room) -> Bool {
       x.shop.price == y.shop.price and if x.shop.name == own { x == y }
     })
     and a.last_week?.boards == b.last_week?.boards
-    and every rival: Name { a.guesses.get((own, rival)) == b.guesses.get((own, rival)) }
+    and every rival: Name { a.guesses.at(own, rival) == b.guesses.at(own, rival) }
 }
 
 // A player's guesses, and how well they fit, show nothing of anyone else's secrets.

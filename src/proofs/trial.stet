@@ -38,7 +38,7 @@ proof fn boards_agree(a: [Shop], b: [Shop], x: [List<Listing>], y: [List<Listing
 pub fn right_guesses_give_real_prices(room: Room, own: Name, edit rng: random.Rng) -> Bool {
   proved require every rival in room.game.players {
     if rival.shop.name != own and rival.next_rule() returns rule {
-      rules_price_alike(room.guess_at(own, rival.shop.name).rule, rule)
+      rules_price_alike(room.guesses.at(own, rival.shop.name).rule, rule)
     }
   }
 
