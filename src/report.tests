@@ -52,7 +52,14 @@ test "an owner's books show the wholesale bill and the stock that's left" {
 test "clauses that a report words alike are disclosed alike" {
   point = runaway.Point { shop: "ann", update: 0, price: 2 }
   found = [
-    Runaway { direction: :up, start: point, end: point, circles: [["ann"]], is_steady: true },
+    Runaway {
+      direction: :up,
+      start: point,
+      end: point,
+      circles: [["ann"]],
+      is_steady: true,
+      is_slow: false,
+    },
   ]
   watches = ranks + [:shop("dearest")]
   var adjustments = List<Adjustment>(), by_phrase = Map<Text, Disclosure?>()

@@ -5,6 +5,13 @@
 // twice or more, the price ran away. Such a trail splits exactly into laps of circles, and the
 // circles that pushed the price that way, and that it went round more than once, are the ones to
 // blame. If they didn't push it far enough, so are the strongest of those that it went round once.
+//
+// A runaway is slow if its start, the furthest price on the trail that its shop has come from, is
+// in an earlier week. A trail keeps its old prices for ever, so a slow runaway counts only at a
+// price that's past the week before: further that way than all 28 that its shop set then.
+//
+// The spec functions here are those that the claims of `find` need, and they speak of the timeline.
+// Those that only its helpers' claims need speak of trails and links, and are in proofs/blame.
 part proofs/seating, proofs/blame
 
 import ./money { Price }
@@ -29,7 +36,7 @@ pub data Runaway {
   end: Point,
   circles: List<Circle>,
   is_steady: Bool,  // whether the shop is in one of those, and each was gone round more than once
-  is_slow: Bool = false,  // whether it started in an earlier week
+  is_slow: Bool,    // whether it started in an earlier week
 }
 
 // One of the game's prices, and the rival's price that it came from.
@@ -39,20 +46,20 @@ data Link { point: Point, source: Point? }
 // and wasn't then moved this way by its floor or its cap. The shop still has the watch and adjust
 // clauses of that rule.
 spec fn took_price(
-  game: Timeline,
+  timeline: Timeline,
   direction: Direction,
   shop: Name,
   rival: Name,
   update: Int,
 ) -> Bool {
-  1 <= update < game.boards.size
-    and (update - 1) / 28 < game.weeks.size
+  1 <= update < timeline.boards.size
+    and (update - 1) / 28 < timeline.weeks.size
     and rival != shop
-    and any then in game.weeks[(update - 1) / 28] {
+    and any then in timeline.weeks[(update - 1) / 28] {
       rule = then.rule
-      before = game.boards[update - 1]
+      before = timeline.boards[update - 1]
       then.name == shop
-        and (any now in game.weeks[game.weeks.size - 1] {
+        and (any now in timeline.weeks[timeline.weeks.size - 1] {
           now.name == shop and now.rule.watch == rule.watch and now.rule.adjust == rule.adjust
         })
         and (if rule.watch is :shop(name) { name == rival })
@@ -65,14 +72,22 @@ spec fn took_price(
     }
 }
 
-spec fn is_on_board(game: Timeline, point: Point) -> Bool {
-  0 <= point.update < game.boards.size
-    and is_listed(game.boards[point.update], point.shop, point.price)
+spec fn is_on_board(timeline: Timeline, point: Point) -> Bool {
+  0 <= point.update < timeline.boards.size
+    and is_listed(timeline.boards[point.update], point.shop, point.price)
 }
 
 // The shop after this place in the circle.
 spec fn next_in(circle: [Name], i: Int) -> Name {
   if i == circle.size - 1 { circle[0] } else { circle[i + 1] }
+}
+
+// Whether one shop's price has at least doubled, or if it's going down, halved.
+spec fn has_doubled(direction: Direction, start: Point, end: Point) -> Bool {
+  start.shop == end.shop and match direction {
+    :up => end.price.units >= 2 * start.price.units
+    :down => 2 * end.price.units <= start.price.units
+  }
 }
 
 // Whether it ends after the week's opening, and is called slow just if it starts before that.
@@ -83,24 +98,29 @@ spec fn is_timely(runaway: Runaway, opening: Int) -> Bool {
 
 // Whether one shop's price really did double, or halve, by some time in the latest week, and each
 // shop in a blamed circle took its price from the next while that was going on.
-spec fn is_true_of(game: Timeline, runaway: Runaway) -> Bool {
-  is_on_board(game, runaway.start)
-    and is_on_board(game, runaway.end)
-    and is_timely(runaway, game.opening())
+spec fn is_true_of(timeline: Timeline, runaway: Runaway) -> Bool {
+  is_on_board(timeline, runaway.start)
+    and is_on_board(timeline, runaway.end)
+    and is_timely(runaway, timeline.opening())
     and has_doubled(runaway.direction, runaway.start, runaway.end)
     and every circle in runaway.circles {
       every i, shop in circle {
         any update in runaway.start.update + 1..=runaway.end.update {
-          took_price(game, runaway.direction, shop, next_in(circle, i), update)
+          took_price(timeline, runaway.direction, shop, next_in(circle, i), update)
         }
       }
     }
 }
 
 // Whether the price is further this way than all 28 that its shop set in the week before.
-spec fn is_past_week_before(game: Timeline, direction: Direction, end: Point) -> Bool {
-  every update, board in game.boards {
-    if game.opening() - 28 < update <= game.opening() and price_on(board, end.shop) returns was {
+spec fn is_past_week_before_on_boards(
+  timeline: Timeline,
+  direction: Direction,
+  end: Point,
+) -> Bool {
+  every update, board in timeline.boards {
+    if timeline.opening() - 28 < update <= timeline.opening()
+        and price_on(board, end.shop) returns was {
       if direction is :up { end.price > was } else { end.price < was }
     }
   }
@@ -108,32 +128,36 @@ spec fn is_past_week_before(game: Timeline, direction: Direction, end: Point) ->
 
 // Finds the latest week's runaways. Of those that go one way, it lists the slow ones last, and
 // otherwise the steady ones first, and then by steepness. It leaves out any that isn't news.
-pub fn find(game: Timeline) -> List<Runaway> {
-  claim every runaway in result { is_true_of(game, runaway) }
+pub fn find(timeline: Timeline) -> List<Runaway> {
+  claim every runaway in result { is_true_of(timeline, runaway) }
 
   // A price that's at rest, or that only goes back over last week's ground, is no slow runaway.
   claim every runaway in result {
-    if runaway.is_slow { is_past_week_before(game, runaway.direction, runaway.end) }
+    if runaway.is_slow {
+      is_past_week_before_on_boards(timeline, runaway.direction, runaway.end)
+    }
   }
 
   // These, and the like in `find_going`, only tell the proof about seating how the answer is made.
-  claim find_going(game, :up) returns _ and find_going(game, :down) returns _
-  claim result == find_going(game, :up) + find_going(game, :down)
+  claim find_going(timeline, :up) returns _ and find_going(timeline, :down) returns _
+  claim result == find_going(timeline, :up) + find_going(timeline, :down)
 
-  find_going(game, :up) + find_going(game, :down)
+  find_going(timeline, :up) + find_going(timeline, :down)
 }
 
-fn find_going(game: Timeline, direction: Direction) -> List<Runaway> {
-  claim every runaway in result { is_true_of(game, runaway) }
+fn find_going(timeline: Timeline, direction: Direction) -> List<Runaway> {
+  claim every runaway in result { is_true_of(timeline, runaway) }
   claim every runaway in result {
-    if runaway.is_slow { is_past_week_before(game, runaway.direction, runaway.end) }
+    if runaway.is_slow {
+      is_past_week_before_on_boards(timeline, runaway.direction, runaway.end)
+    }
   }
 
-  claim links_of(game, direction) returns _
-    and search(links_of(game, direction), game.opening(), direction) returns _
-  claim result == search(links_of(game, direction), game.opening(), direction)
+  claim links_of(timeline, direction) returns _
+    and search(links_of(timeline, direction), timeline.opening(), direction) returns _
+  claim result == search(links_of(timeline, direction), timeline.opening(), direction)
 
-  search(links_of(game, direction), game.opening(), direction)
+  search(links_of(timeline, direction), timeline.opening(), direction)
 }
 
 // Searches the prices from the update `opening` on. This isn't given the boards, so that it can't
@@ -199,49 +223,37 @@ fn runaways_ending_at(
   var found = List<Runaway>()
   trail = trail_behind(last, links)
   this_week = trail.first_items(last.point.update - opening + 1)
-  if runaway_along(this_week, direction) is some(runaway) {
+  if runaway_along(this_week, opening, direction) is some(runaway) {
     proof trails_follow_links(links, opening, this_week, runaway)
     found.push(runaway)
   }
 
-  if not was_as_far(last.point, links, opening, direction)
-      and slow_runaway_along(trail, opening, direction) is some(runaway) {
+  if is_past_week_before(last.point, links, opening, direction)
+      and runaway_along(trail, opening, direction) is some(runaway)
+      and runaway.is_slow {
     found.push(runaway)
   }
 
   found
 }
 
-// Whether the shop set this price, or one further this way, in the week that closed at `opening`.
-fn was_as_far(end: Point, links: [List<Link>], opening: Int, direction: Direction) -> Bool {
+// Whether the price is further this way than all that its shop set in the week that closed at
+// `opening`.
+fn is_past_week_before(
+  end: Point,
+  links: [List<Link>],
+  opening: Int,
+  direction: Direction,
+) -> Bool {
   proved require 0 <= opening < links.size
-  claim result != goes_further(end, links, opening, direction)
+  claim result == is_past_week_before_in_links(end, links, opening, direction)
 
-  links[..=opening].last_items(updates_per_week).any(row => row.any(link => {
-    link.point.shop == end.shop and match direction {
-      :up => link.point.price >= end.price
-      :down => link.point.price <= end.price
+  links[..=opening].last_items(updates_per_week).all(row => row.all(link => {
+    link.point.shop != end.shop or match direction {
+      :up => end.price > link.point.price
+      :down => end.price < link.point.price
     }
   }))
-}
-
-// Whether it's told, or else has no blame to add. A steady one within a week adds none only if all
-// its circles are named, and any other if one of its circles' shops is blamed.
-spec fn is_accounted_for(runaway: Runaway, told: [Runaway]) -> Bool {
-  told.has(runaway)
-    or if runaway.is_steady and not runaway.is_slow {
-      every circle in runaway.circles {
-        any other in told { other.circles.has(circle) }
-      }
-    } else {
-      any other in told {
-        any named in other.circles {
-          any shop in named {
-            any circle in runaway.circles { circle.has(shop) }
-          }
-        }
-      }
-    }
 }
 
 fn without_repeats(found: [Runaway]) -> List<Runaway> {
@@ -271,31 +283,32 @@ fn rule_of(shops: [Shop], name: Name) -> read Rule {
 }
 
 // Has a row for each board, in the order of the lots.
-fn links_of(game: Timeline, direction: Direction) -> List<List<Link>> {
-  claim result.size == game.boards.size
+fn links_of(timeline: Timeline, direction: Direction) -> List<List<Link>> {
+  claim result.size == timeline.boards.size
     and are_dated(result)
-    and are_true_of(game, direction, result)
+    and are_true_of(timeline, direction, result)
   claim every update, row in result {
-    row.size == game.lots.size
-      and every lot, link in row { link == link_at(game, game.lots[lot], update, direction) }
+    row.size == timeline.lots.size and every lot, link in row {
+      link == link_at(timeline, timeline.lots[lot], update, direction)
+    }
   }
 
-  List.filled_by(game.boards.size, update => {
-    game.lots.map(shop => link_at(game, shop, update, direction))
+  List.filled_by(timeline.boards.size, update => {
+    timeline.lots.map(shop => link_at(timeline, shop, update, direction))
   })
 }
 
-fn link_at(game: Timeline, shop: Name, update: Int, direction: Direction) -> Link {
-  claim is_dated(result, update) and is_true_link(game, direction, result)
+fn link_at(timeline: Timeline, shop: Name, update: Int, direction: Direction) -> Link {
+  claim is_dated(result, update) and is_true_link(timeline, direction, result)
 
   // A trail only ends at the game's opening, at a price that was set by a watch or adjust clause
   // that the shop no longer has, or at one that a limit forced this way.
   claim if result.source is none and update > 0 {
-    rule = rule_of(game.weeks[weeks_before(update)], shop)
-    today = rule_of(game.weeks[game.weeks.size - 1], shop)
+    rule = rule_of(timeline.weeks[weeks_before(update)], shop)
+    today = rule_of(timeline.weeks[timeline.weeks.size - 1], shop)
     rule.watch != today.watch
       or rule.adjust != today.adjust
-      or (pricing.watched_price(rule.watch, shop, game.boards[update - 1]) is some(price)
+      or (pricing.watched_price(rule.watch, shop, timeline.boards[update - 1]) is some(price)
         and match direction {
           :up => rule.adjust.apply(price) < rule.floor.units
           :down => rule.adjust.apply(price) > rule.cap.units
@@ -304,20 +317,22 @@ fn link_at(game: Timeline, shop: Name, update: Int, direction: Direction) -> Lin
 
   // Of rivals with the same price, the one that's followed is the first in the lots.
   claim if result.source is some(source) {
-    watch = rule_of(game.weeks[weeks_before(update)], shop).watch
-    every other in game.lots.first_items(game.lots.find(source.shop) else game.lots.size) {
+    watch = rule_of(timeline.weeks[weeks_before(update)], shop).watch
+    every other in timeline.lots.first_items(
+      timeline.lots.find(source.shop) else timeline.lots.size
+    ) {
       not (pricing.is_in_view(watch, shop, other)
-        and is_listed(game.boards[update - 1], other, source.price))
+        and is_listed(timeline.boards[update - 1], other, source.price))
     }
   }
 
-  point = Point { shop, update, price: price_on(game.boards[update], shop) }
+  point = Point { shop, update, price: price_on(timeline.boards[update], shop) }
   if update == 0 { return Link { point, source: none } }
-  before = game.boards[update - 1]
-  rule = rule_of(game.weeks[weeks_before(update)], shop)
+  before = timeline.boards[update - 1]
+  rule = rule_of(timeline.weeks[weeks_before(update)], shop)
 
   // The report shows today's clauses, so it can't put this price down to any others.
-  today = rule_of(game.weeks[game.weeks.size - 1], shop)
+  today = rule_of(timeline.weeks[timeline.weeks.size - 1], shop)
   if rule.watch != today.watch or rule.adjust != today.adjust {
     return Link { point, source: none }
   }
@@ -325,7 +340,7 @@ fn link_at(game: Timeline, shop: Name, update: Int, direction: Direction) -> Lin
   price = pricing.watched_price(rule.watch, shop, before) else panic("the shop was repriced")
   if is_forced(rule, price, direction) { return Link { point, source: none } }
 
-  rival = game.lots.first_where(other => {
+  rival = timeline.lots.first_where(other => {
     pricing.is_in_view(rule.watch, shop, other) and is_listed(before, other, price)
   }) else panic("the watched price is a rival's")
 
@@ -365,10 +380,13 @@ fn trail_behind(last: Link, links: [List<Link>]) -> List<Point> {
   trail
 }
 
-fn runaway_along(trail: [Point], direction: Direction) -> Runaway? {
+// The week opened at the update `opening`, so a runaway that starts before that is slow.
+fn runaway_along(trail: [Point], opening: Int, direction: Direction) -> Runaway? {
   proved require every back, point in trail { point.update == trail[0].update - back }
   claim if result is some(runaway) {
-    runaway.direction == direction and is_along_trail(trail, runaway) and not runaway.is_slow
+    runaway.direction == direction
+      and is_along_trail(trail, runaway)
+      and runaway.is_slow == (runaway.start.update < opening)
   }
 
   // A price that has doubled is never passed over.
@@ -380,36 +398,7 @@ fn runaway_along(trail: [Point], direction: Direction) -> Runaway? {
   drivers = drivers_of(trail[..=end.update - start.update], direction)
   circles = drivers.map(laps => laps.circle)
   is_steady = circles.any(circle => circle.has(end.shop)) and drivers.all(laps => laps.count >= 2)
-  Runaway { direction, start, end, circles, is_steady }
-}
-
-// Returns none for a price that has come furthest within this week, which opened at `opening`.
-fn slow_runaway_along(trail: [Point], opening: Int, direction: Direction) -> Runaway? {
-  proved require trail.size > 0 and opening < trail[0].update
-  proved require every back, point in trail { point.update == trail[0].update - back }
-  claim if result is some(runaway) {
-    runaway.direction == direction
-      and is_along_trail(trail, runaway)
-      and is_timely(runaway, opening)
-  }
-
-  // If it has doubled, it's only passed over for having doubled within the week.
-  claim if result is none and any point in trail { has_doubled(direction, point, trail[0]) } {
-    any point in trail {
-      point.update >= opening and has_doubled(direction, point, trail[0])
-    }
-  }
-
-  runaway = try runaway_along(trail, direction)
-  if runaway.start.update < opening { Runaway { ..runaway, is_slow: true } } else { none }
-}
-
-// Whether one shop's price has at least doubled, or if it's going down, halved.
-spec fn has_doubled(direction: Direction, start: Point, end: Point) -> Bool {
-  start.shop == end.shop and match direction {
-    :up => end.price.units >= 2 * start.price.units
-    :down => 2 * end.price.units <= start.price.units
-  }
+  Runaway { direction, start, end, circles, is_steady, is_slow: start.update < opening }
 }
 
 // The furthest that the last shop's own price has come along the trail, if that's far enough.

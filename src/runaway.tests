@@ -1,3 +1,4 @@
+// The runaways of a single week. slow_runaway.tests has those of whole games.
 import random
 import ./money { Usd }
 import ./rule { Percent, Watch }
@@ -15,6 +16,62 @@ fn blamed(shops: [Shop], seed: Int = 1) -> List<Text> {
   })
 }
 
+// Two shops that watch each other, and start at the same price.
+fn pair(price: Price, rule: Rule) -> List<Shop> {
+  [Shop { name: "ann", rule, price }, Shop { name: "bob", rule, price }]
+}
+
+// What README.md calls a runaway, in a week of shops that watch by name, so that shop `i` always
+// takes its price from `rivals[i]`.
+fn ran_away(timeline: Timeline, rivals: [Int], shop: Int, direction: Direction) -> Bool {
+  for end in 1..=28 {
+    var at = shop
+    for update in reverse 0..end {
+      rule = timeline.weeks[0][at].rule
+      at = rivals[at]
+      asked = rule.adjust.apply(timeline.boards[update][at].price)
+      if direction is :up and asked < rule.floor.units { break }
+      if direction is :down and asked > rule.cap.units { break }
+      if at != shop { continue }
+      (was, now) = (timeline.boards[update][shop].price, timeline.boards[end][shop].price)
+      has_moved = if direction is :up { now >= was * 2 } else { now * 2 <= was }
+      if has_moved { return true }
+    }
+  }
+
+  false
+}
+
+// The rival's price that this one was worked out from, by the rules in NOTES.md.
+fn source_of(timeline: Timeline, point: Point) -> Point {
+  board = timeline.boards[point.update - 1]
+  watch = rule_of(timeline.weeks[0], point.shop).watch
+  price = pricing.watched_price(watch, point.shop, board) else panic("it has a rival")
+  tied = timeline.lots.filter(name => name != point.shop and pricing.price_on(board, name) == price)
+  Point { shop: if watch is :shop(name) { name } else { tied[0] }, update: point.update - 1, price }
+}
+
+fn has_arrow(circle: Circle, shop: Name, rival: Name) -> Bool {
+  circle.find(shop) is some(i) and circle[(i + 1) % circle.size] == rival
+}
+
+// Whether this price goes back to one of the same shop's that was half of it or less, or going
+// down, double or more.
+fn has_come_round(timeline: Timeline, end: Point, direction: Direction) -> Bool {
+  var point = copy end
+  while point.update > 0 {
+    rule = copy rule_of(timeline.weeks[0], point.shop)
+    point = source_of(timeline, point)
+    asked = rule.adjust.apply(point.price)
+    if direction is :up and asked < rule.floor.units { return false }
+    if direction is :down and asked > rule.cap.units { return false }
+    (low, high) = if direction is :up { (point, end) } else { (end, point) }
+    if point.shop == end.shop and high.price >= low.price * 2 { return true }
+  }
+
+  false
+}
+
 test "two shops that outbid each other are blamed, and a shop that only follows isn't" {
   shops = [
     shop_with("ann", :dearest, 10),
@@ -28,9 +85,9 @@ test "of three shops that outbid one another alike, the one with the last lot is
   names: List<Name> = ["ann", "bob", "cy"]
   var spared = Set<Name>()
   for seed in 0..20 {
-    week = timeline_of(names.map(name => shop_with(name, :dearest, 10)), seed)
-    expect find(week).flat_map(runaway => runaway.circles) == [week.lots[..2].sorted()]
-    spared.add(week.lots[2])
+    timeline = timeline_of(names.map(name => shop_with(name, :dearest, 10)), seed)
+    expect find(timeline).flat_map(runaway => runaway.circles) == [timeline.lots[..2].sorted()]
+    spared.add(timeline.lots[2])
   }
 
   expect spared == Set.of(names)
@@ -95,9 +152,9 @@ test "a spiral is a runaway even if its ranks change too fast for any circle to 
     Shop { ..shop_with("cy", :cheapest, 100), price: 150_855.72 },
     Shop { ..shop_with("dan", :second_cheapest, 90), price: 157_644.27 },
   ]
-  week = timeline_of(shops, each(0..24))
-  expect week.boards[5].all(listing => listing.price == 1_000_000)
-  expect find(week).any(runaway => runaway.direction is :up)
+  timeline = timeline_of(shops, each(0..24))
+  expect timeline.boards[5].all(listing => listing.price == 1_000_000)
+  expect find(timeline).any(runaway => runaway.direction is :up)
 }
 
 test "rules that cancel out, or only drift, are no runaway" {
@@ -108,11 +165,6 @@ test "rules that cancel out, or only drift, are no runaway" {
 test "a jump that a floor or a cap forces is no runaway" {
   rule = each(Rule { floor: 5 }, Rule { cap: 0.5 })
   expect blamed([Shop { name: "ann", rule }, shop_with("bob", :cheapest, 0)]) == []
-}
-
-// Two shops that watch each other, and start at the same price.
-fn pair(price: Price, rule: Rule) -> List<Shop> {
-  [Shop { name: "ann", rule, price }, Shop { name: "bob", rule, price }]
 }
 
 test "exactly double, or half, is a runaway, and a cent short of it isn't" {
@@ -138,27 +190,6 @@ test "a price has to come back round to its shop, and once is enough" {
   expect find(Timeline(Week { ..week, boards: copy week.boards[..=2] }, edit rng)).size == 1
 }
 
-// What NOTES.md calls a runaway, in a week of shops that watch by name, so that shop `i` always
-// takes its price from `rivals[i]`.
-fn ran_away(week: Timeline, rivals: [Int], shop: Int, direction: Direction) -> Bool {
-  for end in 1..=28 {
-    var at = shop
-    for update in reverse 0..end {
-      rule = week.weeks[0][at].rule
-      at = rivals[at]
-      asked = rule.adjust.apply(week.boards[update][at].price)
-      if direction is :up and asked < rule.floor.units { break }
-      if direction is :down and asked > rule.cap.units { break }
-      if at != shop { continue }
-      (was, now) = (week.boards[update][shop].price, week.boards[end][shop].price)
-      has_moved = if direction is :up { now >= was * 2 } else { now * 2 <= was }
-      if has_moved { return true }
-    }
-  }
-
-  false
-}
-
 // The rules are mild, so that many prices only just double, or only just don't.
 test "shops that watch by name are blamed just when their circle's price ran away" {
   var rng = random.new(3), runaways = 0
@@ -176,13 +207,13 @@ test "shops that watch by name are blamed just when their circle's price ran awa
       Shop { name: "s{i}", rule, price: Usd.units(rng.between(50, 600)) }
     })
 
-    week = timeline_of(shops, seed)
-    found = find(week)
+    timeline = timeline_of(shops, seed)
+    found = find(timeline)
     runaways += found.size
     for direction in Direction.all {
       var expected = Set<Name>()
       for i in 0..count {
-        if not ran_away(week, rivals, i, direction) { continue }
+        if not ran_away(timeline, rivals, i, direction) { continue }
         var at = i
         while expected.add(shops[at].name) { at = rivals[at] }
       }
@@ -197,8 +228,8 @@ test "shops that watch by name are blamed just when their circle's price ran awa
 
 test "each shop in a blamed circle did take its price from the next" (sketches: Sketches) {
   shops = sketches.shops()
-  week = timeline_of(shops)
-  for runaway in find(week) {
+  timeline = timeline_of(shops)
+  for runaway in find(timeline) {
     (low, high) = if runaway.direction is :up {
       (runaway.start, runaway.end)
     } else {
@@ -214,7 +245,7 @@ test "each shop in a blamed circle did take its price from the next" (sketches: 
         rival = circle[(i + 1) % circle.size]
         var times = 0
         for update in runaway.start.update..runaway.end.update {
-          board = week.boards[update]
+          board = timeline.boards[update]
           if pricing.watched_price(shops[own].rule.watch, name, board)
               == pricing.price_on(board, rival) {
             times += 1
@@ -233,9 +264,9 @@ test "prices never rise a hundredfold without a circle being named" (sketches: S
     Shop { ..shop, rule: Rule { ..shop.rule, cap: 1_000_000 }, price: 5 }
   })
 
-  week = timeline_of(shops)
-  if week.boards[28].all(listing => listing.price >= 500) {
-    expect find(week).any(runaway => runaway.direction is :up)
+  timeline = timeline_of(shops)
+  if timeline.boards[28].all(listing => listing.price >= 500) {
+    expect find(timeline).any(runaway => runaway.direction is :up)
   }
 }
 
@@ -247,9 +278,9 @@ test "in unruly markets, every hundredfold move has a circle named for it" {
       Shop { ..shop_with("s{i}", ranks[rng.below(4)], rng.between(-50, 100)), price: 1000 }
     })
 
-    week = timeline_of(shops, seed)
-    directions = find(week).map(runaway => runaway.direction)
-    for listing in week.boards[28] {
+    timeline = timeline_of(shops, seed)
+    directions = find(timeline).map(runaway => runaway.direction)
+    for listing in timeline.boards[28] {
       if listing.price >= 100_000 { expect directions.has(:up) }
       if listing.price <= 10 { expect directions.has(:down) }
       if not (10 < listing.price < 100_000) { moves += 1 }
@@ -259,28 +290,15 @@ test "in unruly markets, every hundredfold move has a circle named for it" {
   expect moves > 500
 }
 
-// The rival's price that this one was worked out from, by the rules in NOTES.md.
-fn source_of(week: Timeline, point: Point) -> Point {
-  board = week.boards[point.update - 1]
-  watch = rule_of(week.weeks[0], point.shop).watch
-  price = pricing.watched_price(watch, point.shop, board) else panic("it has a rival")
-  tied = week.lots.filter(name => name != point.shop and pricing.price_on(board, name) == price)
-  Point { shop: if watch is :shop(name) { name } else { tied[0] }, update: point.update - 1, price }
-}
-
-fn has_arrow(circle: Circle, shop: Name, rival: Name) -> Bool {
-  circle.find(shop) is some(i) and circle[(i + 1) % circle.size] == rival
-}
-
 test "the circles named for a runaway did enough, between them, to double or halve its price" {
   var runaways = 0
   for seed in 0..400 {
-    week = timeline_of(climbers_and_fallers(seed), seed)
-    for runaway in find(week) {
+    timeline = timeline_of(climbers_and_fallers(seed), seed)
+    for runaway in find(timeline) {
       runaways += 1
       var point = copy runaway.end, pushed = 1.0
       while point.update > runaway.start.update {
-        source = source_of(week, point)
+        source = source_of(timeline, point)
         rise = F64(point.price.units) / F64(source.price.units)
         if runaway.circles.any(circle => has_arrow(circle, point.shop, source.shop)) {
           pushed *= max(1.0, if runaway.direction is :up { rise } else { 1.0 / rise })
@@ -297,34 +315,17 @@ test "the circles named for a runaway did enough, between them, to double or hal
   expect runaways > 300
 }
 
-// Whether this price goes back to one of the same shop's that was half of it or less, or going
-// down, double or more.
-fn has_come_round(week: Timeline, end: Point, direction: Direction) -> Bool {
-  var point = copy end
-  while point.update > 0 {
-    rule = copy rule_of(week.weeks[0], point.shop)
-    point = source_of(week, point)
-    asked = rule.adjust.apply(point.price)
-    if direction is :up and asked < rule.floor.units { return false }
-    if direction is :down and asked > rule.cap.units { return false }
-    (low, high) = if direction is :up { (point, end) } else { (end, point) }
-    if point.shop == end.shop and high.price >= low.price * 2 { return true }
-  }
-
-  false
-}
-
 test "whatever shops watch, a runaway is reported just when a price came round doubled or halved" {
   var quiet = 0
   for seed in 0..200 {
-    week = timeline_of(climbers_and_fallers(seed), seed)
-    directions = find(week).map(runaway => runaway.direction)
+    timeline = timeline_of(climbers_and_fallers(seed), seed)
+    directions = find(timeline).map(runaway => runaway.direction)
     points = List.filled_by(29, update => {
-      week.boards[update].map(each => Point { shop: each.name, update, price: each.price })
+      timeline.boards[update].map(each => Point { shop: each.name, update, price: each.price })
     })
 
     for direction in Direction.all {
-      has_run_away = points.any(row => row.any(end => has_come_round(week, end, direction)))
+      has_run_away = points.any(row => row.any(end => has_come_round(timeline, end, direction)))
       expect directions.has(direction) == has_run_away
       if not has_run_away { quiet += 1 }
     }

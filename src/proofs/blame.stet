@@ -1,4 +1,5 @@
-// Carries the truth of a runaway from its trail to the links, and from those to the timeline.
+// The terms in which the helpers of `runaway.find` state their claims. They carry the truth of a
+// runaway from its trail to the links, and from those to the timeline.
 part of runaway
 
 spec fn has_step(trail: [Point], shop: Name, rival: Name) -> Bool {
@@ -69,7 +70,9 @@ spec fn is_along_links(
     and has_point(links, runaway.start)
     and has_point(links, runaway.end)
     and is_timely(runaway, opening)
-    and (if runaway.is_slow { goes_further(runaway.end, links, opening, direction) })
+    and (if runaway.is_slow {
+      is_past_week_before_in_links(runaway.end, links, opening, direction)
+    })
     and has_doubled(runaway.direction, runaway.start, runaway.end)
     and every circle in runaway.circles {
       every i, shop in circle {
@@ -80,9 +83,13 @@ spec fn is_along_links(
     }
 }
 
-// Whether the price is further this way than all of its shop's in the week that closed at
-// `opening`.
-spec fn goes_further(end: Point, links: [List<Link>], opening: Int, direction: Direction) -> Bool {
+// The same condition as `is_past_week_before_on_boards`, for the week that closed at `opening`.
+spec fn is_past_week_before_in_links(
+  end: Point,
+  links: [List<Link>],
+  opening: Int,
+  direction: Direction,
+) -> Bool {
   every update, row in links {
     every link in row {
       if opening - 28 < update <= opening and link.point.shop == end.shop {
@@ -102,7 +109,8 @@ spec fn has_run_away(
 ) -> Bool {
   any point in trail {
     has_doubled(direction, point, trail[0])
-      and (point.update >= opening or goes_further(trail[0], links, opening, direction))
+      and (point.update >= opening
+        or is_past_week_before_in_links(trail[0], links, opening, direction))
   }
 }
 
@@ -112,6 +120,25 @@ spec fn is_calm(row: [Link], links: [List<Link>], opening: Int, direction: Direc
       not has_run_away(trail, links, opening, direction)
     }
   }
+}
+
+// Whether it's told, or else has no blame to add. A steady one within a week adds none only if all
+// its circles are named, and any other if one of its circles' shops is blamed.
+spec fn is_accounted_for(runaway: Runaway, told: [Runaway]) -> Bool {
+  told.has(runaway)
+    or if runaway.is_steady and not runaway.is_slow {
+      every circle in runaway.circles {
+        any other in told { other.circles.has(circle) }
+      }
+    } else {
+      any other in told {
+        any named in other.circles {
+          any shop in named {
+            any circle in runaway.circles { circle.has(shop) }
+          }
+        }
+      }
+    }
 }
 
 // Whether every runaway that ends at one of these prices is among those found.
@@ -136,15 +163,15 @@ proof fn trails_follow_links(links: [List<Link>], opening: Int, trail: [Point], 
   claim is_along_links(links, opening, runaway.direction, runaway)
 }
 
-spec fn is_true_link(game: Timeline, direction: Direction, link: Link) -> Bool {
-  is_on_board(game, link.point)
+spec fn is_true_link(timeline: Timeline, direction: Direction, link: Link) -> Bool {
+  is_on_board(timeline, link.point)
     and if link.source is some(source) {
-      took_price(game, direction, link.point.shop, source.shop, link.point.update)
+      took_price(timeline, direction, link.point.shop, source.shop, link.point.update)
     }
 }
 
-spec fn are_true_of(game: Timeline, direction: Direction, links: [List<Link>]) -> Bool {
+spec fn are_true_of(timeline: Timeline, direction: Direction, links: [List<Link>]) -> Bool {
   every row in links {
-    every link in row { is_true_link(game, direction, link) }
+    every link in row { is_true_link(timeline, direction, link) }
   }
 }

@@ -15,7 +15,7 @@ spec fn are_same_shops(a: [Shop], b: [Shop]) -> Bool {
   }
 }
 
-// Whether two games have the same shops, prices and lots, and differ at most in their seating.
+// Whether two timelines have the same shops, prices and lots, and differ at most in their seating.
 spec fn is_reseated(a: Timeline, b: Timeline) -> Bool {
   a.lots == b.lots
     and a.boards.size == b.boards.size
