@@ -89,6 +89,19 @@ pub fn Guesses.follow_week(edit self, guessers: [Name], stalls: [Stall], found: 
   claim every own in guessers { is_carried(old self, self, own, stalls) }
   claim learns_only_blame(old self, self, stalls, found)
 
+  // A guess with the right stock and order ends the week with the real stock, if it can hold that.
+  claim every own in guessers {
+    every stall in stalls {
+      (rival, books, guess) = (stall.shop, stall.books, (old self).at(own, stall.shop.name))
+      if rival.name != own
+          and guess.stock + guess.rule.order == rival.stock + books.shipped
+          and (books.bought_in == 0 or rival.stock == 0)
+          and rival.stock <= max_stock {
+        @at(own, rival.name).stock == rival.stock
+      }
+    }
+  }
+
   @carry_stocks(guessers, stalls)
   @correct_blamed(guessers, stalls, found)
 }

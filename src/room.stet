@@ -119,8 +119,7 @@ pub fn Room.run_week(edit self, edit rng: Rng) {
   claim @last_week is some(last)
     and every own, _ in old @members { is_carried(old @guesses, @guesses, own, last.trade.stalls) }
 
-  // A guessed stock that's right stays right, if the rival trades by the guessed order. A guess
-  // stops at 9999, but no real stock gets that far: 52 orders of 99 are only 5,148 pencils.
+  // A guessed stock that's right stays right, if the rival trades by the guessed order.
   claim every own, _ in old @members {
     every i, was in old @game.players {
       (rival, guess) = (@game.players[i].shop, (old @guesses).at(own, was.shop.name))
@@ -138,6 +137,11 @@ pub fn Room.run_week(edit self, edit rng: Rng) {
     and learns_only_blame(old @guesses, @guesses, last.trade.stalls, @runaways)
 
   week = @game.run_week(edit rng)
+
+  // A guess stops at 9999, but that never cuts a right one short: a game has 52 orders of 99 at
+  // most.
+  prove every stall in week.trade.stalls { stall.shop.stock <= 52 * 99 }
+
   @play_bots(week, edit rng)
   @find_runaways(week, edit rng)
   @guesses.follow_week(@members.keys(), week.trade.stalls, @runaways)
