@@ -15,6 +15,7 @@ import ./room { Member, Room, SessionId }
 import ./rule { Clause }
 import ./screens
 import ./trial
+import ./waits { RoundTime }
 import ./week { Week }
 
 const max_outbox_size = 64 << 10  // A client that falls further behind than this is disconnected.
@@ -22,7 +23,6 @@ const roomy_market_count = 1000   // Past this, a new market replaces a deserted
 const max_result_count = 1000
 const output_added = tasks.Notify.new()
 
-pub type RoundTime = Duration where 1s <= it <= 1h
 pub data Settings { weeks: Weeks, round_time: RoundTime }
 
 // What a client has yet to be sent. If `is_last` is set, its connection ends after that.
@@ -79,8 +79,8 @@ pub fn Hall.note_line(edit self, id: SessionId) {
 pub fn Hall.disconnect(edit self, edit tx: Tx, id: SessionId) {
   seat = copy @sessions.at(id).seat
   if seat is some(kept) and @rooms.at(kept.market).game.has_started {
-    @member_at(kept).session = none
-    @member_at(kept).awaited_until = Clock.monotonic() + @settings.round_time
+    round_time = @settings.round_time
+    waits.begin_absence(edit @member_at(kept), Clock.monotonic(), round_time)
     @announce(edit tx, kept.market, "{kept.name} has lost the connection.")
   } else {
     @give_up_seat(edit tx, id)
@@ -380,7 +380,7 @@ fn Hall.advance_if_ready(edit self, edit tx: Tx, market: Name) {
   }
 
   now = Clock.monotonic()
-  if not @rooms.at(market).is_everyone_ready(now) { return }
+  if not waits.is_everyone_ready(@rooms.at(market), now) { return }
   if @rooms.at(market).game.has_started { return @run_week(edit tx, market, proof_only(now)) }
 
   edit room = @rooms.at_to_edit(market)
@@ -400,7 +400,7 @@ fn Hall.advance_if_ready(edit self, edit tx: Tx, market: Name) {
 
 fn Hall.open_round(edit self, edit tx: Tx, market: Name) {
   now = Clock.monotonic()
-  @rooms.at_to_edit(market).open_round(now + @settings.round_time)
+  waits.begin_round(edit @rooms.at_to_edit(market), now, @settings.round_time)
   room = copy @rooms.at(market)
   @announce(edit tx, market, "\n{screens.round(room, now)}")
   for id in room.sessions() {
@@ -412,7 +412,8 @@ fn fresh_rng() -> random.Rng { random.new(Random.bytes(8).load_le64(0)) }
 
 fn Hall.run_week(edit self, edit tx: Tx, market: Name, now: ProofOnly<MonotonicTime>) {
   // Only the round's time limit runs a week without a player who is still waited for.
-  proved require @rooms.get(market) is some(due) and (due.is_late(now) or due.overrules_nobody(now))
+  proved require @rooms.get(market) is some(due)
+    and (waits.is_round_late(due, now) or waits.overrules_nobody(due, now))
 
   var rng = fresh_rng()
   @rooms.at_to_edit(market).run_week(edit rng)
@@ -434,26 +435,26 @@ fn Hall.keep_result(edit self, market: Name, text: Str) {
   if @results.size() > max_result_count { @results.pop_front() }
 }
 
-// Those whose round's time is up, or whose wait for a player who is cut off or idle is over.
+// The markets in which a wait is over: the round's, a cut-off player's or the lobby's.
 pub fn Hall.due_markets(self, now: MonotonicTime) -> List<Name> {
   @rooms.keys_where((_, room) => {
-    room.is_late(now) or room.is_everyone_ready(now) or room.sessions().any(id => @is_idle(id, now))
+    waits.is_round_late(room, now)
+      or waits.is_everyone_ready(room, now)
+      or room.sessions().any(id => @is_idle(id, now))
   })
 }
 
-// Whether the client has held up a lobby, and sent no line, for one round's time.
 fn Hall.is_idle(self, id: SessionId, now: MonotonicTime) -> Bool {
   session = @sessions.at(id)
   seat = session.seat else return false
-  then = now - @settings.round_time
-  session.last_line_at <= then and @rooms.at(seat.market).is_held_up_by(seat.name, then)
+  waits.is_idle(@rooms.at(seat.market), seat.name, session.last_line_at, now, @settings.round_time)
 }
 
 // Does whatever is due in a market, which may have changed or closed since it was found due.
 pub fn Hall.end_waits(edit self, edit tx: Tx, market: Name) {
   room = @rooms.get(market) else return
   for id in room.sessions() { @unseat_if_idle(edit tx, id) }
-  @run_week_if_due(edit tx, market)
+  @advance_if_due(edit tx, market)
 }
 
 fn Hall.unseat_if_idle(edit self, edit tx: Tx, id: SessionId) {
@@ -470,10 +471,11 @@ fn Hall.unseat_if_idle(edit self, edit tx: Tx, id: SessionId) {
   @tell(edit tx, id, "You weren't ready in time, and have left {seat.market}.")
 }
 
-fn Hall.run_week_if_due(edit self, edit tx: Tx, market: Name) {
+// Runs the week of a late round. Otherwise the market goes on only if nobody is waited for.
+fn Hall.advance_if_due(edit self, edit tx: Tx, market: Name) {
   now = Clock.monotonic()
   room = @rooms.get(market) else return
-  if not room.is_late(now) { return @advance_if_ready(edit tx, market) }
+  if not waits.is_round_late(room, now) { return @advance_if_ready(edit tx, market) }
   @announce(edit tx, market, "Time is up.")
   @run_week(edit tx, market, proof_only(now))
 }

@@ -181,7 +181,7 @@ test "however a client came by its seat, its history is that market's last week"
 test "whatever clients do, a market with someone connected is waiting for someone" {
   after_each_random_move((_, _, hall) => {
     hall.rooms.each((_, room) => {
-      expect room.sessions().is_empty() or not room.awaited(Clock.monotonic()).is_empty()
+      expect room.sessions().is_empty() or not waits.awaited(room, Clock.monotonic()).is_empty()
     })
   })
 }
@@ -253,7 +253,7 @@ test "a game whose week panics is abandoned, and other games go on" {
   for id in [ann, bob] { _ = hall.take_outbox(id) }
 
   with Shared = shared_state.new(hall, Hall.visit_tables) {
-    _ = tasks.within(90s, timer.end_late_rounds)
+    _ = tasks.within(90s, timer.end_due_waits)
     var after = shared_state.read(Shared, state => copy state)
     expect after.take_outbox(ann).text
       == "The server failed to run this week, so the game is abandoned.\n"

@@ -8,7 +8,7 @@ import tasks
 import server/listener
 import ./game { Weeks }
 import ./guess
-import ./hall { RoundTime, Shared }
+import ./hall { Shared }
 import ./proofs/secrecy
 import ./report
 import ./room
@@ -16,6 +16,7 @@ import ./screens
 import ./talk
 import ./timer
 import ./trial
+import ./waits { RoundTime }
 import ./wording
 
 // A change is only chosen, or withdrawn, by the functions that check whose shop it is.
@@ -63,7 +64,7 @@ fn main() {
       port => Console.line("listening on {address.line_with_port(port)}"),
       connection => talk.handle_connection(edit connection),
       talk.send_goodbye,
-      background: timer.end_late_rounds,
+      background: timer.end_due_waits,
     )
     if not has_listened { tasks.quit(1) }
   }

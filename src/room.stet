@@ -1,4 +1,5 @@
-// A market as the server keeps it: its game, and the people who are playing it.
+// A room is what players call a market: a game, and the people who are playing it. Its times are
+// for waits.stet.
 import random { Rng }
 import sha256
 import ./bot
@@ -22,10 +23,6 @@ pub data Member {
 }
 
 pub fn Member.is_ready(self) -> Bool { @ready_since is not none }
-
-fn Member.is_awaited(self, now: MonotonicTime) -> Bool {
-  not @is_ready() and (@session is not none or (@awaited_until is some(end) and now < end))
-}
 
 pub fn Member.has_key(self, key: Str) -> Bool { sha256.constant_time_eq(@key, key) }
 
@@ -51,40 +48,6 @@ pub fn Room.is_deserted(self) -> Bool {
   claim result != @has_someone_connected()
 
   @sessions().is_empty()
-}
-
-pub fn Room.awaited(self, now: MonotonicTime) -> List<Name> {
-  @members.filter_map((name, member) => if member.is_awaited(now) { name } else { none })
-}
-
-// Whether each player is ready, or is cut off and has been waited for long enough.
-pub spec fn Room.overrules_nobody(self, now: MonotonicTime) -> Bool {
-  every _, member in @members {
-    member.is_ready()
-      or (member.session is none and if member.awaited_until is some(end) { now >= end })
-  }
-}
-
-// A deserted game goes at the clock's pace, so that its players have time to come back.
-pub fn Room.is_everyone_ready(self, now: MonotonicTime) -> Bool {
-  claim result == (@has_someone_connected() and @overrules_nobody(now))
-
-  not @is_deserted() and @awaited(now).is_empty()
-}
-
-pub fn Room.is_late(self, now: MonotonicTime) -> Bool { @deadline is some(end) and now >= end }
-
-// Whether this is a lobby in which the player isn't ready, and another has been since `then`.
-pub fn Room.is_held_up_by(self, name: Name, then: MonotonicTime) -> Bool {
-  not @game.has_started
-    and @members.get(name) is some(member)
-    and not member.is_ready()
-    and @members.any((_, other) => other.ready_since is some(since) and since <= then)
-}
-
-pub fn Room.open_round(edit self, deadline: MonotonicTime) {
-  @deadline = deadline
-  @clear_ready()
 }
 
 pub fn Room.clear_ready(edit self) {

@@ -5,6 +5,7 @@ import ./money { ceiling, dollars }
 import ./name { Name }
 import ./report
 import ./room { Room }
+import ./waits
 import ./week { updates_per_week }
 import ./wording
 
@@ -35,7 +36,7 @@ fn fit(misses: [Miss]) -> Text {
 }
 
 pub fn status(room: Room, now: MonotonicTime) -> Text {
-  awaited = room.awaited(now)
+  awaited = waits.awaited(room, now)
   waiting = if awaited.is_empty() { "" } else { "\nWaiting for: {awaited.join(", ")}" }
   if room.game.has_started {
     return "{standings(room.game)}\n\n{round(room, now)}{waiting}"

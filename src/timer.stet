@@ -1,10 +1,9 @@
-// Runs the week of any round whose time is up, or that is no longer waiting for a player who is cut
-// off, and unseats anyone who has held up a lobby. So one idle or absent player can't stall a game.
+// Once a second, has the hall act on each wait that's over. waits.stet says when that is.
 import shared_state
 import tasks
 import ./hall { Shared }
 
-pub fn end_late_rounds() {
+pub fn end_due_waits() {
   while tasks.sleep(1s) is :woke {
     for market in shared_state.read(Shared, state => state.due_markets(Clock.monotonic())) {
       tasks.isolated(() => {

@@ -338,7 +338,7 @@ test "a lobby unseats just those who were silent and unready while another waite
       for _ in 0..30 {
         var gone = List<SessionId>()
         if lobby.has_started or rng.chance(0.4) {
-          _ = tasks.within(lobbies.pause + 1ms, timer.end_late_rounds)
+          _ = tasks.within(lobbies.pause + 1ms, timer.end_due_waits)
           gone = lobby.pass_time()
         } else {
           i = rng.below(4)
