@@ -1,5 +1,7 @@
 // The state that all connections share: the markets, who sits where, and what each client has yet
 // to be sent. A change runs on a draft, so one that fails or panics leaves the state as it was.
+part hall/outboxes, hall/results
+
 import codec
 import random
 import shared_state { Queue, SharedState, Table, Tx, Visitor }
@@ -11,22 +13,16 @@ import ./help
 import ./name { Name }
 import ./refusal { Refusal }
 import ./report
-import ./room { Member, Room, SessionId }
+import ./room { Member, Room, SessionId, is_owner }
 import ./rule { Clause }
 import ./screens
 import ./trial
 import ./waits { RoundTime }
 import ./week { Week }
 
-const max_outbox_size = 64 << 10  // A client that falls further behind than this is disconnected.
-const roomy_market_count = 1000   // Past this, a new market replaces a deserted one.
-const max_result_count = 1000
-const output_added = tasks.Notify.new()
+const roomy_market_count = 1000  // Past this, a new market replaces a deserted one.
 
 pub data Settings { weeks: Weeks, round_time: RoundTime }
-
-// What a client has yet to be sent. If `is_last` is set, its connection ends after that.
-pub data Outbox { text: Text = "", is_last: Bool = false }
 
 data Seat { market: Name, name: Name }
 
@@ -36,9 +32,6 @@ data Session {
   seat: Seat? = none,
   last_week: Frozen<Week>? = none,  // so that `history` still works once the game is over
 }
-
-// How a game ended, for all the players who hadn't left it, since a connection may die unnoticed.
-data GameResult { market: Name, members: Map<Name, Member>, text: Text }
 
 pub shared port Shared = SharedState<Hall>
 
@@ -59,9 +52,6 @@ fn Hall.visit_tables(edit self, edit visitor: Visitor) {
 pub fn new(settings: Settings) -> SharedState<Hall> {
   shared_state.new(Hall { settings }, Hall.visit_tables)
 }
-
-// This is woken whenever something is added to the session's outbox.
-pub fn output_signal(id: SessionId) -> tasks.Notify { output_added.derive(Int(id)) }
 
 pub fn Hall.connect(edit self) -> SessionId {
   @sessions_opened += 1
@@ -87,12 +77,6 @@ pub fn Hall.disconnect(edit self, edit tx: Tx, id: SessionId) {
   }
 
   @sessions.remove(id)
-}
-
-pub fn Hall.has_output(self, id: SessionId) -> Bool { @sessions.at(id).outbox.text != "" }
-
-pub fn Hall.take_outbox(edit self, id: SessionId) -> Outbox {
-  replace(edit @sessions.at_to_edit(id).outbox, Outbox {})
 }
 
 // Carries out a client's command. The reply goes to its outbox.
@@ -287,10 +271,8 @@ fn Hall.make_space_for_a_market(edit self) {
 
 fn Hall.resume(edit self, edit tx: Tx, id: SessionId, seat: Seat, key: Str) fails Refusal {
   if @sessions.at(id).seat is not none { fail Refusal.already_seated }
-  is_owner = @rooms.get(seat.market) is some(room)
-    and room.members.get(seat.name) is some(member)
-    and member.has_key(key)
-  if not is_owner { return @tell(edit tx, id, @result_for(seat, key)) }
+  is_in_play = @rooms.get(seat.market) is some(room) and is_owner(room.members, seat.name, key)
+  if not is_in_play { return @tell(edit tx, id, @result_for(seat, key)) }
 
   // The server may not have noticed yet that the old connection is dead.
   if replace(edit @member_at(seat).session, id) is some(previous) {
@@ -304,18 +286,6 @@ fn Hall.resume(edit self, edit tx: Tx, id: SessionId, seat: Seat, key: Str) fail
   @tell(edit tx, id, "\n{screens.status(@rooms.at(seat.market), Clock.monotonic())}")
   @show_rule(edit tx, id)
   @advance_if_ready(edit tx, seat.market)
-}
-
-fn Hall.result_for(self, seat: Seat, key: Str) -> Text fails Refusal {
-  for i in 0..@results.size() {
-    kept = @results.get(i) else panic("that's within the queue")
-    is_owner = kept.market == seat.market
-      and kept.members.get(seat.name) is some(member)
-      and member.has_key(key)
-    if is_owner { return kept.text }
-  }
-
-  fail Refusal.wrong_key
 }
 
 fn Hall.show_rule(edit self, edit tx: Tx, id: SessionId) fails Refusal {
@@ -430,11 +400,6 @@ fn Hall.run_week(edit self, edit tx: Tx, market: Name, now: ProofOnly<MonotonicT
   @close_room(market)
 }
 
-fn Hall.keep_result(edit self, market: Name, text: Str) {
-  @results.push_back(GameResult { market, members: @rooms.at(market).members, text })
-  if @results.size() > max_result_count { @results.pop_front() }
-}
-
 // The markets in which a wait is over: the round's, a cut-off player's or the lobby's.
 pub fn Hall.due_markets(self, now: MonotonicTime) -> List<Name> {
   @rooms.keys_where((_, room) => {
@@ -519,22 +484,4 @@ fn Hall.show_last_week(edit self, edit tx: Tx, id: SessionId) {
   @tell(edit tx, id, "\n=== Week {room.game.weeks_run} ===\n{summary}")
   @tell(edit tx, id, "\n{report.own_books(stall)}")
   @sessions.at_to_edit(id).last_week = week
-}
-
-fn Hall.announce(edit self, edit tx: Tx, market: Name, message: Str) {
-  for id in @rooms.at(market).sessions() { @tell(edit tx, id, message) }
-}
-
-fn Hall.hang_up(edit self, edit tx: Tx, id: SessionId, message: Str) {
-  @tell(edit tx, id, message)
-  @sessions.at_to_edit(id).outbox.is_last = true
-}
-
-fn Hall.tell(edit self, edit tx: Tx, id: SessionId, message: Str) {
-  edit outbox = @sessions.at_to_edit(id).outbox
-  if outbox.is_last { return }
-  outbox.is_last = outbox.text.size + message.size > max_outbox_size
-  outbox.text.add(if outbox.is_last { "You fell too far behind." } else { message })
-  outbox.text.add("\n")
-  tx.wake_all(output_signal(id))
 }

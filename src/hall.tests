@@ -1,6 +1,5 @@
 import sim
 import ./rule { Rule }
-import ./testing/diaries { start_diaries }
 import ./testing/halls { get_ready, overhear, run_timer, visit }
 import ./timer
 
@@ -45,14 +44,6 @@ test "a game with someone connected outlasts any number of new markets" {
   _ = hall.take_outbox(ann)
   expect overhear(edit hall, ann, "status", [ann]).contains("Round 1 of 2.")
   expect hall.rooms.size() == 1001
-}
-
-test "a client that stops reading is cut off, and its outbox stops growing" {
-  var hall = empty_hall()
-  id = visit(edit hall, List.filled(100, "about"))
-  outbox = hall.take_outbox(id)
-  expect outbox.is_last and outbox.text.ends_with("You fell too far behind.\n")
-  expect outbox.text.size < max_outbox_size + 100
 }
 
 type Client = Int where 0 <= it <= 2
@@ -261,73 +252,4 @@ test "a game whose week panics is abandoned, and other games go on" {
     expect after.rooms.keys() == ["soho"]
     expect after.take_outbox(bob).text.count("=== Week") == 1
   }
-}
-
-// What a new client is sent for a `resume` line that gives it no seat.
-fn Hall.answer_to(edit self, resume: Str) -> Text {
-  id = @connect()
-  answer = overhear(edit self, id, resume, [id]).trim_prefix("To {Int(id)}: ")
-  expect @seat_of(id) fails :not_seated
-  answer
-}
-
-test "a key shows its own game's result, unless its owner had left it" {
-  var hall = empty_hall(), rng = random.new(4)
-  var answers = List<(Text, Text)>(), leavers = 0, connected = 0, cut_off = 0
-  names: List<Name> = ["ann", "bob", "cy"]
-  refusal = "{Refusal.wrong_key.advice}\n"
-
-  // Every game has the same market and shops, and its orders tell it from the others.
-  for order in 0..40 {
-    ids = names.map(name => visit(edit hall, ["join {name}", "order {order}"]))
-    var diaries = start_diaries(edit hall, names, ids)
-    while hall.rooms.has("main") {
-      if rng.chance(0.1) {
-        _ = tasks.sleep(1m)
-        run_timer(edit hall)
-      } else {
-        diaries[rng.below(3)].act(edit hall, edit rng)
-      }
-    }
-
-    for i, diary in diaries {
-      resume = "resume main {diary.name} {diary.key}"
-      answer = hall.answer_to(resume)
-      if diary.has_left {
-        leavers += 1
-        expect answer == refusal
-      } else {
-        if diary.cut_off_at is none { connected += 1 } else { cut_off += 1 }
-        expect answer.starts_with("Standings") and answer.contains("Game over: ")
-        expect answer.count("order {order};") == 3
-      }
-
-      answers.push((resume, answer))
-      answers.push(("resume soho {diary.name} {diary.key}", refusal))
-      answers.push(("resume main {names[(i + 1) % 3]} {diary.key}", refusal))
-    }
-  }
-
-  for (resume, answer) in answers { expect hall.answer_to(resume) == answer }
-  expect leavers > 3 and connected > 20 and 30 < cut_off < 90
-}
-
-test "the latest 1,000 results are kept, whether or not anyone was cut off" {
-  var hall = empty_hall(weeks: 1), tx = Tx.for_test()
-  var resumes = List<Text>()
-  for _ in 0..1001 {
-    ann = visit(edit hall, ["join ann", "bot", "ready"])
-    resumes.push("resume main ann {key_of(hall, ann)}")
-    hall.disconnect(edit tx, ann)
-    _ = tasks.sleep(1m)
-    run_timer(edit hall)
-  }
-
-  expect hall.answer_to(resumes[0]) == "{Refusal.wrong_key.advice}\n"
-  for i in [1, 1000] { expect hall.answer_to(resumes[i]).contains("Game over: ") }
-
-  // Nobody is cut off from this game, and it pushes a result out too.
-  visit(edit hall, ["join ann", "bot", "ready", "ready"])
-  expect hall.answer_to(resumes[1]) == "{Refusal.wrong_key.advice}\n"
-  expect hall.answer_to(resumes[2]).contains("Game over: ")
 }

@@ -1,8 +1,6 @@
 // Starting and stopping the server.
-import server/scenarios { checkpoint, close, run_command, send_sigterm, wait, write_bytes }
-import ./testing/server {
-  all_ready, cut_ann_off, receive, resume_line, seat, send, start_game, with_server,
-}
+import server/scenarios { checkpoint, close, run_command, send_sigterm, write_bytes }
+import ./testing/server { all_ready, receive, seat, send, start_game, with_server }
 
 test "an option that's out of range is explained, with exit code 2" with scenarios {
   (option, advice) = each(
@@ -181,46 +179,5 @@ test "a ready player who is left alone in a lobby is waited for again" with scen
     _ = send("bob", "leave\n")
     expect send("ann", "bot\nstatus\n").ends_with("Waiting for: ann\n")
     expect send("ann", "ready\n").starts_with("ann is ready.\n")
-  })
-}
-
-test "a player who was cut off as the game ended is shown its result, and gets no seat"
-    with scenarios {
-  with_server(round_time: 6s, () => {
-    resume = cut_ann_off()
-    wait(7s)
-    seen = send("bob", "ready\nready\n")
-    result = seen.split_text("\nStandings").last() else panic("there are standings")
-    expect result.contains("The rules at the end:") and result.contains("Game over: ")
-    expect send("bob", "join bob\n").contains("Shops in the lobby: bob.")
-
-    _ = receive("ann")
-    expect send("ann", resume) == "Standings{result}"
-    expect send("ann", "status\n").starts_with("Sorry. You have no shop yet.")
-    expect receive("bob") == ""
-
-    digit = if resume.ends_with("0\n") { "1" } else { "0" }
-    reply = write_bytes("ann", "{resume[..resume.size - 2]}{digit}\n", 1s)
-    expect reply.bytes() == "Sorry. No game here has that shop and key.\n" and reply.is_closed()
-  })
-}
-
-test "a game's result is kept for a player who was connected at its end, but not one who left"
-    with scenarios {
-  with_server(() => {
-    names: List<Str> = ["ann", "bob", "cy"]
-    seat(names)
-    replies = names.map(name => send(name, "ready\n"))
-    resumes = List.filled_by(3, i => resume_line(replies[i] + receive(names[i])))
-    _ = send("cy", "leave\n")
-    for _ in 0..2 { _ = all_ready(["ann", "bob"]) }
-    result = all_ready(["ann", "bob"]).split_text("\nStandings").last() else panic("it has parts")
-    expect result.contains("The rules at the end:") and result.contains("Game over: ")
-
-    _ = receive("new")
-    expect send("new", resumes[0]) == "Standings{result}"
-    expect send("new", "status\n").starts_with("Sorry. You have no shop yet.")
-    expect receive("ann") == ""
-    expect send("cy", resumes[2]) == "Sorry. No game here has that shop and key.\n"
   })
 }

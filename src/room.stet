@@ -24,7 +24,10 @@ pub data Member {
 
 pub fn Member.is_ready(self) -> Bool { @ready_since is not none }
 
-pub fn Member.has_key(self, key: Str) -> Bool { sha256.constant_time_eq(@key, key) }
+// Whether one of the members has this name, and this key.
+pub fn is_owner(members: Map<Name, Member>, name: Name, key: Str) -> Bool {
+  members.get(name) is some(member) and sha256.constant_time_eq(member.key, key)
+}
 
 // A shop whose owner has left a game has no member, and trades on by its rule.
 pub data Room {
