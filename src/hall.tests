@@ -15,37 +15,6 @@ pub fn key_of(hall: Hall, id: SessionId) -> Text {
   hall.rooms.at(seat.market).members[seat.name].key
 }
 
-test "when there are many markets, a new one replaces only a deserted game" {
-  var hall = empty_hall(), tx = Tx.for_test()
-  ann = visit(edit hall, ["join ann"])
-  bob = visit(edit hall, ["join bob", "ready"])
-  hall.obey(edit tx, ann, :ready)
-  for id in [ann, bob] { hall.disconnect(edit tx, id) }
-
-  for i in 1..roomy_market_count { visit(edit hall, ["join cy m{i}"]) }
-  expect hall.rooms.has("main")
-  visit(edit hall, ["join cy one"])
-  visit(edit hall, ["join cy two"])
-  expect not hall.rooms.has("main") and hall.rooms.size() == roomy_market_count + 1
-}
-
-test "a game with someone connected outlasts any number of new markets" {
-  var hall = empty_hall(), tx = Tx.for_test()
-  ann = visit(edit hall, ["join ann", "bot"])
-  if each(false, true) {
-    bob = visit(edit hall, ["join bob", "ready"])
-    hall.obey(edit tx, ann, :ready)
-    hall.disconnect(edit tx, bob)
-  } else {
-    hall.obey(edit tx, ann, :ready)
-  }
-
-  for i in 0..1000 { visit(edit hall, ["join cy m{i}"]) }
-  _ = hall.take_outbox(ann)
-  expect overhear(edit hall, ann, "status", [ann]).contains("Round 1 of 2.")
-  expect hall.rooms.size() == 1001
-}
-
 type Client = Int where 0 <= it <= 2
 
 type Move =

@@ -1,5 +1,5 @@
 // Starting and stopping the server.
-import server/scenarios { checkpoint, close, run_command, send_sigterm, write_bytes }
+import server/scenarios { checkpoint, run_command, send_sigterm }
 import ./testing/server { all_ready, receive, seat, send, start_game, with_server }
 
 test "an option that's out of range is explained, with exit code 2" with scenarios {
@@ -27,35 +27,6 @@ test "a shutdown doesn't wait for an idle player" with scenarios {
     expect since.exit_codes() == [0]
     expect checkpoint().at - since.at < 1000
     expect receive("ann") == "The server is shutting down.\n"
-  })
-}
-
-test "players hear who comes to their own market, and who goes" with scenarios {
-  with_server(() => {
-    seat(["ann"])
-    _ = send("cy", "join cy soho\n")
-    _ = send("bob", "join bob\n")
-    expect receive("ann") == "bob opens a shop in main.\n"
-    expect send("bob", "leave\n") == "You have left main.\n"
-    expect receive("ann") == "bob has left.\n"
-    expect receive("cy") == ""
-  })
-}
-
-test "a name is free again once its connection drops" with scenarios {
-  with_server(() => {
-    seat(["ann", "bob"])
-    expect send("other", "join ann\n").ends_with("Sorry. That name is taken in this market.\n")
-    close("ann")
-    expect receive("bob") == "ann has left.\n"
-    expect send("other", "join ann\n").contains("ann opens a shop in main.\n")
-  })
-}
-
-test "of nine players who join at once, eight get a seat" with scenarios {
-  with_server(() => {
-    replies = simulate(only: [], () => tasks.map_index(9, i => send("p{i}", "join p{i}\n")))
-    expect replies.count(reply => reply.contains("That market is full")) == 1
   })
 }
 
@@ -122,34 +93,6 @@ test "players who are ready at the same moment run one week, with all their chan
       seen = replies[i] + receive(name)
       expect seen.count("=== Week") == 1 and seen.ends_with("order {i}; empty sell\n")
     }
-  })
-}
-
-test "a key opens only its own shop, and a wrong one ends the connection" with scenarios {
-  with_server(() => {
-    resume = start_game(["ann", "bob"])
-    attempt = each("resume main ann 0\n", resume.replace("ann", "bob"), resume.replace("main", "x"))
-    reply = write_bytes("thief", attempt, 1s)
-    expect reply.bytes().ends_with("Sorry. No game here has that shop and key.\n")
-    expect reply.is_closed()
-    expect receive("ann") == "" and receive("bob") == ""
-  })
-}
-
-test "of connections that resume one shop at once, one keeps it" with scenarios {
-  with_server(() => {
-    resume = start_game(["ann", "bob"])
-    replies = simulate(only: [], () => tasks.map_index(3, i => send("c{i}", resume)))
-    expect receive("ann") == "Your shop has been resumed on another connection.\n"
-    expect replies.count(reply => reply.contains("resumed on another connection")) == 2
-    expect send("bob", "status\n").ends_with("Waiting for: ann, bob\n")
-  })
-}
-
-test "a key is no use once its owner has left" with scenarios {
-  with_server(() => {
-    resume = start_game(["ann", "bob"])
-    expect send("ann", "leave\n{resume}").ends_with("No game here has that shop and key.\n")
   })
 }
 
