@@ -1,6 +1,6 @@
 // The state that all connections share: the markets, who sits where, and what each client has yet
 // to be sent. A change runs on a draft, so one that fails or panics leaves the state as it was.
-part hall/outboxes, hall/results, hall/seats
+part hall/clock, hall/outboxes, hall/results, hall/rounds, hall/seats
 
 import codec
 import random
@@ -206,160 +206,4 @@ fn Hall.show_rule(edit self, edit tx: Tx, id: SessionId) fails Refusal {
   @tell(edit tx, id, screens.own_rule(@rooms.at(seat.market).game.player(seat.name)))
 }
 
-fn Hall.mark_ready(edit self, edit tx: Tx, id: SessionId) fails Refusal {
-  seat = @seat_of(id)
-  if @rooms.at(seat.market).game.players.size < 2 { fail Refusal.no_rivals }
-  if @member_at(seat).is_ready() {
-    @tell(edit tx, id, "You are already ready.")
-  } else {
-    @member_at(seat).ready_since = Clock.monotonic()
-    @announce(edit tx, seat.market, "{seat.name} is ready.")
-  }
-
-  @advance_if_ready(edit tx, seat.market)
-}
-
-fn Hall.advance_if_ready(edit self, edit tx: Tx, market: Name) {
-  // Starting a game costs nobody their seat.
-  claim if (old self).is_lobby(market) {
-    every seat: Seat {
-      if (old self).has_member(seat) { @has_member(seat) }
-    }
-  }
-
-  now = Clock.monotonic()
-  if not waits.is_everyone_ready(@rooms.at(market), now) { return }
-  if @rooms.at(market).game.has_started { return @run_week(edit tx, market, proof_only(now)) }
-
-  edit room = @rooms.at_to_edit(market)
-  if not room.game.can_start() {
-    room.clear_ready()
-    return @announce(edit tx, market, "You have no rival now. Type ready again once you have one.")
-  }
-
-  room.game.start()
-  for name, member in copy room.members {
-    id = member.session else continue
-    @tell(edit tx, id, "If you lose the connection, type: resume {market} {name} {member.key}")
-  }
-
-  @open_round(edit tx, market)
-}
-
-fn Hall.open_round(edit self, edit tx: Tx, market: Name) {
-  now = Clock.monotonic()
-  waits.begin_round(edit @rooms.at_to_edit(market), now, @settings.round_time)
-  room = copy @rooms.at(market)
-  @announce(edit tx, market, "\n{screens.round(room, now)}")
-  for id in room.sessions() {
-    @show_rule(edit tx, id) catch _ { panic("a member has a seat") }
-  }
-}
-
 fn fresh_rng() -> random.Rng { random.new(Random.bytes(8).load_le64(0)) }
-
-fn Hall.run_week(edit self, edit tx: Tx, market: Name, now: ProofOnly<MonotonicTime>) {
-  // Only the round's time limit runs a week without a player who is still waited for.
-  proved require @rooms.get(market) is some(due)
-    and (waits.is_round_late(due, now) or waits.overrules_nobody(due, now))
-
-  var rng = fresh_rng()
-  @rooms.at_to_edit(market).run_week(edit rng)
-
-  room = copy @rooms.at(market)
-  for id in room.sessions() { @show_last_week(edit tx, id) }
-  standings = screens.standings(room.game)
-  @announce(edit tx, market, "\n{standings}")
-  if not room.game.is_over() { return @open_round(edit tx, market) }
-
-  ending = screens.ending(room.game)
-  @announce(edit tx, market, "\n{ending}")
-  @keep_result(market, "{standings}\n\n{ending}")
-  @close_room(market)
-}
-
-// The markets in which a wait is over: the round's, a cut-off player's or the lobby's.
-pub fn Hall.due_markets(self, now: MonotonicTime) -> List<Name> {
-  @rooms.keys_where((_, room) => {
-    waits.is_round_late(room, now)
-      or waits.is_everyone_ready(room, now)
-      or room.sessions().any(id => @is_idle(id, now))
-  })
-}
-
-fn Hall.is_idle(self, id: SessionId, now: MonotonicTime) -> Bool {
-  session = @sessions.at(id)
-  seat = session.seat else return false
-  waits.is_idle(@rooms.at(seat.market), seat.name, session.last_line_at, now, @settings.round_time)
-}
-
-// Does whatever is due in a market, which may have changed or closed since it was found due.
-pub fn Hall.end_waits(edit self, edit tx: Tx, market: Name) {
-  room = @rooms.get(market) else return
-  for id in room.sessions() { @unseat_if_idle(edit tx, id) }
-  @advance_if_due(edit tx, market)
-}
-
-fn Hall.unseat_if_idle(edit self, edit tx: Tx, id: SessionId) {
-  // It never unseats a player who is ready, or anyone whose game has started.
-  claim every seat: Seat {
-    if (old @rooms).get(seat.market) is some(was) and was.members.get(seat.name) is some(member) {
-      if member.is_ready() or was.game.has_started { @has_member(seat) }
-    }
-  }
-
-  if not @is_idle(id, Clock.monotonic()) { return }
-  seat = @sessions.at(id).seat else panic("an idle player has a seat")
-  @give_up_seat(edit tx, id)
-  @tell(edit tx, id, "You weren't ready in time, and have left {seat.market}.")
-}
-
-// Runs the week of a late round. Otherwise the market goes on only if nobody is waited for.
-fn Hall.advance_if_due(edit self, edit tx: Tx, market: Name) {
-  now = Clock.monotonic()
-  room = @rooms.get(market) else return
-  if not waits.is_round_late(room, now) { return @advance_if_ready(edit tx, market) }
-  @announce(edit tx, market, "Time is up.")
-  @run_week(edit tx, market, proof_only(now))
-}
-
-pub fn Hall.abandon(edit self, edit tx: Tx, market: Name) {
-  if not @rooms.has(market) { return }
-  @announce(edit tx, market, "The server failed to run this week, so the game is abandoned.")
-  @close_room(market)
-}
-
-fn Hall.close_room(edit self, market: Name) {
-  for id in @rooms.at(market).sessions() { @sessions.at_to_edit(id).seat = none }
-  @rooms.remove(market)
-}
-
-fn Hall.show_last_week(edit self, edit tx: Tx, id: SessionId) {
-  // A shop's books give away its order, so they go only to the client at its seat.
-  claim before report.own_books(stall) {
-    (old @sessions).get(id)?.seat is some(seat)
-      and stall.shop.name == seat.name
-      and (old @rooms).get(seat.market)?.last_week is some(week)
-      and week.trade.stalls.has(stall)
-  }
-
-  // A week is reported with its own runaways.
-  claim before report.summary(shown, found, _) {
-    (old @sessions).get(id)?.seat is some(seat)
-      and (old @rooms).get(seat.market) is some(room)
-      and room.last_week is some(week)
-      and shown == week.value
-      and found == room.runaways
-  }
-
-  claim before Hall.tell(_, _, reader, _) { reader == id }
-
-  seat = @sessions.at(id).seat else panic("a member has a seat")
-  room = @rooms.at(seat.market)
-  week = room.last_week else return
-  stall = copy week.value.stall_of(seat.name)
-  summary = report.summary(week.value, room.runaways)
-  @tell(edit tx, id, "\n=== Week {room.game.weeks_run} ===\n{summary}")
-  @tell(edit tx, id, "\n{report.own_books(stall)}")
-  @sessions.at_to_edit(id).last_week = week
-}
