@@ -1,5 +1,6 @@
-import ./rule { Rule }
-import ./testing/halls { get_ready, overhear, run_timer, visit }
+// What holds of the whole hall, whatever moves its clients make. Each part's tests are beside it in
+// hall/, and can use the helpers here.
+import ./testing/halls { run_timer, visit }
 
 // A hall's fields are private, so other modules' tests make one, and look into it, with these.
 pub fn empty_hall(weeks: Weeks = 2) -> Hall {
@@ -53,6 +54,32 @@ fn Hall.make_move(edit self, id: SessionId, name: Name, move: Move) fails Refusa
   @obey(edit tx, id, command.parse(line))
 }
 
+// Some faults take several particular moves in a row, which generated lists seldom have. `check` is
+// given the hall before a move, the client that made it unless the clock did, and the hall after
+// it.
+fn after_each_random_move(check: fn(Hall, SessionId?, Hall)) {
+  var rng = random.new(1)
+  for _ in 0..60 {
+    var hall = empty_hall()
+    var ids = [
+      visit(edit hall, ["join p0"]),
+      visit(edit hall, ["join p1", "ready"]),
+      visit(edit hall, []),
+    ]
+    for _ in 0..60 {
+      client = rng.below(3)
+      move = if rng.chance(0.3) { Move.ready } else { Move.all[rng.below(Move.all.size)] }
+      var draft = copy hall
+      draft.make_move(ids[client], "p{client}", move) catch _ { continue }
+      mover = if move is :timeout { none } else { ids[client] }
+      if move is :drop { ids[client] = draft.connect() }
+      for id in ids { _ = draft.take_outbox(id) }
+      check(hall, mover, draft)
+      hall = draft
+    }
+  }
+}
+
 test "whatever clients do, seats and members agree, and a rule stays its owner's" (
   steps: List<(Client, Move)>,
   starts_in_a_game: Bool,
@@ -96,46 +123,6 @@ test "whatever clients do, seats and members agree, and a rule stays its owner's
   }
 }
 
-// Some faults take several particular moves in a row, which generated lists seldom have. `check` is
-// given the hall before a move, the client that made it unless the clock did, and the hall after
-// it.
-fn after_each_random_move(check: fn(Hall, SessionId?, Hall)) {
-  var rng = random.new(1)
-  for _ in 0..60 {
-    var hall = empty_hall()
-    var ids = [
-      visit(edit hall, ["join p0"]),
-      visit(edit hall, ["join p1", "ready"]),
-      visit(edit hall, []),
-    ]
-    for _ in 0..60 {
-      client = rng.below(3)
-      move = if rng.chance(0.3) { Move.ready } else { Move.all[rng.below(Move.all.size)] }
-      var draft = copy hall
-      draft.make_move(ids[client], "p{client}", move) catch _ { continue }
-      mover = if move is :timeout { none } else { ids[client] }
-      if move is :drop { ids[client] = draft.connect() }
-      for id in ids { _ = draft.take_outbox(id) }
-      check(hall, mover, draft)
-      hall = draft
-    }
-  }
-}
-
-test "however a client came by its seat, its history is that market's last week" {
-  after_each_random_move((_, _, hall) => {
-    for id in hall.sessions.keys() {
-      seat = hall.seat_of(id) catch _ { continue }
-      var asked = copy hall
-      expect overhear(edit asked, id, "history", [id])
-        == match hall.rooms.at(seat.market).last_week {
-          some(week) => "To {Int(id)}: {report.history(week.value)}\n"
-          none => "No week has been run yet.\n"
-        }
-    }
-  })
-}
-
 test "whatever clients do, a market with someone connected is waiting for someone" {
   after_each_random_move((_, _, hall) => {
     hall.rooms.each((_, room) => {
@@ -160,41 +147,4 @@ test "until a week runs, nothing that one client does touches another's shop" {
       }
     })
   })
-}
-
-test "each player gets their own last change, whatever rivals, bots and other markets do" (
-  changes: List<(Client, Clause?)>,
-) {
-  var hall = empty_hall(), tx = Tx.for_test()
-  ids = ["join ann\nbot", "join bob", "join ann soho\nbot"].map(lines => {
-    visit(edit hall, lines.split('\n').list())
-  })
-
-  get_ready(edit hall, ids)
-  var expected = [Rule {}; 3]
-  for (client, change) in changes {
-    for id in ids { _ = hall.take_outbox(id) }
-    hall.obey(
-      edit tx,
-      ids[client],
-      change.map(clause => Command.choose(clause)) else :undo,
-    ) catch _ {
-      continue
-    }
-
-    expected[client] = if change is some(clause) {
-      Rule {}.amended(clause) else panic("it was accepted")
-    } else {
-      Rule {}
-    }
-  }
-
-  get_ready(edit hall, ids)
-  for client, id in ids {
-    seat = hall.seat_of(id)
-    game = hall.rooms.at(seat.market).game
-    expect game.weeks_run == 1
-    expect game.player(seat.name).shop.rule == expected[client]
-    expect game.player(seat.name).change is none
-  }
 }

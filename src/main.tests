@@ -1,6 +1,6 @@
 // Starting and stopping the server.
 import server/scenarios { checkpoint, run_command, send_sigterm }
-import ./testing/server { all_ready, receive, seat, send, start_game, with_server }
+import ./testing/server { receive, seat, with_server }
 
 test "an option that's out of range is explained, with exit code 2" with scenarios {
   (option, advice) = each(
@@ -27,35 +27,5 @@ test "a shutdown doesn't wait for an idle player" with scenarios {
     expect since.exit_codes() == [0]
     expect checkpoint().at - since.at < 1000
     expect receive("ann") == "The server is shutting down.\n"
-  })
-}
-
-test "a player gets one change in a round, and can take it back" with scenarios {
-  with_server(() => {
-    start_game(["ann", "bob"])
-    expect send("ann", "order 5\n").ends_with("order 30; empty sell\nYour secret change: order 5\n")
-    expect send("ann", "undo\n").ends_with("order 30; empty sell\n")
-    expect send("ann", "undo\n") == "Sorry. You haven't chosen a change in this round.\n"
-    _ = send("ann", "order 5\nempty close\n")
-    expect all_ready(["ann", "bob"]).ends_with("order 30; empty close\n")
-  })
-}
-
-test "a change can still be altered after ready, and applies even if its owner leaves"
-    with scenarios {
-  with_server(() => {
-    start_game(["ann", "bob"])
-    _ = send("ann", "order 5\nready\nempty close\nleave\n")
-    expect send("bob", "ready\n".repeat(3)).contains(
-      "  ann: watch cheapest; adjust +0%; floor $0.50; cap $1,000,000.00; order 30; empty close\n"
-    )
-  })
-}
-
-test "a new game's history isn't the last game's" with scenarios {
-  with_server(() => {
-    expect send("ann", "join ann\nbot\n{"ready\n".repeat(4)}").contains("Game over: ")
-    expect send("ann", "join ann\nbot\nready\n").contains("Round 1 of 3.")
-    expect send("ann", "history\n") == "Sorry. No week has been run yet.\n"
   })
 }
