@@ -1,8 +1,7 @@
 // The state that all connections share: the markets, who sits where, and what each client has yet
 // to be sent. A change runs on a draft, so one that fails or panics leaves the state as it was.
 //
-// This file has the state and each connection's session. Each part in hall/ has one job to do on
-// it.
+// This file has the state and each connection's session, and each part has one job to do on them.
 part hall/clock, hall/commands, hall/outboxes, hall/results, hall/rounds, hall/seats
 
 import codec

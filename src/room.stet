@@ -104,8 +104,7 @@ pub fn Room.run_week(edit self, edit rng: Rng) {
 
   week = @game.run_week(edit rng)
 
-  // A guess stops at 9999, but that never cuts a right one short: a game has 52 orders of 99 at
-  // most.
+  // A guess stops at 9999. That never cuts a right one short, as a game has at most 52 orders.
   prove every stall in week.trade.stalls { stall.shop.stock <= 52 * 99 }
 
   @play_bots(week, edit rng)

@@ -6,9 +6,10 @@
 // circles that pushed the price that way, and that it went round more than once, are the ones to
 // blame. If they didn't push it far enough, so are the strongest of those that it went round once.
 //
-// A runaway is slow if its start, the furthest price on the trail that its shop has come from, is
-// in an earlier week. A trail keeps its old prices for ever, so a slow runaway counts only at a
-// price that's past the week before: further that way than all 28 that its shop set then.
+// A rise starts at its shop's lowest price on the trail, and a fall at the highest. If that's in an
+// earlier week, the runaway is slow. Such a trail is still there once prices have come to rest, so
+// a slow runaway counts only if it ends past the week before: at a price that's further that way
+// than all 28 that its shop set then.
 //
 // The spec functions here are those that the claims of `find` need, and they speak of the timeline.
 // Those that only its helpers' claims need speak of trails and links, and are in proofs/blame.

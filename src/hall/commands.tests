@@ -1,8 +1,9 @@
-// --- Choosing a change
 import server/scenarios
 import ../rule { Rule }
 import ../testing/halls { get_ready, overhear, visit }
 import ../testing/server { all_ready, send, start_game, with_server }
+
+// --- Choosing a change
 
 test "a player gets one change in a round, and can take it back" with scenarios {
   with_server(() => {

@@ -1,7 +1,8 @@
-// --- Joining and leaving
 import server/scenarios { close, write_bytes }
 import ../testing/halls { overhear, visit }
 import ../testing/server { receive, seat, send, start_game, with_server }
+
+// --- Joining and leaving
 
 test "players hear who comes to their own market, and who goes" with scenarios {
   with_server(() => {

@@ -1,5 +1,5 @@
-// A plain model of who keeps their seat in a lobby, by the rules in README.md. Keep it apart from
-// the server's code, so that one slip can't change both.
+// A plain model of who keeps their seat in a lobby, by the rules in README.md and NOTES.md. Keep it
+// apart from the server's code, so that one slip can't change both.
 import ../room { SessionId }
 
 // Clients act at multiples of ten seconds, so no wait ends within two seconds of a look at it.

@@ -1,6 +1,6 @@
-// A plain model of the rules for trails and runaways in README.md. It works from the weeks as they
-// were run, and takes nothing from the timeline but its lots. Keep it apart from runaway.stet, so
-// that one slip can't change both.
+// A plain model of the rules for trails and runaways in README.md and NOTES.md. It works from the
+// weeks as they were run, and takes nothing from the timeline but its lots. Keep it apart from
+// runaway.stet, so that one slip can't change both.
 import ../name { Name }
 import ../pricing
 import ../runaway { Direction, Point }
